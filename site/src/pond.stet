@@ -80,15 +80,88 @@ pub fn Pond.new(homes: [Pad], stones: [Pad], sink_beats: SinkBeats) -> Pond {
 // The pond a beat later, after each frog has tried a jump of its length. A length of 0 is no jump.
 pub fn Pond.next(self, lengths: [Size]) -> Pond {
   proved require lengths.size == @moves.size
+  claim result.stones == @stones and result.sink_beats == @sink_beats
+  claim result.moves.size == @moves.size
+
+  // Each frog goes backward if that pad is free, or else forward if that one is, or else stays.
+  claim every turn, frog in @queue {
+    result.moves[frog].from == @moves[frog].to
+      and result.moves[frog].to == @landing(turn, lengths[frog], result.moves)
+  }
+
+  claim every move in result.moves { move.choice is not :start }
+
+  // A landing sinks its pad for the set beats, and every other pad comes one beat nearer the air.
+  claim every pad in 0..pad_count {
+    result.depths[pad]
+      == if result.moves.any(move => move.from != move.to and move.to == pad) {
+        @sink_beats
+      } else {
+        max(@depths[pad] - 1, 0)
+      }
+  }
+
+  // A frog who loses a pad to another has priority over that one afterward.
+  claim every loser in 0..@moves.size {
+    every winner in 0..@moves.size {
+      if @loses_pad(loser, winner, lengths, result.moves) { result.is_ahead(loser, winner) }
+    }
+  }
+
+  // And nobody gets ahead of a frog until it has won a pad.
+  claim every frog in 0..@moves.size {
+    every other in 0..@moves.size {
+      if @is_ahead(frog, other) and not result.is_ahead(frog, other) {
+        any loser in 0..@moves.size { @loses_pad(loser, frog, lengths, result.moves) }
+      }
+    }
+  }
 
   moves = @leap(lengths)
+  prove every loser in 0..@moves.size {
+    every winner in 0..@moves.size {
+      moves[loser].lost_to(winner) == @loses_pad(loser, winner, lengths, moves)
+    }
+  }
+
   Pond { ..self, moves, depths: @depths_after(moves), queue: @queue_after(moves) }
 }
 
 // The frogs choose in order of priority, so each sees the pads that those before it have taken.
 fn Pond.leap(self, lengths: [Size]) -> List<Move> {
+  proved require lengths.size == @moves.size
+  claim result.size == @moves.size
+  claim every turn in 0..@queue.size { @has_moved(turn, lengths, result) }
+
   var moves = @moves.map(move => Move.staying(move.to, :wait))
-  for frog in @queue { moves[frog] = @choose(@moves[frog].to, lengths[frog], moves) }
+  for turn, frog in @queue {
+    invariant moves.size == @moves.size
+    invariant every a in 0..moves.size {
+      every b in 0..a { moves[a].to != moves[b].to }
+    }
+
+    invariant every done in 0..turn { @has_moved(done, lengths, moves) }
+    invariant every later in turn..@queue.size {
+      moves[@queue[later]].to == @moves[@queue[later]].to
+    }
+
+    spec before = moves
+    moves[frog] = @choose(@moves[frog].to, lengths[frog], moves)
+
+    // A move changes nothing about those that were made before it.
+    prove every done in 0..turn { moves[@queue[done]] == before[@queue[done]] }
+    prove every done in 0..=turn {
+      every pad: Int { @is_free(pad, done, moves) == @is_free(pad, done, before) }
+    }
+
+    prove every done in 0..turn { @has_moved(done, lengths, moves) }
+    prove every pad: Int {
+      @is_free(pad, turn, before) == (@is_open(pad) and every move in before { move.to != pad })
+    }
+
+    prove moves[frog].to == @landing(turn, lengths[frog], moves)
+    prove @has_moved(turn, lengths, moves)
+  }
 
   moves
 }
@@ -121,13 +194,70 @@ fn Pond.depths_after(self, moves: [Move]) -> List<Size> {
 }
 
 // A frog who wins a pad from another goes to the back. The queue doesn't simply turn with the beat,
-// since two frogs who met on every second beat would then always have the same winner. The winners
-// go in reverse, because one of them may have beaten another.
+// since two frogs who met on every second beat would then always have the same winner.
 fn Pond.queue_after(self, moves: [Move]) -> List<Size> {
-  var others = List<Size>(), winners = List<Size>()
-  for frog in @queue {
-    if moves.any(move => move.lost_to(frog)) { winners.insert(0, frog) } else { others.push(frog) }
+  claim is_permutation(result, @queue) and are_distinct(result)
+  claim every a in @queue {
+    every b in @queue {
+      if @rank_after(a, moves) < @rank_after(b, moves) { turn_in(result, a) < turn_in(result, b) }
+    }
   }
 
-  others + winners
+  @queue.sorted_by(frog => @rank_after(frog, moves))
+}
+
+// The winners go to the back in reverse, because one of them may have beaten another.
+fn Pond.rank_after(self, frog: Size, moves: [Move]) -> Int {
+  turn = turn_in(@queue, frog)
+  if moves.any(move => move.lost_to(frog)) { 2 * @queue.size - turn } else { turn }
+}
+
+fn turn_in(queue: [Size], frog: Int) -> Size { queue.find_where(it => it == frog) else queue.size }
+
+// The rest of this file states the rules in the brief's own terms, for the claims above.
+
+// The pad exists, has no stone or frog on it, and will be afloat on the coming beat.
+spec fn Pond.is_open(self, pad: Int) -> Bool {
+  0 <= pad < pad_count
+    and not @stones.has(pad)
+    and @depths[pad] <= 1
+    and every move in @moves { move.to != pad }
+}
+
+// The pad is open, and no frog with an earlier turn has taken it.
+spec fn Pond.is_free(self, pad: Int, turn: Int, moves: [Move]) -> Bool {
+  @is_open(pad) and every earlier in 0..turn { moves[@queue[earlier]].to != pad }
+}
+
+spec fn Pond.landing(self, turn: Int, length: Int, moves: [Move]) -> Int {
+  from = @moves[@queue[turn]].to
+  if @is_free(from - length, turn, moves) { return from - length }
+  if @is_free(from + length, turn, moves) { return from + length }
+  from
+}
+
+// The winner took an open pad that the loser would rather have had than the one where it ended up.
+spec fn Pond.loses_pad(self, loser: Int, winner: Int, lengths: [Size], moves: [Move]) -> Bool {
+  (move, prize) = (moves[loser], moves[winner].to)
+  loser != winner
+    and @is_open(prize)
+    and (prize == move.from - lengths[loser]
+      or (prize == move.from + lengths[loser] and move.to == move.from))
+}
+
+spec fn Pond.is_ahead(self, frog: Int, other: Int) -> Bool {
+  turn_in(@queue, frog) < turn_in(@queue, other)
+}
+
+// The frog whose turn this is has followed the rule, and knows just which frogs beat it to a pad.
+spec fn Pond.has_moved(self, turn: Int, lengths: [Size], moves: [Move]) -> Bool {
+  frog = @queue[turn]
+  move = moves[frog]
+  move.from == @moves[frog].to
+    and move.to == @landing(turn, lengths[frog], moves)
+    and move.choice is not :start
+    and every other in 0..@queue.size {
+      move.lost_to(@queue[other])
+        == (other < turn and @loses_pad(frog, @queue[other], lengths, moves))
+    }
 }
