@@ -77,6 +77,10 @@ pub fn Pond.new(homes: [Pad], stones: [Pad], sink_beats: SinkBeats) -> Pond {
   }
 }
 
+pub fn Pond.has_landing(self, pad: Pad) -> Bool {
+  @moves.any(move => move.lands() and move.to == pad)
+}
+
 // The pond a beat later, after each frog has tried a jump of its length. A length of 0 is no jump.
 pub fn Pond.next(self, lengths: [Size]) -> Pond {
   proved require lengths.size == @moves.size
@@ -89,16 +93,17 @@ pub fn Pond.next(self, lengths: [Size]) -> Pond {
       and result.moves[frog].to == @landing(turn, lengths[frog], result.moves)
   }
 
-  claim every move in result.moves { move.choice is not :start }
+  claim every move in result.moves { move.lands() == (move.to != move.from) }
+
+  // Nobody lands on a pad that's still under water.
+  claim every pad: Pad {
+    if result.has_landing(pad) { @depths[pad] <= 1 }
+  }
 
   // A landing sinks its pad for the set beats, and every other pad comes one beat nearer the air.
-  claim every pad in 0..pad_count {
+  claim every pad: Pad {
     result.depths[pad]
-      == if result.moves.any(move => move.from != move.to and move.to == pad) {
-        @sink_beats
-      } else {
-        max(@depths[pad] - 1, 0)
-      }
+      == if result.has_landing(pad) { @sink_beats } else { max(@depths[pad] - 1, 0) }
   }
 
   // A frog who loses a pad to another has priority over that one afterward.
