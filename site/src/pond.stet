@@ -29,6 +29,10 @@ fn Move.staying(pad: Pad, choice: Choice) -> Move { Move { from: pad, to: pad, l
 // Whether the frog came down on a pad, which sounds its note and sinks it.
 pub fn Move.lands(self) -> Bool { @from != @to or @choice is :start }
 
+pub fn Move.note(self) -> Pad? {
+  if @lands() { @to } else { none }
+}
+
 pub fn Move.lost_to(self, frog: Size) -> Bool {
   match @choice {
     :forward(behind) => behind == :rival(frog)

@@ -1,0 +1,59 @@
+// What would happen to the music if a stone were dropped on a pad, or lifted from it.
+import ./pond { Pad, Pond }
+import ./score { Score }
+import ./tune { compose }
+
+pub data Preview {
+  pad: Pad,
+  // The tune as it would be.
+  tune: List<Pond>,
+  // The first beat that would sound different, if any would.
+  first_change: Size?,
+}
+
+pub fn preview(score: Score, pad: Pad) -> Preview {
+  spec tune = compose(score)
+  claim result.tune.size == tune.size
+
+  // The two tunes sound the same up to the first change, and they differ there.
+  claim if result.first_change is some(beat) {
+    beat < tune.size and not sound_alike(tune[beat], result.tune[beat])
+  }
+
+  claim every beat in 0..(result.first_change else tune.size) {
+    sound_alike(tune[beat], result.tune[beat])
+  }
+
+  var changed = copy score
+  changed.toggle_stone(pad)
+  other = compose(changed)
+  Preview { pad, first_change: first_difference(compose(score), other), tune: other }
+}
+
+fn first_difference(tune: [Pond], other: [Pond]) -> Size? {
+  for beat, pond in tune {
+    if not changed_frogs(pond, other[beat]).is_empty() { return beat }
+  }
+
+  none
+}
+
+// The frogs who don't play the same note, or keep the same silence, in two versions of a beat.
+pub fn changed_frogs(pond: Pond, other: Pond) -> List<Size> {
+  require pond.moves.size == other.moves.size
+  claim result.is_empty() == sound_alike(pond, other)
+
+  var frogs = List<Size>()
+  for frog, move in pond.moves {
+    if move.note() != other.moves[frog].note() { frogs.push(frog) }
+  }
+
+  frogs
+}
+
+spec fn sound_alike(pond: Pond, other: Pond) -> Bool {
+  pond.moves.size == other.moves.size and every frog, move in pond.moves {
+    move.lands() == other.moves[frog].lands()
+      and (not move.lands() or move.to == other.moves[frog].to)
+  }
+}

@@ -1,0 +1,35 @@
+import ./frog { Frog }
+import ./pond { SinkBeats }
+import ./tune { Sketch, score_of }
+
+// The frog goes 0, 1, 3, 6, 2, 7, 13, 20, 12, 21, 11, 22, 10, 23, 9, 24.
+fn recaman() -> Score {
+  fern = Frog { character: :fern, voice: :marimba, home: 0, jumps: [1], growth: 1 }
+  Score([fern], sink_beats: 32, beats: 16)
+}
+
+fn first_change(score: Score, pad: Pad) -> Size? { preview(score, pad).first_change }
+
+expect first_change(recaman(), 1) == 1
+expect first_change(recaman(), 2) == 4
+expect first_change(recaman(), 24) == 15
+expect first_change(recaman(), 4) is none
+expect first_change(recaman(), 0) is none
+
+test "a stone first matters when a frog would have landed on its pad" (
+  sketches: List<Sketch>,
+  stones: List<Pad>,
+  sink: SinkBeats,
+  pad: Pad,
+) {
+  score = score_of(sketches, stones, sink)
+  if not score.is_vacant(pad) { return }
+  landing = compose(score).find_where(pond => pond.has_landing(pad))
+  expect first_change(score, pad) == landing
+
+  // Lifting it again brings back the old tune, from that same beat.
+  var stony = copy score
+  stony.toggle_stone(pad)
+  expect preview(score, pad).tune == compose(stony)
+  expect first_change(stony, pad) == landing
+}
