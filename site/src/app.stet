@@ -1,3 +1,20 @@
+// The page's layout.
+import ./pond_view { PondView }
+import ./transport { Transport }
+
 view Page() {
-  <main class="flow"><h1>"The Frog Who Prefers Backward"</h1></main>
+  <main class="dark">
+    <header class="masthead">
+      <hgroup>
+        <h1>"The Frog Who Prefers " <em>"Backward"</em></h1>
+        <p>
+          "Back if the pad is free, forward if it isn’t, and otherwise a rest. Every landing is a note."
+        </p>
+      </hgroup>
+    </header>
+    <section class="stage" aria-label="The pond">
+      <PondView/>
+      <div class="deck"><Transport/></div>
+    </section>
+  </main>
 }

@@ -1,0 +1,42 @@
+import test_tabs { BrowserTab, css, open_tab }
+
+with test_tabs
+
+// The pad under a frog, from its transform. It's a fraction while the frog is in the air.
+pub fn pad_of(tab: BrowserTab, name: Str) -> F64 {
+  transform = tab.attribute(css(".frog.{name}"), "transform") else panic("{name} isn't drawn")
+  (x, _) = (transform.strip_prefix("translate(") else "").cut(' ')
+  (x.to_float() else panic("the transform has another form")) / 40.0 - 1.0
+}
+
+// In the first pond, Fern starts 20, 19, 16, 11, 12, 14, and Coral 10, 10, 5, 5, 3, 3.
+test "stepping moves the frogs, and round the ends of the tune" {
+  tab = open_tab("/")
+  for (fern, coral) in [(20.0, 10.0), (19.0, 10.0), (16.0, 5.0), (11.0, 5.0), (12.0, 3.0)] {
+    expect pad_of(tab, "fern") == fern and pad_of(tab, "coral") == coral
+    tab.click("Next beat")
+  }
+
+  expect tab.is_visible("Beat 6 of 64")
+  tab.click("Back to the start")
+  tab.click("Previous beat")
+  expect tab.is_visible("Beat 64 of 64") and pad_of(tab, "fern") == 15.0
+}
+
+test "a sunk pad counts down its beats, and then shows its note again" {
+  tab = open_tab("/")
+  for _ in 0..2 { tab.click("Next beat") }
+  expect tab.texts(css(".pad.sunk text")) == ["8", "6", "8", "7", "6"]
+  for _ in 2..7 { tab.click("Next beat") }
+  expect tab.texts(css(".pad text"))[20] == "1"
+  tab.click("Next beat")
+  expect tab.texts(css(".pad text"))[20] == "F6"
+}
+
+test "the arcs are each frog's jumps so far" {
+  tab = open_tab("/")
+  for _ in 0..2 { tab.click("Next beat") }
+  expect tab.attribute(css(".fern .played"), "d")
+    == "M840.0 190.0A20.0 23.5 0 0 0 800.0 190.0M800.0 190.0A60.0 61.0 0 0 0 680.0 190.0"
+  expect tab.attribute(css(".coral .played"), "d") == "M440.0 190.0A100.0 88.5 0 0 0 240.0 190.0"
+}

@@ -1,0 +1,77 @@
+// The picture of the pond, on the beat that the playhead has reached.
+import ./geometry { pad_center }
+import ./playhead
+import ./pond { Pad, pad_count }
+import ./sprites { FrogSprite, LeafSprite, LotusSprite, StoneSprite }
+import ./studio
+
+const bright_beats = 8
+
+pub view PondView() {
+  <div class="pond">
+    <div class="water">
+      <svg viewBox="0 0 {geometry.width} {geometry.height}" aria-hidden="true">
+        <text class="direction" x="24" y="30">"← backward, over the top"</text>
+        <text
+          class="direction"
+          x={geometry.width - 24.0}
+          y={geometry.height - 18.0}
+          text-anchor="end"
+        >
+          "forward, underneath →"
+        </text>
+        for at, frog in studio.score.frogs {
+          <g class="arcs {frog.character.name}"><Arcs frog={at}/></g>
+        }
+        for pad in 0..pad_count { <LilyPad pad={pad}/> }
+        for at, frog in studio.score.frogs {
+          <g
+            class="frog {frog.character.name}"
+            transform="translate({pad_center(playhead.pond.moves[at].to).text()})"
+          >
+            <g class="upright"><FrogSprite/></g>
+          </g>
+        }
+      </svg>
+    </div>
+  </div>
+}
+
+// The whole tune shows faintly, and the playhead inks it in. The newest arcs are the brightest.
+view Arcs(frog: Size) {
+  <path class="planned" d={geometry.trail(studio.tune, frog)}/>
+  <path class="played" d={geometry.trail(studio.tune[..playhead.beat + 1], frog)}/>
+  for age in 0..min(bright_beats, playhead.beat) {
+    <path
+      class="recent"
+      d={geometry.arc(studio.tune[playhead.beat - age].moves[frog])}
+      opacity={1.0 - F64(age) / F64(bright_beats)}
+    />
+  }
+}
+
+view LilyPad(pad: Pad) {
+  live depth = playhead.pond.depths[pad]
+  live has_stone = studio.score.stones.has(pad)
+
+  <g
+    class="pad"
+    class.sunk={@depth > 0}
+    class.tonic={studio.score.scale.is_tonic(pad)}
+    transform="translate({pad_center(pad).text()})"
+  >
+    <g class="upright">
+      <LeafSprite/>
+      if @has_stone {
+        <StoneSprite/>
+      } else {
+        <text y="4.5">
+          if @depth > 0 { "{@depth}" } else { {studio.score.scale.note_name(pad)} }
+        </text>
+      }
+      if studio.score.resident(pad) is some(character) {
+        <g class="home {character.name}" transform="translate(0 21)"><LotusSprite/></g>
+      }
+    </g>
+  </g>
+}

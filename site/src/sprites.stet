@@ -1,0 +1,41 @@
+// The small drawings in the pond. Each is drawn around the origin, and sprites.css colors it.
+
+pub view FrogSprite() {
+  <g class="frog-sprite">
+    <ellipse class="limb" cx="-13" cy="-5" rx="6" ry="7.5" transform="rotate(-25 -13 -5)"/>
+    <ellipse class="limb" cx="13" cy="-5" rx="6" ry="7.5" transform="rotate(25 13 -5)"/>
+    <path class="toes" d="M-13 1l-7 1.5m7-1.5l-4 4M13 1l7 1.5m-7-1.5l4 4"/>
+    <path class="skin" d="M-12-4c-3-14 2-22 12-22s15 8 12 22c-1 5-6 6-12 6s-11-1-12-6z"/>
+    <ellipse class="belly" cy="-5" rx="7.5" ry="6.5"/>
+    <path class="toes" d="M-7-5l1 8M7-5l-1 8"/>
+    <ellipse class="skin" cy="-19" rx="14" ry="9"/>
+    for side in [-8, 8] {
+      <g transform="translate({side} -27)">
+        <circle class="skin" r="6"/>
+        <circle class="eye" r="4.2"/>
+        <circle class="pupil" r="2.3"/>
+      </g>
+    }
+    <path class="smile" d="M-7-18q7 5.5 14 0"/>
+  </g>
+}
+
+pub view LeafSprite() {
+  <path class="leaf" d="M6-6L13-9.3A18.5 13 0 1 1 6-12.3z"/>
+}
+
+pub view StoneSprite() {
+  <g class="stone-sprite">
+    <path class="rock" d="M-16 3l2-12 8-8 13 1 8 9 1 10-8 6h-16z"/>
+    <path class="shine" d="M-14-9l8-8 13 1 3 7-12 4z"/>
+  </g>
+}
+
+// A lotus marks a frog's home.
+pub view LotusSprite() {
+  <g class="lotus">
+    for angle in [-64, 64, -32, 32, 0] {
+      <path d="M0 0q-4.5-6 0-12q4.5 6 0 12" transform="rotate({angle})"/>
+    }
+  </g>
+}
