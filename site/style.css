@@ -49,3 +49,4 @@ main {
 .deck { display: flex; gap: 6px 20px; align-items: center; padding: 10px 16px }
 .transport { display: flex; flex: none; gap: 2px; align-items: center }
 .beat-count { min-width: 7.5em; margin-left: 8px; color: var(--mist); font-variant-numeric: tabular-nums }
+.play { min-width: 6.6em; margin-right: 8px; border-radius: 99px; font-weight: 600 }

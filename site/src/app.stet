@@ -1,6 +1,9 @@
 // The page's layout.
 import ./pond_view { PondView }
+import ./speaker { Speaker, WebAudio }
 import ./transport { Transport }
+
+with Speaker = WebAudio {}
 
 view Page() {
   <main class="dark">

@@ -4,7 +4,7 @@ with test_tabs
 
 // The pad under a frog, from its transform. It's a fraction while the frog is in the air.
 pub fn pad_of(tab: BrowserTab, name: Str) -> F64 {
-  transform = tab.attribute(css(".frog.{name}"), "transform") else panic("{name} isn't drawn")
+  transform = tab.attribute(css(".{name} .frog"), "transform") else panic("{name} isn't drawn")
   (x, _) = (transform.strip_prefix("translate(") else "").cut(' ')
   (x.to_float() else panic("the transform has another form")) / 40.0 - 1.0
 }

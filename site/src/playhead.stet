@@ -1,12 +1,87 @@
-// How far through the tune the frogs have got.
+// How far through the tune the frogs have got, and the clock that moves them on.
+import ./notes { notes_of }
+import ./speaker { Speaker }
 import ./studio
 
+// Notes go to the speaker this long before they're due, so that a late timer doesn't delay them.
+const notice = 60ms
+
 var position: Size = 0
+var landed_at = Clock.monotonic()
+
+// How much of the time between this beat and the next has passed, from 0 to 1.
+pub var phase = 0.0
 
 // The tune may have been shortened since the position was set.
 pub live beat: Size = min(@position, studio.tune.size - 1)
+pub live next_beat: Size = (@beat + 1) % studio.tune.size
 pub live pond = studio.tune[@beat]
+pub live is_playing = keep_time.running
 
-pub fn seek(beat: Int) { @position = beat.floor_mod(studio.tune.size) }
+live beat_length = 1m / studio.score.tempo
 
-pub fn step(beats: Int) { seek(@beat + beats) }
+pub fn toggle() {
+  if @is_playing { return pause() }
+
+  // Any other beat has been heard already, but the speaker still has to be woken by this click.
+  if @beat == 0 { sound(0, 0s) } else { Speaker.play([], 0s) }
+  keep_time()
+}
+
+pub fn pause() {
+  keep_time.stop()
+  @phase = 0.0
+}
+
+pub fn seek(beat: Int) {
+  land(beat.floor_mod(studio.tune.size), Clock.monotonic())
+  if @is_playing { keep_time() }
+}
+
+pub fn rewind() {
+  seek(0)
+  if @is_playing { sound(0, 0s) }
+}
+
+// Stops to look at, and hear, one beat.
+pub fn step(beats: Int) {
+  pause()
+  seek(@beat + beats)
+  sound(@beat, 0s)
+}
+
+action keep_time() {
+  restart if running
+
+  @landed_at = Clock.monotonic()
+  loop {
+    // After a stall the tune carries on from where it was, and doesn't rush to catch up.
+    due = max(@landed_at + @beat_length, Clock.monotonic() + notice)
+    await sleep(time_until(due - notice))
+    sound(@next_beat, time_until(due))
+    await sleep(time_until(due))
+    land(@next_beat, due)
+  }
+}
+
+task follow_clock {
+  run while @is_playing
+
+  loop {
+    _ = await Window.next_frame()
+    elapsed = Clock.monotonic() - @landed_at
+    @phase = min(elapsed.float_seconds() / @beat_length.float_seconds(), 1.0)
+  }
+}
+
+fn land(beat: Size, time: MonotonicTime) {
+  @position = beat
+  @landed_at = time
+  @phase = 0.0
+}
+
+fn time_until(time: MonotonicTime) -> Duration { max(time - Clock.monotonic(), 0s) }
+
+fn sound(beat: Size, delay: Duration) {
+  Speaker.play(notes_of(studio.score, studio.tune[beat]), delay)
+}

@@ -1,8 +1,9 @@
 // The picture of the pond, on the beat that the playhead has reached.
 import ./geometry { pad_center }
+import ./leaper { Leaper }
 import ./playhead
 import ./pond { Pad, pad_count }
-import ./sprites { FrogSprite, LeafSprite, LotusSprite, StoneSprite }
+import ./sprites { LeafSprite, LotusSprite, StoneSprite }
 import ./studio
 
 const bright_beats = 8
@@ -25,12 +26,7 @@ pub view PondView() {
         }
         for pad in 0..pad_count { <LilyPad pad={pad}/> }
         for at, frog in studio.score.frogs {
-          <g
-            class="frog {frog.character.name}"
-            transform="translate({pad_center(playhead.pond.moves[at].to).text()})"
-          >
-            <g class="upright"><FrogSprite/></g>
-          </g>
+          <g class={frog.character.name}><Leaper frog={at}/></g>
         }
       </svg>
     </div>

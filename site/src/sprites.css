@@ -11,3 +11,4 @@
 .rock { fill: #78858c; stroke: #78858c; stroke-width: 4; stroke-linejoin: round }
 .shine { fill: #a9b5ba }
 .lotus path { fill: var(--frog); stroke: #08242b; stroke-width: 0.7 }
+.snore { fill: none; stroke: var(--moonlight); stroke-width: 1.3; stroke-linejoin: round }

@@ -1,7 +1,7 @@
 // The small drawings in the pond. Each is drawn around the origin, and sprites.css colors it.
 
-pub view FrogSprite() {
-  <g class="frog-sprite">
+pub view FrogSprite(is_asleep: Bool = false) {
+  <g class="frog-sprite" class.asleep={is_asleep}>
     <ellipse class="limb" cx="-13" cy="-5" rx="6" ry="7.5" transform="rotate(-25 -13 -5)"/>
     <ellipse class="limb" cx="13" cy="-5" rx="6" ry="7.5" transform="rotate(25 13 -5)"/>
     <path class="toes" d="M-13 1l-7 1.5m7-1.5l-4 4M13 1l7 1.5m-7-1.5l4 4"/>
@@ -12,11 +12,16 @@ pub view FrogSprite() {
     for side in [-8, 8] {
       <g transform="translate({side} -27)">
         <circle class="skin" r="6"/>
-        <circle class="eye" r="4.2"/>
-        <circle class="pupil" r="2.3"/>
+        if is_asleep {
+          <path class="smile" d="M-3.5 0q3.5 3 7 0"/>
+        } else {
+          <circle class="eye" r="4.2"/>
+          <circle class="pupil" r="2.3"/>
+        }
       </g>
     }
     <path class="smile" d="M-7-18q7 5.5 14 0"/>
+    if is_asleep { <path class="snore" d="M16-40h6l-6 7h6m3-15h4l-4 5h4"/> }
   </g>
 }
 

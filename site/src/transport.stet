@@ -5,7 +5,14 @@ import ./studio
 
 pub view Transport() {
   <div class="transport">
-    <button class="ghost icon" aria-label="Back to the start" on.click={playhead.seek(0)}>
+    <button class="primary play" on.click={playhead.toggle()}>
+      if playhead.is_playing {
+        <Icon name={icons.pause}/> "Pause"
+      } else {
+        <Icon name={icons.play}/> "Play"
+      }
+    </button>
+    <button class="ghost icon" aria-label="Back to the start" on.click={playhead.rewind()}>
       <Icon name={icons.skip_back}/>
     </button>
     <button class="ghost icon" aria-label="Previous beat" on.click={playhead.step(-1)}>

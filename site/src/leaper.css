@@ -1,0 +1,17 @@
+.wake { fill: none; stroke: var(--frog); stroke-width: 3; stroke-linecap: round }
+.body { transform-origin: 0 -14px }
+
+/* When the tune starts over, the frogs fade away and are back at home. */
+.leaving { opacity: calc(1 - var(--flight)) }
+
+.ripple { fill: none; stroke: var(--frog); stroke-width: 1.2; opacity: 0 }
+
+@media (prefers-reduced-motion: no-preference) {
+  .backflip .body { rotate: calc(var(--flight) * -1turn) }
+  .ripple { animation: ripple 0.5s ease-out }
+}
+
+@keyframes ripple {
+  from { opacity: 0.9 }
+  to { scale: 3 }
+}

@@ -1,0 +1,26 @@
+// The notes that a beat sounds.
+import ./frog { Voice }
+import ./pond { Pond, pad_count }
+import ./score { Score }
+
+// `pan` runs from -1 on the left to 1 on the right, and `seconds` is the time until the frog's
+// next turn.
+pub data Note { voice: Voice, hertz: F64, pan: F64, strength: F64, seconds: F64 }
+
+pub fn notes_of(score: Score, pond: Pond) -> List<Note> {
+  var notes = List<Note>()
+  for at, frog in score.frogs {
+    move = pond.moves[at]
+    pad = move.note() else continue
+    notes.push(Note {
+      voice: frog.voice,
+      hertz: score.scale.hertz(pad),
+      pan: 1.2 * F64(pad) / F64(pad_count - 1) - 0.6,
+      // A frog who's forced forward lands harder, which gives the melody its accents.
+      strength: if move.choice is :backward { 0.7 } else { 1.0 },
+      seconds: score.beat_seconds() * F64(frog.pace),
+    })
+  }
+
+  notes
+}

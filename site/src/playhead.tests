@@ -1,0 +1,88 @@
+import test_tabs { css, open_tab, wait }
+import ./app { pad_of }
+import ./notes { Note }
+
+type SilentSpeaker {}
+
+SilentSpeaker is Speaker {
+  fn play(self, _notes: [Note], _delay: Duration) {}
+}
+
+with test_tabs, Speaker = SilentSpeaker {}
+
+// Each chord that has been played, as its pitches in whole hertz.
+fn heard() -> List<Text> {
+  Speaker.play.calls
+    .map(call => call.args.notes.map(note => note.hertz.to_fixed(0)).join("+"))
+    .filter(chord => not chord.is_empty())
+}
+
+// The first pond has a beat every 300 ms. It opens F6 and F4, D6, G5 and F3, G4, A4 and C3.
+test "playing sounds each landing once, in time" {
+  tab = open_tab("/")
+  wait(1s)
+  expect heard() == []
+  tab.click("Play")
+  wait(1190ms)
+  expect tab.is_visible("Beat 4 of 64")
+  wait(20ms)
+  expect tab.is_visible("Beat 5 of 64")
+  expect heard() == ["1397+349", "1175", "784+175", "392", "440+131"]
+}
+
+test "a pause in midair puts the frog back on its pad, and playing goes on from there" {
+  tab = open_tab("/")
+  tab.click("Play")
+  wait(480ms)
+  expect 16.0 < pad_of(tab, "fern") < 19.0
+  tab.click("Pause")
+  wait(2s)
+  expect pad_of(tab, "fern") == 19.0 and tab.is_visible("Beat 2 of 64")
+  tab.click("Play")
+  wait(310ms)
+  expect heard() == ["1397+349", "1175", "784+175"]
+}
+
+test "pressing Play again and again leaves only one clock running" {
+  tab = open_tab("/")
+  for _ in 0..3 {
+    tab.click("Play")
+    tab.click("Pause")
+  }
+
+  tab.click("Play")
+  wait(910ms)
+  expect tab.is_visible("Beat 4 of 64")
+}
+
+test "a step stops the music and sounds just that beat" {
+  tab = open_tab("/")
+  tab.click("Play")
+  tab.click("Next beat")
+  wait(1s)
+  expect tab.is_visible("Play") and heard() == ["1397+349", "1175"]
+}
+
+test "a resting frog is silent, and shuts its eyes" {
+  tab = open_tab("/")
+  for _ in 0..6 { tab.click("Next beat") }
+  expect heard().last() == "1047"
+  expect tab.count(css(".coral .frog .asleep")) == 1 and tab.count(css(".fern .asleep")) == 0
+}
+
+test "the tune starts over after its last beat" {
+  tab = open_tab("/")
+  tab.click("Previous beat")
+  tab.click("Play")
+  wait(310ms)
+  expect tab.is_visible("Beat 1 of 64") and heard() == ["698", "1397+349"]
+}
+
+test "going back to the start while playing sounds the opening again" {
+  tab = open_tab("/")
+  tab.click("Play")
+  wait(400ms)
+  tab.click("Back to the start")
+  wait(310ms)
+  expect heard() == ["1397+349", "1175", "1397+349", "1175"]
+}
