@@ -1,6 +1,7 @@
 // The page's layout.
 import ./pond_view { PondView }
 import ./speaker { Speaker, WebAudio }
+import ./stones { Caption }
 import ./transport { Transport }
 
 with Speaker = WebAudio {}
@@ -17,7 +18,7 @@ view Page() {
     </header>
     <section class="stage" aria-label="The pond">
       <PondView/>
-      <div class="deck"><Transport/></div>
+      <div class="deck"><Transport/><Caption/></div>
     </section>
   </main>
 }

@@ -20,3 +20,7 @@ svg { display: block; width: 100%; overflow: visible; user-select: none }
 .pad :global(.leaf) { transition: fill 0.25s, stroke 0.25s, scale 0.25s }
 .sunk :global(.leaf) { fill: #0c333b; stroke: #2b6870; scale: 0.78 }
 .sunk text { fill: #86bcc2 }
+
+/* A preview stands out, because the tune's own arcs step back. */
+.arcs { transition: opacity 0.2s }
+.previewing .arcs { opacity: 0.4 }

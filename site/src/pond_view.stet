@@ -1,15 +1,17 @@
 // The picture of the pond, on the beat that the playhead has reached.
 import ./geometry { pad_center }
+import ./ghost { Ghost }
 import ./leaper { Leaper }
 import ./playhead
 import ./pond { Pad, pad_count }
 import ./sprites { LeafSprite, LotusSprite, StoneSprite }
+import ./stones
 import ./studio
 
 const bright_beats = 8
 
 pub view PondView() {
-  <div class="pond">
+  <div class="pond" class.previewing={stones.outlook is not none}>
     <div class="water">
       <svg viewBox="0 0 {geometry.width} {geometry.height}" aria-hidden="true">
         <text class="direction" x="24" y="30">"← backward, over the top"</text>
@@ -28,7 +30,9 @@ pub view PondView() {
         for at, frog in studio.score.frogs {
           <g class={frog.character.name}><Leaper frog={at}/></g>
         }
+        if stones.outlook is some(outlook) { <Ghost outlook={outlook}/> }
       </svg>
+      <stones.PadButtons/>
     </div>
   </div>
 }

@@ -1,0 +1,74 @@
+import test_tabs { BrowserTab, css, open_blank_tab, open_tab, wait }
+import ./app { pad_of }
+
+with test_tabs
+
+fn caption(tab: BrowserTab) -> Text { tab.texts(css("#caption")).join("") }
+
+// On beat 4 Fern goes back 5, from G5 (pad 16) to G4 (pad 11). Forward would be G6 (pad 21).
+test "a hover tells and draws where a stone would first change the music, and a click makes it so" {
+  tab = open_tab("/")
+  tab.hover("Stone on G4")
+  expect caption(tab) == "A stone on G4 would first change beat 4: Fern would go forward to G6."
+  expect tab.texts(css(".flag")) == ["beat 4"]
+  expect tab.attribute(css(".lost"), "d") == "M680.0 190.0A100.0 88.5 0 0 0 480.0 190.0"
+  expect tab.attribute(css(".gained"), "d") == "M680.0 190.0A100.0 88.5 0 0 0 880.0 190.0"
+  expect tab.count(css(".pad .stone-sprite")) == 0
+
+  tab.click("Stone on G4")
+  expect tab.count(css(".pad .stone-sprite")) == 1
+  expect caption(tab)
+    == "Lifting the stone from G4 would first change beat 4: Fern would go back to G4."
+  for _ in 0..3 { tab.click("Next beat") }
+  expect pad_of(tab, "fern") == 21.0 and tab.count(css(".flag")) == 0
+
+  tab.click("Stone on G4")
+  expect pad_of(tab, "fern") == 11.0 and tab.count(css(".pad .stone-sprite")) == 0
+}
+
+test "a stone can make a frog rest" {
+  tab = open_tab("/")
+  tab.hover("Stone on D6")
+  expect caption(tab) == "A stone on D6 would first change beat 2: Fern would go forward to G6."
+  tab.click("Stone on G6")
+  tab.hover("Stone on D6")
+  expect caption(tab) == "A stone on D6 would first change beat 2: Fern would rest."
+}
+
+test "a home takes no stone" {
+  tab = open_tab("/")
+  tab.click("Stone on F6")
+  expect caption(tab) == "F6 is Fern’s home, so a stone can’t go there."
+  expect tab.count(css(".stone-sprite")) == 0
+}
+
+test "the arrow keys move the preview along the pads, and Enter drops the stone" {
+  tab = open_tab("/")
+  tab.focus("Stone on F4")
+  tab.press("right")
+  expect tab.is_focused("Stone on G4") and tab.texts(css(".flag")) == ["beat 4"]
+  tab.press("enter")
+  expect tab.attribute("Stone on G4", "aria-pressed") == "true"
+  tab.press("tab")
+  expect tab.is_focused("Play") and tab.count(css(".flag")) == 0
+}
+
+test "a finger previews with one tap, and drops the stone with a second" {
+  tab = open_blank_tab()
+  tab.add_touch_screen()
+  tab.visit("/")
+  tab.tap("Stone on D6")
+  tab.tap("Stone on G4")
+  expect tab.texts(css(".flag")) == ["beat 4"] and tab.count(css(".pad .stone-sprite")) == 0
+  tab.tap("Stone on G4")
+  expect tab.count(css(".pad .stone-sprite")) == 1
+}
+
+test "a stone can be dropped while the music plays" {
+  tab = open_tab("/")
+  tab.click("Play")
+  wait(400ms)
+  tab.click("Stone on G4")
+  wait(520ms)
+  expect tab.is_visible("Beat 4 of 64") and pad_of(tab, "fern") == 21.0
+}
