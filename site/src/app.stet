@@ -2,6 +2,7 @@
 import ./pond_view { PondView }
 import ./speaker { Speaker, WebAudio }
 import ./stones { Caption }
+import ./timeline { Timeline }
 import ./transport { Transport }
 
 with Speaker = WebAudio {}
@@ -19,6 +20,7 @@ view Page() {
     <section class="stage" aria-label="The pond">
       <PondView/>
       <div class="deck"><Transport/><Caption/></div>
+      <Timeline/>
     </section>
   </main>
 }

@@ -43,3 +43,21 @@ pub fn arc(move: Move, progress: F64 = 1.0) -> Text {
 pub fn trail(ponds: [Pond], frog: Size) -> Text {
   ponds.map(pond => arc(pond.moves[frog])).join("")
 }
+
+// A frog's notes on the timeline, where each beat is one unit across and each pad one unit up.
+// This has a dot for each note from the beat `first` onward.
+pub fn dots(tune: [Pond], frog: Size, first: Size = 0) -> Text {
+  note_places(tune, frog, first).map(place => "M{place}h0").join("")
+}
+
+// The line that joins those dots.
+pub fn melody(tune: [Pond], frog: Size) -> Text { "M" + note_places(tune, frog, 0).join("L") }
+
+fn note_places(tune: [Pond], frog: Size, first: Size) -> List<Text> {
+  var places = List<Text>()
+  for beat in first..tune.size {
+    if tune[beat].moves[frog].note() is some(pad) { places.push("{beat} {-pad}") }
+  }
+
+  places
+}

@@ -1,0 +1,55 @@
+// The whole tune from left to right, with the playhead on it. A clear slider lies over it.
+import ./geometry
+import ./playhead
+import ./pond { pad_count }
+import ./preview { Preview }
+import ./stones
+import ./studio
+
+// The room above the highest pad and below the lowest.
+const margin = 3
+const top = 1 - pad_count - margin
+const height = pad_count - 1 + 2 * margin
+
+pub view Timeline() {
+  live last_beat = studio.score.beats - 1
+
+  <div class="timeline">
+    <svg viewBox="0 {top} {@last_beat} {height}" preserveAspectRatio="none" aria-hidden="true">
+      for beat in 0..@last_beat by 8 { <Upright beat={F64(beat)} class="bar"/> }
+      for at, frog in studio.score.frogs {
+        <g class={frog.character.name}>
+          <path class="melody" d={geometry.melody(studio.tune, at)}/>
+          <path class="notes" d={geometry.dots(studio.tune, at)}/>
+          <path class="notes heard" d={geometry.dots(studio.tune[..playhead.beat + 1], at)}/>
+        </g>
+      }
+      if stones.outlook is some(outlook) { <OtherFuture outlook={outlook}/> }
+      <Upright beat={min(F64(playhead.beat) + playhead.phase, F64(@last_beat))} class="playhead"/>
+    </svg>
+    <input
+      type="range"
+      aria-label="Beat"
+      min="1"
+      max={studio.score.beats}
+      value={playhead.beat + 1}
+      on.input={playhead.seek(value - 1)}
+    />
+  </div>
+}
+
+view Upright(beat: F64, ...line) {<line x1={beat} x2={beat} y1={top} y2={top + height} .../>}
+
+// From the first change onward, this veils the tune and shows the notes that would replace it.
+view OtherFuture(outlook: Preview) {
+  beat = outlook.first_change else return
+
+  <rect class="veil" x={F64(beat) - 0.5} y={top} width={outlook.tune.size} height={height}/>
+  <Upright beat={F64(beat)} class="fork"/>
+  for at, frog in studio.score.frogs {
+    <path
+      class="notes other {frog.character.name}"
+      d={geometry.dots(outlook.tune, at, first: beat)}
+    />
+  }
+}
