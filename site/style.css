@@ -50,3 +50,7 @@ main {
 .transport { display: flex; flex: none; gap: 2px; align-items: center }
 .beat-count { min-width: 7.5em; margin-left: 8px; color: var(--mist); font-variant-numeric: tabular-nums }
 .play { min-width: 6.6em; margin-right: 8px; border-radius: 99px; font-weight: 600 }
+
+.workbench { display: grid; grid-template-columns: minmax(0, 1fr) 270px; gap: 14px; align-items: start }
+.workbench label { gap: 3px; color: var(--mist); font-size: 0.78rem; font-weight: 400 }
+.workbench select { color: var(--moonlight) }

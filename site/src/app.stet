@@ -1,4 +1,5 @@
 // The page's layout.
+import ./band { Band }
 import ./pond_view { PondView }
 import ./speaker { Speaker, WebAudio }
 import ./stones { Caption }
@@ -22,5 +23,6 @@ view Page() {
       <div class="deck"><Transport/><Caption/></div>
       <Timeline/>
     </section>
+    <div class="workbench"><Band/></div>
   </main>
 }

@@ -1,8 +1,45 @@
 // Sentences that explain what the frogs do. Beats are counted from 1 here, as a musician would.
+import ./frog { JumpsError, max_jump, max_jumps }
 import ./pond { Move, Obstacle, Pad }
 import ./preview { Preview, changed_frogs }
 import ./score { Score }
 import ./tune { compose }
+
+pub fn describe_move(score: Score, move: Move) -> Text {
+  note = score.scale.note_name(move.to)
+  match move.choice {
+    :start => "Starts on {note}."
+    :wait => "Waits on {note}."
+    :backward => "Back {move.length} to {note}."
+    :forward(behind) =>
+      "Forward {move.length} to {note}, as {blame(score, behind, move.from - move.length)}."
+    :rest(:bank, :bank) => "Rests, as a jump of {move.length} would leave the pond either way."
+    :rest(behind, ahead) => "Rests, as {blame(score, behind, move.from - move.length)} and {blame(score, ahead, move.from + move.length)}."
+  }
+}
+
+fn blame(score: Score, obstacle: Obstacle, place: Int) -> Text {
+  note = Pad.of(place).map(pad => score.scale.note_name(pad)) else ""
+  match obstacle {
+    :bank => if place < 0 {
+      "there’s no pad that far back"
+    } else {
+      "there’s no pad that far forward"
+    }
+    :stone => "{note} has a stone"
+    :sunk => "{note} is sunk"
+    :sitter(frog) => "{name(score, frog)} was on {note}"
+    :rival(frog) => "it was {name(score, frog)}’s turn to have {note}"
+  }
+}
+
+pub fn describe_mistake(error: JumpsError) -> Text {
+  match error {
+    :empty => "Give at least one jump, such as 3 5 2."
+    :too_many => "A frog can remember only {max_jumps} jumps."
+    :not_a_jump(word) => "“{word}” isn’t a whole number from 0 to {max_jump}."
+  }
+}
 
 pub fn describe_preview(score: Score, preview: Preview) -> Text {
   note = score.scale.note_name(preview.pad)

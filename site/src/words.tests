@@ -1,4 +1,5 @@
 import ./frog { Frog }
+import ./pond { Choice }
 import ./preview
 
 const fern = Frog { character: :fern, voice: :marimba, home: 10, jumps: [2] }
@@ -22,3 +23,11 @@ test "a stone can change one frog's note through another's" {
   expect foresee(Score([fern, Frog { ..coral, home: 16 }], scale: :major), 8)
     == "A stone on D4 would first change beat 2: Fern would go forward to A4, and Coral would go forward to B5."
 }
+
+fn explain(choice: Choice, to: Pad) -> Text {
+  describe_move(Score([fern, coral], scale: :major), Move { from: 9, to, length: 2, choice })
+}
+
+expect explain(:backward, 7) == "Back 2 to C4."
+expect explain(:forward(:rival(1)), 11) == "Forward 2 to G4, as it was Coral’s turn to have C4."
+expect explain(:rest(:stone, :sitter(0)), 9) == "Rests, as C4 has a stone and Fern was on G4."

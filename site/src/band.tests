@@ -1,0 +1,62 @@
+import test_tabs { BrowserTab, css, open_tab, role }
+import ./app { pad_of }
+
+with test_tabs
+
+fn story(tab: BrowserTab, name: Str) -> Text { tab.texts(css(".{name} .story")).join("") }
+
+test "a row shows the grown jumps of this round, and says why the frog did what it did" {
+  tab = open_tab("/")
+  expect story(tab, "fern") == "Starts on F6." and tab.count(css("[aria-current=true]")) == 0
+  tab.type("Beat", "7")
+  expect tab.texts(css(".round")) == ["Round 2", "Round 1"]
+  expect tab.texts(css(".fern .lengths li")) == ["2", "4", "6", "2"]
+  expect tab.texts(css("[aria-current=true]")) == ["4", "7"]
+  expect story(tab, "fern") == "Forward 4 to C6, as F4 is sunk."
+  expect story(tab, "coral") == "Rests, as there’s no pad that far back and F4 is sunk."
+}
+
+test "typed jumps change the tune at once" {
+  tab = open_tab("/")
+  tab.type("Beat", "3")
+  tab.type("Fern’s jumps", "2, 4")
+  expect pad_of(tab, "fern") == 14.0 and tab.value("Fern’s jumps") == "2, 4"
+  tab.press("tab")
+  expect tab.value("Fern’s jumps") == "2 4"
+}
+
+test "a mistake in the jumps is explained, and leaving the field brings back the last good list" {
+  tab = open_tab("/")
+  tab.type("Fern’s jumps", "")
+  expect tab.texts(role(:alert)) == ["Give at least one jump, such as 3 5 2."]
+  tab.type("Fern’s jumps", "2 x")
+  expect tab.texts(role(:alert)) == ["“x” isn’t a whole number from 0 to 28."]
+  tab.press("tab")
+  expect tab.value("Fern’s jumps") == "2" and tab.count(role(:alert)) == 0
+}
+
+test "each of a frog's habits changes its jumps" {
+  tab = open_tab("/")
+  tab.click("Send Coral away")
+  tab.type("Fern’s jumps", "1")
+  tab.type("Fern’s home", "C8")
+  tab.type("Fern’s growth each round", "Grow by 2")
+  tab.type("How often Fern leaps", "3 beats")
+  tab.type("When Fern’s jumps shrink back", "After 2")
+  tab.type("Beat", "10")
+  expect pad_of(tab, "fern") == 28.0 - 1.0 - 3.0 - 1.0
+  tab.type("When Fern’s jumps shrink back", "Never")
+  expect pad_of(tab, "fern") == 28.0 - 1.0 - 3.0 - 5.0
+}
+
+test "frogs come and go, between one and four of them" {
+  tab = open_tab("/")
+  tab.click("Play")
+  tab.click("Invite Sunny into the pond")
+  tab.click("Invite Iris into the pond")
+  expect tab.count(css(".frog")) == 4 and tab.count(css(".invite")) == 0
+  tab.hover("Stone on G4")
+  for name in ["Fern", "Sunny", "Coral"] { tab.click("Send {name} away") }
+  expect tab.texts(css(".band h2")) == ["Iris"] and tab.count(css(".iris .frog")) == 1
+  expect tab.is_disabled("Send Iris away") and tab.is_visible("Invite Fern into the pond")
+}
