@@ -54,3 +54,4 @@ main {
 .workbench { display: grid; grid-template-columns: minmax(0, 1fr) 270px; gap: 14px; align-items: start }
 .workbench label { gap: 3px; color: var(--mist); font-size: 0.78rem; font-weight: 400 }
 .workbench select { color: var(--moonlight) }
+.toolbar { display: flex; flex-wrap: wrap; gap: 4px; align-items: center }

@@ -1,9 +1,12 @@
 // The page's layout.
+import widgets/tooltips
 import ./band { Band }
 import ./pond_view { PondView }
+import ./settings { Settings }
 import ./speaker { Speaker, WebAudio }
 import ./stones { Caption }
 import ./timeline { Timeline }
+import ./toolbar { Toolbar }
 import ./transport { Transport }
 
 with Speaker = WebAudio {}
@@ -17,12 +20,14 @@ view Page() {
           "Back if the pad is free, forward if it isn’t, and otherwise a rest. Every landing is a note."
         </p>
       </hgroup>
+      <Toolbar/>
     </header>
     <section class="stage" aria-label="The pond">
       <PondView/>
       <div class="deck"><Transport/><Caption/></div>
       <Timeline/>
     </section>
-    <div class="workbench"><Band/></div>
+    <div class="workbench"><Band/><Settings/></div>
+    <tooltips.Tooltips/>
   </main>
 }

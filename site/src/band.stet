@@ -31,7 +31,7 @@ view FrogRow(at: Size, frog: Frog) {
   fn type_jumps(text: Str) {
     @draft = text
     jumps = parse_jumps(text) catch _ { return }
-    studio.update_frog(Frog { ..frog, jumps })
+    studio.update_frog(Frog { ..frog, jumps }, is_gesture: true)
   }
 
   <article class="frog-row {frog.character.name}" aria-label={@name}>
@@ -50,7 +50,10 @@ view FrogRow(at: Size, frog: Frog) {
           maxlength="60"
           value={@draft else jumps_text(frog.jumps)}
           on.input={type_jumps(value)}
-          on.blur={@draft = none}
+          on.blur={
+            @draft = none
+            studio.end_gesture()
+          }
         />
       </label>
       <Habits frog={frog}/>

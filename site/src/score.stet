@@ -69,6 +69,8 @@ pub fn Score.toggle_stone(edit self, pad: Pad) {
   if @is_vacant(pad) { @stones.push(pad) } else { @stones.retain(stone => stone != pad) }
 }
 
+pub fn Score.lift_stones(edit self) { @stones.clear() }
+
 // Replaces the frog of the same character, unless it would move to a pad that's in use.
 pub fn Score.update_frog(edit self, take frog: Frog) {
   at = @frogs.find_where(other => other.character == frog.character) else return

@@ -1,16 +1,59 @@
-// The score that's being worked on.
+// The score that's being worked on. It's kept in the browser, and every change can be undone.
+import storage
+import extra/undo
 import ./frog { Character, Frog }
 import ./pond { Pad }
 import ./presets { Preset }
+import ./score { Score }
 import ./tune { compose }
 
-pub var score = Preset.duet.score()
+var history = undo.History<Score>.new(max_steps: 200)
+
+// Whether a slider is being dragged or a field typed in, all of which is undone as one step.
+var is_in_gesture = false
+
+live saved = storage.slot("score", Preset.duet.score(), on.outside_change: forget_history())
+
+pub live score = @saved.value
 pub live tune = compose(@score)
+pub live can_undo = @history.can_undo()
+pub live can_redo = @history.can_redo()
 
-pub fn toggle_stone(pad: Pad) { @score.toggle_stone(pad) }
+pub fn change(make_change: fn(edit Score), is_gesture: Bool = false) {
+  var changed = copy @score
+  make_change(edit changed)
+  if changed == @score { return }
+  if not (is_gesture and @is_in_gesture) { @history.record(@score) }
+  @is_in_gesture = is_gesture
+  @saved.set(changed)
+}
 
-pub fn add_frog() { @score.add_frog() }
+pub fn end_gesture() { @is_in_gesture = false }
 
-pub fn remove_frog(character: Character) { @score.remove_frog(character) }
+pub fn undo() {
+  var earlier = copy @score
+  if @history.undo(edit earlier) { @saved.set(earlier) }
+  end_gesture()
+}
 
-pub fn update_frog(frog: Frog) { @score.update_frog(frog) }
+pub fn redo() {
+  var later = copy @score
+  if @history.redo(edit later) { @saved.set(later) }
+  end_gesture()
+}
+
+// Another tab has changed the score, and Undo mustn't wipe out its work.
+fn forget_history() {
+  @history.clear()
+  end_gesture()
+}
+
+pub fn toggle_stone(pad: Pad) { change(score => score.toggle_stone(pad)) }
+
+pub fn add_frog() { change(score => score.add_frog()) }
+
+pub fn remove_frog(character: Character) { change(score => score.remove_frog(character)) }
+
+pub fn update_frog(frog: Frog, is_gesture: Bool = false) {
+  change(score => score.update_frog(frog), is_gesture: is_gesture)
+}

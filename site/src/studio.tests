@@ -1,0 +1,109 @@
+import test_tabs { BrowserTab, css, open_blank_tab, open_tab, wait }
+import ./app { pad_of }
+
+with test_tabs
+
+fn stone_count(tab: BrowserTab) -> Int { tab.count(css(".pad .stone-sprite")) }
+
+fn choose(tab: BrowserTab, preset: Preset) {
+  tab.click("Ponds")
+  tab.click(preset.label)
+}
+
+test "the settings change how long pads sink, the tempo and the scale" {
+  tab = open_tab("/")
+  tab.type("Pads sink for", "3")
+  tab.type("Tempo", "60")
+  tab.type("Scale", "Major")
+  expect tab.texts(css(".reading b")) == ["3 beats", "60 a minute", "64 beats"]
+  expect tab.texts(css(".sunk text")) == ["3", "3"] and tab.texts(css(".pad text"))[0] == "C3"
+  tab.click("Play")
+  wait(2100ms)
+  expect tab.is_visible("Beat 3 of 64")
+}
+
+test "shortening the tune past the playhead keeps it playing" {
+  tab = open_tab("/")
+  tab.type("Beat", "50")
+  tab.click("Play")
+  tab.type("Start over after", "16")
+  expect tab.is_visible("Beat 16 of 16")
+  wait(310ms)
+  expect tab.is_visible("Beat 1 of 16")
+}
+
+test "every ready-made pond opens at its start, and plays" {
+  preset = each(Preset.all)
+  tab = open_tab("/")
+  tab.type("Beat", "30")
+  choose(tab, preset)
+  expect tab.is_visible("Beat 1 of {preset.score().beats}")
+  expect tab.count(css(".frog")) == preset.score().frogs.size
+}
+
+test "the rivals really do take turns" {
+  tab = open_tab("/")
+  choose(tab, :rivals)
+  var winners = List<Text>()
+  for _ in 1..64 {
+    tab.click("Next beat")
+    for name in ["Fern", "Coral"] {
+      if tab.has_text(css(".story"), "it was {name}’s turn") { winners.push(name) }
+    }
+  }
+
+  expect winners.join(" ") == "Fern Coral Fern Coral Fern Coral Fern"
+}
+
+test "Undo takes back one change at a time, and a burst of typing is one change" {
+  tab = open_tab("/")
+  expect tab.is_disabled("Undo")
+  tab.click("Stone on G4")
+  tab.click("Stone on A4")
+  tab.click("Lift 2 stones")
+  tab.type("Fern’s jumps", "7 8 9")
+  choose(tab, :solo)
+  tab.click("Undo")
+  expect tab.value("Fern’s jumps") == "7 8 9"
+  tab.click("Undo")
+  expect tab.value("Fern’s jumps") == "1 3 5 1" and stone_count(tab) == 0
+  tab.click("Undo")
+  expect stone_count(tab) == 2
+  tab.click("Redo")
+  expect stone_count(tab) == 0
+}
+
+test "two sliders are undone one after the other" {
+  tab = open_tab("/")
+  tab.type("Pads sink for", "3")
+  tab.type("Tempo", "60")
+  tab.click("Undo")
+  expect tab.texts(css(".reading b")) == ["3 beats", "200 a minute", "64 beats"]
+}
+
+test "a click that changes nothing leaves nothing to undo" {
+  tab = open_tab("/")
+  tab.click("Stone on F6")
+  expect tab.is_disabled("Undo")
+}
+
+test "the pond outlasts a reload, and two tabs share it without undoing each other" {
+  first = open_tab("/")
+  first.click("Stone on G4")
+  second = open_tab("/")
+  second.click("Stone on A4")
+  wait(100ms)
+  expect stone_count(first) == 2 and first.is_disabled("Undo")
+  first.reload()
+  expect stone_count(first) == 2
+}
+
+test "the page still works when its storage is damaged or full" {
+  tab = open_blank_tab()
+  tab.store(:local, "score", `{"frogs":[]}`)
+  tab.visit("/")
+  expect pad_of(tab, "fern") == 20.0
+  tab.set_storage_full(true)
+  tab.click("Stone on G4")
+  expect stone_count(tab) == 1
+}

@@ -1,0 +1,41 @@
+// The buttons at the top of the page, which act on the score as a whole.
+import icons { Icon }
+import widgets/menus
+import ./playhead
+import ./presets { Preset }
+import ./score { Score }
+import ./studio
+
+fn open(score: Score) {
+  studio.change(current => current = score)
+  playhead.rewind()
+}
+
+pub view Toolbar() {
+  <div class="toolbar">
+    <menus.Menu>
+      view label() { <Icon name={icons.music}/> "Ponds" }
+      for preset in Preset.all {
+        <menus.MenuItem on.click={open(preset.score())}>{preset.label}</menus.MenuItem>
+      }
+    </menus.Menu>
+    <button
+      class="ghost icon"
+      aria-label="Undo"
+      data-tip="Undo"
+      disabled={not studio.can_undo}
+      on.click={studio.undo()}
+    >
+      <Icon name={icons.undo_2}/>
+    </button>
+    <button
+      class="ghost icon"
+      aria-label="Redo"
+      data-tip="Redo"
+      disabled={not studio.can_redo}
+      on.click={studio.redo()}
+    >
+      <Icon name={icons.redo_2}/>
+    </button>
+  </div>
+}
