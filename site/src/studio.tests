@@ -107,3 +107,13 @@ test "the page still works when its storage is damaged or full" {
   tab.click("Stone on G4")
   expect stone_count(tab) == 1
 }
+
+test "each surprise is a new pond, and Undo brings back the one before" {
+  tab = open_tab("/")
+  tab.click("Surprise me")
+  drawn = tab.stored(:local, "score")
+  tab.click("Surprise me")
+  expect tab.stored(:local, "score") != drawn
+  tab.click("Undo")
+  expect tab.stored(:local, "score") == drawn
+}

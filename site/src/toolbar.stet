@@ -5,6 +5,7 @@ import ./playhead
 import ./presets { Preset }
 import ./score { Score }
 import ./studio
+import ./surprise { surprise }
 
 fn open(score: Score) {
   studio.change(current => current = score)
@@ -19,6 +20,9 @@ pub view Toolbar() {
         <menus.MenuItem on.click={open(preset.score())}>{preset.label}</menus.MenuItem>
       }
     </menus.Menu>
+    <button on.click={open(surprise(Random.below(1_000_000_000)))}>
+      <Icon name={icons.dices}/>"Surprise me"
+    </button>
     <button
       class="ghost icon"
       aria-label="Undo"
