@@ -19,7 +19,7 @@
 .iris { --frog: #b8a5ff }
 
 /* The pond is always at night, so the look's own surfaces are tinted to match. */
-:root, .dark {
+:root:has(.dark), .dark {
   --background: #06161a;
   --card: #0c2429;
   --popover: #102d33;

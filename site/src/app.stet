@@ -1,4 +1,5 @@
 // The page's layout.
+import widgets/toasts
 import widgets/tooltips
 import ./band { Band }
 import ./pond_view { PondView }
@@ -28,6 +29,7 @@ view Page() {
       <Timeline/>
     </section>
     <div class="workbench"><Band/><Settings/></div>
+    <toasts.ToastList/>
     <tooltips.Tooltips/>
   </main>
 }

@@ -23,6 +23,10 @@ pub type Score {
   pub scale: Scale,
 }
   claim are_apart(@frogs)
+  // allow(slow-guard): a list that's longer than the pond fails at its first repeat.
+  claim every a in 0..@stones.size {
+    every b in 0..a { @stones[a] != @stones[b] }
+  }
   claim every frog in @frogs { not @stones.has(frog.home) }
 
 pub Score is Json

@@ -38,5 +38,6 @@ test "a score that breaks its rules isn't read" {
   text = json.encode(alone)
   expect json.try_decode<Score>(text) == alone
   expect json.try_decode<Score>(text.replace(`"stones":[]`, `"stones":[4]`)) is none
+  expect json.try_decode<Score>(text.replace(`"stones":[]`, `"stones":[7,7]`)) is none
   expect json.try_decode<Score>(text.replace(`"tempo":120`, `"tempo":0`)) is none
 }

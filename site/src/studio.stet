@@ -14,7 +14,10 @@ var is_in_gesture = false
 
 live saved = storage.slot("score", Preset.duet.score(), on.outside_change: forget_history())
 
-pub live score = @saved.value
+// A pond from a link isn't saved until it's changed, so just listening to one loses nothing.
+var visited: Score? = none
+
+pub live score = @visited else @saved.value
 pub live tune = compose(@score)
 pub live can_undo = @history.can_undo()
 pub live can_redo = @history.can_redo()
@@ -25,20 +28,31 @@ pub fn change(make_change: fn(edit Score), is_gesture: Bool = false) {
   if changed == @score { return }
   if not (is_gesture and @is_in_gesture) { @history.record(@score) }
   @is_in_gesture = is_gesture
-  @saved.set(changed)
+  keep(changed)
+}
+
+pub fn visit(other: Score) {
+  @history.record(@score)
+  @visited = other
+  end_gesture()
+}
+
+fn keep(score: Score) {
+  @saved.set(score)
+  @visited = none
 }
 
 pub fn end_gesture() { @is_in_gesture = false }
 
 pub fn undo() {
   var earlier = copy @score
-  if @history.undo(edit earlier) { @saved.set(earlier) }
+  if @history.undo(edit earlier) { keep(earlier) }
   end_gesture()
 }
 
 pub fn redo() {
   var later = copy @score
-  if @history.redo(edit later) { @saved.set(later) }
+  if @history.redo(edit later) { keep(later) }
   end_gesture()
 }
 
@@ -47,6 +61,8 @@ fn forget_history() {
   @history.clear()
   end_gesture()
 }
+
+pub fn open(other: Score) { change(score => score = other) }
 
 pub fn toggle_stone(pad: Pad) { change(score => score.toggle_stone(pad)) }
 

@@ -45,8 +45,8 @@ test "the rivals really do take turns" {
   tab = open_tab("/")
   choose(tab, :rivals)
   var winners = List<Text>()
-  for _ in 1..64 {
-    tab.click("Next beat")
+  for beat in 2..=64 {
+    tab.type("Beat", "{beat}")
     for name in ["Fern", "Coral"] {
       if tab.has_text(css(".story"), "it was {name}’s turn") { winners.push(name) }
     }

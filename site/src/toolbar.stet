@@ -4,11 +4,12 @@ import widgets/menus
 import ./playhead
 import ./presets { Preset }
 import ./score { Score }
+import ./sharing { ShareMenu }
 import ./studio
 import ./surprise { surprise }
 
 fn open(score: Score) {
-  studio.change(current => current = score)
+  studio.open(score)
   playhead.rewind()
 }
 
@@ -41,5 +42,6 @@ pub view Toolbar() {
     >
       <Icon name={icons.redo_2}/>
     </button>
+    <ShareMenu/>
   </div>
 }

@@ -1,0 +1,42 @@
+// Ways to send a pond to someone else.
+import browser
+import icons { Icon }
+import router
+import widgets/menus
+import widgets/toasts
+import ./link
+import ./playhead
+import ./studio
+
+task open_links {
+  restart on router.fragment()
+
+  fragment = router.fragment()
+  if not link.is_pond_link(fragment) { return }
+
+  // With the link gone from the address, a reload can't wipe out the changes that are made to it.
+  router.replace("/")
+  score = link.score_in(fragment)
+    else return toasts.show("That link is damaged, so here’s your own pond.", kind: :error)
+
+  studio.visit(score)
+  playhead.rewind()
+  toasts.show("This pond was shared with you. Undo brings back your own.")
+}
+
+action copy_link() {
+  skip if running
+
+  if await Clipboard.write("{window.origin}/#{link.fragment_of(studio.score)}") {
+    toasts.show("A link to this pond has been copied.", kind: :success)
+  } else {
+    toasts.show("This browser wouldn’t copy the link.", kind: :error)
+  }
+}
+
+pub view ShareMenu() {
+  <menus.Menu>
+    view label() { <Icon name={icons.share_2}/> "Share" }
+    <menus.MenuItem on.click={copy_link()}>"Copy a link"</menus.MenuItem>
+  </menus.Menu>
+}
