@@ -6,6 +6,7 @@ import widgets/menus
 import widgets/toasts
 import ./link
 import ./playhead
+import ./recording { record }
 import ./studio
 
 task open_links {
@@ -34,9 +35,23 @@ action copy_link() {
   }
 }
 
+action download_recording() {
+  skip if running
+
+  toasts.show("Recording the frogs…")
+  sound = await record(copy studio.score) catch _ {
+    return toasts.show("This browser couldn’t make the recording.", kind: :error)
+  }
+
+  Files.download(Files.from_bytes("frog-song.wav", "audio/wav", sound))
+}
+
 pub view ShareMenu() {
   <menus.Menu>
     view label() { <Icon name={icons.share_2}/> "Share" }
     <menus.MenuItem on.click={copy_link()}>"Copy a link"</menus.MenuItem>
+    <menus.MenuItem disabled={download_recording.running} on.click={download_recording()}>
+      "Download the sound"
+    </menus.MenuItem>
   </menus.Menu>
 }

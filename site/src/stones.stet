@@ -26,7 +26,6 @@ pub view PadButtons() {
     move = list_keys.move_for(event.key, :row) else return
     pad = list_keys.item_after(move, @tab_stop, pad_count, :stop, _ => true) else return
     event.prevent_default()
-    event.stop_propagation()
     Window.focus("pad-{pad}")
   }
 

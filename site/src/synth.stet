@@ -23,19 +23,20 @@ data Timbre {
 
 table timbre_of(voice: Voice) -> Timbre {
   :marimba => Timbre { ratio: 3.0, brightness: 2.4, mellowing: 0.05, ring: 1.1, level: 1.0 }
-  :harp    => Timbre { ratio: 1.0, brightness: 2.0, mellowing: 0.3, ring: 2.0, level: 0.8 }
+  :harp    => Timbre { ratio: 1.0, brightness: 1.2, mellowing: 0.3, ring: 2.0, level: 0.8 }
   :bell    => Timbre { ratio: 3.5, brightness: 1.8, mellowing: 0.5, ring: 3.0, level: 0.55 }
   :flute   => Timbre { ratio: 2.0, brightness: 0.8, mellowing: 2.0, ring: 0.5, level: 0.4, attack: 0.05, hold: 0.7 }
   :droplet => Timbre { ratio: 2.0, brightness: 0.7, mellowing: 0.1, ring: 0.7, level: 1.1, scoop: 0.6 }
-  :croak   => Timbre { ratio: 0.5, brightness: 2.6, mellowing: 0.4, ring: 0.4, level: 0.5, attack: 0.015, hold: 0.3, scoop: 0.85 }
+  :croak   => Timbre { ratio: 0.5, brightness: 0.8, mellowing: 0.4, ring: 0.4, level: 0.5, attack: 0.015, hold: 0.3, scoop: 0.85 }
 }
 
-pub const echo_seconds = 2.5
+const echo_seconds = 2.5
 
-pub type Synth { context: BaseAudioContext, input: GainNode, output: GainNode }
+pub type Synth { context: BaseAudioContext, input: AudioNode }
 
 pub fn Synth.new(context: BaseAudioContext) -> Synth {
-  input = GainNode(context)
+  // A wave that's bent by one of its own pitch goes off center, which would thump.
+  input = BiquadFilterNode(context, type: :highpass, frequency: 35)
   echo = ConvolverNode(context, buffer: echo_of_pond(context))
   echo_level = GainNode(context, gain: 0.4)
   limiter = DynamicsCompressorNode(context, threshold: -9, knee: 6, ratio: 12, attack: 0.002)
@@ -46,7 +47,7 @@ pub fn Synth.new(context: BaseAudioContext) -> Synth {
   echo_level.connect(limiter)
   limiter.connect(output)
   output.connect(context.destination)
-  Synth { context, input, output }
+  Synth { context, input }
 }
 
 // An echo is noise that fades. It's smoothed, so that it doesn't hiss, and differs in each ear.

@@ -1,0 +1,60 @@
+// These listen to the real synthesizer, by way of a downloaded recording.
+import math { tau }
+import test_tabs { becomes_true, open_tab }
+import ./frog { Frog, Voice }
+import ./link
+import ./presets { Preset }
+
+with test_tabs
+
+// The left ear's samples, from -1 to 1.
+fn listen_to(score: Score) -> List<F64> {
+  tab = open_tab("/#" + link.fragment_of(score))
+  tab.click("Share")
+  tab.click("Download the sound")
+  expect becomes_true(60s, () => tab.downloads().size == 1)
+  file = tab.downloads()[0].body
+  var samples = List<F64>()
+  for at in 44..file.size by 4 {
+    samples.push(F64(i16.wrap(file.le16(at) else panic("half a sample"))) / 32767.0)
+  }
+
+  samples
+}
+
+// How strong one pitch is in the first tenth of a second of a beat.
+fn strength(samples: [F64], beat_start: F64, hertz: F64) -> F64 {
+  first = ((lead_in_seconds + beat_start) * 44100.0).to_int_clamped(0, samples.size)
+  var across = 0.0, up = 0.0
+  for at in first..first + 4410 {
+    angle = tau * hertz * F64(at) / 44100.0
+    across += samples[at] * angle.cos()
+    up += samples[at] * angle.sin()
+  }
+
+  (across * across + up * up).sqrt() / 2205.0
+}
+
+fn peak(samples: [F64]) -> F64 { samples.map(sample => sample.abs()).max() else 0.0 }
+
+test "every voice plays A4, G4 and E4, in tune and on the beat" {
+  set_time_limit(120s)
+  frog = Frog { character: :fern, voice: each(Voice.all), home: 12, jumps: [1, 2] }
+  samples = listen_to(Score([frog], beats: 16, tempo: 150, scale: :major))
+  for (start, hertz) in [(0.0, 440.0), (0.4, 392.0), (0.8, 329.6)] {
+    heard = strength(samples, start, hertz)
+    expect heard > 0.02
+    expect heard > 2.0 * strength(samples, start - 0.1, hertz)
+    for semitone in [0.944, 1.059] { expect heard > strength(samples, start, hertz * semitone) }
+  }
+}
+
+test "the busiest pond doesn't clip, and dies away before its recording ends" {
+  set_time_limit(120s)
+  var score = Preset.chorus.score()
+  score.tempo = 400
+  score.beats = 32
+  samples = listen_to(score)
+  expect 0.3 < peak(samples) < 0.95
+  expect peak(samples[samples.size - 4410..]) < 0.002
+}
