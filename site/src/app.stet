@@ -2,6 +2,7 @@
 import widgets/toasts
 import widgets/tooltips
 import ./band { Band }
+import ./help
 import ./pond_view { PondView }
 import ./settings { Settings }
 import ./speaker { Speaker, WebAudio }
@@ -13,7 +14,7 @@ import ./transport { Transport }
 with Speaker = WebAudio {}
 
 view Page() {
-  <main class="dark">
+  <main class="dark" on.keydown={help.press_key(event)}>
     <header class="masthead">
       <hgroup>
         <h1>"The Frog Who Prefers " <em>"Backward"</em></h1>

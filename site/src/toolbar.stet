@@ -1,6 +1,7 @@
 // The buttons at the top of the page, which act on the score as a whole.
 import icons { Icon }
 import widgets/menus
+import ./help { Help }
 import ./playhead
 import ./presets { Preset }
 import ./score { Score }
@@ -43,5 +44,6 @@ pub view Toolbar() {
       <Icon name={icons.redo_2}/>
     </button>
     <ShareMenu/>
+    <Help/>
   </div>
 }
