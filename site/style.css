@@ -27,6 +27,7 @@
   --accent: #1a4046;
   --secondary: #143439;
   --border: #1c3e44;
+  --input: #55817f;
   --muted-foreground: #9dbdb9;
 }
 
@@ -55,3 +56,21 @@ main {
 .workbench label { gap: 3px; color: var(--mist); font-size: 0.78rem; font-weight: 400 }
 .workbench select { color: var(--moonlight) }
 .toolbar { display: flex; flex-wrap: wrap; gap: 4px; align-items: center }
+
+@media (width < 1000px) {
+  .workbench { grid-template-columns: minmax(0, 1fr) }
+}
+
+@media (width < 700px) {
+  main { gap: 10px; padding: 10px 10px 24px }
+  .masthead { justify-content: center; gap: 6px; text-align: center }
+  .masthead h1 { font-size: 1.45rem }
+  .masthead p { display: none }
+  .toolbar { justify-content: center; gap: 2px }
+  .toolbar button:not(.icon) svg { display: none }
+  .deck { flex-direction: column-reverse; align-items: stretch; padding: 8px 10px }
+  .transport { justify-content: center; gap: 0 }
+  .transport .icon { width: 36px; min-width: 0 }
+  .play { min-width: 5.8em; margin-right: 2px; padding-inline: 8px }
+  .beat-count { min-width: 0; margin-left: 2px; font-size: 0.85rem }
+}

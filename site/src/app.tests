@@ -1,4 +1,4 @@
-import test_tabs { BrowserTab, css, open_tab }
+import test_tabs { BrowserTab, css, open_blank_tab, open_tab }
 
 with test_tabs
 
@@ -39,4 +39,32 @@ test "the arcs are each frog's jumps so far" {
   expect tab.attribute(css(".fern .played"), "d")
     == "M840.0 190.0A20.0 23.5 0 0 0 800.0 190.0M800.0 190.0A60.0 61.0 0 0 0 680.0 190.0"
   expect tab.attribute(css(".coral .played"), "d") == "M440.0 190.0A100.0 88.5 0 0 0 240.0 190.0"
+}
+
+test "on a phone the pond stands on end, and each pad's button is over its pad" {
+  tab = open_blank_tab()
+  tab.add_touch_screen()
+  tab.resize(each(340, 390), 800)
+  tab.visit("/")
+  expect tab.bounding_box("Play").x >= tab.bounding_box(css(".stage")).x
+  expect not tab.overflows_horizontally(css("html"))
+  expect tab.bounding_box("Stone on C8").y < tab.bounding_box("Stone on F2").y
+  expect_buttons_over_pads(tab)
+}
+
+test "on a wide screen each pad's button is over its pad" {
+  tab = open_tab("/")
+  tab.resize(each(800, 1600), 900)
+  expect not tab.overflows_horizontally(css("html"))
+  expect_buttons_over_pads(tab)
+}
+
+fn expect_buttons_over_pads(tab: BrowserTab) {
+  buttons = tab.bounding_boxes(css(".pad-buttons button"))
+  expect buttons.size == 29
+  for pad, leaf in tab.bounding_boxes(css(".leaf")) {
+    button = buttons[pad]
+    expect button.x < leaf.x + leaf.width / 2.0 < button.x + button.width
+    expect button.y < leaf.y + leaf.height / 2.0 < button.y + button.height
+  }
 }

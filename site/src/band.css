@@ -10,9 +10,9 @@
   background: linear-gradient(90deg, color-mix(in oklab, var(--frog) 12%, var(--panel)), var(--panel) 140px);
 }
 
-header { grid-area: who; align-self: center; text-align: center }
+header { grid-area: who; display: block; align-self: center; text-align: center }
 header svg { display: block; width: 48px; margin-inline: auto }
-h2 { color: var(--frog); font-size: 1.1rem; font-weight: 500 }
+h2 { margin: 2px 0 0; font-family: var(--font-heading); color: var(--frog); font-size: 1.1rem; font-weight: 500 }
 
 .fields { grid-area: fields; display: flex; flex-wrap: wrap; gap: 8px }
 .fields label { flex: 1 1 auto }
@@ -32,3 +32,11 @@ h2 { color: var(--frog); font-size: 1.1rem; font-weight: 500 }
 .story { flex: 1 1 29em; line-height: 1.3 }
 
 .invite { height: 44px; border: 1px dashed color-mix(in oklab, var(--frog) 45%, transparent); border-radius: 14px; color: var(--frog) }
+
+@media (width < 700px) {
+  .frog-row { grid-template: "who dismiss" "fields fields" "news news" / minmax(0, 1fr) auto; padding-inline: 12px }
+  header { display: flex; gap: 8px; align-items: center; justify-content: start }
+  header svg { width: 36px; margin: 0 }
+  .fields .jumps { flex-basis: 100% }
+  .story { min-height: 2.6em }
+}

@@ -4,3 +4,7 @@
 .ghost-stone { opacity: 0.75 }
 .flag rect { fill: var(--moonlight) }
 .flag text { fill: var(--night); font-size: 12px; font-weight: 600; text-anchor: middle }
+
+@media (width < 700px) {
+  .flag { translate: 64px 57px }
+}

@@ -2,4 +2,4 @@
 h2 { font-family: var(--font-heading); font-size: 1.5rem; font-weight: 500 }
 ol { display: grid; gap: 8px; padding-left: 1.3em }
 b { color: #8fe388 }
-p { color: var(--mist) }
+p { margin-bottom: 12px; color: var(--mist) }

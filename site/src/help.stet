@@ -66,7 +66,7 @@ pub view Help() {
         </li>
       </ol>
       <p>
-        "Nothing in a tune is random, so one stone can change all that follows it. A lone frog whose jump grows 1, 2, 3… plays the start of Recamán’s sequence."
+        "Nothing in a tune is random, so one stone can change all that follows it. The idea comes from Recamán’s sequence, whose opening is among the ponds."
       </p>
       <shortcuts.Sheet commands={commands}/>
       <footer>

@@ -1,4 +1,3 @@
-.wake { fill: none; stroke: var(--frog); stroke-width: 3; stroke-linecap: round }
 .body { transform-origin: 0 -14px }
 
 /* When the tune starts over, the frogs fade away and are back at home. */

@@ -2,18 +2,13 @@
 import ./geometry
 import ./playhead
 import ./sprites { FrogSprite }
-import ./studio
-
-// A frog sits for this share of a beat before it takes off.
-const crouch = 0.2
 
 pub view Leaper(frog: Size) {
   live last = playhead.pond.moves[frog]
-  live next = studio.tune[playhead.next_beat].moves[frog]
-  live flight = max(playhead.phase - crouch, 0.0) / (1.0 - crouch)
-  live is_jumping = @flight > 0.0 and @next.from != @next.to
+  live next = playhead.next_pond.moves[frog]
+  live is_jumping = playhead.flight > 0.0 and @next.from != @next.to
   live place = if @is_jumping {
-    geometry.along(@next, @flight)
+    geometry.along(@next, playhead.flight)
   } else {
     geometry.pad_center(@last.to)
   }
@@ -23,12 +18,11 @@ pub view Leaper(frog: Size) {
       <g class="upright"><ellipse class="ripple" rx="19" ry="13"/></g>
     </g>
   }
-  if @is_jumping { <path class="wake" d={geometry.arc(@next, @flight)}/> }
   <g
     class="frog"
     class.backflip={@is_jumping and @next.choice is :backward}
     class.leaving={playhead.next_beat == 0}
-    style.--flight={@flight}
+    style.--flight={playhead.flight}
     transform="translate({@place.text()})"
   >
     <g class="upright">

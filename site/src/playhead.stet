@@ -6,6 +6,9 @@ import ./studio
 // Notes go to the speaker this long before they're due, so that a late timer doesn't delay them.
 const notice = 60ms
 
+// A frog sits for this share of a beat before it takes off.
+const crouch = 0.2
+
 var position: Size = 0
 var landed_at = Clock.monotonic()
 
@@ -16,7 +19,11 @@ pub var phase = 0.0
 pub live beat: Size = min(@position, studio.tune.size - 1)
 pub live next_beat: Size = (@beat + 1) % studio.tune.size
 pub live pond = studio.tune[@beat]
+pub live next_pond = studio.tune[@next_beat]
 pub live is_playing = keep_time.running
+
+// How far through their jumps the frogs are, from 0 to 1.
+pub live flight = max(@phase - crouch, 0.0) / (1.0 - crouch)
 
 live beat_length = 1m / studio.score.tempo
 

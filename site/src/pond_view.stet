@@ -4,6 +4,7 @@ import ./ghost { Ghost }
 import ./leaper { Leaper }
 import ./playhead
 import ./pond { Pad, pad_count }
+import ./scenery { Scenery }
 import ./sprites { LeafSprite, LotusSprite, StoneSprite }
 import ./stones
 import ./studio
@@ -14,11 +15,12 @@ pub view PondView() {
   <div class="pond" class.previewing={stones.outlook is not none}>
     <div class="water">
       <svg viewBox="0 0 {geometry.width} {geometry.height}" aria-hidden="true">
+        <Scenery/>
         <text class="direction" x="24" y="30">"← backward, over the top"</text>
         <text
           class="direction"
-          x={geometry.width - 24.0}
-          y={geometry.height - 18.0}
+          x={geometry.width - 110.0}
+          y={geometry.height - 14.0}
           text-anchor="end"
         >
           "forward, underneath →"
@@ -45,8 +47,11 @@ view Arcs(frog: Size) {
     <path
       class="recent"
       d={geometry.arc(studio.tune[playhead.beat - age].moves[frog])}
-      opacity={1.0 - F64(age) / F64(bright_beats)}
+      stroke-opacity={1.0 - F64(age) / F64(bright_beats)}
     />
+  }
+  if playhead.flight > 0.0 {
+    <path class="wake" d={geometry.arc(playhead.next_pond.moves[frog], playhead.flight)}/>
   }
 }
 
@@ -70,7 +75,7 @@ view LilyPad(pad: Pad) {
         </text>
       }
       if studio.score.resident(pad) is some(character) {
-        <g class="home {character.name}" transform="translate(0 21)"><LotusSprite/></g>
+        <g class="home {character.name}"><LotusSprite/></g>
       }
     </g>
   </g>

@@ -11,3 +11,8 @@
   .mouse-only { display: none }
   .touch-only { display: inline }
 }
+
+@media (width < 700px) {
+  .pad-buttons { inset-block: 0 }
+  .caption { min-height: 2.6em; font-size: 0.85rem; text-align: center }
+}

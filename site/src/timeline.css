@@ -5,10 +5,10 @@ path, line { fill: none; stroke-linecap: round; stroke-linejoin: round; vector-e
 
 .bar { stroke: var(--edge) }
 .playhead { stroke: var(--moonlight); stroke-width: 1.5 }
-.melody { stroke: var(--frog); opacity: 0.28 }
-.notes { stroke: var(--frog); stroke-width: var(--dot, 6px); opacity: 0.45 }
-.heard, .other { opacity: 1 }
-.veil { fill: #1b3f46; opacity: 0.78 }
+.melody { stroke: var(--frog); stroke-opacity: 0.3 }
+.notes { stroke: var(--frog); stroke-width: var(--dot, 6px); stroke-opacity: 0.5 }
+.heard, .other { stroke-opacity: 1 }
+.veil { fill: #1b3f46; fill-opacity: 0.82 }
 .fork { stroke: var(--moonlight); stroke-width: 1.5; stroke-dasharray: 2 4 }
 
 /* The thumb is as wide as the two margins, so that its middle is always over its beat. */
