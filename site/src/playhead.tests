@@ -86,3 +86,11 @@ test "going back to the start while playing sounds the opening again" {
   wait(310ms)
   expect heard() == ["1397+349", "1175", "1397+349", "1175"]
 }
+
+test "the page stands up to random use" {
+  set_time_limit(120s)
+  tab = open_tab("/")
+  tab.set_frame_rate(4)
+  tab.click("Play")
+  tab.run_random_steps(120)
+}
