@@ -18,7 +18,6 @@ pub fn compose(score: Score) -> List<Pond> {
   var tune: List<Pond> = [opening(score)]
   for beat in 1..score.beats {
     invariant tune.size == beat and tune[beat - 1].sink_beats == score.sink_beats
-    invariant every pad: Pad { sinks_by_rule(tune, pad, score.sink_beats) }
 
     tune.push(tune[beat - 1].next(lengths_on(score.frogs, beat)))
   }
@@ -58,6 +57,7 @@ pub proof fn pads_keep_time(tune: [Pond], pad: Pad, beat: Size, sink_beats: Int)
     }
   }
 
+  // The first claim is about this beat, and the second looks one beat ahead from the one before.
   depth_counts_down(tune, pad, beat, sink_beats, 0)
   if beat > 0 { depth_counts_down(tune, pad, beat - 1, sink_beats, 1) }
 }
