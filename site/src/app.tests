@@ -39,6 +39,15 @@ test "the arcs are each frog's jumps so far" {
   expect tab.attribute(css(".fern .played"), "d")
     == "M840.0 190.0A20.0 23.5 0 0 0 800.0 190.0M800.0 190.0A60.0 61.0 0 0 0 680.0 190.0"
   expect tab.attribute(css(".coral .played"), "d") == "M440.0 190.0A100.0 88.5 0 0 0 240.0 190.0"
+  expect tab.attribute(css(".fern .recent[stroke-opacity='1']"), "d")
+    == "M800.0 190.0A60.0 61.0 0 0 0 680.0 190.0"
+}
+
+test "by the last beat, each frog has inked in all of its own faint arcs" {
+  tab = open_tab("/")
+  planned = ["fern", "coral"].map(name => tab.attribute(css(".{name} .planned"), "d"))
+  tab.type("Beat", "64")
+  expect planned == ["fern", "coral"].map(name => tab.attribute(css(".{name} .played"), "d"))
 }
 
 test "on a phone the pond stands on end, and each pad's button is over its pad" {

@@ -43,6 +43,24 @@ test "a pause in midair puts the frog back on its pad, and playing goes on from 
   expect heard() == ["1397+349", "1175", "784+175"]
 }
 
+test "between beats, an arc follows the frog and the timeline's playhead glides" {
+  tab = open_tab("/")
+  tab.click("Play")
+  wait(480ms)
+  place = (tab.attribute(css(".fern .frog"), "transform") else "")
+    .replace("translate(", "")
+    .replace(")", "")
+  expect tab.attribute(css(".fern .wake"), "d") == "M800.0 190.0A60.0 61.0 0 0 0 {place}"
+  expect 1.5 < ((tab.attribute(css(".playhead"), "x1") else "").to_float() else 0.0) < 1.65
+}
+
+test "each frog plays in the voice that's chosen for it" {
+  tab = open_tab("/")
+  tab.type("Coral’s voice", "Croak")
+  tab.click("Play")
+  expect Speaker.play.calls[0].args.notes.map(note => note.voice) == [:marimba, :croak]
+}
+
 test "pressing Play again and again leaves only one clock running" {
   tab = open_tab("/")
   for _ in 0..3 {

@@ -13,6 +13,7 @@ test "a hover tells and draws where a stone would first change the music, and a 
   expect tab.texts(css(".flag")) == ["beat 4"]
   expect tab.attribute(css(".lost"), "d") == "M680.0 190.0A100.0 88.5 0 0 0 480.0 190.0"
   expect tab.attribute(css(".gained"), "d") == "M680.0 190.0A100.0 88.5 0 0 0 880.0 190.0"
+  expect tab.attribute(css("g:has(> g > .ring)"), "transform") == "translate(880.0 190.0)"
   expect tab.count(css(".pad .stone-sprite")) == 0
 
   tab.click("Stone on G4")
