@@ -1,5 +1,7 @@
 import test_tabs { BrowserTab, css, open_tab, role }
 import ./app { pad_of }
+import ./link
+import ./tune { pond_of }
 
 with test_tabs
 
@@ -59,4 +61,15 @@ test "frogs come and go, between one and four of them" {
   for name in ["Fern", "Sunny", "Coral"] { tab.click("Send {name} away") }
   expect tab.texts(css(".band h2")) == ["Iris"] and tab.count(css(".iris .frog")) == 1
   expect tab.is_disabled("Send Iris away") and tab.is_visible("Invite Fern into the pond")
+}
+
+test "the rows say whose turn it was, and it comes to the frog who lost last time" {
+  tab = open_tab("/#" + link.fragment_of(pond_of(2, [("C6", 5), ("C5", 5), ("D3", 4)])))
+  tab.type("Beat", "6")
+  expect story(tab, "sunny").contains("it was Coral’s turn to have E4")
+  tab.type("Beat", "10")
+  expect story(tab, "sunny") == "Forward 4 to E4, as Fern was on D3."
+  expect story(tab, "coral")
+    == "Rests, as there’s no pad that far back and it was Sunny’s turn to have E4."
+  expect pad_of(tab, "sunny") == 9.0
 }

@@ -1,5 +1,7 @@
 import test_tabs { BrowserTab, css, open_blank_tab, open_tab, wait }
 import ./app { pad_of }
+import ./link
+import ./tune { pond_of }
 
 with test_tabs
 
@@ -72,4 +74,13 @@ test "a stone can be dropped while the music plays" {
   tab.click("Stone on G4")
   wait(520ms)
   expect tab.is_visible("Beat 4 of 64") and pad_of(tab, "fern") == 21.0
+}
+
+test "a preview knows whose turn it is" {
+  tab = open_tab("/#" + link.fragment_of(pond_of(1, [("C4", 5), ("D4", 6), ("F4", 1)])))
+  tab.type("Beat", "4")
+  expect tab.texts(css(".story"))[..2]
+    == ["Forward 5 to A4, as it was Coral’s turn to have E3.", "Back 6 to E3."]
+  tab.hover("Stone on A4")
+  expect caption(tab) == "A stone on A4 would first change beat 4: Fern would rest."
 }

@@ -1,5 +1,6 @@
 import ./frog { Character, Growth, Jump, Pace, Rounds }
-import ./pond { SinkBeats }
+import ./pond { SinkBeats, pad_count }
+import ./scale { Scale }
 
 fn pads_of(tune: [Pond], frog: Size) -> List<Int> { tune.map(pond => pond.moves[frog].to) }
 
@@ -101,4 +102,82 @@ test "a tune agrees with a plain model" (
 ) {
   score = score_of(sketches, stones, sink)
   expect compose(score).map(pond => pond.moves.map(move => Int(move.to))) == model(score)
+}
+
+// A pond in C major, with one jump for each frog, whose homes are given as notes.
+pub fn pond_of(sink_beats: SinkBeats, players: [(Str, Jump)]) -> Score {
+  pads = List.filled_by(pad_count, pad => Pad(pad))
+  var frogs = List<Frog>()
+  for at, (note, jump) in players {
+    home = pads.first_where(pad => Scale.major.note_name(pad) == note) else panic("no such note")
+    frogs.push(Frog { character: Character.all[at], voice: :harp, home, jumps: [jump] })
+  }
+
+  Score(frogs, sink_beats: sink_beats, scale: :major)
+}
+
+// Who took which pad from whom. Beats are counted from 1 here, as they are on the page.
+fn contests(score: Score, beat: Int) -> List<Text> {
+  moves = compose(score)[beat - 1].moves
+  names = score.frogs.map(frog => frog.character.label)
+  var found = List<Text>()
+  for winner, won in moves {
+    for loser, move in moves {
+      if move.lost_to(winner) {
+        found.push("{names[winner]} takes {score.scale.note_name(won.to)} from {names[loser]}")
+      }
+    }
+  }
+
+  found
+}
+
+fn notes_on(score: Score, beat: Int) -> List<Text> {
+  compose(score)[beat - 1].moves.map(move => score.scale.note_name(move.to))
+}
+
+test "two frogs win by turns, though one of them also competes with a third" {
+  score = pond_of(2, [("C6", 5), ("C5", 5), ("D3", 4)])
+  for (beat, winner) in [(6, 1), (10, 2), (12, 1), (16, 2)] {
+    expect notes_on(score, beat)[winner] == "E4"
+  }
+
+  var winners = List<Text>()
+  for pond in compose(score) {
+    if pond.moves[2].lost_to(1) { winners.push("Coral") }
+    if pond.moves[1].lost_to(2) { winners.push("Sunny") }
+  }
+
+  expect winners == List.filled_by(20, at => Text(if at % 2 == 0 { "Coral" } else { "Sunny" }))
+}
+
+test "a win over a third frog doesn't cost a frog the turn that it's owed" {
+  score = pond_of(1, [("C4", 5), ("D4", 6), ("F4", 1)])
+  expect contests(score, 2) == ["Fern takes E3 from Coral"]
+  expect contests(score, 3) == ["Coral takes D4 from Sunny"]
+  expect contests(score, 4) == ["Coral takes E3 from Fern"]
+}
+
+test "of three frogs who want a pad, the two who beat one of the others stand aside" {
+  score = pond_of(1, [("F3", 1), ("C3", 6), ("G3", 2)])
+  expect contests(score, 2) == ["Fern takes E3 from Sunny", "Coral takes B3 from Sunny"]
+  expect contests(score, 4).has("Sunny takes E3 from Fern")
+  expect contests(score, 5) == ["Fern takes C3 from Coral", "Fern takes C3 from Sunny"]
+  expect notes_on(score, 5) == ["C3", "A4", "G3"]
+}
+
+test "three frogs who keep meeting at a pad have it in rotation" {
+  score = pond_of(1, [("G3", 3), ("C3", 1), ("F3", 2)])
+  for (beat, winner) in [(2, 0), (4, 1), (6, 2), (8, 0)] {
+    expect notes_on(score, beat)[winner] == "D3"
+    expect compose(score)[beat - 1].moves.count(move => move.lost_to(winner)) == 2
+  }
+}
+
+test "the queue decides when every frog who wants a pad would have to stand aside" {
+  score = pond_of(2, [("D4", 6), ("C4", 5), ("F4", 2)])
+  expect contests(score, 2) == ["Fern takes E3 from Coral", "Coral takes A4 from Sunny"]
+  expect contests(score, 3) == ["Sunny takes D4 from Fern"]
+  expect contests(score, 6) == ["Coral takes E3 from Fern", "Coral takes E3 from Sunny"]
+  expect notes_on(score, 6) == ["C5", "E3", "B3"]
 }
