@@ -245,13 +245,16 @@ spec fn Pond.landing(self, turn: Int, length: Int, moves: [Move]) -> Int {
   from
 }
 
-// The winner took an open pad that the loser would rather have had than the one where it ended up.
-spec fn Pond.loses_pad(self, loser: Int, winner: Int, lengths: [Size], moves: [Move]) -> Bool {
-  (move, prize) = (moves[loser], moves[winner].to)
-  loser != winner
-    and @is_open(prize)
-    and (prize == move.from - lengths[loser]
-      or (prize == move.from + lengths[loser] and move.to == move.from))
+// A frog wants an open pad that's behind it, and one that's ahead only if it can't go backward.
+pub spec fn Pond.wants(self, frog: Int, pad: Int, lengths: [Size], moves: [Move]) -> Bool {
+  (from, length) = (@moves[frog].to, lengths[frog])
+  @is_open(pad)
+    and (pad == from - length or (pad == from + length and moves[frog].to != from - length))
+}
+
+// Two frogs compete when one takes a pad that the other wanted.
+pub spec fn Pond.loses_pad(self, loser: Int, winner: Int, lengths: [Size], moves: [Move]) -> Bool {
+  loser != winner and @wants(loser, moves[winner].to, lengths, moves)
 }
 
 spec fn Pond.is_ahead(self, frog: Int, other: Int) -> Bool {

@@ -76,3 +76,38 @@ proof fn depth_counts_down(tune: [Pond], pad: Pad, beat: Int, sink_beats: Int, a
     depth_counts_down(tune, pad, beat - 1, sink_beats, ahead + 1)
   }
 }
+
+// A frog who lost when two last competed doesn't lose to the same frog again, unless each of those
+// who want the pad would have to stand aside for another.
+pub proof fn frogs_take_turns(score: Score, beat: Size, winner: Size, loser: Size) {
+  require 0 < beat < score.beats and winner < score.frogs.size and loser < score.frogs.size
+
+  spec prize = compose(score)[beat].moves[winner].to
+
+  claim if wins(score, beat, winner, loser) and won_last(score, beat - 1, winner, loser) {
+    every frog in 0..score.frogs.size {
+      if wants(score, beat, frog, prize) {
+        any other in 0..score.frogs.size {
+          wants(score, beat, other, prize) and won_last(score, beat - 1, frog, other)
+        }
+      }
+    }
+  }
+}
+
+spec fn wants(score: Score, beat: Size, frog: Int, pad: Int) -> Bool {
+  tune = compose(score)
+  tune[beat - 1].wants(frog, pad, lengths_on(score.frogs, beat), tune[beat].moves)
+}
+
+spec fn wins(score: Score, beat: Size, winner: Int, loser: Int) -> Bool {
+  tune = compose(score)
+  tune[beat - 1].loses_pad(loser, winner, lengths_on(score.frogs, beat), tune[beat].moves)
+}
+
+// The frog won when these two last competed, on this beat or before it.
+spec fn won_last(score: Score, beat: Size, frog: Int, other: Int) -> Bool {
+  if beat == 0 { return false }
+  wins(score, beat, frog, other)
+    or (not wins(score, beat, other, frog) and won_last(score, beat - 1, frog, other))
+}

@@ -1,5 +1,7 @@
+import random
 import ./frog { Character, Growth, Jump, Pace, Rounds }
 import ./pond { SinkBeats, pad_count }
+import ./presets { Preset }
 import ./scale { Scale }
 
 fn pads_of(tune: [Pond], frog: Size) -> List<Int> { tune.map(pond => pond.moves[frog].to) }
@@ -61,29 +63,43 @@ fn model_lengths(frog: Frog, beats: Int) -> List<Int> {
   lengths
 }
 
-// A plain version of the brief. It keeps the beat of each pad's latest landing, and gives every
-// frog's pad on every beat.
-fn model(score: Score) -> List<List<Int>> {
+// The first frog in the queue who needn't stand aside, or else the first of them all.
+fn model_winner(rivals: [Int], last_wins: Set<(Int, Int)>) -> Int {
+  left = rivals.filter(frog => rivals.all(other => not last_wins.has((frog, other))))
+  left.first() else rivals[0]
+}
+
+// A plain version of the rules, which gives every frog's pad on every beat. It keeps the beat of
+// each pad's latest landing. The lowest pad that anyone wants is settled first, since a frog who's
+// refused one can only want a higher one. With `is_fair` off, the queue alone decides.
+fn model(score: Score, is_fair: Bool = true) -> List<List<Int>> {
   lengths = score.frogs.map(frog => model_lengths(frog, score.beats))
   var seats = score.frogs.map(frog => Int(frog.home))
   var landed = Map.of(seats, pad => (pad, 0))
   var queue = List.filled_by(seats.size, frog => Int(frog))
+  var last_wins = Set<(Int, Int)>()
   var history: List<List<Int>> = [seats]
   for beat in 1..score.beats {
-    var taken = Map<Int, Int>(), winners = Set<Int>()
-    for frog in queue {
-      for pad in [seats[frog] - lengths[frog][beat], seats[frog] + lengths[frog][beat]] {
-        if pad < 0 or pad > 28 or score.stones.has(pad) or history[beat - 1].has(pad) { continue }
-        if taken.get(pad) is some(winner) {
-          winners.add(winner)
-          continue
-        }
+    var wishes = List<List<Int>>()
+    for frog, seat in seats {
+      wishes.push([seat - lengths[frog][beat], seat + lengths[frog][beat]].filter(pad => {
+        is_sunk = landed.get(pad) is some(when) and beat < when + score.sink_beats
+        0 <= pad <= 28 and not (is_sunk or score.stones.has(pad) or seats.has(pad))
+      }))
+    }
 
-        if landed.get(pad) is some(when) and beat < when + score.sink_beats { continue }
-        seats[frog] = pad
-        taken[pad] = frog
-        landed[pad] = beat
-        break
+    var winners = Set<Int>()
+    while wishes.filter_map(pads => pads.first()).min() is some(pad) {
+      rivals = queue.filter(frog => wishes[frog].first() == pad)
+      winner = if is_fair { model_winner(rivals, last_wins) } else { rivals[0] }
+      seats[winner] = pad
+      landed[pad] = beat
+      wishes[winner].clear()
+      for loser in rivals.filter(frog => frog != winner) {
+        _ = wishes[loser].remove(0)
+        winners.add(winner)
+        last_wins.add((winner, loser))
+        _ = last_wins.swap_remove((loser, winner))
       }
     }
 
@@ -95,13 +111,40 @@ fn model(score: Score) -> List<List<Int>> {
   history
 }
 
+fn seats_in(score: Score) -> List<List<Int>> {
+  compose(score).map(pond => pond.moves.map(move => Int(move.to)))
+}
+
 test "a tune agrees with a plain model" (
   sketches: List<Sketch>,
   stones: List<Pad>,
   sink: SinkBeats,
 ) {
   score = score_of(sketches, stones, sink)
-  expect compose(score).map(pond => pond.moves.map(move => Int(move.to))) == model(score)
+  expect seats_in(score) == model(score)
+}
+
+// Three or four frogs who keep to a few pads, so that each competes with several others.
+fn crowd(seed: Int) -> Score {
+  var rng = random.new(seed)
+  homes = rng.sample(List.filled_by(12, pad => Pad(pad)), 3 + rng.below(2))
+  var frogs = List<Frog>()
+  for at, home in homes {
+    jumps = List.filled_by(1 + rng.below(2), _ => Jump(1 + rng.below(6)))
+    frogs.push(Frog { character: Character.all[at], voice: :harp, home, jumps })
+  }
+
+  Score(frogs, sink_beats: 1 + rng.below(3))
+}
+
+test "a crowded tune agrees with the model" (seed: Int) {
+  score = crowd(seed)
+  expect seats_in(score) == model(score)
+}
+
+test "the queue alone gives every ready-made pond its tune" {
+  score = each(Preset.all).score()
+  expect seats_in(score) == model(score, is_fair: false)
 }
 
 // A pond in C major, with one jump for each frog, whose homes are given as notes.
