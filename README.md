@@ -23,13 +23,20 @@ It's written in Stet, whose pages are experimental. It has been tried only in Ch
 2. A pad resurfaces after exactly its set beats. With a setting of 4, a pad that's landed on at beat 10 can be landed on again at beat 14.
 3. Frogs who compete for a pad take turns having priority.
 
+Taking turns works as follows.
+
+- A frog wants its backward pad, and wants its forward pad only if it can't have the backward one.
+- Two frogs compete when one takes a pad that the other wanted and could otherwise have had. Two who both lose to a third haven't competed with each other.
+- Among the frogs who want a pad, a frog stands aside if it beat any of the others when those two last competed, at whatever pad, and whatever either has won or lost against other frogs since.
+- If that leaves more than one, a queue decides among those who are left. It starts in the order of the frogs' rows, and a frog goes to the back when it wins a pad that another wanted. If several win on one beat, they go to the back in reverse order.
+- **There's one limit.** Three or four frogs can want one pad when every one of them would have to stand aside. No choice is fair to all then, so the queue decides among them all. Only then can a frog lose to the same frog twice running.
+
 Where the brief is silent, the page decides as follows.
 
 - A pad isn't free if it's sunk, has a stone, had a frog on it when the beat began, or has been taken on that beat by a frog with priority.
 - A pad sinks when a frog lands, and resting on it doesn't keep it down. On beat 1, each frog lands on its home pad, which can't take a stone.
-- Priority is a queue, which starts in the order of the frogs' rows. A frog goes to the back when it wins a pad that another wanted. So two frogs alternate, however seldom they meet.
 - A rest uses up its jump. A jump of 0 is a pause, and doesn't grow.
-- A tune has 16 to 128 beats, and then starts over with every pad afloat.
+- A tune has 16 to 128 beats, and then starts over with every pad afloat, and as if no frogs had competed yet.
 - A change applies to the whole tune, from beat 1, and the playhead stays where it is. So a preview may name a beat that has already been played.
 - A pond that's opened from a link replaces the saved one only once it's changed.
 
@@ -39,7 +46,8 @@ Where the brief is silent, the page decides as follows.
 
 - On every beat, each frog ends up where rule 1 says, for the length of jump that it's given. No two frogs ever share a pad, and none is ever on a stone.
 - A pad is under water for exactly its set beats after a landing, and no frog lands on it again any sooner.
-- A frog who loses a pad to another has priority over that one on the next beat, and nobody gets ahead of a frog until that frog has won a pad.
+- Over a whole tune, a frog who lost when two last competed doesn't lose to the same frog again, unless every frog who wants that pad would have to stand aside.
+- Each contested pad goes to the first frog in the queue who needn't stand aside, or to the first of them all if they all must. In the queue, a frog who wins a pad falls behind all who were behind it, and nobody gets ahead of any other frog.
 - The tune that a preview shows sounds the same as the present one up to the beat that it names, and differs on that beat. If it names none, the two sound the same throughout.
 - No change to a score puts a stone on a home, or gives two frogs one home.
 

@@ -62,7 +62,7 @@ pub view Help() {
         </li>
         <li>
           <b>"Frogs take turns. "</b>
-          "When two want one pad, the one who has gone longer without winning a pad gets it."
+          "When several want one pad, a frog stands aside if it beat any of the others when those two last competed. If that leaves more than one, or would leave nobody, a queue decides. The queue starts in the order of the rows, and a frog who beats another goes to the back. When the tune starts over, so do the turns."
         </li>
       </ol>
       <p>

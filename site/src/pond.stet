@@ -48,10 +48,13 @@ pub type Pond {
   pub readonly moves: List<Move>,
   // For each pad, how many more beats it stays under water.
   pub readonly depths: List<Size>,
-  // The frogs in order of priority.
+  // `last_wins[a][b]` is whether frog a beat frog b when those two last competed.
+  pub readonly last_wins: List<List<Bool>>,
+  // The frogs in order of priority, for when their last meetings don't decide who gets a pad.
   pub readonly queue: List<Size>,
 }
   claim @depths.size == pad_count
+  claim @last_wins.size == @moves.size and every row in @last_wins { row.size == @moves.size }
   // Every frog has exactly one place in the queue.
   claim @queue.size == @moves.size and every frog in @queue { frog < @moves.size }
   claim every frog in 0..@moves.size { @queue.has(frog) }
@@ -77,9 +80,14 @@ pub fn Pond.new(homes: [Pad], stones: [Pad], sink_beats: SinkBeats) -> Pond {
     sink_beats,
     moves: homes.map(home => Move.staying(home, :start)),
     depths: List.filled_by(pad_count, pad => if homes.has(pad) { sink_beats } else { 0 }),
+    last_wins: homes.map(_ => homes.map(_ => false)),
     queue: List.filled_by(homes.size, frog => frog),
   }
 }
+
+pub fn Pond.seats(self) -> List<Pad> { @moves.map(move => move.to) }
+
+pub spec fn Pond.lengths(self) -> List<Size> { @moves.map(move => move.length) }
 
 pub fn Pond.has_landing(self, pad: Pad) -> Bool {
   @moves.any(move => move.lands() and move.to == pad)
@@ -89,12 +97,13 @@ pub fn Pond.has_landing(self, pad: Pad) -> Bool {
 pub fn Pond.next(self, lengths: [Size]) -> Pond {
   proved require lengths.size == @moves.size
   claim result.stones == @stones and result.sink_beats == @sink_beats
-  claim result.moves.size == @moves.size
+  claim result.moves.size == @moves.size and result.lengths() == lengths
+
+  spec outcome = result.seats()
 
   // Each frog goes backward if that pad is free, or else forward if that one is, or else stays.
-  claim every turn, frog in @queue {
-    result.moves[frog].from == @moves[frog].to
-      and result.moves[frog].to == @landing(turn, lengths[frog], result.moves)
+  claim every frog, move in result.moves {
+    move.from == @moves[frog].to and move.to == @landing(frog, lengths[frog], outcome)
   }
 
   claim every move in result.moves { move.lands() == (move.to != move.from) }
@@ -110,89 +119,131 @@ pub fn Pond.next(self, lengths: [Size]) -> Pond {
       == if result.has_landing(pad) { @sink_beats } else { max(@depths[pad] - 1, 0) }
   }
 
-  // A frog who loses a pad to another has priority over that one afterward.
-  claim every loser in 0..@moves.size {
-    every winner in 0..@moves.size {
-      if @loses_pad(loser, winner, lengths, result.moves) { result.is_ahead(loser, winner) }
-    }
-  }
+  claim @honors_priority(lengths, outcome)
+  claim @records_wins(lengths, outcome, result.last_wins)
 
-  // And nobody gets ahead of a frog until it has won a pad.
+  // In the queue, a frog who wins a pad falls behind all who were behind it, and no other frog
+  // does.
   claim every frog in 0..@moves.size {
     every other in 0..@moves.size {
-      if @is_ahead(frog, other) and not result.is_ahead(frog, other) {
-        any loser in 0..@moves.size { @loses_pad(loser, frog, lengths, result.moves) }
+      if @is_ahead(frog, other) {
+        result.is_ahead(other, frog)
+          == any loser in 0..@moves.size { @loses_pad(loser, frog, lengths, outcome) }
       }
     }
   }
 
-  moves = @leap(lengths)
+  seats = @seats_after(lengths)
+  moves = List.filled_by(seats.size, frog => @move_of(frog, lengths, seats))
+  prove moves.map(move => move.to) == seats
   prove every loser in 0..@moves.size {
     every winner in 0..@moves.size {
-      moves[loser].lost_to(winner) == @loses_pad(loser, winner, lengths, moves)
+      moves[loser].lost_to(winner) == @loses_pad(loser, winner, lengths, seats)
     }
   }
 
-  Pond { ..self, moves, depths: @depths_after(moves), queue: @queue_after(moves) }
+  Pond {
+    ..self,
+    moves,
+    depths: @depths_after(moves),
+    last_wins: @last_wins_after(moves),
+    queue: @queue_after(moves),
+  }
 }
 
-// The frogs choose in order of priority, so each sees the pads that those before it have taken.
-fn Pond.leap(self, lengths: [Size]) -> List<Move> {
+// Where each frog ends up. The pads are given out from the lowest up, so that a frog knows whether
+// it has its backward pad by the time that its forward one comes up.
+fn Pond.seats_after(self, lengths: [Size]) -> List<Pad> {
   proved require lengths.size == @moves.size
-  claim result.size == @moves.size
-  claim every turn in 0..@queue.size { @has_moved(turn, lengths, result) }
+  claim @is_settled(pad_count, lengths, result)
 
-  var moves = @moves.map(move => Move.staying(move.to, :wait))
-  for turn, frog in @queue {
-    invariant moves.size == @moves.size
-    invariant every a in 0..moves.size {
-      every b in 0..a { moves[a].to != moves[b].to }
+  var seats = @seats()
+  for pad in 0..pad_count {
+    invariant @is_settled(pad, lengths, seats)
+
+    if @obstacle_at(pad) is not none { continue }
+    rivals = @queue.filter(frog => {
+      from = @moves[frog].to
+      seats[frog] == from and (pad - from).abs() == lengths[frog]
+    })
+
+    prove every frog in 0..seats.size { rivals.has(frog) == @wants(frog, pad, lengths, seats) }
+    winner = @winner_among(rivals) else continue
+    spec before = seats
+    seats[winner] = pad
+
+    // Giving out a pad changes nothing about who wanted it, or any pad below it.
+    prove every frog in 0..seats.size {
+      every lower in 0..=pad {
+        @wants(frog, lower, lengths, seats) == @wants(frog, lower, lengths, before)
+      }
     }
 
-    invariant every done in 0..turn { @has_moved(done, lengths, moves) }
-    invariant every later in turn..@queue.size {
-      moves[@queue[later]].to == @moves[@queue[later]].to
+    prove every frog in 0..seats.size {
+      every lower in 0..=pad {
+        @stands_aside(frog, lower, lengths, seats) == @stands_aside(frog, lower, lengths, before)
+      }
     }
 
-    spec before = moves
-    moves[frog] = @choose(@moves[frog].to, lengths[frog], moves)
-
-    // A move changes nothing about those that were made before it.
-    prove every done in 0..turn { moves[@queue[done]] == before[@queue[done]] }
-    prove every done in 0..=turn {
-      every pad: Int { @is_free(pad, done, moves) == @is_free(pad, done, before) }
+    prove every frog in rivals {
+      @stands_aside(frog, pad, lengths, seats) == rivals.any(other => @last_wins[frog][other])
     }
 
-    prove every done in 0..turn { @has_moved(done, lengths, moves) }
-    prove every pad: Int {
-      @is_free(pad, turn, before) == (@is_open(pad) and every move in before { move.to != pad })
+    prove every a in 0..rivals.size {
+      every b in 0..a { @is_ahead(rivals[b], rivals[a]) }
     }
 
-    prove moves[frog].to == @landing(turn, lengths[frog], moves)
-    prove @has_moved(turn, lengths, moves)
+    prove every frog in rivals {
+      frog == winner or @has_priority(winner, frog, lengths, seats)
+    }
+
+    prove every frog in 0..seats.size {
+      every other in 0..seats.size {
+        if @loses_pad(other, frog, lengths, seats) { @has_priority(frog, other, lengths, seats) }
+      }
+    }
   }
 
-  moves
+  seats
 }
 
-fn Pond.choose(self, from: Pad, length: Size, moves: [Move]) -> Move {
+// The rivals are in the queue's order. One stands aside if it beat any of the others when they last
+// competed, unless that goes for them all.
+fn Pond.winner_among(self, rivals: [Size]) -> Size? {
+  rivals.min_by(frog => rivals.any(other => @last_wins[frog][other]))
+}
+
+fn Pond.move_of(self, frog: Size, lengths: [Size], seats: [Pad]) -> Move {
+  (from, to, length) = (@moves[frog].to, seats[frog], lengths[frog])
   if length == 0 { return Move.staying(from, :wait) }
-  behind = @obstacle_at(from - length, moves)
-    else return Move { from, to: from - length, length, choice: :backward }
-  ahead = @obstacle_at(from + length, moves)
-    else return Move { from, to: from + length, length, choice: :forward(behind) }
-  Move { from, to: from, length, choice: :rest(behind, ahead) }
+  if to < from { return Move { from, to, length, choice: :backward } }
+  behind = @why_not(from - length, seats)
+  if to > from { return Move { from, to, length, choice: :forward(behind) } }
+  Move { from, to, length, choice: :rest(behind, @why_not(from + length, seats)) }
 }
 
-// What would stop a landing on the coming beat, given the moves that have been made on it so far.
-fn Pond.obstacle_at(self, place: Int, moves: [Move]) -> Obstacle? {
+// Why a frog who tried for this place didn't get it.
+fn Pond.why_not(self, place: Int, seats: [Pad]) -> Obstacle {
+  @obstacle_at(place)
+    else :rival(seats.find_where(seat => seat == place) else panic("a free pad went to nobody"))
+}
+
+// What would stop any frog from landing there on the coming beat.
+fn Pond.obstacle_at(self, place: Int) -> Obstacle? {
   pad = Pad.of(place) else return :bank
   if @stones.has(pad) { return :stone }
   if @moves.find_where(move => move.to == pad) is some(frog) { return :sitter(frog) }
 
   // A pad with one beat left surfaces just as the frog comes down.
-  if @depths[pad] > 1 { return :sunk }
-  :rival(try moves.find_where(move => move.to == pad))
+  if @depths[pad] > 1 { :sunk } else { none }
+}
+
+fn Pond.last_wins_after(self, moves: [Move]) -> List<List<Bool>> {
+  List.filled_by(moves.size, frog => {
+    List.filled_by(moves.size, other => {
+      moves[other].lost_to(frog) or (@last_wins[frog][other] and not moves[frog].lost_to(other))
+    })
+  })
 }
 
 fn Pond.depths_after(self, moves: [Move]) -> List<Size> {
@@ -233,43 +284,77 @@ spec fn Pond.is_open(self, pad: Int) -> Bool {
     and every move in @moves { move.to != pad }
 }
 
-// The pad is open, and no frog with an earlier turn has taken it.
-spec fn Pond.is_free(self, pad: Int, turn: Int, moves: [Move]) -> Bool {
-  @is_open(pad) and every earlier in 0..turn { moves[@queue[earlier]].to != pad }
+// The pad is open, and no other frog ends the beat on it.
+spec fn Pond.is_free(self, pad: Int, frog: Int, seats: [Pad]) -> Bool {
+  @is_open(pad) and every other in 0..seats.size { other == frog or seats[other] != pad }
 }
 
-spec fn Pond.landing(self, turn: Int, length: Int, moves: [Move]) -> Int {
-  from = @moves[@queue[turn]].to
-  if @is_free(from - length, turn, moves) { return from - length }
-  if @is_free(from + length, turn, moves) { return from + length }
+spec fn Pond.landing(self, frog: Int, length: Int, seats: [Pad]) -> Int {
+  from = @moves[frog].to
+  if @is_free(from - length, frog, seats) { return from - length }
+  if @is_free(from + length, frog, seats) { return from + length }
   from
 }
 
 // A frog wants an open pad that's behind it, and one that's ahead only if it can't go backward.
-pub spec fn Pond.wants(self, frog: Int, pad: Int, lengths: [Size], moves: [Move]) -> Bool {
+pub spec fn Pond.wants(self, frog: Int, pad: Int, lengths: [Size], seats: [Pad]) -> Bool {
   (from, length) = (@moves[frog].to, lengths[frog])
   @is_open(pad)
-    and (pad == from - length or (pad == from + length and moves[frog].to != from - length))
+    and (pad == from - length or (pad == from + length and seats[frog] != from - length))
 }
 
 // Two frogs compete when one takes a pad that the other wanted.
-pub spec fn Pond.loses_pad(self, loser: Int, winner: Int, lengths: [Size], moves: [Move]) -> Bool {
-  loser != winner and @wants(loser, moves[winner].to, lengths, moves)
+pub spec fn Pond.loses_pad(self, loser: Int, winner: Int, lengths: [Size], seats: [Pad]) -> Bool {
+  loser != winner and @wants(loser, seats[winner], lengths, seats)
 }
 
 spec fn Pond.is_ahead(self, frog: Int, other: Int) -> Bool {
   turn_in(@queue, frog) < turn_in(@queue, other)
 }
 
-// The frog whose turn this is has followed the rule, and knows just which frogs beat it to a pad.
-spec fn Pond.has_moved(self, turn: Int, lengths: [Size], moves: [Move]) -> Bool {
-  frog = @queue[turn]
-  move = moves[frog]
-  move.from == @moves[frog].to
-    and move.to == @landing(turn, lengths[frog], moves)
-    and move.choice is not :start
-    and every other in 0..@queue.size {
-      move.lost_to(@queue[other])
-        == (other < turn and @loses_pad(frog, @queue[other], lengths, moves))
+// The frog beat another who wants this pad, when those two last competed.
+spec fn Pond.stands_aside(self, frog: Int, pad: Int, lengths: [Size], seats: [Pad]) -> Bool {
+  any other in 0..@moves.size {
+    @wants(other, pad, lengths, seats) and @last_wins[frog][other]
+  }
+}
+
+// The frog has a better right than the other to the pad that it took.
+spec fn Pond.has_priority(self, frog: Int, other: Int, lengths: [Size], seats: [Pad]) -> Bool {
+  yields = @stands_aside(frog, seats[frog], lengths, seats)
+  other_yields = @stands_aside(other, seats[frog], lengths, seats)
+  if yields == other_yields { @is_ahead(frog, other) } else { other_yields }
+}
+
+// A frog who stands aside loses to one who needn't, and otherwise the queue decides.
+pub spec fn Pond.honors_priority(self, lengths: [Size], seats: [Pad]) -> Bool {
+  every loser in 0..@moves.size {
+    every winner in 0..@moves.size {
+      if @loses_pad(loser, winner, lengths, seats) { @has_priority(winner, loser, lengths, seats) }
+    }
+  }
+}
+
+// What's known about two frogs changes only when those two compete.
+pub spec fn Pond.records_wins(self, lengths: [Size], seats: [Pad], wins: [List<Bool>]) -> Bool {
+  every frog in 0..@moves.size {
+    every other in 0..@moves.size {
+      wins[frog][other]
+        == (@loses_pad(other, frog, lengths, seats)
+          or (@last_wins[frog][other] and not @loses_pad(frog, other, lengths, seats)))
+    }
+  }
+}
+
+// The pads below `end` have been given out by the rules, and no others have.
+spec fn Pond.is_settled(self, end: Int, lengths: [Size], seats: [Pad]) -> Bool {
+  seats.size == @moves.size
+    and are_distinct(seats)
+    and @honors_priority(lengths, seats)
+    and every frog, seat in seats {
+      (seat == @moves[frog].to or (seat < end and @wants(frog, seat, lengths, seats)))
+        and every pad in 0..end {
+          if @wants(frog, pad, lengths, seats) { seats.has(pad) }
+        }
     }
 }

@@ -14,10 +14,12 @@ pub fn compose(score: Score) -> List<Pond> {
   }
 
   claim every pad: Pad { sinks_by_rule(result, pad, score.sink_beats) }
+  claim competes_by_rule(result, score.frogs.size)
 
   var tune: List<Pond> = [opening(score)]
   for beat in 1..score.beats {
     invariant tune.size == beat and tune[beat - 1].sink_beats == score.sink_beats
+    invariant competes_by_rule(tune, score.frogs.size)
 
     tune.push(tune[beat - 1].next(lengths_on(score.frogs, beat)))
   }
@@ -77,37 +79,72 @@ proof fn depth_counts_down(tune: [Pond], pad: Pad, beat: Int, sink_beats: Int, a
   }
 }
 
-// A frog who lost when two last competed doesn't lose to the same frog again, unless each of those
-// who want the pad would have to stand aside for another.
-pub proof fn frogs_take_turns(score: Score, beat: Size, winner: Size, loser: Size) {
-  require 0 < beat < score.beats and winner < score.frogs.size and loser < score.frogs.size
+// What each single beat does when frogs compete. On the first, none has competed yet.
+spec fn competes_by_rule(tune: [Pond], frog_count: Int) -> Bool {
+  every beat, pond in tune {
+    pond.moves.size == frog_count
+      and if beat == 0 {
+        every row in pond.last_wins { not row.has(true) }
+      } else {
+        tune[beat - 1].honors_priority(pond.lengths(), pond.seats())
+          and tune[beat - 1].records_wins(pond.lengths(), pond.seats(), pond.last_wins)
+      }
+  }
+}
 
-  spec prize = compose(score)[beat].moves[winner].to
+// What that adds up to over a whole tune. A frog who lost when two last competed doesn't lose to
+// the same frog again, unless each of those who want the pad would have to stand aside for another.
+pub proof fn frogs_take_turns(
+  tune: [Pond],
+  frog_count: Int,
+  beat: Size,
+  winner: Size,
+  loser: Size,
+) {
+  require 0 < beat < tune.size and winner < frog_count and loser < frog_count
+  require competes_by_rule(tune, frog_count)
 
-  claim if wins(score, beat, winner, loser) and won_last(score, beat - 1, winner, loser) {
-    every frog in 0..score.frogs.size {
-      if wants(score, beat, frog, prize) {
-        any other in 0..score.frogs.size {
-          wants(score, beat, other, prize) and won_last(score, beat - 1, frog, other)
+  spec prize = tune[beat].moves[winner].to
+
+  claim if wins(tune, beat, winner, loser) and won_last(tune, beat - 1, winner, loser) {
+    every frog in 0..frog_count {
+      if wants(tune, beat, frog, prize) {
+        any other in 0..frog_count {
+          wants(tune, beat, other, prize) and won_last(tune, beat - 1, frog, other)
         }
       }
     }
   }
+
+  pond_remembers(tune, frog_count, beat - 1)
 }
 
-spec fn wants(score: Score, beat: Size, frog: Int, pad: Int) -> Bool {
-  tune = compose(score)
-  tune[beat - 1].wants(frog, pad, lengths_on(score.frogs, beat), tune[beat].moves)
+// A pond's record of last wins is what really happened.
+proof fn pond_remembers(tune: [Pond], frog_count: Int, beat: Int) {
+  require 0 <= beat < tune.size and competes_by_rule(tune, frog_count)
+  claim every frog in 0..frog_count {
+    every other in 0..frog_count {
+      tune[beat].last_wins[frog][other] == won_last(tune, beat, frog, other)
+    }
+  }
+
+  if beat > 0 { pond_remembers(tune, frog_count, beat - 1) }
 }
 
-spec fn wins(score: Score, beat: Size, winner: Int, loser: Int) -> Bool {
-  tune = compose(score)
-  tune[beat - 1].loses_pad(loser, winner, lengths_on(score.frogs, beat), tune[beat].moves)
+spec fn wants(tune: [Pond], beat: Int, frog: Int, pad: Int) -> Bool {
+  tune[beat - 1].wants(frog, pad, tune[beat].lengths(), tune[beat].seats())
+}
+
+spec fn wins(tune: [Pond], beat: Int, winner: Int, loser: Int) -> Bool {
+  tune[beat - 1].loses_pad(loser, winner, tune[beat].lengths(), tune[beat].seats())
 }
 
 // The frog won when these two last competed, on this beat or before it.
-spec fn won_last(score: Score, beat: Size, frog: Int, other: Int) -> Bool {
+spec fn won_last(tune: [Pond], beat: Int, frog: Int, other: Int) -> Bool {
+  require 0 <= beat < tune.size and 0 <= frog and 0 <= other
+  require every pond in tune { frog < pond.moves.size and other < pond.moves.size }
+
   if beat == 0 { return false }
-  wins(score, beat, frog, other)
-    or (not wins(score, beat, other, frog) and won_last(score, beat - 1, frog, other))
+  wins(tune, beat, frog, other)
+    or (not wins(tune, beat, other, frog) and won_last(tune, beat - 1, frog, other))
 }
