@@ -127,8 +127,7 @@ pub fn Pond.next(self, lengths: [Size]) -> Pond {
   claim every frog in 0..@moves.size {
     every other in 0..@moves.size {
       if @is_ahead(frog, other) {
-        result.is_ahead(other, frog)
-          == any loser in 0..@moves.size { @loses_pad(loser, frog, lengths, outcome) }
+        result.is_ahead(other, frog) == @wins_pad(frog, lengths, outcome)
       }
     }
   }
@@ -140,6 +139,10 @@ pub fn Pond.next(self, lengths: [Size]) -> Pond {
     every winner in 0..@moves.size {
       moves[loser].lost_to(winner) == @loses_pad(loser, winner, lengths, seats)
     }
+  }
+
+  prove every frog in 0..@moves.size {
+    moves.any(move => move.lost_to(frog)) == @wins_pad(frog, lengths, seats)
   }
 
   Pond {
@@ -214,6 +217,8 @@ fn Pond.winner_among(self, rivals: [Size]) -> Size? {
 }
 
 fn Pond.move_of(self, frog: Size, lengths: [Size], seats: [Pad]) -> Move {
+  proved require frog < @moves.size == lengths.size and @is_settled(pad_count, lengths, seats)
+
   (from, to, length) = (@moves[frog].to, seats[frog], lengths[frog])
   if length == 0 { return Move.staying(from, :wait) }
   if to < from { return Move { from, to, length, choice: :backward } }
@@ -224,6 +229,8 @@ fn Pond.move_of(self, frog: Size, lengths: [Size], seats: [Pad]) -> Move {
 
 // Why a frog who tried for this place didn't get it.
 fn Pond.why_not(self, place: Int, seats: [Pad]) -> Obstacle {
+  proved require not @is_open(place) or any seat in seats { seat == place }
+
   @obstacle_at(place)
     else :rival(seats.find_where(seat => seat == place) else panic("a free pad went to nobody"))
 }
@@ -306,6 +313,10 @@ pub spec fn Pond.wants(self, frog: Int, pad: Int, lengths: [Size], seats: [Pad])
 // Two frogs compete when one takes a pad that the other wanted.
 pub spec fn Pond.loses_pad(self, loser: Int, winner: Int, lengths: [Size], seats: [Pad]) -> Bool {
   loser != winner and @wants(loser, seats[winner], lengths, seats)
+}
+
+spec fn Pond.wins_pad(self, frog: Int, lengths: [Size], seats: [Pad]) -> Bool {
+  any loser in 0..@moves.size { @loses_pad(loser, frog, lengths, seats) }
 }
 
 spec fn Pond.is_ahead(self, frog: Int, other: Int) -> Bool {

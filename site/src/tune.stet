@@ -21,7 +21,9 @@ pub fn compose(score: Score) -> List<Pond> {
     invariant tune.size == beat and tune[beat - 1].sink_beats == score.sink_beats
     invariant competes_by_rule(tune, score.frogs.size)
 
-    tune.push(tune[beat - 1].next(lengths_on(score.frogs, beat)))
+    pond = tune[beat - 1].next(lengths_on(score.frogs, beat))
+    prove follows_turns(tune[beat - 1], pond)
+    tune.push(pond)
   }
 
   tune
@@ -86,10 +88,15 @@ spec fn competes_by_rule(tune: [Pond], frog_count: Int) -> Bool {
       and if beat == 0 {
         every row in pond.last_wins { not row.has(true) }
       } else {
-        tune[beat - 1].honors_priority(pond.lengths(), pond.seats())
-          and tune[beat - 1].records_wins(pond.lengths(), pond.seats(), pond.last_wins)
+        follows_turns(tune[beat - 1], pond)
       }
   }
+}
+
+spec fn follows_turns(before: Pond, pond: Pond) -> Bool {
+  opaque
+  before.honors_priority(pond.lengths(), pond.seats())
+    and before.records_wins(pond.lengths(), pond.seats(), pond.last_wins)
 }
 
 // What that adds up to over a whole tune. A frog who lost when two last competed doesn't lose to
@@ -117,6 +124,9 @@ pub proof fn frogs_take_turns(
   }
 
   pond_remembers(tune, frog_count, beat - 1)
+  prove follows_turns(tune[beat - 1], tune[beat])
+  prove tune[beat - 1].honors_priority(tune[beat].lengths(), tune[beat].seats())
+  if wins(tune, beat, winner, loser) { prove wants(tune, beat, loser, prize) }
 }
 
 // A pond's record of last wins is what really happened.
