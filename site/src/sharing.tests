@@ -1,5 +1,6 @@
-import test_tabs { BrowserTab, css, open_tab, wait }
-import ./frog { Frog, Jumps }
+import json
+import test_tabs { BrowserTab, css, open_blank_tab, open_tab, wait }
+import ./frog { Frog, Jump, Jumps }
 import ./presets { Preset }
 import ./score { Score }
 
@@ -48,10 +49,11 @@ test "a damaged link says so, and leaves the pond alone" {
   expect tab.value("Fern’s jumps") == "1 3 5 1"
 }
 
-fn link_with(jumps: Jumps) -> Text {
-  fern = Frog { character: :fern, voice: :marimba, home: 14, jumps }
-  "/#" + link.fragment_of(Score([fern], scale: :major))
+fn pond_with(jumps: Jumps) -> Score {
+  Score([Frog { character: :fern, voice: :marimba, home: 14, jumps }], scale: :major)
 }
+
+fn link_with(jumps: Jumps) -> Text { "/#" + link.fragment_of(pond_with(jumps)) }
 
 // A tab whose own Fern jumps 9 9.
 fn open_mine() -> BrowserTab {
@@ -100,4 +102,67 @@ test "undoing the change to a shared pond gives back the pond that it replaced" 
   expect jumps_after(tab, "Undo") == "2 2"
   tab.reload()
   expect tab.value("Fern’s jumps") == "9 9"
+}
+
+type Step = open_link | undo | redo | change | save_elsewhere | reload
+type Steps = List<Step> where it.size <= 10
+
+// A pond is known here by Fern's first jump.
+data Ponds { shown: Jump, saved: Jump }
+
+fn saved_jump(tab: BrowserTab) -> Jump {
+  json.decode<Score>(tab.stored(:local, "score") else "").frogs[0].jumps[0]
+}
+
+test "only a change that hasn't been undone replaces one's own pond" (steps: Steps) {
+  set_time_limit(120s)
+  tab = open_blank_tab()
+  tab.store(:local, "score", json.encode(pond_with([20])))
+  tab.visit("/")
+  var now = Ponds { shown: 20, saved: 20 }, past = List<Ponds>(), future = List<Ponds>()
+  for fresh, step in steps {
+    match step {
+      :open_link => {
+        tab.visit(link_with([fresh]))
+        past.push(now)
+        future.clear()
+        now.shown = fresh
+      }
+      :change => {
+        tab.type("Fern’s jumps", "{fresh}")
+        tab.press("tab")
+        past.push(now)
+        future.clear()
+        now = Ponds { shown: fresh, saved: fresh }
+      }
+      :undo => if past.pop() is some(earlier) {
+        tab.click("Undo")
+        future.push(replace(edit now, earlier))
+      }
+      :redo => if future.pop() is some(later) {
+        tab.click("Redo")
+        past.push(replace(edit now, later))
+      }
+      :save_elsewhere => {
+        tab.store(:local, "score", json.encode(pond_with([fresh])))
+        wait(100ms)
+        if now.shown == now.saved { now.shown = fresh }
+        now.saved = fresh
+      }
+      :reload => {
+        tab.reload()
+        now.shown = now.saved
+      }
+    }
+
+    if step is :save_elsewhere | :reload {
+      past.clear()
+      future.clear()
+    }
+
+    expect saved_jump(tab) == now.saved
+    expect tab.value("Fern’s jumps") == "{now.shown}"
+    expect tab.is_disabled("Undo") == past.is_empty()
+      and tab.is_disabled("Redo") == future.is_empty()
+  }
 }
