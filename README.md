@@ -38,7 +38,7 @@ Where the brief is silent, the page decides as follows.
 - A rest uses up its jump. A jump of 0 is a pause, and doesn't grow.
 - A tune has 16 to 128 beats, and then starts over with every pad afloat, and as if no frogs had competed yet.
 - A change applies to the whole tune, from beat 1, and the playhead stays where it is. So a preview may name a beat that has already been played.
-- A pond that's opened from a link replaces the saved one only once it's changed.
+- A pond that's opened from a link replaces the saved one only once it's changed. Moving to or from it by Undo or Redo isn't changing it, and undoing the change brings back the saved pond that it replaced.
 
 ## What's proved, and what's tested
 
@@ -55,7 +55,7 @@ The rest is only tested.
 
 - Working out each beat's jump length from the list, its growth and the frog's pace. Whole tunes are compared with a plain model on generated scores, and one with Recamán's sequence.
 - That the tune in a preview is the one that dropping the stone then gives.
-- The drawings, the explanations, the clock, Undo, saving and links, by page tests that read them back.
+- The drawings, the explanations, the clock, Undo, saving and links, by page tests that read them back. That a shared pond leaves the saved one alone is tried on generated runs of links, changes, Undo, Redo, reloads and another tab's saves.
 - The sound. Tests download recordings, and measure each voice's pitch and timing and the level of the busiest ready-made pond. For live playing, they check which notes are sent to the speaker. Nobody has judged the voices by ear.
 
 ## The code

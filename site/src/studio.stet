@@ -7,7 +7,10 @@ import ./presets { Preset }
 import ./score { Score }
 import ./tune { compose }
 
-var history = undo.History<Score>.new(max_steps: 200)
+// What Undo and Redo move between: the player's own pond, and any shared one that's shown instead.
+data Version { own: Score, visited: Score? = none }
+
+var history = undo.History<Version>.new(max_steps: 200)
 
 // Whether a slider is being dragged or a field typed in, all of which is undone as one step.
 var is_in_gesture = false
@@ -16,6 +19,8 @@ live saved = storage.slot("score", Preset.duet.score(), on.outside_change: forge
 
 // A pond from a link isn't saved until it's changed, so just listening to one loses nothing.
 var visited: Score? = none
+
+live version = Version { own: @saved.value, visited: @visited }
 
 pub live score = @visited else @saved.value
 pub live tune = compose(@score)
@@ -26,33 +31,33 @@ pub fn change(make_change: fn(edit Score), is_gesture: Bool = false) {
   var changed = copy @score
   make_change(edit changed)
   if changed == @score { return }
-  if not (is_gesture and @is_in_gesture) { @history.record(@score) }
+  if not (is_gesture and @is_in_gesture) { @history.record(@version) }
   @is_in_gesture = is_gesture
-  keep(changed)
+  switch_to(Version { own: changed })
 }
 
 pub fn visit(other: Score) {
-  @history.record(@score)
+  @history.record(@version)
   @visited = other
   end_gesture()
 }
 
-fn keep(score: Score) {
-  @saved.set(score)
-  @visited = none
+fn switch_to(version: Version) {
+  if version.own != @saved.value { @saved.set(version.own) }
+  @visited = version.visited
 }
 
 pub fn end_gesture() { @is_in_gesture = false }
 
 pub fn undo() {
-  var earlier = copy @score
-  if @history.undo(edit earlier) { keep(earlier) }
+  var earlier = copy @version
+  if @history.undo(edit earlier) { switch_to(earlier) }
   end_gesture()
 }
 
 pub fn redo() {
-  var later = copy @score
-  if @history.redo(edit later) { keep(later) }
+  var later = copy @version
+  if @history.redo(edit later) { switch_to(later) }
   end_gesture()
 }
 
