@@ -47,7 +47,7 @@ Where the brief is silent, the page decides as follows.
 - On every beat, each frog ends up where rule 1 says, for the length of jump that it's given. No two frogs ever share a pad, and none is ever on a stone.
 - A pad is under water for exactly its set beats after a landing, and no frog lands on it again any sooner.
 - Over a whole tune, a frog who lost when two last competed doesn't lose to the same frog again, unless every frog who wants that pad would have to stand aside.
-- Each contested pad goes to the first frog in the queue who needn't stand aside, or to the first of them all if they all must. In the queue, a frog who wins a pad falls behind all who were behind it, and nobody gets ahead of any other frog.
+- Each contested pad goes to the first frog in the queue who needn't stand aside, or to the first of them all if they all must. In the queue, a frog who wins a pad from another falls behind all who were behind it, and no other frog is ever overtaken.
 - The tune that a preview shows sounds the same as the present one up to the beat that it names, and differs on that beat. If it names none, the two sound the same throughout.
 - No change to a score puts a stone on a home, or gives two frogs one home.
 

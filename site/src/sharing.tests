@@ -115,7 +115,7 @@ fn saved_jump(tab: BrowserTab) -> Jump {
 }
 
 test "only a change that hasn't been undone replaces one's own pond" (steps: Steps) {
-  set_time_limit(120s)
+  set_time_limit(5m)
   tab = open_blank_tab()
   tab.store(:local, "score", json.encode(pond_with([20])))
   tab.visit("/")

@@ -181,6 +181,7 @@ fn notes_on(score: Score, beat: Int) -> List<Text> {
 
 test "two frogs win by turns, though one of them also competes with a third" {
   score = pond_of(2, [("C6", 5), ("C5", 5), ("D3", 4)])
+  expect seats_in(score)[..9] == model(score, is_fair: false)[..9]
   for (beat, winner) in [(6, 1), (10, 2), (12, 1), (16, 2)] {
     expect notes_on(score, beat)[winner] == "E4"
   }
