@@ -13,7 +13,10 @@ pub data Preview {
 
 pub fn preview(score: Score, pad: Pad) -> Preview {
   spec tune = compose(score)
-  claim result.tune.size == tune.size
+  claim result.pad == pad and result.tune.size == tune.size
+
+  // What's shown is the tune that a click on the pad then gives.
+  claim result.tune == compose(after_click(score, pad))
 
   // The two tunes sound the same up to the first change, and they differ there.
   claim if result.first_change is some(beat) {
@@ -22,6 +25,11 @@ pub fn preview(score: Score, pad: Pad) -> Preview {
 
   claim every beat in 0..(result.first_change else tune.size) {
     sound_alike(tune[beat], result.tune[beat])
+  }
+
+  // A stone is never called harmless, or its beat put late, when it would keep a frog off the pad.
+  claim every beat in 0..(result.first_change else tune.size) {
+    is_home(score, pad) or not (tune[beat].has_landing(pad) or result.tune[beat].has_landing(pad))
   }
 
   var changed = copy score
@@ -42,6 +50,7 @@ fn first_difference(tune: [Pond], other: [Pond]) -> Size? {
 pub fn changed_frogs(pond: Pond, other: Pond) -> List<Size> {
   require pond.moves.size == other.moves.size
   claim result.is_empty() == sound_alike(pond, other)
+  claim result == range_list(0, pond.moves.size).filter(frog => not plays_alike(pond, other, frog))
 
   var frogs = List<Size>()
   for frog, move in pond.moves {
@@ -52,8 +61,22 @@ pub fn changed_frogs(pond: Pond, other: Pond) -> List<Size> {
 }
 
 spec fn sound_alike(pond: Pond, other: Pond) -> Bool {
-  pond.moves.size == other.moves.size and every frog, move in pond.moves {
-    move.lands() == other.moves[frog].lands()
-      and (not move.lands() or move.to == other.moves[frog].to)
-  }
+  pond.moves.size == other.moves.size
+    and every frog in 0..pond.moves.size { plays_alike(pond, other, frog) }
+}
+
+spec fn plays_alike(pond: Pond, other: Pond, frog: Int) -> Bool {
+  (move, other_move) = (pond.moves[frog], other.moves[frog])
+  move.lands() == other_move.lands() and (not move.lands() or move.to == other_move.to)
+}
+
+// The claims of `toggle_stone` say what this does: it drops or lifts that one stone, and no more.
+spec fn after_click(score: Score, pad: Pad) -> Score {
+  var changed = copy score
+  changed.toggle_stone(pad)
+  changed
+}
+
+spec fn is_home(score: Score, pad: Pad) -> Bool {
+  any frog in score.frogs { frog.home == pad }
 }
