@@ -51,6 +51,20 @@ test "each of a frog's habits changes its jumps" {
   expect pad_of(tab, "fern") == 28.0 - 1.0 - 3.0 - 5.0
 }
 
+test "the page takes twelve jumps of up to 28, and follows them to beat 128" {
+  tab = open_tab("/")
+  tab.click("Send Coral away")
+  tab.type("Fern’s jumps", "28, 27, 26, 25, 24, 23, 22, 21, 20, 19, 0, 17")
+  tab.type("Fern’s growth each round", "Grow by 4")
+  tab.type("When Fern’s jumps shrink back", "After 16")
+  tab.type("Start over after", "128")
+  tab.type("Beat", "128")
+  expect tab.texts(css(".round")) == ["Round 11"]
+  expect tab.texts(css(".lengths li")).join(" ") == "68 67 66 65 64 63 62 61 60 59 0 57"
+  expect tab.texts(css("[aria-current=true]")) == ["62"]
+  expect story(tab, "fern") == "Rests, as a jump of 62 would leave the pond either way."
+}
+
 test "frogs come and go, between one and four of them" {
   tab = open_tab("/")
   tab.click("Play")

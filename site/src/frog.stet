@@ -54,6 +54,12 @@ pub data Progress { round: Size, step: Size }
 // Beat 0 is the landing at home, so the first jump lands on the beat that equals the pace. Before
 // that, this is none.
 pub fn Frog.progress(self, beat: Size) -> Progress? {
+  claim (result is none) == (beat < @pace)
+  claim if result is some(progress) {
+    progress.round == @count_to(beat).round and progress.step == @count_to(beat).step
+  }
+
+  proof counting_divides(self, beat)
   if beat < @pace { return none }
   jumps_before = beat / @pace - 1
   round = jumps_before / @jumps.size
@@ -70,6 +76,9 @@ pub fn Frog.grown_jump(self, step: Size, round: Size) -> Size {
 
 // The length of the jump that would land on this beat, or 0 if there's none.
 pub fn Frog.length_on(self, beat: Size) -> Size {
+  claim result == @jump_due(beat)
+
+  proof counting_divides(self, beat)
   progress = @progress(beat) else return 0
   if beat % @pace == 0 { @grown_jump(progress.step, progress.round) } else { 0 }
 }
@@ -89,3 +98,45 @@ pub fn parse_jumps(text: Str) -> Jumps {
 }
 
 pub fn jumps_text(jumps: [Jump]) -> Text { jumps.map(jump => "{jump}").join(" ") }
+
+// The rest of this file states the rule as a player would follow it: by counting, a beat at a time.
+
+// The beats since the frog's latest turn, and which jump that was. Before its first, the step
+// is -1.
+pub spec data Count { waited: Int, step: Int, round: Int }
+
+pub spec fn Frog.count_to(self, beat: Int) -> Count {
+  claim result.waited >= 0 and -1 <= result.step < @jumps.size
+  claim if result.step == -1 { result.waited == max(beat, 0) }
+
+  if beat <= 0 { return Count { waited: 0, step: -1, round: 0 } }
+  last = @count_to(beat - 1)
+  if last.waited + 1 < @pace { return Count { ..last, waited: last.waited + 1 } }
+  if last.step + 1 < @jumps.size { return Count { ..last, waited: 0, step: last.step + 1 } }
+  shrinks_back = @rounds is some(rounds) and last.round + 1 == rounds
+  Count { waited: 0, step: 0, round: if shrinks_back { 0 } else { last.round + 1 } }
+}
+
+// There's no jump on the opening beat, between a frog's turns, or for a written pause.
+pub spec fn Frog.jump_due(self, beat: Int) -> Int {
+  count = @count_to(beat)
+  if beat <= 0 or count.waited > 0 or @jumps[count.step] == 0 { return 0 }
+  @jumps[count.step] + count.round * @growth
+}
+
+proof fn counting_divides(frog: Frog, beat: Int) {
+  require beat >= 0
+
+  spec count = frog.count_to(beat)
+  spec jumps_before = beat / frog.pace - 1
+  spec round = jumps_before / frog.jumps.size
+  claim count.waited == beat % frog.pace
+  claim if beat < frog.pace {
+    count.step == -1 and count.round == 0
+  } else {
+    count.step == jumps_before % frog.jumps.size
+      and count.round == if frog.rounds is some(rounds) { round % rounds } else { round }
+  }
+
+  if beat > 0 { counting_divides(frog, beat - 1) }
+}

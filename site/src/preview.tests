@@ -1,6 +1,6 @@
 import ./frog { Frog }
 import ./pond { SinkBeats }
-import ./tune { Sketch, score_of }
+import ./tune { Sketch, full_size, score_of }
 
 // The frog goes 0, 1, 3, 6, 2, 7, 13, 20, 12, 21, 11, 22, 10, 23, 9, 24.
 fn recaman() -> Score {
@@ -22,7 +22,17 @@ test "a stone first matters when a frog would have landed on its pad" (
   sink: SinkBeats,
   pad: Pad,
 ) {
-  score = score_of(sketches, stones, sink)
+  expect_change_at_landing(score_of(sketches, stones, sink), pad)
+}
+
+test "in a full-size tune too, a stone first matters at the first landing on its pad" (
+  seed: Int,
+  pad: Pad,
+) {
+  expect_change_at_landing(full_size(seed), pad)
+}
+
+fn expect_change_at_landing(score: Score, pad: Pad) {
   if not score.is_vacant(pad) { return }
   landing = compose(score).find_where(pond => pond.has_landing(pad))
   expect first_change(score, pad) == landing

@@ -13,6 +13,11 @@ pub fn compose(score: Score) -> List<Pond> {
     result[beat] == result[beat - 1].next(lengths_on(score.frogs, beat))
   }
 
+  // Each frog tries the jump that its list, its growth and its pace call for.
+  claim every beat, pond in result {
+    every at, frog in score.frogs { pond.moves[at].length == frog.jump_due(beat) }
+  }
+
   claim every pad: Pad { sinks_by_rule(result, pad, score.sink_beats) }
   claim competes_by_rule(result, score.frogs.size)
 

@@ -142,6 +142,43 @@ test "a crowded tune agrees with the model" (seed: Int) {
   expect seats_in(score) == model(score)
 }
 
+// A tune of 128 beats, drawn from all that the page allows. The limits are written out, so that
+// lowering one fails here.
+pub fn full_size(seed: Int) -> Score {
+  var rng = random.new(seed)
+  pads = rng.sample(List.filled_by(29, pad => Pad(pad)), 4 + rng.below(8))
+  var frogs = List<Frog>()
+  for at, home in pads[..4] {
+    (count, reach) = ([12, 1 + rng.below(12)][rng.below(2)], [6, 28][rng.below(2)])
+    frogs.push(Frog {
+      character: Character.all[at],
+      voice: :harp,
+      home,
+      jumps: List.filled_by(count, _ => Jump(rng.below(reach + 1))),
+      growth: rng.below(5),
+      rounds: Rounds.of(rng.below(17)),
+      pace: 1 + rng.below(4),
+    })
+  }
+
+  var score = Score(frogs, sink_beats: 1 + rng.below([4, 32][rng.below(2)]), beats: 128)
+  for stone in pads[4..] { score.toggle_stone(stone) }
+
+  score
+}
+
+test "a full-size tune agrees with the model" (seed: Int) {
+  score = full_size(seed)
+  expect seats_in(score) == model(score)
+}
+
+test "a jump of 28 crosses the whole pond, to and fro, for 128 beats" {
+  jumps = List.filled(12, Jump(28))
+  fern = Frog { character: :fern, voice: :marimba, home: 28, jumps }
+  expect pads_of(compose(Score([fern], sink_beats: 2, beats: 128)), 0)
+    == List.filled_by(128, beat => if beat % 2 == 0 { 28 } else { 0 })
+}
+
 test "the queue alone gives every ready-made pond its tune" {
   score = each(Preset.all).score()
   expect seats_in(score) == model(score, is_fair: false)
