@@ -8,6 +8,22 @@ import ./score { Score }
 pub data Note { voice: Voice, hertz: F64, pan: F64, strength: F64, seconds: F64 }
 
 pub fn notes_of(score: Score, pond: Pond) -> List<Note> {
+  require pond.moves.size == score.frogs.size
+
+  spec players = range_list(0, score.frogs.size).filter(at => pond.moves[at].lands())
+
+  // Each frog who lands plays its pad once, in its own voice, and the others are silent.
+  claim result.size == players.size
+  claim every index, at in players {
+    result[index].voice == score.frogs[at].voice
+      and identical(result[index].hertz, score.scale.hertz(pond.moves[at].to))
+  }
+
+  // A note is soft exactly when its frog really went backward.
+  claim every index, at in players {
+    result[index].strength == if pond.moves[at].to < pond.moves[at].from { 0.7 } else { 1.0 }
+  }
+
   var notes = List<Note>()
   for at, frog in score.frogs {
     move = pond.moves[at]

@@ -61,6 +61,18 @@ test "each frog plays in the voice that's chosen for it" {
   expect Speaker.play.calls[0].args.notes.map(note => note.voice) == [:marimba, :croak]
 }
 
+// After the opening, every jump is backward until Fern's on the fifth beat.
+test "a frog who's forced forward is accented, and each note lasts until its frog's next turn" {
+  tab = open_tab("/")
+  tab.click("Play")
+  wait(1210ms)
+  chords = Speaker.play.calls.map(call => call.args.notes)
+  expect chords.map(notes => notes.map(note => note.strength.to_fixed(1)).join("+"))
+    == ["1.0+1.0", "0.7", "0.7+0.7", "0.7", "1.0+0.7"]
+  expect chords[0].map(note => note.seconds.to_fixed(2)) == ["0.30", "0.60"]
+  expect chords[0].map(note => note.pan.to_fixed(2)) == ["0.26", "-0.17"]
+}
+
 test "pressing Play again and again leaves only one clock running" {
   tab = open_tab("/")
   for _ in 0..3 {

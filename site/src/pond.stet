@@ -64,6 +64,8 @@ pub type Pond {
     every b in 0..a { @moves[a].to != @moves[b].to }
   }
   claim every move in @moves { not @stones.has(move.to) }
+  // Each frog went the way that its choice says.
+  claim every move in @moves { move.matches_choice() }
 
 pub spec fn are_distinct(numbers: [Int]) -> Bool {
   every a in 0..numbers.size {
@@ -107,6 +109,9 @@ pub fn Pond.next(self, lengths: [Size]) -> Pond {
   }
 
   claim every move in result.moves { move.lands() == (move.to != move.from) }
+
+  // Whatever a frog blames for not going backward, or for resting, really was in its way.
+  claim every frog, move in result.moves { @bears_out(frog, move, lengths, outcome) }
 
   // Nobody lands on a pad that's still under water.
   claim every pad: Pad {
@@ -301,6 +306,47 @@ spec fn Pond.landing(self, frog: Int, length: Int, seats: [Pad]) -> Int {
   if @is_free(from - length, frog, seats) { return from - length }
   if @is_free(from + length, frog, seats) { return from + length }
   from
+}
+
+spec fn Move.matches_choice(self) -> Bool {
+  match @choice {
+    :start | :wait => @length == 0 and @to == @from
+    :backward => @length > 0 and @to == @from - @length
+    :forward(_) => @length > 0 and @to == @from + @length
+    :rest(_, _) => @length > 0 and @to == @from
+  }
+}
+
+spec fn Pond.bears_out(self, frog: Int, move: Move, lengths: [Size], seats: [Pad]) -> Bool {
+  (back, front) = (move.from - move.length, move.from + move.length)
+  match move.choice {
+    :start => false
+    :wait | :backward => true
+    :forward(behind) => @is_blocked_by(behind, frog, back, lengths, seats)
+    :rest(behind, ahead) => @is_blocked_by(behind, frog, back, lengths, seats)
+      and @is_blocked_by(ahead, frog, front, lengths, seats)
+  }
+}
+
+spec fn Pond.is_blocked_by(
+  self,
+  obstacle: Obstacle,
+  frog: Int,
+  place: Int,
+  lengths: [Size],
+  seats: [Pad],
+) -> Bool {
+  exists = 0 <= place < pad_count
+  match obstacle {
+    :bank => not exists
+    :stone => exists and @stones.has(place)
+    :sunk => exists and @depths[place] > 1
+    :sitter(other) => other < @moves.size and other != frog and @moves[other].to == place
+    :rival(other) => other < @moves.size
+      and seats[other] == place
+      and @loses_pad(frog, other, lengths, seats)
+      and @has_priority(other, frog, lengths, seats)
+  }
 }
 
 // A frog wants an open pad that's behind it, and one that's ahead only if it can't go backward.

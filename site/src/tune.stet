@@ -1,12 +1,18 @@
 // A tune is the pond on every beat, worked out from the score before any of it is played.
 import ./frog { Frog }
-import ./pond { Pad, Pond }
+import ./pond { Move, Pad, Pond }
 import ./score { Score }
 
 pub fn compose(score: Score) -> List<Pond> {
   claim result.size == score.beats and result[0] == opening(score)
   claim every pond in result {
     pond.stones == score.stones and pond.moves.size == score.frogs.size
+  }
+
+  // On the first beat each frog lands at home, and the queue is in the order of the rows.
+  claim every at, frog in score.frogs {
+    result[0].moves[at] == Move { from: frog.home, to: frog.home, length: 0, choice: :start }
+      and result[0].queue[at] == at
   }
 
   claim every beat in 1..result.size {

@@ -48,7 +48,7 @@ pub fn score_of(sketches: [Sketch], stones: [Pad], sink_beats: SinkBeats) -> Sco
 }
 
 // Writes out a frog's jumps beat by beat, by counting and not by arithmetic.
-fn model_lengths(frog: Frog, beats: Int) -> List<Int> {
+pub fn model_lengths(frog: Frog, beats: Int) -> List<Int> {
   var lengths: List<Int> = [0], round = 0
   while lengths.size < beats {
     for jump in frog.jumps {
@@ -72,7 +72,7 @@ fn model_winner(rivals: [Int], last_wins: Set<(Int, Int)>) -> Int {
 // A plain version of the rules, which gives every frog's pad on every beat. It keeps the beat of
 // each pad's latest landing. The lowest pad that anyone wants is settled first, since a frog who's
 // refused one can only want a higher one. With `is_fair` off, the queue alone decides.
-fn model(score: Score, is_fair: Bool = true) -> List<List<Int>> {
+pub fn model(score: Score, is_fair: Bool = true) -> List<List<Int>> {
   lengths = score.frogs.map(frog => model_lengths(frog, score.beats))
   var seats = score.frogs.map(frog => Int(frog.home))
   var landed = Map.of(seats, pad => (pad, 0))
@@ -125,7 +125,7 @@ test "a tune agrees with a plain model" (
 }
 
 // Three or four frogs who keep to a few pads, so that each competes with several others.
-fn crowd(seed: Int) -> Score {
+pub fn crowd(seed: Int) -> Score {
   var rng = random.new(seed)
   homes = rng.sample(List.filled_by(12, pad => Pad(pad)), 3 + rng.below(2))
   var frogs = List<Frog>()

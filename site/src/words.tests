@@ -1,6 +1,7 @@
 import ./frog { Frog }
 import ./pond { Choice }
 import ./preview
+import ./tune { crowd, full_size, model, model_lengths }
 
 const fern = Frog { character: :fern, voice: :marimba, home: 10, jumps: [2] }
 const coral = Frog { character: :coral, voice: :harp, home: 12, jumps: [4] }
@@ -31,3 +32,49 @@ fn explain(choice: Choice, to: Pad) -> Text {
 expect explain(:backward, 7) == "Back 2 to C4."
 expect explain(:forward(:rival(1)), 11) == "Forward 2 to G4, as it was Coral’s turn to have C4."
 expect explain(:rest(:stone, :sitter(0)), 9) == "Rests, as C4 has a stone and Fern was on G4."
+
+// Why a frog didn't get to a place, judged only by where the frogs were on this beat and before.
+fn model_reason(score: Score, seats: [List<Int>], beat: Int, place: Int) -> Text {
+  if place < 0 { return "there’s no pad that far back" }
+  if place > 28 { return "there’s no pad that far forward" }
+  note = score.scale.note_name(place)
+  if score.stones.has(place) { return "{note} has a stone" }
+  if seats[beat - 1].find(place) is some(sitter) {
+    return "{score.frogs[sitter].character.label} was on {note}"
+  }
+
+  if seats[beat].find(place) is some(taker) {
+    return "it was {score.frogs[taker].character.label}’s turn to have {note}"
+  }
+
+  "{note} is sunk"
+}
+
+fn model_story(score: Score, seats: [List<Int>], beat: Int, frog: Int, length: Int) -> Text {
+  to = seats[beat][frog]
+  note = score.scale.note_name(to)
+  if beat == 0 { return "Starts on {note}." }
+  if length == 0 { return "Waits on {note}." }
+  from = seats[beat - 1][frog]
+  if to < from { return "Back {from - to} to {note}." }
+  behind = model_reason(score, seats, beat, from - length)
+  if to > from { return "Forward {to - from} to {note}, as {behind}." }
+  if length > max(from, 28 - from) {
+    return "Rests, as a jump of {length} would leave the pond either way."
+  }
+
+  "Rests, as {behind} and {model_reason(score, seats, beat, from + length)}."
+}
+
+test "every explanation in a tune tells what happened in the plain model" (seed: Int) {
+  for score in [crowd(seed), full_size(seed)] {
+    (tune, seats) = (compose(score), model(score))
+    for at, frog in score.frogs {
+      lengths = model_lengths(frog, score.beats)
+      for beat, pond in tune {
+        expect describe_move(score, pond.moves[at])
+          == model_story(score, seats, beat, at, lengths[beat])
+      }
+    }
+  }
+}
