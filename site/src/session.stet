@@ -1,0 +1,145 @@
+// What the page remembers until it's reloaded: any shared pond that's shown, and the steps to undo.
+// The player's own pond is kept in the browser. So each method is given it, and those that may
+// replace it return what it's to be.
+import extra/undo
+import ./score { Score }
+
+const max_steps = 200
+
+// What Undo and Redo move between: the player's own pond, and any shared one that's shown instead.
+data Version { own: Score, visited: Score? }
+
+pub type Session {
+  // A pond from a link isn't saved until it's changed, so just listening to one loses nothing.
+  pub readonly visited: Score? = none,
+  history: undo.History<Version>,
+  // Whether a slider is being dragged or a field typed in, all of which is undone as one step.
+  is_in_gesture: Bool = false,
+}
+  claim @history.max_steps == max_steps
+  // So the first change to a shared pond is never folded into an earlier step.
+  claim @visited is none or not @is_in_gesture
+
+pub fn Session.new() -> Session {
+  claim result.visited is none and not result.can_undo() and not result.can_redo()
+
+  Session { history: undo.History<Version>.new(max_steps: max_steps) }
+}
+
+pub fn Session.can_undo(self) -> Bool { @history.can_undo() }
+
+pub fn Session.can_redo(self) -> Bool { @history.can_redo() }
+
+pub fn Session.shown(self, own: Score) -> Score { @visited else own }
+
+pub fn Session.visit(edit self, own: Score, shared: Score) {
+  claim @visited == shared and @shown(own) == shared
+
+  @history.record(Version { own, visited: @visited })
+  @is_in_gesture = false
+  @visited = shared
+}
+
+pub fn Session.change(edit self, own: Score, changed: Score, is_gesture: Bool) -> Score {
+  // A change is saved and shown. One that changes nothing doesn't even save a shared pond.
+  claim if changed == (old @visited else own) {
+    result == own and identical(self, old self)
+  } else {
+    result == changed and @visited is none and @shown(result) == changed
+  }
+
+  if changed == @shown(own) { return own }
+  if not (is_gesture and @is_in_gesture) { @history.record(Version { own, visited: @visited }) }
+  @visited = none
+  @is_in_gesture = is_gesture
+  changed
+}
+
+pub fn Session.undo(edit self, own: Score) -> Score {
+  // Stepping back from a shared pond only takes back the visit.
+  claim if old @visited is not none or not old @can_undo() { result == own }
+
+  var earlier = Version { own, visited: @visited }
+  @end_gesture()
+  @history.undo(edit earlier)
+  was_visiting = @visited is not none
+  @visited = earlier.visited
+  if was_visiting { own } else { earlier.own }
+}
+
+pub fn Session.redo(edit self, own: Score) -> Score {
+  // Stepping forward to a shared pond only repeats the visit.
+  claim if @visited is not none or not old @can_redo() { result == own }
+
+  var later = Version { own, visited: @visited }
+  @end_gesture()
+  @history.redo(edit later)
+  @visited = later.visited
+  if @visited is not none { own } else { later.own }
+}
+
+pub fn Session.end_gesture(edit self) {
+  claim identical(self, Session { ..old self, is_in_gesture: false })
+
+  @is_in_gesture = false
+}
+
+// Another tab has changed the player's own pond, and Undo mustn't wipe out its work.
+pub fn Session.forget_history(edit self) {
+  claim @visited == old @visited and not @can_undo() and not @can_redo()
+
+  @history.clear()
+  @end_gesture()
+}
+
+// The rest of this file says what the steps add up to, whatever came before them.
+
+// After a link, Undo shows what was there before and Redo shows the link again. Neither saves it.
+pub proof fn a_visit_costs_nothing(tab: Tab, shared: Score) {
+  claim tab.visit(shared).undo().holds(tab.own, tab.session.visited)
+  claim tab.visit(shared).undo().redo().holds(tab.own, shared)
+}
+
+// Undoing a change brings back the saved pond that it replaced, and any shared one that was shown.
+// Only a gesture on one's own pond may be part of an earlier step.
+pub proof fn a_change_can_be_undone(tab: Tab, changed: Score, is_gesture: Bool) {
+  require changed != tab.session.shown(tab.own)
+  require tab.session.visited is not none or not is_gesture
+  claim tab.change(changed, is_gesture).undo().holds(tab.own, tab.session.visited)
+}
+
+pub proof fn undo_and_redo_cancel(tab: Tab) {
+  claim if tab.session.can_undo() { tab.undo().redo().holds(tab.own, tab.session.visited) }
+  claim if tab.session.can_redo() { tab.redo().undo().holds(tab.own, tab.session.visited) }
+}
+
+// A session, together with the pond that's saved in the browser.
+pub spec data Tab { session: Session, own: Score }
+
+spec fn Tab.holds(self, own: Score, visited: Score?) -> Bool {
+  @own == own and @session.visited == visited
+}
+
+spec fn Tab.visit(self, shared: Score) -> Tab {
+  var tab = copy self
+  tab.session.visit(@own, shared)
+  tab
+}
+
+spec fn Tab.change(self, changed: Score, is_gesture: Bool) -> Tab {
+  var tab = copy self
+  tab.own = tab.session.change(@own, changed, is_gesture)
+  tab
+}
+
+spec fn Tab.undo(self) -> Tab {
+  var tab = copy self
+  tab.own = tab.session.undo(@own)
+  tab
+}
+
+spec fn Tab.redo(self) -> Tab {
+  var tab = copy self
+  tab.own = tab.session.redo(@own)
+  tab
+}
