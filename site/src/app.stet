@@ -7,11 +7,16 @@ import ./pond_view { PondView }
 import ./settings { Settings }
 import ./speaker { Speaker, WebAudio }
 import ./stones { Caption }
+import ./studio
 import ./timeline { Timeline }
 import ./toolbar { Toolbar }
 import ./transport { Transport }
 
 with Speaker = WebAudio {}
+
+// The saved pond is written in one place, and only by a change, Undo or Redo.
+claim never uses Storage.set except [studio.save]
+claim never uses studio.save except [studio.change, studio.undo, studio.redo]
 
 view Page() {
   <main class="dark" on.keydown={help.press_key(event)}>

@@ -12,6 +12,9 @@ import ./studio
 task open_links {
   restart on router.fragment()
 
+  // Opening a link saves nothing.
+  claim never uses Storage.set
+
   fragment = router.fragment()
   if not link.is_pond_link(fragment) { return }
 

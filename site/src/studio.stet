@@ -17,7 +17,15 @@ pub live tune = compose(@score)
 pub live can_undo = @session.can_undo()
 pub live can_redo = @session.can_redo()
 
+// Each of the three functions that save claims two things: that it saves what the session's rules
+// gave, and when that can only be the pond that was saved already.
 pub fn change(make_change: fn(edit Score), is_gesture: Bool = false) {
+  claim before save(own) {
+    any Session.change(_, _, _, _) returned kept { kept == own }
+  }
+
+  claim before save(own) { @session.visited is none or own == old @saved.value }
+
   var changed = copy @score
   make_change(edit changed)
   save(@session.change(@saved.value, changed, is_gesture))
@@ -25,9 +33,25 @@ pub fn change(make_change: fn(edit Score), is_gesture: Bool = false) {
 
 pub fn visit(shared: Score) { @session.visit(@saved.value, shared) }
 
-pub fn undo() { save(@session.undo(@saved.value)) }
+pub fn undo() {
+  claim before save(own) {
+    any Session.undo(_, _) returned kept { kept == own }
+  }
 
-pub fn redo() { save(@session.redo(@saved.value)) }
+  claim before save(own) { (old @session).visited is none or own == old @saved.value }
+
+  save(@session.undo(@saved.value))
+}
+
+pub fn redo() {
+  claim before save(own) {
+    any Session.redo(_, _) returned kept { kept == own }
+  }
+
+  claim before save(own) { @session.visited is none or own == old @saved.value }
+
+  save(@session.redo(@saved.value))
+}
 
 pub fn end_gesture() { @session.end_gesture() }
 
