@@ -27,7 +27,11 @@ pub data Move { from: Pad, to: Pad, length: Size, choice: Choice }
 fn Move.staying(pad: Pad, choice: Choice) -> Move { Move { from: pad, to: pad, length: 0, choice } }
 
 // Whether the frog came down on a pad, which sounds its note and sinks it.
-pub fn Move.lands(self) -> Bool { @from != @to or @choice is :start }
+pub fn Move.lands(self) -> Bool {
+  claim if @matches_choice() { result == (@choice is :start | :backward | :forward(_)) }
+
+  @from != @to or @choice is :start
+}
 
 pub fn Move.note(self) -> Pad? {
   if @lands() { @to } else { none }
@@ -87,7 +91,11 @@ pub fn Pond.new(homes: [Pad], stones: [Pad], sink_beats: SinkBeats) -> Pond {
   }
 }
 
-pub fn Pond.seats(self) -> List<Pad> { @moves.map(move => move.to) }
+pub fn Pond.seats(self) -> List<Pad> {
+  claim result.size == @moves.size and every frog, move in @moves { result[frog] == move.to }
+
+  @moves.map(move => move.to)
+}
 
 pub spec fn Pond.lengths(self) -> List<Size> { @moves.map(move => move.length) }
 
@@ -284,7 +292,13 @@ fn Pond.rank_after(self, frog: Size, moves: [Move]) -> Int {
   if moves.any(move => move.lost_to(frog)) { 2 * @queue.size - turn } else { turn }
 }
 
-fn turn_in(queue: [Size], frog: Int) -> Size { queue.find_where(it => it == frog) else queue.size }
+fn turn_in(queue: [Size], frog: Int) -> Size {
+  claim every turn, waiting in queue {
+    if waiting == frog { result <= turn and queue[result] == frog }
+  }
+
+  queue.find_where(it => it == frog) else queue.size
+}
 
 // The rest of this file states the rules in the brief's own terms, for the claims above.
 

@@ -12,6 +12,9 @@ pub data Preview {
 }
 
 pub fn preview(score: Score, pad: Pad) -> Preview {
+  claim never panics
+  claim terminates
+
   spec tune = compose(score)
   claim result.pad == pad and result.tune.size == tune.size
 

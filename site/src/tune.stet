@@ -4,6 +4,8 @@ import ./pond { Move, Pad, Pond }
 import ./score { Score }
 
 pub fn compose(score: Score) -> List<Pond> {
+  claim never panics
+  claim terminates
   claim result.size == score.beats and result[0] == opening(score)
   claim every pond in result {
     pond.stones == score.stones and pond.moves.size == score.frogs.size
