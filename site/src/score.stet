@@ -73,10 +73,23 @@ pub fn Score.toggle_stone(edit self, pad: Pad) {
   if @is_vacant(pad) { @stones.push(pad) } else { @stones.retain(stone => stone != pad) }
 }
 
-pub fn Score.lift_stones(edit self) { @stones.clear() }
+pub fn Score.lift_stones(edit self) {
+  claim identical(self, Score { ..old self, stones: [] })
+
+  @stones.clear()
+}
 
 // Replaces the frog of the same character, unless it would move to a pad that's in use.
 pub fn Score.update_frog(edit self, take frog: Frog) {
+  spec new = old frog
+  spec is_in_use = (old @stones).has(new.home)
+    or any other in old @frogs { other.home == new.home and other.character != new.character }
+
+  claim identical(self, Score { ..old self, frogs: @frogs }) and @frogs.size == old @frogs.size
+  claim every row, was in old @frogs {
+    @frogs[row] == if was.character == new.character and not is_in_use { new } else { was }
+  }
+
   at = @frogs.find_where(other => other.character == frog.character) else return
   if frog.home == @frogs[at].home or @is_vacant(frog.home) { @frogs[at] = frog }
 }
@@ -98,11 +111,18 @@ fn Score.elbow_room(self, pad: Pad) -> Int {
 }
 
 pub fn Score.add_frog(edit self) {
+  // The frogs who were there keep their rows, and so their places in the first queue.
+  claim identical(self, Score { ..old self, frogs: @frogs })
+  claim @frogs.starts_with(old @frogs) and @frogs.size <= old @frogs.size + 1
+
   if @newcomer() is some(frog) { @frogs.push(frog) }
 }
 
 // The last frog stays.
 pub fn Score.remove_frog(edit self, character: Character) {
+  claim identical(self, Score { ..old self, frogs: @frogs })
+  claim @frogs == (old @frogs).filter(frog => frog.character != character or old @frogs.size == 1)
+
   at = @frogs.find_where(frog => frog.character == character) else return
   if @frogs.size > 1 { _ = @frogs.remove(at) }
 }

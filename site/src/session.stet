@@ -58,6 +58,7 @@ pub fn Session.change(edit self, own: Score, changed: Score, is_gesture: Bool) -
 pub fn Session.undo(edit self, own: Score) -> Score {
   // Stepping back from a shared pond only takes back the visit.
   claim if old @visited is not none or not old @can_undo() { result == own }
+  claim if old @can_undo() { @can_redo() } else { @visited == old @visited }
 
   var earlier = Version { own, visited: @visited }
   @end_gesture()
@@ -70,6 +71,7 @@ pub fn Session.undo(edit self, own: Score) -> Score {
 pub fn Session.redo(edit self, own: Score) -> Score {
   // Stepping forward to a shared pond only repeats the visit.
   claim if @visited is not none or not old @can_redo() { result == own }
+  claim if old @can_redo() { @can_undo() } else { @visited == old @visited }
 
   var later = Version { own, visited: @visited }
   @end_gesture()
