@@ -29,8 +29,10 @@ test "a sunk pad counts down its beats, and then shows its note again" {
   expect tab.texts(css(".pad.sunk text")) == ["8", "6", "8", "7", "6"]
   for _ in 2..7 { tab.click("Next beat") }
   expect tab.texts(css(".pad text"))[20] == "1"
+  expect tab.count(css(".pad.sunk .home.fern")) == 1
   tab.click("Next beat")
   expect tab.texts(css(".pad text"))[20] == "F6"
+  expect tab.count(css(".pad.sunk .home.fern")) == 0
 }
 
 test "the arcs are each frog's jumps so far" {

@@ -31,6 +31,8 @@ test "a mistake in the jumps is explained, and leaving the field brings back the
   tab = open_tab("/")
   tab.type("Fern’s jumps", "")
   expect tab.texts(role(:alert)) == ["Give at least one jump, such as 3 5 2."]
+  tab.type("Fern’s jumps", "1 ".repeat(13))
+  expect tab.texts(role(:alert)) == ["A frog can remember only 12 jumps."]
   tab.type("Fern’s jumps", "2 x")
   expect tab.texts(role(:alert)) == ["“x” isn’t a whole number from 0 to 28."]
   tab.press("tab")
@@ -63,6 +65,8 @@ test "the page takes twelve jumps of up to 28, and follows them to beat 128" {
   expect tab.texts(css(".lengths li")).join(" ") == "68 67 66 65 64 63 62 61 60 59 0 57"
   expect tab.texts(css("[aria-current=true]")) == ["62"]
   expect story(tab, "fern") == "Rests, as a jump of 62 would leave the pond either way."
+  tab.type("How often Fern leaps", "4 beats")
+  expect tab.texts(css(".round")) == ["Round 3"] and tab.texts(css("[aria-current=true]")) == ["30"]
 }
 
 test "frogs come and go, between one and four of them" {

@@ -54,6 +54,14 @@ test "between beats, an arc follows the frog and the timeline's playhead glides"
   expect 1.5 < ((tab.attribute(css(".playhead"), "x1") else "").to_float() else 0.0) < 1.65
 }
 
+test "a frog flips over on a backward jump, and not on a forward one" {
+  tab = open_tab("/")
+  tab.type("Beat", "4")
+  tab.click("Play")
+  wait(180ms)
+  expect tab.count(css(".coral .backflip")) == 1 and tab.count(css(".fern .backflip")) == 0
+}
+
 test "each frog plays in the voice that's chosen for it" {
   tab = open_tab("/")
   tab.type("Coral’s voice", "Croak")

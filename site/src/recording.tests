@@ -58,3 +58,12 @@ test "the busiest pond doesn't clip, and dies away before its recording ends" {
   expect 0.3 < peak(samples) < 0.95
   expect peak(samples[samples.size - 4410..]) < 0.002
 }
+
+// The frog goes round pads 0, 12, 28 and 12, so it reaches A4 forward and backward by turns.
+test "a forward landing sounds louder than a backward one, up to the tune's last beat" {
+  set_time_limit(120s)
+  frog = Frog { character: :fern, voice: :marimba, home: 0, jumps: [12, 16, 16, 12] }
+  samples = listen_to(Score([frog], sink_beats: 1, beats: 16, tempo: 100, scale: :major))
+  (forward, backward) = (strength(samples, 13.0 * 0.6, 440.0), strength(samples, 15.0 * 0.6, 440.0))
+  expect 0.5 * forward < backward < 0.9 * forward
+}

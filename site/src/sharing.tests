@@ -104,6 +104,19 @@ test "undoing the change to a shared pond gives back the pond that it replaced" 
   expect tab.value("Fern’s jumps") == "9 9"
 }
 
+test "a shared pond opens at its start, and looking and listening don't save it" {
+  tab = open_mine()
+  tab.type("Beat", "30")
+  tab.visit(link_with([2, 2]))
+  expect tab.is_visible("Beat 1 of 64")
+  tab.hover("Stone on G4")
+  for button in ["Play", "Next beat", "Share", "Copy a link"] { tab.click(button) }
+
+  // This is Fern's home, so the click changes nothing.
+  tab.click("Stone on C5")
+  expect saved_jump(tab) == 9
+}
+
 type Step = open_link | undo | redo | change | save_elsewhere | reload
 type Steps = List<Step> where it.size <= 10
 

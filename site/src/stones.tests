@@ -84,3 +84,27 @@ test "a preview knows whose turn it is" {
   tab.hover("Stone on A4")
   expect caption(tab) == "A stone on A4 would first change beat 4: Fern would rest."
 }
+
+// Fern would go from pad 10 to 12 and not 8, and so Coral from 16 to 20 and not 12.
+test "a preview that changes two frogs draws each one's own jumps and notes" {
+  tab = open_tab("/#" + link.fragment_of(pond_of(6, [("F4", 2), ("E5", 4)])))
+  tab.hover("Stone on D4")
+  expect tab.attribute(css(".fern > .lost"), "d") == "M440.0 190.0A40.0 43.7 0 0 0 360.0 190.0"
+  expect tab.attribute(css(".fern > .gained"), "d") == "M440.0 190.0A40.0 43.7 0 0 0 520.0 190.0"
+  expect tab.attribute(css(".coral > .lost"), "d") == "M680.0 190.0A80.0 75.8 0 0 0 520.0 190.0"
+  expect tab.attribute(css(".coral > .gained"), "d") == "M680.0 190.0A80.0 75.8 0 0 0 840.0 190.0"
+  expect tab.attribute(css(".coral > g:has(.ring)"), "transform") == "translate(840.0 190.0)"
+  expect (tab.attribute(css(".other.fern"), "d") else "").starts_with("M1 -12h0")
+  expect (tab.attribute(css(".other.coral"), "d") else "").starts_with("M1 -20h0")
+  expect tab.attribute(css(".veil"), "x") == "0.5"
+}
+
+// Fern starts on an even pad, and only ever jumps by 2.
+test "a pad that no frog wants, and a home, are flagged as such and draw no other tune" {
+  tab = open_tab("/#" + link.fragment_of(pond_of(6, [("F4", 2)])))
+  for (note, flag) in [("C4", "no change"), ("F4", "home")] {
+    tab.hover("Stone on {note}")
+    expect tab.texts(css(".flag")) == [flag]
+    expect tab.count(css(".gained")) == 0 and tab.count(css(".other")) == 0
+  }
+}

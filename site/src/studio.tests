@@ -22,6 +22,14 @@ test "the settings change how long pads sink, the tempo and the scale" {
   expect tab.is_visible("Beat 3 of 64")
 }
 
+test "pads can sink for as little as 1 beat, or as long as 32" {
+  tab = open_tab("/")
+  for beats in ["1", "32"] {
+    tab.type("Pads sink for", beats)
+    expect tab.texts(css(".sunk text")) == [beats, beats]
+  }
+}
+
 test "shortening the tune past the playhead keeps it playing" {
   tab = open_tab("/")
   tab.type("Beat", "50")
@@ -79,6 +87,17 @@ test "two sliders are undone one after the other" {
   tab.type("Tempo", "60")
   tab.click("Undo")
   expect tab.texts(css(".reading b")) == ["3 beats", "200 a minute", "64 beats"]
+}
+
+test "typing again after leaving the field is another step to undo" {
+  tab = open_tab("/")
+  for jumps in ["7", "8"] {
+    tab.type("Fern’s jumps", jumps)
+    tab.press("tab")
+  }
+
+  tab.click("Undo")
+  expect tab.value("Fern’s jumps") == "7"
 }
 
 test "a click that changes nothing leaves nothing to undo" {
