@@ -115,6 +115,11 @@ pub fn Score.add_frog(edit self) {
   claim identical(self, Score { ..old self, frogs: @frogs })
   claim @frogs.starts_with(old @frogs) and @frogs.size <= old @frogs.size + 1
 
+  // One joins whenever there's a pad for it, and a character who isn't here yet.
+  spec has_pad = any pad: Pad { old @is_vacant(pad) }
+  spec has_character = any absent: Character { (old @frogs).all(frog => frog.character != absent) }
+  claim (@frogs.size > old @frogs.size) == (has_pad and has_character)
+
   if @newcomer() is some(frog) { @frogs.push(frog) }
 }
 
