@@ -42,21 +42,43 @@ Where the brief is silent, the page decides as follows.
 
 ## What's proved, and what's tested
 
-`stet prove` proves these for every score, of each call that returns.
+### Proved, for every score
 
-- On every beat, each frog ends up where rule 1 says, for the length of jump that it's given. No two frogs ever share a pad, and none is ever on a stone.
+The tune:
+
+- Working out a tune or a preview always finishes, and never panics.
+- On beat 1 each frog lands at home, and the queue is in the order of the rows.
+- Each beat's jump is the one that you'd get by counting through the frog's list, with its pace, its pauses, its growth and its shrinking back.
+- On every later beat, each frog ends up where rule 1 says for that jump. No two frogs ever share a pad, and none is ever on a stone.
 - A pad is under water for exactly its set beats after a landing, and no frog lands on it again any sooner.
 - Over a whole tune, a frog who lost when two last competed doesn't lose to the same frog again, unless every frog who wants that pad would have to stand aside.
 - Each contested pad goes to the first frog in the queue who needn't stand aside, or to the first of them all if they all must. In the queue, a frog who wins a pad from another falls behind all who were behind it, and no other frog is ever overtaken.
-- The tune that a preview shows sounds the same as the present one up to the beat that it names, and differs on that beat. If it names none, the two sound the same throughout.
-- No change to a score puts a stone on a home, or gives two frogs one home.
+- A move that's called backward, forward, a rest or a wait is just that. Whatever it blames really was in the way: the bank, a stone, a sunk pad, the frog who sat there, or the frog whose turn it was. Putting that into words is only tested, and so is which is named when two are true.
+- A beat has one note for each frog who lands, in that frog's voice and at the pitch that the scale gives its pad. It's soft exactly when the frog went backward. The scales' tuning is only tested.
 
-The rest is only tested.
+Previews and changes:
 
-- Working out each beat's jump length from the list, its growth and the frog's pace. Whole tunes are compared with a plain model on generated scores, and one with Recamán's sequence.
-- That the tune in a preview is the one that dropping the stone then gives.
-- The drawings, the explanations, the clock, Undo, saving and links, by page tests that read them back. That a shared pond leaves the saved one alone is tried on generated runs of links, changes, Undo, Redo, reloads and another tab's saves.
-- The sound. Tests download recordings, and measure each voice's pitch and timing and the level of the busiest ready-made pond. For live playing, they check which notes are sent to the speaker. Nobody has judged the voices by ear.
+- A preview's tune is the tune of the score with that one stone dropped or lifted. On a home, it's the present tune.
+- It has the same notes as the present tune up to the beat that it names, and differs on that beat. If it names none, the two are the same throughout. Before that beat, no frog lands on the pad in either tune, unless it's a home.
+- No change to a score puts a stone on a home, or gives two frogs one home. Dropping or lifting stones, and changing, inviting or dismissing a frog, do what was asked whenever the rules allow it, and nothing else.
+
+The saved pond:
+
+- Nothing in the page writes to the browser's storage but a change, Undo and Redo. Opening a link doesn't.
+- A change that alters nothing, Undo from a shared pond and Redo to one all leave the saved pond as it was.
+- Undo straight after a link shows what was there before. Undo straight after a change to a shared pond brings back the saved pond that it replaced. Undo and Redo cancel each other.
+- These proofs look two or three steps ahead, from any state, since a claim can't read the list inside extra/undo. So that a longer run of Undos retraces its steps is only tested. So is `studio.save`, the one line that does the writing, and which controls make a change. The proofs rely on Stet's experimental model of a page.
+
+### Checked as it runs
+
+A score from a link or from storage is refused if it breaks a limit, lists a stone twice, puts a stone on a home, or gives two frogs one home or name.
+
+### Only tested
+
+- That the views pass the right score, beat and frog to the proved functions and draw their answers, and the clock, starting over, links and reading typed jumps. Page tests read these back.
+- The explanations. Every sentence in generated tunes is compared with one from a plain model, which checks where the frogs land too. Those tunes go up to four frogs, 12 jumps, a jump of 28 and 128 beats. One tune is compared with Recamán's sequence.
+- Longer runs of links, changes, Undo, Redo and another tab's saves. Generated ones are compared with a plain list, both on the rules alone and, with reloads, in the page.
+- The sound. Tests download recordings, and measure each voice's pitch and timing, the accents, and the level of the busiest ready-made pond. For live playing, they check which notes are sent to the speaker. Nobody has judged the voices by ear.
 
 ## The code
 
@@ -64,9 +86,9 @@ It's all in site/src.
 
 | Part | Files |
 |-|-|
-| The rules, with no vars or views | `pond` (one beat), `tune`, `preview`, `frog`, `score` |
-| Other plain functions | `scale`, `notes`, `geometry`, `words`, `presets`, `surprise`, `link`, `wav` |
-| State | `studio` (the score, saving and Undo), `playhead` (the clock) |
+| The rules, with no vars or views | `pond` (one beat), `tune`, `preview`, `frog`, `score`, `notes`, `session` (shared ponds and Undo) |
+| Other plain functions | `scale`, `geometry`, `words`, `presets`, `surprise`, `link`, `wav` |
+| State | `studio` (the score, and saving it), `playhead` (the clock) |
 | Sound | `synth`, `speaker`, `recording` |
 | Views | `app`, `pond_view`, `leaper`, `ghost`, `stones`, `sprites`, `scenery`, `timeline`, `transport`, `band`, `settings`, `toolbar`, `sharing`, `help` |
 
