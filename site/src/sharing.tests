@@ -117,6 +117,19 @@ test "a shared pond opens at its start, and looking and listening don't save it"
   expect saved_jump(tab) == 9
 }
 
+test "scrolling a shared pond on a phone doesn't save it, even if the finger lands on a slider" {
+  tab = open_blank_tab()
+  tab.add_touch_screen()
+  tab.resize(390, 800)
+  tab.store(:local, "score", json.encode(pond_with([9])))
+  tab.visit(link_with([2, 2]))
+  wait(10s)
+  tab.finger_down("Tempo", 40.0, 10.0)
+  tab.finger_move("Tempo", 42.0, -200.0)
+  tab.finger_up()
+  expect saved_jump(tab) == 9
+}
+
 type Step = open_link | undo | redo | change | save_elsewhere | reload
 type Steps = List<Step> where it.size <= 10
 
