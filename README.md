@@ -90,6 +90,6 @@ It's all in site/src.
 | Other plain functions | `scale`, `geometry`, `words`, `presets`, `surprise`, `link`, `wav` |
 | State | `studio` (the score, and saving it), `playhead` (the clock) |
 | Sound | `synth`, `speaker`, `recording` |
-| Views | `app`, `pond_view`, `leaper`, `ghost`, `stones`, `sprites`, `scenery`, `timeline`, `transport`, `band`, `settings`, `toolbar`, `sharing`, `help` |
+| Views | `app`, `pond_view`, `leaper`, `ghost`, `stones`, `sprites`, `scenery`, `timeline`, `transport`, `band`, `settings`, `slider`, `toolbar`, `sharing`, `help` |
 
 The page uses Stet's look, icons, menus, dialog, toasts, tooltips, shortcuts, list keys and undo. It leaves out extra/zoomable, since the whole pond always fits and stands on end on a phone, and extra/sortable, since jumps are quicker to type than to drag.

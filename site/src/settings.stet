@@ -2,13 +2,14 @@
 import ./pond { max_sink_beats }
 import ./scale { Scale }
 import ./score { max_beats, max_tempo, min_beats, min_tempo }
+import ./slider { Slider }
 import ./studio
 
 pub view Settings() {
   live stone_count = studio.score.stones.size
 
   <section class="settings" aria-label="Pond settings">
-    <Slider
+    <Setting
       label="Pads sink for"
       reading={studio.score.sink_beats.with_noun("beat", "beats")}
       min="1"
@@ -16,7 +17,7 @@ pub view Settings() {
       amount={studio.score.sink_beats}
       on.slide={studio.change(score => score.sink_beats = value, is_gesture: true)}
     />
-    <Slider
+    <Setting
       label="Tempo"
       reading="{studio.score.tempo} a minute"
       min={min_tempo}
@@ -25,7 +26,7 @@ pub view Settings() {
       amount={studio.score.tempo}
       on.slide={studio.change(score => score.tempo = value, is_gesture: true)}
     />
-    <Slider
+    <Setting
       label="Start over after"
       reading="{studio.score.beats} beats"
       min={min_beats}
@@ -53,15 +54,15 @@ pub view Settings() {
   </section>
 }
 
-view Slider(label: Str, reading: Str, amount: Int, on.slide: Int, ...input) {
+view Setting(label: Str, reading: Str, amount: Int, on.slide: Int, ...input) {
   <label>
     <span class="reading">{label} <b>{reading}</b></span>
-    <input
-      type="range"
+    <Slider
+      class="slider"
       aria-label={label}
       aria-valuetext={reading}
-      value={amount}
-      on.input={on.slide(value)}
+      amount={amount}
+      on.slide={on.slide(value)}
       on.change={studio.end_gesture()}
       ...
     />

@@ -12,9 +12,9 @@ path, line { fill: none; stroke-linecap: round; stroke-linejoin: round; vector-e
 .fork { stroke: var(--moonlight); stroke-width: 1.5; stroke-dasharray: 2 4 }
 
 /* The thumb is as wide as the two margins, so that its middle is always over its beat. */
-input { position: absolute; inset: 0; width: 100%; height: 100%; margin: 0; padding: 0; opacity: 0; appearance: none; cursor: ew-resize; touch-action: pan-y }
-input::-webkit-slider-thumb { width: 40px; height: 96px; appearance: none }
-input::-moz-range-thumb { width: 40px; height: 96px; border: 0 }
+.slider { position: absolute; inset: 0; width: 100%; height: 100%; margin: 0; padding: 0; opacity: 0; appearance: none; cursor: ew-resize; touch-action: pan-y }
+.slider::-webkit-slider-thumb { width: 40px; height: 96px; appearance: none }
+.slider::-moz-range-thumb { width: 40px; height: 96px; border: 0 }
 
 @media (width < 700px) {
   .timeline { --dot: 4px; height: 72px }

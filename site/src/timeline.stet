@@ -3,6 +3,7 @@ import ./geometry
 import ./playhead
 import ./pond { pad_count }
 import ./preview { Preview }
+import ./slider { Slider }
 import ./stones
 import ./studio
 
@@ -27,13 +28,13 @@ pub view Timeline() {
       if stones.outlook is some(outlook) { <OtherFuture outlook={outlook}/> }
       <Upright beat={min(F64(playhead.beat) + playhead.phase, F64(@last_beat))} class="playhead"/>
     </svg>
-    <input
-      type="range"
+    <Slider
+      class="slider"
       aria-label="Beat"
       min="1"
       max={studio.score.beats}
-      value={playhead.beat + 1}
-      on.input={playhead.seek(value - 1)}
+      amount={playhead.beat + 1}
+      on.slide={playhead.seek(value - 1)}
     />
   </div>
 }
