@@ -91,3 +91,15 @@ test "the rows say whose turn it was, and it comes to the frog who lost last tim
     == "Rests, as there’s no pad that far back and it was Sunny’s turn to have E4."
   expect pad_of(tab, "sunny") == 9.0
 }
+
+test "a link that opens while jumps are being typed shows its own jumps" {
+  tab = open_tab("/")
+  tab.type("Fern’s jumps", "7 8")
+  tab.visit("/#" + link.fragment_of(pond_of(2, [("C5", 2)])))
+  expect tab.value("Fern’s jumps") == "2"
+
+  // A space changes no jump, so the player's own pond is still there.
+  tab.press("space")
+  tab.reload()
+  expect tab.value("Fern’s jumps") == "7 8" and tab.is_visible("Send Coral away")
+}
