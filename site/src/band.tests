@@ -1,4 +1,5 @@
-import test_tabs { BrowserTab, css, open_tab, role }
+import json
+import test_tabs { BrowserTab, css, open_tab, role, wait }
 import ./app { pad_of }
 import ./link
 import ./tune { pond_of }
@@ -102,4 +103,37 @@ test "a link that opens while jumps are being typed shows its own jumps" {
   tab.press("space")
   tab.reload()
   expect tab.value("Fern’s jumps") == "7 8" and tab.is_visible("Send Coral away")
+}
+
+type Step = type_jumps | mistype | open_link | save_elsewhere | undo | redo | surprise
+type Steps = List<Step> where it.size <= 6
+
+test "whatever changes the pond, the field shows the jumps that the frog has" (steps: Steps) {
+  set_time_limit(5m)
+  tab = open_tab("/")
+  field = css(".frog-row:first-child .jumps input")
+  tab.type(field, "9, 9")
+  for fresh, step in steps {
+    other = pond_of(2, [("C5", fresh)])
+    match step {
+      :type_jumps => tab.type(field, "{fresh}, 9")
+      :mistype => tab.type(field, "{fresh} 8 x")
+      :open_link => tab.visit("/#" + link.fragment_of(other))
+      :save_elsewhere => tab.store(:local, "score", json.encode(other))
+      // Not every browser moves the focus to a button that's pressed, so these don't.
+      :undo => if tab.is_enabled("Undo") { tab.fire_event("Undo", "click") }
+      :redo => if tab.is_enabled("Redo") { tab.fire_event("Redo", "click") }
+      :surprise => tab.fire_event("Surprise me", "click")
+    }
+
+    wait(100ms)
+    if step is :type_jumps { expect tab.value(field) == "{fresh}, 9" }
+    if step is :mistype { expect tab.value(field) == "{fresh} 8 x" }
+  }
+
+  // Leaving the field only tidies it, and can't bring other jumps to light.
+  shown = tab.value(field).replace(",", "").replace(" x", "")
+  tab.focus("Play")
+  expect tab.value(field) == shown
+  expect tab.texts(css(".frog-row:first-child .lengths li")).join(" ") == shown
 }
