@@ -1,7 +1,8 @@
 // The frogs' settings, with a row for each.
 import icons { Icon }
 import ./frog {
-  Frog, Growth, Pace, Rounds, Voice, jumps_text, max_growth, max_pace, max_rounds, parse_jumps,
+  Frog, Growth, Jumps, Pace, Rounds, Voice, jumps_text, max_growth, max_pace, max_rounds,
+  parse_jumps,
 }
 import ./playhead
 import ./pond { Pad, pad_count }
@@ -21,16 +22,27 @@ pub view Band() {
   </section>
 }
 
+// What has been typed in a frog's field, and the jumps that it left the frog with.
+data Typing { text: Text, jumps: Jumps }
+
 view FrogRow(at: Size, frog: Frog) {
   live name = frog.character.label
 
-  // What's being typed. It reaches the frog whenever it makes sense, and goes with the focus.
-  var draft: Text? = none
+  // What's being typed reaches the frog whenever it makes sense. It goes with the focus, and gives
+  // way if anything else changes the jumps.
+  var typing: Typing? = none
+  live draft: Text? = if @typing is some(typed) and typed.jumps == frog.jumps {
+    typed.text
+  } else {
+    none
+  }
+
   live mistake = @draft.map(text => mistake_in(text)) else none
 
   fn type_jumps(text: Str) {
-    @draft = text
-    jumps = parse_jumps(text) catch _ { return }
+    // A mistake leaves the jumps as they are.
+    jumps = parse_jumps(text) catch _ { copy studio.score.frogs[at].jumps }
+    @typing = Typing { text, jumps }
     studio.update_frog(Frog { ..frog, jumps }, is_gesture: true)
   }
 
@@ -51,7 +63,7 @@ view FrogRow(at: Size, frog: Frog) {
           value={@draft else jumps_text(frog.jumps)}
           on.input={type_jumps(value)}
           on.blur={
-            @draft = none
+            @typing = none
             studio.end_gesture()
           }
         />
