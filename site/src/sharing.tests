@@ -130,6 +130,22 @@ test "scrolling a shared pond on a phone doesn't save it, even if the finger lan
   expect saved_jump(tab) == 9
 }
 
+test "a damaged link doesn't pass off a shared pond as one's own" {
+  tab = open_mine()
+  tab.visit(link_with([2, 2]))
+  tab.visit("/#pond=eyJmcm9ncyI6")
+  expect tab.value("Fern’s jumps") == "2 2"
+  expect tab.is_visible("That link is damaged, so this is still the pond that was shared with you.")
+}
+
+test "a second link says that Undo goes back to the first" {
+  tab = open_mine()
+  tab.visit(link_with([2, 2]))
+  tab.visit(link_with([3, 3]))
+  expect tab.is_visible("This pond was shared with you. Undo brings back the last shared one.")
+  expect jumps_after(tab, "Undo") == "2 2"
+}
+
 type Step = open_link | undo | redo | change | save_elsewhere | reload
 type Steps = List<Step> where it.size <= 10
 
