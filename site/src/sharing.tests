@@ -208,3 +208,43 @@ test "only a change that hasn't been undone replaces one's own pond" (steps: Ste
       and tab.is_disabled("Redo") == future.is_empty()
   }
 }
+
+type LinkStep = good_link | damaged_link | undo | change
+type LinkSteps = List<LinkStep> where it.size <= 5
+
+test "a link's notice calls a pond one's own exactly when it's the saved one" (steps: LinkSteps) {
+  set_time_limit(5m)
+  tab = open_mine()
+  for fresh, step in steps {
+    match step {
+      :good_link => {
+        tab.visit(link_with([fresh]))
+        notice = take_notice(tab)
+        tab.click("Undo")
+        expect notice.contains("your own") == shows_saved(tab)
+        tab.click("Redo")
+      }
+      :damaged_link => {
+        tab.visit("/#pond=eyJmcm9ncyI6")
+        expect take_notice(tab).contains("your own") == shows_saved(tab)
+      }
+      :undo => if tab.is_enabled("Undo") { tab.click("Undo") }
+      :change => {
+        tab.type("Fern’s jumps", "{fresh}")
+        tab.press("tab")
+      }
+    }
+  }
+}
+
+// Reads the one notice that's showing, and waits for it to go.
+fn take_notice(tab: BrowserTab) -> Text {
+  notices = tab.texts(css("[data-kind]"))
+  expect notices.size == 1
+  wait(10s)
+  notices[0]
+}
+
+fn shows_saved(tab: BrowserTab) -> Bool {
+  tab.texts(css(".fern .lengths li"))[0] == "{saved_jump(tab)}"
+}
