@@ -20,12 +20,20 @@ task open_links {
 
   // With the link gone from the address, a reload can't wipe out the changes that are made to it.
   router.replace("/")
-  score = link.score_in(fragment)
-    else return toasts.show("That link is damaged, so here’s your own pond.", kind: :error)
+  score = link.score_in(fragment) else {
+    outcome = if studio.is_visiting {
+      "this is still the pond that was shared with you"
+    } else {
+      "here’s your own pond"
+    }
 
+    return toasts.show("That link is damaged, so {outcome}.", kind: :error)
+  }
+
+  earlier = if studio.is_visiting { "the last shared one" } else { "your own" }
   studio.visit(score)
   playhead.rewind()
-  toasts.show("This pond was shared with you. Undo brings back your own.")
+  toasts.show("This pond was shared with you. Undo brings back {earlier}.")
 }
 
 action copy_link() {

@@ -1,6 +1,6 @@
 import json
 import test_tabs { BrowserTab, css, open_blank_tab, open_tab, wait }
-import ./frog { Frog, Jump, Jumps }
+import ./frog { Frog, Jump, Jumps, jumps_text }
 import ./presets { Preset }
 import ./score { Score }
 
@@ -246,5 +246,6 @@ fn take_notice(tab: BrowserTab) -> Text {
 }
 
 fn shows_saved(tab: BrowserTab) -> Bool {
-  tab.texts(css(".fern .lengths li"))[0] == "{saved_jump(tab)}"
+  saved = json.decode<Score>(tab.stored(:local, "score") else "")
+  tab.value("Fern’s jumps") == jumps_text(saved.frogs[0].jumps)
 }

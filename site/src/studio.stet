@@ -14,6 +14,7 @@ live saved =
 
 pub live score = @session.shown(@saved.value)
 pub live tune = compose(@score)
+pub live is_visiting = @session.visited is not none
 pub live can_undo = @session.can_undo()
 pub live can_redo = @session.can_redo()
 
