@@ -146,6 +146,16 @@ test "a second link says that Undo goes back to the first" {
   expect jumps_after(tab, "Undo") == "2 2"
 }
 
+test "Undo still leaves a shared pond after one's own has been changed in another tab" {
+  mine = open_mine()
+  shared = open_tab(link_with([2, 2]))
+  mine.type("Fern’s jumps", "7")
+  wait(100ms)
+  expect shared.value("Fern’s jumps") == "2 2" and shared.is_enabled("Undo")
+  expect jumps_after(shared, "Undo") == "7" and saved_jump(shared) == 7
+  expect jumps_after(shared, "Redo") == "2 2" and saved_jump(shared) == 7
+}
+
 type Step = open_link | undo | redo | change | save_elsewhere | reload
 type Steps = List<Step> where it.size <= 10
 
