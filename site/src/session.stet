@@ -102,6 +102,11 @@ pub proof fn a_visit_costs_nothing(tab: Tab, shared: Score) {
   claim tab.visit(shared).undo().redo().holds(tab.own, shared)
 }
 
+// After another tab's save, Undo can't wipe out that work, and it still leads off a shared pond.
+pub proof fn another_tabs_work_is_kept_in_reach(tab: Tab, newer: Score) {
+  claim tab.save_elsewhere(newer).undo().holds(newer, none)
+}
+
 // Undoing a change brings back the saved pond that it replaced, and any shared one that was shown.
 // Only a gesture on one's own pond may be part of an earlier step.
 pub proof fn a_change_can_be_undone(tab: Tab, changed: Score, is_gesture: Bool) {
@@ -131,6 +136,13 @@ spec fn Tab.visit(self, shared: Score) -> Tab {
 spec fn Tab.change(self, changed: Score, is_gesture: Bool) -> Tab {
   var tab = copy self
   tab.own = tab.session.change(@own, changed, is_gesture)
+  tab
+}
+
+spec fn Tab.save_elsewhere(self, newer: Score) -> Tab {
+  var tab = copy self
+  tab.own = newer
+  tab.session.forget_history()
   tab
 }
 
