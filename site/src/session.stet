@@ -86,11 +86,13 @@ pub fn Session.end_gesture(edit self) {
   @is_in_gesture = false
 }
 
-// Another tab has changed the player's own pond, and Undo mustn't wipe out its work.
-pub fn Session.forget_history(edit self) {
-  claim @visited == old @visited and not @can_undo() and not @can_redo()
+// Another tab has changed the player's own pond, and Undo mustn't wipe out its work. The only step
+// that's left is the one from a shared pond back to it.
+pub fn Session.forget_history(edit self, own: Score) {
+  claim @visited == old @visited and @can_undo() == (@visited is not none) and not @can_redo()
 
   @history.clear()
+  if @visited is not none { @history.record(Version { own, visited: none }) }
   @end_gesture()
 }
 
@@ -142,7 +144,7 @@ spec fn Tab.change(self, changed: Score, is_gesture: Bool) -> Tab {
 spec fn Tab.save_elsewhere(self, newer: Score) -> Tab {
   var tab = copy self
   tab.own = newer
-  tab.session.forget_history()
+  tab.session.forget_history(newer)
   tab
 }
 

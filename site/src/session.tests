@@ -44,9 +44,10 @@ test "any run of steps agrees with a plain list of what was saved and shown" (st
       }
       :save_elsewhere(tempo) => {
         own = pond_at(tempo)
-        session.forget_history()
-        at = 0
-        line = [Ponds { ..now, saved: tempo, shown: if now.is_shared { now.shown } else { tempo } }]
+        session.forget_history(own)
+        line = [Ponds { saved: tempo, shown: tempo }]
+        if now.is_shared { line.push(Ponds { ..now, saved: tempo }) }
+        at = line.size - 1
       }
     }
 

@@ -210,6 +210,7 @@ test "only a change that hasn't been undone replaces one's own pond" (steps: Ste
     if step is :save_elsewhere | :reload {
       past.clear()
       future.clear()
+      if now.shown != now.saved { past.push(Ponds { ..now, shown: now.saved }) }
     }
 
     expect saved_jump(tab) == now.saved

@@ -9,8 +9,7 @@ import ./tune { compose }
 
 var session = Session()
 
-live saved =
-  storage.slot("score", Preset.duet.score(), on.outside_change: @session.forget_history())
+live saved = storage.slot("score", Preset.duet.score(), on.outside_change: forget_history())
 
 pub live score = @session.shown(@saved.value)
 pub live tune = compose(@score)
@@ -55,6 +54,8 @@ pub fn redo() {
 }
 
 pub fn end_gesture() { @session.end_gesture() }
+
+fn forget_history() { @session.forget_history(@saved.value) }
 
 fn save(own: Score) {
   if own != @saved.value { @saved.set(own) }
