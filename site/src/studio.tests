@@ -1,5 +1,6 @@
 import test_tabs { BrowserTab, css, open_blank_tab, open_tab, wait }
 import ./app { pad_of }
+import ./slider { open_phone }
 
 with test_tabs
 
@@ -87,6 +88,22 @@ test "two sliders are undone one after the other" {
   tab.type("Tempo", "60")
   tab.click("Undo")
   expect tab.texts(css(".reading b")) == ["3 beats", "200 a minute", "64 beats"]
+}
+
+test "on a phone, typing and each tap or drag of a slider are undone one at a time" {
+  is_drag = each(true, false)
+  tab = open_phone()
+  tab.type("Fern’s jumps", "7 8 9")
+  for x in [2.0, tab.bounding_box("Tempo").width - 2.0] {
+    tab.finger_down("Tempo", if is_drag { 100.0 } else { x }, 8.0)
+    if is_drag { tab.finger_move("Tempo", x, 8.0) }
+    tab.finger_up()
+  }
+
+  for tempo in ["60", "200"] {
+    tab.click("Undo")
+    expect tab.value("Tempo") == tempo and tab.value("Fern’s jumps") == "7 8 9"
+  }
 }
 
 test "typing again after leaving the field is another step to undo" {
