@@ -43,7 +43,7 @@ view FrogRow(at: Size, frog: Frog) {
     // A mistake leaves the jumps as they are.
     jumps = parse_jumps(text) catch _ { copy studio.score.frogs[at].jumps }
     @typing = Typing { text, jumps }
-    studio.update_frog(Frog { ..frog, jumps }, is_gesture: true)
+    studio.update_frog(Frog { ..frog, jumps }, gesture: :jumps(frog.character))
   }
 
   <article class="frog-row {frog.character.name}" aria-label={@name}>

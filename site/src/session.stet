@@ -2,6 +2,7 @@
 // The player's own pond is kept in the browser. So each method is given it, and those that may
 // replace it return what it's to be.
 import extra/undo
+import ./frog { Character }
 import ./score { Score }
 
 const max_steps = 200
@@ -9,16 +10,18 @@ const max_steps = 200
 // What Undo and Redo move between: the player's own pond, and any shared one that's shown instead.
 data Version { own: Score, visited: Score? }
 
+// A field that's typed in or a slider that's dragged, all of which is undone as one step.
+pub type Gesture = jumps(Character) | sink_beats | tempo | beats
+
 pub type Session {
   // A pond from a link isn't saved until it's changed, so just listening to one loses nothing.
   pub readonly visited: Score? = none,
   history: undo.History<Version>,
-  // Whether a slider is being dragged or a field typed in, all of which is undone as one step.
-  is_in_gesture: Bool = false,
+  gesture: Gesture? = none,
 }
   claim @history.max_steps == max_steps
   // So the first change to a shared pond is never folded into an earlier step.
-  claim @visited is none or not @is_in_gesture
+  claim @visited is none or @gesture is none
 
 pub fn Session.new() -> Session {
   claim result.visited is none and not result.can_undo() and not result.can_redo()
@@ -36,11 +39,11 @@ pub fn Session.visit(edit self, own: Score, shared: Score) {
   claim @visited == shared and @shown(own) == shared
 
   @history.record(Version { own, visited: @visited })
-  @is_in_gesture = false
+  @gesture = none
   @visited = shared
 }
 
-pub fn Session.change(edit self, own: Score, changed: Score, is_gesture: Bool) -> Score {
+pub fn Session.change(edit self, own: Score, changed: Score, gesture: Gesture?) -> Score {
   // A change is saved and shown. One that changes nothing doesn't even save a shared pond.
   claim if changed == (old @visited else own) {
     result == own and identical(self, old self)
@@ -49,9 +52,9 @@ pub fn Session.change(edit self, own: Score, changed: Score, is_gesture: Bool) -
   }
 
   if changed == @shown(own) { return own }
-  if not (is_gesture and @is_in_gesture) { @history.record(Version { own, visited: @visited }) }
+  if gesture is none or @gesture is none { @history.record(Version { own, visited: @visited }) }
   @visited = none
-  @is_in_gesture = is_gesture
+  @gesture = gesture
   changed
 }
 
@@ -81,9 +84,9 @@ pub fn Session.redo(edit self, own: Score) -> Score {
 }
 
 pub fn Session.end_gesture(edit self) {
-  claim identical(self, Session { ..old self, is_in_gesture: false })
+  claim identical(self, Session { ..old self, gesture: none })
 
-  @is_in_gesture = false
+  @gesture = none
 }
 
 // Another tab has changed the player's own pond, and Undo mustn't wipe out its work. The only step
@@ -110,11 +113,11 @@ pub proof fn another_tabs_work_is_kept_in_reach(tab: Tab, newer: Score) {
 }
 
 // Undoing a change brings back the saved pond that it replaced, and any shared one that was shown.
-// Only a gesture on one's own pond may be part of an earlier step.
-pub proof fn a_change_can_be_undone(tab: Tab, changed: Score, is_gesture: Bool) {
+// Only more of the gesture that's under way may be part of an earlier step.
+pub proof fn a_change_can_be_undone(tab: Tab, changed: Score, gesture: Gesture?) {
   require changed != tab.session.shown(tab.own)
-  require tab.session.visited is not none or not is_gesture
-  claim tab.change(changed, is_gesture).undo().holds(tab.own, tab.session.visited)
+  require gesture is none or gesture != tab.session.gesture
+  claim tab.change(changed, gesture).undo().holds(tab.own, tab.session.visited)
 }
 
 pub proof fn undo_and_redo_cancel(tab: Tab) {
@@ -135,9 +138,9 @@ spec fn Tab.visit(self, shared: Score) -> Tab {
   tab
 }
 
-spec fn Tab.change(self, changed: Score, is_gesture: Bool) -> Tab {
+spec fn Tab.change(self, changed: Score, gesture: Gesture?) -> Tab {
   var tab = copy self
-  tab.own = tab.session.change(@own, changed, is_gesture)
+  tab.own = tab.session.change(@own, changed, gesture)
   tab
 }
 

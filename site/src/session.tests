@@ -10,13 +10,13 @@ fn pond_at(tempo: Tempo) -> Score {
 
 // With only three ponds, a link or a change often gives one that's already shown or saved.
 type Few = Tempo where it <= 62
-type Step = visit(Few) | change(Few, is_gesture: Bool) | let_go | undo | redo | save_elsewhere(Few)
+type Step = visit(Few) | change(Few, Gesture?) | let_go | undo | redo | save_elsewhere(Few)
 
 data Ponds { saved: Tempo, shown: Tempo, is_shared: Bool = false }
 
 test "any run of steps agrees with a plain list of what was saved and shown" (steps: List<Step>) {
   var session = Session(), own = pond_at(60)
-  var line: List<Ponds> = [Ponds { saved: 60, shown: 60 }], at = 0, is_held = false
+  var line: List<Ponds> = [Ponds { saved: 60, shown: 60 }], at = 0, held: Gesture? = none
   for step in steps {
     now = copy line[at]
     match step {
@@ -25,12 +25,12 @@ test "any run of steps agrees with a plain list of what was saved and shown" (st
         at += 1
         line = line[..at] + [Ponds { saved: now.saved, shown: tempo, is_shared: true }]
       }
-      :change(tempo, is_gesture) => {
-        own = session.change(own, pond_at(tempo), is_gesture)
+      :change(tempo, gesture) => {
+        own = session.change(own, pond_at(tempo), gesture)
         if tempo != now.shown {
-          if not (is_held and is_gesture) { at += 1 }
+          if gesture is none or gesture != held { at += 1 }
           line = line[..at] + [Ponds { saved: tempo, shown: tempo }]
-          is_held = is_gesture
+          held = gesture
         }
       }
       :let_go => session.end_gesture()
@@ -51,7 +51,7 @@ test "any run of steps agrees with a plain list of what was saved and shown" (st
       }
     }
 
-    if step is not :change(_, _) { is_held = false }
+    if step is not :change(_, _) { held = none }
     expect own.tempo == line[at].saved and session.shown(own).tempo == line[at].shown
     expect session.can_undo() == (at > 0) and session.can_redo() == (at < line.size - 1)
   }

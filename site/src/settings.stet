@@ -15,7 +15,7 @@ pub view Settings() {
       min="1"
       max={max_sink_beats}
       amount={studio.score.sink_beats}
-      on.slide={studio.change(score => score.sink_beats = value, is_gesture: true)}
+      on.slide={studio.change(score => score.sink_beats = value, gesture: :sink_beats)}
     />
     <Setting
       label="Tempo"
@@ -24,7 +24,7 @@ pub view Settings() {
       max={max_tempo}
       step="10"
       amount={studio.score.tempo}
-      on.slide={studio.change(score => score.tempo = value, is_gesture: true)}
+      on.slide={studio.change(score => score.tempo = value, gesture: :tempo)}
     />
     <Setting
       label="Start over after"
@@ -33,7 +33,7 @@ pub view Settings() {
       max={max_beats}
       step="4"
       amount={studio.score.beats}
-      on.slide={studio.change(score => score.beats = value, is_gesture: true)}
+      on.slide={studio.change(score => score.beats = value, gesture: :beats)}
     />
     <div class="pair">
       <select

@@ -4,7 +4,7 @@ import ./frog { Character, Frog }
 import ./pond { Pad }
 import ./presets { Preset }
 import ./score { Score }
-import ./session { Session }
+import ./session { Gesture, Session }
 import ./tune { compose }
 
 var session = Session()
@@ -19,7 +19,7 @@ pub live can_redo = @session.can_redo()
 
 // Each of the three functions that save claims two things: that it saves what the session's rules
 // gave, and when that can only be the pond that was saved already.
-pub fn change(make_change: fn(edit Score), is_gesture: Bool = false) {
+pub fn change(make_change: fn(edit Score), gesture: Gesture? = none) {
   claim before save(own) {
     any Session.change(_, _, _, _) returned kept { kept == own }
   }
@@ -28,7 +28,7 @@ pub fn change(make_change: fn(edit Score), is_gesture: Bool = false) {
 
   var changed = copy @score
   make_change(edit changed)
-  save(@session.change(@saved.value, changed, is_gesture))
+  save(@session.change(@saved.value, changed, gesture))
 }
 
 pub fn visit(shared: Score) { @session.visit(@saved.value, shared) }
@@ -69,6 +69,6 @@ pub fn add_frog() { change(score => score.add_frog()) }
 
 pub fn remove_frog(character: Character) { change(score => score.remove_frog(character)) }
 
-pub fn update_frog(frog: Frog, is_gesture: Bool = false) {
-  change(score => score.update_frog(frog), is_gesture: is_gesture)
+pub fn update_frog(frog: Frog, gesture: Gesture? = none) {
+  change(score => score.update_frog(frog), gesture: gesture)
 }
