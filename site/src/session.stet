@@ -52,7 +52,7 @@ pub fn Session.change(edit self, own: Score, changed: Score, gesture: Gesture?) 
   }
 
   if changed == @shown(own) { return own }
-  if gesture is none or @gesture is none { @history.record(Version { own, visited: @visited }) }
+  if gesture is none or gesture != @gesture { @history.record(Version { own, visited: @visited }) }
   @visited = none
   @gesture = gesture
   changed
