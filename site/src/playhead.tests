@@ -43,6 +43,16 @@ test "a pause in midair puts the frog back on its pad, and playing goes on from 
   expect heard() == ["1397+349", "1175", "784+175"]
 }
 
+test "a pause just before a landing doesn't play its note twice" {
+  tab = open_tab("/")
+  tab.click("Play")
+  wait(560ms)
+  tab.click("Pause")
+  tab.click("Play")
+  wait(310ms)
+  expect heard() == ["1397+349", "1175", "784+175", "392"]
+}
+
 test "between beats, an arc follows the frog and the timeline's playhead glides" {
   tab = open_tab("/")
   tab.click("Play")
