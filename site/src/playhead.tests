@@ -53,6 +53,19 @@ test "a pause just before a landing doesn't play its note twice" {
   expect heard() == ["1397+349", "1175", "784+175", "392"]
 }
 
+test "whenever the music is paused, the frogs have made just the landings that were heard" {
+  set_time_limit(120s)
+  tune: List<Text> = ["1397+349", "1175", "784+175", "392", "440+131"]
+  tab = open_tab("/")
+  tab.click("Play")
+  wait(305ms + 20ms * each(0..15))
+  for button in ["Pause", "Play", each("Pause", "Next beat")] {
+    tab.click(button)
+    expect heard() == tune[..heard().size] and tab.is_visible("Beat {heard().size} of 64")
+    wait(270ms)
+  }
+}
+
 test "between beats, an arc follows the frog and the timeline's playhead glides" {
   tab = open_tab("/")
   tab.click("Play")
