@@ -12,6 +12,9 @@ const crouch = 0.2
 var position: Size = 0
 var landed_at = Clock.monotonic()
 
+// Whether the next beat's notes have gone to the speaker, which can't take them back.
+var is_next_sent = false
+
 // How much of the time between this beat and the next has passed, from 0 to 1.
 pub var phase = 0.0
 
@@ -37,6 +40,7 @@ pub fn toggle() {
 
 pub fn pause() {
   keep_time.stop()
+  if @is_next_sent { land(@next_beat, Clock.monotonic()) }
   @phase = 0.0
 }
 
@@ -66,6 +70,7 @@ action keep_time() {
     due = max(@landed_at + @beat_length, Clock.monotonic() + notice)
     await sleep(time_until(due - notice))
     sound(@next_beat, time_until(due))
+    @is_next_sent = true
     await sleep(time_until(due))
     land(@next_beat, due)
   }
@@ -84,6 +89,7 @@ task follow_clock {
 fn land(beat: Size, time: MonotonicTime) {
   @position = beat
   @landed_at = time
+  @is_next_sent = false
   @phase = 0.0
 }
 
