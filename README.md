@@ -15,7 +15,7 @@ It's written in Stet, whose pages are experimental. It has been tried only in Ch
 - **Type a frog's jumps,** such as `3 5 2`, and choose how they grow each round. Invite up to four frogs.
 - **Hover over a pad** to see where a stone there would first change the music, and click to drop or lift one. With a finger, the first tap previews and the second drops. The arrow keys and Enter work too.
 - **Ponds** and **Surprise me** give places to start. **Share** copies a link, or downloads the tune as a WAV file.
-- The pond is saved in the browser, and changes can be undone until the page is reloaded. `?` lists the keys.
+- The pond is saved in the browser. The last 200 changes can be undone, until the page is reloaded or the pond is changed in another tab. `?` lists the keys.
 
 ## The rules
 
@@ -29,7 +29,7 @@ Taking turns works as follows.
 - Two frogs compete when one takes a pad that the other wanted and could otherwise have had. Two who both lose to a third haven't competed with each other.
 - Among the frogs who want a pad, a frog stands aside if it beat any of the others when those two last competed, at whatever pad, and whatever either has won or lost against other frogs since.
 - If that leaves more than one, a queue decides among those who are left. It starts in the order of the frogs' rows, and a frog goes to the back when it wins a pad that another wanted. If several win on one beat, they go to the back in reverse order.
-- **There's one limit.** Three or four frogs can want one pad when every one of them would have to stand aside. No choice is fair to all then, so the queue decides among them all. Only then can a frog lose to the same frog twice running.
+- **There's one limit.** Three or four frogs can want one pad when every one of them would have to stand aside. No choice is fair to all then, so the queue decides among them all. Only then can a frog lose to the same frog twice running, though in some ponds that happens again and again for the rest of the tune.
 
 Where the brief is silent, the page decides as follows.
 
@@ -37,7 +37,8 @@ Where the brief is silent, the page decides as follows.
 - A pad sinks when a frog lands, and resting on it doesn't keep it down. On beat 1, each frog lands on its home pad, which can't take a stone.
 - A rest uses up its jump. A jump of 0 is a pause, and doesn't grow.
 - A tune has 16 to 128 beats, and then starts over with every pad afloat, and as if no frogs had competed yet.
-- A change applies to the whole tune, from beat 1, and the playhead stays where it is. So a preview may name a beat that has already been played.
+- A change applies to the whole tune, from beat 1, and the playhead stays where it is. So a preview may name a beat that has already been played. If the tune is cut shorter than that, the playhead waits on the last beat, and goes back to its place if the tune is lengthened before it has moved.
+- Typing in one field, or one drag of a slider, is one step to undo. A finger that lands on a slider and then scrolls the page changes nothing.
 - A pond that's opened from a link replaces the saved one only once it's changed. Moving to or from it by Undo or Redo isn't changing it, and undoing the change brings back the saved pond that it replaced.
 
 ## What's proved, and what's tested
@@ -67,7 +68,9 @@ The saved pond:
 - Nothing in the page writes to the browser's storage but a change, Undo and Redo. Opening a link doesn't.
 - A change that alters nothing, Undo from a shared pond and Redo to one all leave the saved pond as it was.
 - Undo straight after a link shows what was there before. Undo straight after a change to a shared pond brings back the saved pond that it replaced. Undo and Redo cancel each other.
-- These proofs look two or three steps ahead, from any state, since a claim can't read the list inside extra/undo. So that a longer run of Undos retraces its steps is only tested. So is `studio.save`, the one line that does the writing, and which controls make a change. The proofs rely on Stet's experimental model of a page.
+- Each change is a step of its own to undo, unless it's more of the same typing or drag.
+- Undo straight after another tab's save gives that tab's pond, even if a shared one was showing.
+- These proofs look two or three steps ahead, from any state, since a claim can't read the list inside extra/undo. So that a longer run of Undos retraces its steps is only tested. So is `studio.save`, the one line that does the writing, which controls make a change, and when typing or a drag ends. The proofs rely on Stet's experimental model of a page.
 
 ### Checked as it runs
 
@@ -75,7 +78,7 @@ A score from a link or from storage is refused if it breaks a limit, lists a sto
 
 ### Only tested
 
-- That the views pass the right score, beat and frog to the proved functions and draw their answers, and the clock, starting over, links and reading typed jumps. Page tests read these back.
+- That the views pass the right score, beat and frog to the proved functions and draw their answers, and the clock, starting over, links and their notices, typed jumps, and fingers on sliders. Page tests read these back.
 - The explanations. Every sentence in generated tunes is compared with one from a plain model, which checks where the frogs land too. Those tunes go up to four frogs, 12 jumps, a jump of 28 and 128 beats. One tune is compared with Recamán's sequence.
 - Longer runs of links, changes, Undo, Redo and another tab's saves. Generated ones are compared with a plain list, both on the rules alone and, with reloads, in the page.
 - The sound. Tests download recordings, and measure each voice's pitch and timing, the accents, and the level of the busiest ready-made pond. For live playing, they check which notes are sent to the speaker. Nobody has judged the voices by ear.
