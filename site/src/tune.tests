@@ -262,3 +262,10 @@ test "the queue decides when every frog who wants a pad would have to stand asid
   expect contests(score, 6) == ["Coral takes E3 from Fern", "Coral takes E3 from Sunny"]
   expect notes_on(score, 6) == ["C5", "E3", "B3"]
 }
+
+test "a frog who keeps losing a pad that all would stand aside for gets its turn" {
+  score = pond_of(1, [("C4", 1), ("E3", 2), ("F3", 3), ("D4", 4)])
+  for beat in [12, 16] { expect contests(score, beat).has("Fern takes G3 from Coral") }
+
+  expect contests(score, 20).has("Coral takes G3 from Fern")
+}
