@@ -142,6 +142,13 @@ pub proof fn frogs_take_turns(
   if wins(tune, beat, winner, loser) { prove wants(tune, beat, loser, prize) }
 }
 
+// Nobody is shut out. No frog loses to the same frog more than three times running, or more than
+// twice in a pond of three.
+pub proof fn no_frog_is_shut_out(score: Score, beat: Size, winner: Size, loser: Size) {
+  require beat < score.beats and winner < score.frogs.size and loser < score.frogs.size
+  claim run_over(compose(score), beat, winner, loser) < score.frogs.size <= 4
+}
+
 // A pond's record of last wins is what really happened.
 proof fn pond_remembers(tune: [Pond], frog_count: Int, beat: Int) {
   require 0 <= beat < tune.size and competes_by_rule(tune, frog_count)
@@ -170,4 +177,13 @@ spec fn won_last(tune: [Pond], beat: Int, frog: Int, other: Int) -> Bool {
   if beat == 0 { return false }
   wins(tune, beat, frog, other)
     or (not wins(tune, beat, other, frog) and won_last(tune, beat - 1, frog, other))
+}
+
+// How many times running the frog has beaten the other, up to and including this beat.
+spec fn run_over(tune: [Pond], beat: Int, frog: Int, other: Int) -> Int {
+  require 0 <= beat < tune.size and 0 <= frog and 0 <= other
+  require every pond in tune { frog < pond.moves.size and other < pond.moves.size }
+
+  if beat == 0 or wins(tune, beat, other, frog) { return 0 }
+  run_over(tune, beat - 1, frog, other) + if wins(tune, beat, frog, other) { 1 } else { 0 }
 }

@@ -142,6 +142,42 @@ test "a crowded tune agrees with the model" (seed: Int) {
   expect seats_in(score) == model(score)
 }
 
+// The most times running that any frog loses to the same frog.
+fn longest_losing_run(tune: [Pond]) -> Int {
+  var losses = Map<(Int, Int), Int>(), longest = 0
+  for pond in tune {
+    for loser, move in pond.moves {
+      for winner in 0..pond.moves.size {
+        if not move.lost_to(winner) { continue }
+        count = (losses.get((loser, winner)) else 0) + 1
+        losses[(loser, winner)] = count
+        losses[(winner, loser)] = 0
+        longest = max(longest, count)
+      }
+    }
+  }
+
+  longest
+}
+
+// Few tunes have a deadlock, so here the frogs are sent to one pad in groups that are drawn.
+test "however the frogs meet, none loses to another as many times running as there are frogs" (
+  seed: Int,
+) {
+  var rng = random.new(seed)
+  homes = List.filled_by(2 + rng.below(3), frog => Pad(frog))
+  var pond = Pond(homes, [], 1), tune = List<Pond>()
+  for _ in 0..100 {
+    pond = pond.next(homes.map(home => if rng.below(3) == 0 { 0 } else { Size(20 - home) }))
+    tune.push(pond)
+
+    // The winner goes home.
+    pond = pond.next(pond.moves.map(move => Size(move.to - move.from)))
+  }
+
+  expect longest_losing_run(tune) < homes.size
+}
+
 // A tune of 128 beats, drawn from all that the page allows. The limits are written out, so that
 // lowering one fails here.
 pub fn full_size(seed: Int) -> Score {
