@@ -29,7 +29,9 @@ Taking turns works as follows.
 - Two frogs compete when one takes a pad that the other wanted and could otherwise have had. Two who both lose to a third haven't competed with each other.
 - Among the frogs who want a pad, a frog stands aside if it beat any of the others when those two last competed, at whatever pad, and whatever either has won or lost against other frogs since.
 - If that leaves more than one, a queue decides among those who are left. It starts in the order of the frogs' rows, and a frog goes to the back when it wins a pad that another wanted. If several win on one beat, they go to the back in reverse order.
-- **There's one limit.** Three or four frogs can want one pad when every one of them would have to stand aside. No choice is fair to all then, so the queue decides among them all. Only then can a frog lose to the same frog twice running, though in some ponds that happens again and again for the rest of the tune.
+- A frog's *run* over another is how many times running it has beaten that frog, at whatever pad. It ends only when the other beats it, or the tune starts over.
+- **There's one limit.** Three or four frogs can want one pad when every one of them would have to stand aside. Then each one's longest run over any of the others is taken, and the frog for whom that's shortest gets the pad. The queue decides among those who tie.
+- Only then can a frog lose to the same frog twice running. It never does so more than three times running, or more than twice in a pond of three frogs.
 
 Where the brief is silent, the page decides as follows.
 
@@ -53,7 +55,8 @@ The tune:
 - On every later beat, each frog ends up where rule 1 says for that jump. No two frogs ever share a pad, and none is ever on a stone.
 - A pad is under water for exactly its set beats after a landing, and no frog lands on it again any sooner.
 - Over a whole tune, a frog who lost when two last competed doesn't lose to the same frog again, unless every frog who wants that pad would have to stand aside.
-- Each contested pad goes to the first frog in the queue who needn't stand aside, or to the first of them all if they all must. In the queue, a frog who wins a pad from another falls behind all who were behind it, and no other frog is ever overtaken.
+- No frog ever loses to the same frog more than three times running, or more than twice in a pond of three. `runs.stet` shows why.
+- Each contested pad goes to the frog whose longest run over the others who want it is shortest, which is a frog who needn't stand aside if there is one. The queue breaks a tie. In the queue, a frog who wins a pad from another falls behind all who were behind it, and no other frog is ever overtaken.
 - A move that's called backward, forward, a rest or a wait is just that. Whatever it blames really was in the way: the bank, a stone, a sunk pad, the frog who sat there, or the frog whose turn it was. Putting that into words is only tested, and so is which is named when two are true.
 - A beat has one note for each frog who lands, in that frog's voice and at the pitch that the scale gives its pad. It's soft exactly when the frog went backward. The scales' tuning is only tested.
 
@@ -89,7 +92,7 @@ It's all in site/src.
 
 | Part | Files |
 |-|-|
-| The rules, with no vars or views | `pond` (one beat), `tune`, `preview`, `frog`, `score`, `notes`, `session` (shared ponds and Undo) |
+| The rules, with no vars or views | `pond` (one beat), `runs` (a proof about taking turns), `tune`, `preview`, `frog`, `score`, `notes`, `session` (shared ponds and Undo) |
 | Other plain functions | `scale`, `geometry`, `words`, `presets`, `surprise`, `link`, `wav` |
 | State | `studio` (the score, and saving it), `playhead` (the clock) |
 | Sound | `synth`, `speaker`, `recording` |

@@ -2,7 +2,7 @@ import json
 import test_tabs { BrowserTab, css, open_tab, role, wait }
 import ./app { pad_of }
 import ./link
-import ./tune { pond_of }
+import ./tune { deadlocked_pond, pond_of }
 
 with test_tabs
 
@@ -17,6 +17,17 @@ test "a row shows the grown jumps of this round, and says why the frog did what 
   expect tab.texts(css("[aria-current=true]")) == ["4", "7"]
   expect story(tab, "fern") == "Forward 4 to C6, as F4 is sunk."
   expect story(tab, "coral") == "Rests, as there’s no pad that far back and F4 is sunk."
+}
+
+test "the rows, the frogs and a preview all follow the turn that breaks a deadlock" {
+  tab = open_tab("/#" + link.fragment_of(deadlocked_pond()))
+  tab.type("Beat", "20")
+  expect story(tab, "coral") == "Forward 2 to G3, as it was Sunny’s turn to have C3."
+  expect story(tab, "fern") == "Forward 1 to B3, as it was Coral’s turn to have G3."
+  expect pad_of(tab, "coral") == 4.0 and pad_of(tab, "fern") == 6.0
+  tab.hover("Stone on E4")
+  expect tab.texts(css("#caption"))
+    == ["A stone on E4 would first change beat 27: Sunny would rest."]
 }
 
 test "typed jumps change the tune at once" {

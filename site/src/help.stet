@@ -62,7 +62,7 @@ pub view Help() {
         </li>
         <li>
           <b>"Frogs take turns. "</b>
-          "When several want one pad, a frog stands aside if it beat any of the others when those two last competed. If that leaves more than one, or would leave nobody, a queue decides. The queue starts in the order of the rows, and a frog who beats another goes to the back. When the tune starts over, so do the turns."
+          "When several want one pad, a frog stands aside if it beat any of the others when those two last competed. If they would all have to, the pad goes to the one whose longest run of wins over any of the others is shortest. A queue settles any tie. It starts in the order of the rows, and a frog who beats another goes to the back. So no frog loses to the same frog more than three times running. When the tune starts over, so do the turns."
         </li>
       </ol>
       <p>

@@ -1,4 +1,5 @@
 // The pond on one beat, and the rules that lead to the next.
+import ./runs { Step, are_fair }
 
 pub const pad_count = 29
 pub const max_sink_beats = 32
@@ -52,13 +53,18 @@ pub type Pond {
   pub readonly moves: List<Move>,
   // For each pad, how many more beats it stays under water.
   pub readonly depths: List<Size>,
-  // `last_wins[a][b]` is whether frog a beat frog b when those two last competed.
-  pub readonly last_wins: List<List<Bool>>,
-  // The frogs in order of priority, for when their last meetings don't decide who gets a pad.
+  // `runs[a][b]` is how many times running frog a has beaten frog b.
+  pub readonly runs: List<List<Size>>,
+  // The frogs in order of priority, for when their runs don't decide who gets a pad.
   pub readonly queue: List<Size>,
 }
   claim @depths.size == pad_count
-  claim @last_wins.size == @moves.size and every row in @last_wins { row.size == @moves.size }
+  claim @runs.size == @moves.size and every row in @runs { row.size == @moves.size }
+  // No run is as long as the number of frogs, and no meetings to come could make one so.
+  claim every row in @runs {
+    every run in row { run < @moves.size }
+  }
+  claim are_fair(@runs)
   // Every frog has exactly one place in the queue.
   claim @queue.size == @moves.size and every frog in @queue { frog < @moves.size }
   claim every frog in 0..@moves.size { @queue.has(frog) }
@@ -79,6 +85,7 @@ pub spec fn are_distinct(numbers: [Int]) -> Bool {
 
 // The first beat, on which each frog lands on its home pad.
 pub fn Pond.new(homes: [Pad], stones: [Pad], sink_beats: SinkBeats) -> Pond {
+  proved require homes.size <= 4
   proved require are_distinct(homes) and every home in homes { not stones.has(home) }
 
   Pond {
@@ -86,7 +93,7 @@ pub fn Pond.new(homes: [Pad], stones: [Pad], sink_beats: SinkBeats) -> Pond {
     sink_beats,
     moves: homes.map(home => Move.staying(home, :start)),
     depths: List.filled_by(pad_count, pad => if homes.has(pad) { sink_beats } else { 0 }),
-    last_wins: homes.map(_ => homes.map(_ => false)),
+    runs: homes.map(_ => homes.map(_ => 0)),
     queue: List.filled_by(homes.size, frog => frog),
   }
 }
@@ -133,7 +140,7 @@ pub fn Pond.next(self, lengths: [Size]) -> Pond {
   }
 
   claim @honors_priority(lengths, outcome)
-  claim @records_wins(lengths, outcome, result.last_wins)
+  claim @records_wins(lengths, outcome, result.runs)
 
   // In the queue, a frog who wins a pad falls behind all who were behind it, and no other frog
   // does.
@@ -158,11 +165,12 @@ pub fn Pond.next(self, lengths: [Size]) -> Pond {
     moves.any(move => move.lost_to(frog)) == @wins_pad(frog, lengths, seats)
   }
 
+  prove are_fair(@runs_after(moves)) by { @turns_stay_fair(lengths, seats, @runs_after(moves)) }
   Pond {
     ..self,
     moves,
     depths: @depths_after(moves),
-    last_wins: @last_wins_after(moves),
+    runs: @runs_after(moves),
     queue: @queue_after(moves),
   }
 }
@@ -197,16 +205,21 @@ fn Pond.seats_after(self, lengths: [Size]) -> List<Pad> {
 
     prove every frog in 0..seats.size {
       every lower in 0..=pad {
-        @stands_aside(frog, lower, lengths, seats) == @stands_aside(frog, lower, lengths, before)
+        @run_at(frog, lower, lengths, seats) == @run_at(frog, lower, lengths, before)
       }
     }
 
     prove every frog in rivals {
-      @stands_aside(frog, pad, lengths, seats) == rivals.any(other => @last_wins[frog][other])
+      @run_at(frog, pad, lengths, seats) == @longest_run(frog, rivals)
     }
 
     prove every a in 0..rivals.size {
       every b in 0..a { @is_ahead(rivals[b], rivals[a]) }
+    }
+
+    prove every frog in rivals {
+      (run, other_run) = (@longest_run(winner, rivals), @longest_run(frog, rivals))
+      frog == winner or run < other_run or (run == other_run and @is_ahead(winner, frog))
     }
 
     prove every frog in rivals {
@@ -223,10 +236,20 @@ fn Pond.seats_after(self, lengths: [Size]) -> List<Pad> {
   seats
 }
 
-// The rivals are in the queue's order. One stands aside if it beat any of the others when they last
-// competed, unless that goes for them all.
+// The rivals are in the queue's order, which breaks a tie. One who needn't stand aside has no run
+// over any of the others, and so comes before all who must.
 fn Pond.winner_among(self, rivals: [Size]) -> Size? {
-  rivals.min_by(frog => rivals.any(other => @last_wins[frog][other]))
+  proved require every frog in rivals { frog < @moves.size }
+
+  rivals.min_by(frog => @longest_run(frog, rivals))
+}
+
+fn Pond.longest_run(self, frog: Size, rivals: [Size]) -> Size {
+  proved require frog < @moves.size and every other in rivals { other < @moves.size }
+  claim every other in rivals { @runs[frog][other] <= result }
+  claim result == 0 or any other in rivals { @runs[frog][other] == result }
+
+  rivals.map(other => @runs[frog][other]).max() else 0
 }
 
 fn Pond.move_of(self, frog: Size, lengths: [Size], seats: [Pad]) -> Move {
@@ -258,10 +281,13 @@ fn Pond.obstacle_at(self, place: Int) -> Obstacle? {
   if @depths[pad] > 1 { :sunk } else { none }
 }
 
-fn Pond.last_wins_after(self, moves: [Move]) -> List<List<Bool>> {
+fn Pond.runs_after(self, moves: [Move]) -> List<List<Size>> {
+  proved require moves.size == @moves.size
+
   List.filled_by(moves.size, frog => {
     List.filled_by(moves.size, other => {
-      moves[other].lost_to(frog) or (@last_wins[frog][other] and not moves[frog].lost_to(other))
+      if moves[frog].lost_to(other) { return 0 }
+      @runs[frog][other] + if moves[other].lost_to(frog) { 1 } else { 0 }
     })
   })
 }
@@ -280,6 +306,14 @@ fn Pond.queue_after(self, moves: [Move]) -> List<Size> {
   claim every a in @queue {
     every b in @queue {
       if @rank_after(a, moves) < @rank_after(b, moves) { turn_in(result, a) < turn_in(result, b) }
+    }
+  }
+
+  claim every a in 0..@moves.size {
+    every b in 0..@moves.size {
+      if @is_ahead(a, b) {
+        (turn_in(result, b) < turn_in(result, a)) == moves.any(move => move.lost_to(a))
+      }
     }
   }
 
@@ -383,21 +417,34 @@ spec fn Pond.is_ahead(self, frog: Int, other: Int) -> Bool {
   turn_in(@queue, frog) < turn_in(@queue, other)
 }
 
-// The frog beat another who wants this pad, when those two last competed.
-spec fn Pond.stands_aside(self, frog: Int, pad: Int, lengths: [Size], seats: [Pad]) -> Bool {
-  any other in 0..@moves.size {
-    @wants(other, pad, lengths, seats) and @last_wins[frog][other]
+// The frog's longest run over any who want this pad. It stands aside unless that's 0.
+spec fn Pond.run_at(self, frog: Int, pad: Int, lengths: [Size], seats: [Pad]) -> Int {
+  opaque
+
+  require 0 <= frog < @moves.size and @moves.size == lengths.size == seats.size
+  claim result >= 0
+  claim every other in 0..@moves.size {
+    if @wants(other, pad, lengths, seats) { @runs[frog][other] <= result }
   }
+
+  claim result == 0 or any other in 0..@moves.size {
+    @wants(other, pad, lengths, seats) and @runs[frog][other] == result
+  }
+
+  range_list(0, @moves.size)
+      .map(other => if @wants(other, pad, lengths, seats) { @runs[frog][other] } else { 0 })
+      .max()
+    else 0
 }
 
 // The frog has a better right than the other to the pad that it took.
 spec fn Pond.has_priority(self, frog: Int, other: Int, lengths: [Size], seats: [Pad]) -> Bool {
-  yields = @stands_aside(frog, seats[frog], lengths, seats)
-  other_yields = @stands_aside(other, seats[frog], lengths, seats)
-  if yields == other_yields { @is_ahead(frog, other) } else { other_yields }
+  run = @run_at(frog, seats[frog], lengths, seats)
+  other_run = @run_at(other, seats[frog], lengths, seats)
+  if run == other_run { @is_ahead(frog, other) } else { run < other_run }
 }
 
-// A frog who stands aside loses to one who needn't, and otherwise the queue decides.
+// A pad goes to the frog whose longest run is shortest, and the queue decides among those who tie.
 pub spec fn Pond.honors_priority(self, lengths: [Size], seats: [Pad]) -> Bool {
   every loser in 0..@moves.size {
     every winner in 0..@moves.size {
@@ -406,15 +453,28 @@ pub spec fn Pond.honors_priority(self, lengths: [Size], seats: [Pad]) -> Bool {
   }
 }
 
-// What's known about two frogs changes only when those two compete.
-pub spec fn Pond.records_wins(self, lengths: [Size], seats: [Pad], wins: [List<Bool>]) -> Bool {
+// A run grows when the frog beats the other, and ends only when the other beats it.
+pub spec fn Pond.records_wins(self, lengths: [Size], seats: [Pad], runs: [List<Size>]) -> Bool {
   every frog in 0..@moves.size {
     every other in 0..@moves.size {
-      wins[frog][other]
-        == (@loses_pad(other, frog, lengths, seats)
-          or (@last_wins[frog][other] and not @loses_pad(frog, other, lengths, seats)))
+      if @loses_pad(other, frog, lengths, seats) {
+        runs[frog][other] == @runs[frog][other] + 1
+      } else if @loses_pad(frog, other, lengths, seats) {
+        runs[frog][other] == 0
+      } else {
+        runs[frog][other] == @runs[frog][other]
+      }
     }
   }
+}
+
+proof fn Pond.turns_stay_fair(self, lengths: [Size], seats: [Pad], runs: [List<Size>]) {
+  require lengths.size == @moves.size and @is_settled(pad_count, lengths, seats)
+  require runs.size == @moves.size and every row in runs { row.size == @moves.size }
+  require @records_wins(lengths, seats, runs)
+  claim are_fair(runs)
+
+  Step { before: @runs, after: runs }.keeps_runs_fair()
 }
 
 // The pads below `end` have been given out by the rules, and no others have.

@@ -99,7 +99,7 @@ spec fn competes_by_rule(tune: [Pond], frog_count: Int) -> Bool {
   every beat, pond in tune {
     pond.moves.size == frog_count
       and if beat == 0 {
-        every row in pond.last_wins { not row.has(true) }
+        every row in pond.runs { row.all(run => run == 0) }
       } else {
         follows_turns(tune[beat - 1], pond)
       }
@@ -109,7 +109,7 @@ spec fn competes_by_rule(tune: [Pond], frog_count: Int) -> Bool {
 spec fn follows_turns(before: Pond, pond: Pond) -> Bool {
   opaque
   before.honors_priority(pond.lengths(), pond.seats())
-    and before.records_wins(pond.lengths(), pond.seats(), pond.last_wins)
+    and before.records_wins(pond.lengths(), pond.seats(), pond.runs)
 }
 
 // What that adds up to over a whole tune. A frog who lost when two last competed doesn't lose to
@@ -126,11 +126,11 @@ pub proof fn frogs_take_turns(
 
   spec prize = tune[beat].moves[winner].to
 
-  claim if wins(tune, beat, winner, loser) and won_last(tune, beat - 1, winner, loser) {
+  claim if wins(tune, beat, winner, loser) and run_over(tune, beat - 1, winner, loser) > 0 {
     every frog in 0..frog_count {
       if wants(tune, beat, frog, prize) {
         any other in 0..frog_count {
-          wants(tune, beat, other, prize) and won_last(tune, beat - 1, frog, other)
+          wants(tune, beat, other, prize) and run_over(tune, beat - 1, frog, other) > 0
         }
       }
     }
@@ -147,14 +147,16 @@ pub proof fn frogs_take_turns(
 pub proof fn no_frog_is_shut_out(score: Score, beat: Size, winner: Size, loser: Size) {
   require beat < score.beats and winner < score.frogs.size and loser < score.frogs.size
   claim run_over(compose(score), beat, winner, loser) < score.frogs.size <= 4
+
+  pond_remembers(compose(score), score.frogs.size, beat)
 }
 
-// A pond's record of last wins is what really happened.
+// A pond's record of runs is what really happened.
 proof fn pond_remembers(tune: [Pond], frog_count: Int, beat: Int) {
   require 0 <= beat < tune.size and competes_by_rule(tune, frog_count)
   claim every frog in 0..frog_count {
     every other in 0..frog_count {
-      tune[beat].last_wins[frog][other] == won_last(tune, beat, frog, other)
+      tune[beat].runs[frog][other] == run_over(tune, beat, frog, other)
     }
   }
 
@@ -167,16 +169,6 @@ spec fn wants(tune: [Pond], beat: Int, frog: Int, pad: Int) -> Bool {
 
 spec fn wins(tune: [Pond], beat: Int, winner: Int, loser: Int) -> Bool {
   tune[beat - 1].loses_pad(loser, winner, tune[beat].lengths(), tune[beat].seats())
-}
-
-// The frog won when these two last competed, on this beat or before it.
-spec fn won_last(tune: [Pond], beat: Int, frog: Int, other: Int) -> Bool {
-  require 0 <= beat < tune.size and 0 <= frog and 0 <= other
-  require every pond in tune { frog < pond.moves.size and other < pond.moves.size }
-
-  if beat == 0 { return false }
-  wins(tune, beat, frog, other)
-    or (not wins(tune, beat, other, frog) and won_last(tune, beat - 1, frog, other))
 }
 
 // How many times running the frog has beaten the other, up to and including this beat.

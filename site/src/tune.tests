@@ -3,6 +3,7 @@ import ./frog { Character, Growth, Jump, Pace, Rounds }
 import ./pond { SinkBeats, pad_count }
 import ./presets { Preset }
 import ./scale { Scale }
+import ./words
 
 fn pads_of(tune: [Pond], frog: Size) -> List<Int> { tune.map(pond => pond.moves[frog].to) }
 
@@ -63,21 +64,39 @@ pub fn model_lengths(frog: Frog, beats: Int) -> List<Int> {
   lengths
 }
 
-// The first frog in the queue who needn't stand aside, or else the first of them all.
-fn model_winner(rivals: [Int], last_wins: Set<(Int, Int)>) -> Int {
-  left = rivals.filter(frog => rivals.all(other => not last_wins.has((frog, other))))
-  left.first() else rivals[0]
+// Who gets a pad. The first two are rules that the page once had, many of whose tunes it has kept.
+pub type Turns = queue_alone | queue_in_deadlock | shortest_run_in_deadlock
+
+// The rivals are in the queue's order. `wins` has every winner and loser so far, oldest first.
+fn model_winner(rivals: [Int], wins: [(Int, Int)], turns: Turns) -> Int {
+  if turns is :queue_alone { return rivals[0] }
+  left = rivals.filter(frog => rivals.all(other => model_run(wins, frog, other) == 0))
+  if left.first() is some(frog) { return frog }
+  if turns is :queue_in_deadlock { return rivals[0] }
+  var limit = 1
+  loop {
+    for frog in rivals {
+      if rivals.all(other => model_run(wins, frog, other) <= limit) { return frog }
+    }
+
+    limit += 1
+  }
+}
+
+fn model_run(wins: [(Int, Int)], frog: Int, other: Int) -> Int {
+  since = wins.find_last_where(win => win == (other, frog)) else 0
+  wins[since..].count(win => win == (frog, other))
 }
 
 // A plain version of the rules, which gives every frog's pad on every beat. It keeps the beat of
 // each pad's latest landing. The lowest pad that anyone wants is settled first, since a frog who's
-// refused one can only want a higher one. With `is_fair` off, the queue alone decides.
-pub fn model(score: Score, is_fair: Bool = true) -> List<List<Int>> {
+// refused one can only want a higher one.
+pub fn model(score: Score, turns: Turns = :shortest_run_in_deadlock) -> List<List<Int>> {
   lengths = score.frogs.map(frog => model_lengths(frog, score.beats))
   var seats = score.frogs.map(frog => Int(frog.home))
   var landed = Map.of(seats, pad => (pad, 0))
   var queue = List.filled_by(seats.size, frog => Int(frog))
-  var last_wins = Set<(Int, Int)>()
+  var wins = List<(Int, Int)>()
   var history: List<List<Int>> = [seats]
   for beat in 1..score.beats {
     var wishes = List<List<Int>>()
@@ -91,15 +110,14 @@ pub fn model(score: Score, is_fair: Bool = true) -> List<List<Int>> {
     var winners = Set<Int>()
     while wishes.filter_map(pads => pads.first()).min() is some(pad) {
       rivals = queue.filter(frog => wishes[frog].first() == pad)
-      winner = if is_fair { model_winner(rivals, last_wins) } else { rivals[0] }
+      winner = model_winner(rivals, wins, turns)
       seats[winner] = pad
       landed[pad] = beat
       wishes[winner].clear()
       for loser in rivals.filter(frog => frog != winner) {
         _ = wishes[loser].remove(0)
         winners.add(winner)
-        last_wins.add((winner, loser))
-        _ = last_wins.swap_remove((loser, winner))
+        wins.push((winner, loser))
       }
     }
 
@@ -217,7 +235,7 @@ test "a jump of 28 crosses the whole pond, to and fro, for 128 beats" {
 
 test "the queue alone gives every ready-made pond its tune" {
   score = each(Preset.all).score()
-  expect seats_in(score) == model(score, is_fair: false)
+  expect seats_in(score) == model(score, turns: :queue_alone)
 }
 
 // A pond in C major, with one jump for each frog, whose homes are given as notes.
@@ -254,7 +272,7 @@ fn notes_on(score: Score, beat: Int) -> List<Text> {
 
 test "two frogs win by turns, though one of them also competes with a third" {
   score = pond_of(2, [("C6", 5), ("C5", 5), ("D3", 4)])
-  expect seats_in(score)[..9] == model(score, is_fair: false)[..9]
+  expect seats_in(score)[..9] == model(score, turns: :queue_alone)[..9]
   for (beat, winner) in [(6, 1), (10, 2), (12, 1), (16, 2)] {
     expect notes_on(score, beat)[winner] == "E4"
   }
@@ -291,17 +309,56 @@ test "three frogs who keep meeting at a pad have it in rotation" {
   }
 }
 
-test "the queue decides when every frog who wants a pad would have to stand aside" {
+test "the queue decides when every frog who wants a pad has a run of 1 over another" {
   score = pond_of(2, [("D4", 6), ("C4", 5), ("F4", 2)])
   expect contests(score, 2) == ["Fern takes E3 from Coral", "Coral takes A4 from Sunny"]
   expect contests(score, 3) == ["Sunny takes D4 from Fern"]
   expect contests(score, 6) == ["Coral takes E3 from Fern", "Coral takes E3 from Sunny"]
   expect notes_on(score, 6) == ["C5", "E3", "B3"]
+  expect first_turning(score) is none
+}
+
+// On beat 20, Fern, Coral and Iris all want G3, and would all have to stand aside.
+pub fn deadlocked_pond() -> Score { pond_of(1, [("C4", 1), ("E3", 2), ("F3", 3), ("D4", 4)]) }
+
+// The first beat, counted from 1, that would differ if the queue alone broke deadlocks.
+fn first_turning(score: Score) -> Int? {
+  (now, then) = (seats_in(score), model(score, turns: :queue_in_deadlock))
+  for beat, seats in now {
+    if seats != then[beat] { return beat + 1 }
+  }
+
+  none
+}
+
+fn story(score: Score, beat: Int, frog: Int) -> Text {
+  words.describe_move(score, compose(score)[beat - 1].moves[frog])
 }
 
 test "a frog who keeps losing a pad that all would stand aside for gets its turn" {
-  score = pond_of(1, [("C4", 1), ("E3", 2), ("F3", 3), ("D4", 4)])
+  score = deadlocked_pond()
   for beat in [12, 16] { expect contests(score, beat).has("Fern takes G3 from Coral") }
 
   expect contests(score, 20).has("Coral takes G3 from Fern")
+  expect first_turning(score) == 20 and longest_losing_run(compose(score)) == 2
+}
+
+test "in a pond of three, a frog who has lost twice running has the next turn" {
+  score = pond_of(2, [("A3", 1), ("C3", 1), ("E3", 2)])
+  expect first_turning(score) == 16 and longest_losing_run(compose(score)) == 2
+  expect story(score, 16, 0) == "Back 1 to E3."
+  expect story(score, 16, 1) == "Rests, as Sunny was on C3 and it was Fern’s turn to have E3."
+}
+
+test "in a pond of four, a frog can lose a third time if each rival has a run of 2" {
+  var score = pond_of(1, [("D4", 3), ("D3", 1), ("E3", 2), ("B3", 6)])
+  score.update_frog(Frog { ..score.frogs[0], jumps: [3, 6] })
+  score.update_frog(Frog { ..score.frogs[1], jumps: [1, 2] })
+  expect first_turning(score) == 49 and story(score, 49, 2) == "Back 2 to E3."
+  expect contests(score, 57)
+    == ["Fern takes E3 from Coral", "Fern takes E3 from Sunny", "Iris takes B3 from Sunny"]
+  expect story(score, 57, 0) == "Back 6 to E3."
+  tune = compose(score)
+  expect longest_losing_run(tune[..56]) == 2 and longest_losing_run(tune) == 3
+  expect tune[56].runs[0][1] == 3 and seats_in(score) == model(score)
 }
