@@ -88,15 +88,21 @@ fn model_run(wins: [(Int, Int)], frog: Int, other: Int) -> Int {
   wins[since..].count(win => win == (frog, other))
 }
 
-// A plain version of the rules, which gives every frog's pad on every beat. It keeps the beat of
-// each pad's latest landing. The lowest pad that anyone wants is settled first, since a frog who's
-// refused one can only want a higher one.
+// Every frog's pad on every beat, and the most times running that any frog beat another.
+data Playing { seats: List<List<Int>>, longest_run: Int }
+
 pub fn model(score: Score, turns: Turns = :shortest_run_in_deadlock) -> List<List<Int>> {
+  play_model(score, turns).seats
+}
+
+// A plain version of the rules, which keeps the beat of each pad's latest landing. The lowest pad
+// that anyone wants is settled first, since a frog who's refused one can only want a higher one.
+fn play_model(score: Score, turns: Turns) -> Playing {
   lengths = score.frogs.map(frog => model_lengths(frog, score.beats))
   var seats = score.frogs.map(frog => Int(frog.home))
   var landed = Map.of(seats, pad => (pad, 0))
   var queue = List.filled_by(seats.size, frog => Int(frog))
-  var wins = List<(Int, Int)>()
+  var wins = List<(Int, Int)>(), longest_run = 0
   var history: List<List<Int>> = [seats]
   for beat in 1..score.beats {
     var wishes = List<List<Int>>()
@@ -118,6 +124,7 @@ pub fn model(score: Score, turns: Turns = :shortest_run_in_deadlock) -> List<Lis
         _ = wishes[loser].remove(0)
         winners.add(winner)
         wins.push((winner, loser))
+        longest_run = max(longest_run, model_run(wins, winner, loser))
       }
     }
 
@@ -126,7 +133,7 @@ pub fn model(score: Score, turns: Turns = :shortest_run_in_deadlock) -> List<Lis
     history.push(seats)
   }
 
-  history
+  Playing { seats: history, longest_run }
 }
 
 fn seats_in(score: Score) -> List<List<Int>> {
@@ -158,6 +165,15 @@ pub fn crowd(seed: Int) -> Score {
 test "a crowded tune agrees with the model" (seed: Int) {
   score = crowd(seed)
   expect seats_in(score) == model(score)
+}
+
+// Few crowds have a deadlock that matters, so each run tries many.
+test "a tune is as it was when the queue broke deadlocks, unless a run reached 3" (seed: u32) {
+  for offset in 0..20 {
+    score = crowd(Int(seed) * 20 + offset)
+    earlier = play_model(score, :queue_in_deadlock)
+    expect seats_in(score) == if earlier.longest_run < 3 { earlier.seats } else { model(score) }
+  }
 }
 
 // The most times running that any frog loses to the same frog.
