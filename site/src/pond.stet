@@ -213,17 +213,16 @@ fn Pond.seats_after(self, lengths: [Size]) -> List<Pad> {
       @run_at(frog, pad, lengths, seats) == @longest_run(frog, rivals)
     }
 
-    prove every a in 0..rivals.size {
-      every b in 0..a { @is_ahead(rivals[b], rivals[a]) }
-    }
-
-    prove every frog in rivals {
-      (run, other_run) = (@longest_run(winner, rivals), @longest_run(frog, rivals))
-      frog == winner or run < other_run or (run == other_run and @is_ahead(winner, frog))
-    }
-
     prove every frog in rivals {
       frog == winner or @has_priority(winner, frog, lengths, seats)
+    }
+
+    prove every frog in 0..seats.size {
+      every other in 0..seats.size {
+        if frog != winner and @loses_pad(other, frog, lengths, seats) {
+          seats[frog] < pad and @loses_pad(other, frog, lengths, before)
+        }
+      }
     }
 
     prove every frog in 0..seats.size {
@@ -240,6 +239,17 @@ fn Pond.seats_after(self, lengths: [Size]) -> List<Pad> {
 // over any of the others, and so comes before all who must.
 fn Pond.winner_among(self, rivals: [Size]) -> Size? {
   proved require every frog in rivals { frog < @moves.size }
+  proved require every a in 0..rivals.size {
+    every b in 0..a { @is_ahead(rivals[b], rivals[a]) }
+  }
+
+  claim (result is none) == rivals.is_empty()
+  claim if result is some(winner) {
+    rivals.has(winner) and every frog in rivals {
+      (run, other_run) = (@longest_run(winner, rivals), @longest_run(frog, rivals))
+      frog == winner or run < other_run or (run == other_run and @is_ahead(winner, frog))
+    }
+  }
 
   rivals.min_by(frog => @longest_run(frog, rivals))
 }
