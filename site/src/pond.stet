@@ -203,6 +203,7 @@ fn Pond.seats_after(self, lengths: [Size]) -> List<Pad> {
       }
     }
 
+    // So it changes nobody's longest run at those pads either.
     prove every frog in 0..seats.size {
       every lower in 0..=pad {
         @run_at(frog, lower, lengths, seats) == @run_at(frog, lower, lengths, before)
@@ -478,6 +479,7 @@ pub spec fn Pond.records_wins(self, lengths: [Size], seats: [Pad], runs: [List<S
   }
 }
 
+// A beat that's played by these rules is a step of the kind that runs.stet is about.
 proof fn Pond.turns_stay_fair(self, lengths: [Size], seats: [Pad], runs: [List<Size>]) {
   require lengths.size == @moves.size and @is_settled(pad_count, lengths, seats)
   require runs.size == @moves.size and every row in runs { row.size == @moves.size }

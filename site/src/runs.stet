@@ -93,11 +93,11 @@ proof fn Step.keeps_limit(self, a: Size, b: Size) {
   d = @link(a, b, c)
   prove not is_trap(@before, a, b, c, d)
   if d == a { return }
-  e = @link(a, b, d)
+  prove @link(a, b, d) == a or @link(a, b, d) == b
   prove not is_trap(@before, b, c, d, a)
 }
 
-// The frog who lost to a has a run over this one that's as long as a's over b.
+// For a frog who lost to a, the rival over whom it had a run as long as a's over b.
 spec fn Step.link(self, a: Size, b: Size, frog: Size) -> Size {
   require @follows_rule() and max(a, max(b, frog)) < @before.size
   require @beats(a, b) and @before[a][b] > 0 and @beats(a, frog)
@@ -111,8 +111,8 @@ spec fn Step.link(self, a: Size, b: Size, frog: Size) -> Size {
     else 0
 }
 
-// If a's run over b grew while z kept its run over a, then z wasn't there. So a ring needed the
-// fourth frog.
+// If a's run over b grew while z kept its run over a, then z wasn't among the rivals. So the ring
+// went through the fourth frog, whose run over a has now ended.
 proof fn Step.needed_ring(self, z: Size, a: Size, b: Size, other: Size) {
   require @follows_rule() and max(max(z, a), max(b, other)) < @before.size
   claim if @beats(a, b) and @before[a][b] > 0 and @after[z][a] > 0 {
@@ -121,14 +121,11 @@ proof fn Step.needed_ring(self, z: Size, a: Size, b: Size, other: Size) {
         @after[other][a] == 0 and min(@before[b][other], @before[other][a]) >= @before[a][b]
       }
   }
-
-  if @beats(a, b) and @before[a][b] > 0 and @after[z][a] > 0 {
-    c = @link(a, b, b)
-    d = @link(a, b, c)
-    prove d == a
-  }
 }
 
+// Each run in a trap follows another, so one that just grew needed a ring through the fourth frog.
+// Either that ring contradicts the trap, or it made a trap already. The three cases are a full ring
+// of three, a ring of four, and two rings of three that share a run.
 proof fn Step.sets_no_trap(self, a: Size, b: Size, c: Size, d: Size) {
   require are_fair(@before) and @follows_rule() and max(max(a, b), max(c, d)) < @before.size
   claim not is_trap(@after, a, b, c, d)
@@ -141,7 +138,6 @@ proof fn Step.sets_no_trap(self, a: Size, b: Size, c: Size, d: Size) {
     prove not is_trap(@before, a, b, c, fourth)
     prove not is_trap(@before, b, c, a, fourth)
     prove not is_trap(@before, c, a, b, fourth)
-    prove false
   } else if min(min(@after[a][b], @after[b][c]), min(@after[c][d], @after[d][a])) >= 2 {
     @needed_ring(d, a, b, c)
     @needed_ring(a, b, c, d)
@@ -155,9 +151,5 @@ proof fn Step.sets_no_trap(self, a: Size, b: Size, c: Size, d: Size) {
   } else {
     @needed_ring(c, a, b, d)
     @needed_ring(a, b, c, d)
-    @needed_ring(b, c, a, d)
-    @needed_ring(a, b, d, c)
-    @needed_ring(b, d, a, c)
-    prove not is_trap(@before, a, b, c, d)
   }
 }
