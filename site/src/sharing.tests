@@ -49,14 +49,14 @@ test "a damaged link says so, and leaves the pond alone" {
   expect tab.value("Fern’s jumps") == "1 3 5 1"
 }
 
-fn pond_with(jumps: Jumps) -> Score {
+pub fn pond_with(jumps: Jumps) -> Score {
   Score([Frog { character: :fern, voice: :marimba, home: 14, jumps }], scale: :major)
 }
 
-fn link_with(jumps: Jumps) -> Text { "/#" + link.fragment_of(pond_with(jumps)) }
+pub fn link_with(jumps: Jumps) -> Text { "/#" + link.fragment_of(pond_with(jumps)) }
 
 // A tab whose own Fern jumps 9 9.
-fn open_mine() -> BrowserTab {
+pub fn open_mine() -> BrowserTab {
   tab = open_tab("/")
   tab.type("Fern’s jumps", "9 9")
   tab.press("tab")
