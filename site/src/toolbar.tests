@@ -1,5 +1,7 @@
-import test_tabs { BrowserTab, css, open_tab, role, wait }
-import ./sharing { link_with, open_mine }
+import json
+import test_tabs { BrowserTab, open_blank_tab, role, wait }
+import ./frog { Jump }
+import ./sharing { link_with, open_mine, pond_with }
 
 with test_tabs
 
@@ -38,4 +40,107 @@ test "a stone on a friend's pond doesn't cost one's own, even after a reload" {
   expect tab.is_visible("Beat 1 of 64") and earlier_labels(tab) == ["Earlier pond 1"]
   tab.click("Undo")
   expect tab.value("Fern’s jumps") == "2 2" and has_stone(tab)
+}
+
+fn saved(tab: BrowserTab) -> Score { json.decode<Score>(tab.stored(:local, "score") else "") }
+
+// Reloads the page, and opens each earlier pond in turn.
+fn earlier_ponds(tab: BrowserTab) -> List<Score> {
+  tab.reload()
+  var ponds = List<Score>()
+  for at, label in earlier_labels(tab) {
+    expect label == "Earlier pond {at + 1}"
+    choose(tab, label)
+    ponds.push(saved(tab))
+  }
+
+  ponds
+}
+
+// With so few, a link often gives a pond that has been seen before.
+type Few = Jump where it <= 6
+type Place = Int where 0 <= it < 5
+type Change = stone | ready_made | earlier(Place)
+type Step = open_link(Few) | change(Change) | change_link(Few, Change) | undo | redo | reload
+type Steps = List<Step> where it.size <= 8
+
+data Ponds { saved: Score, shared: Score? = none }
+
+// The five latest, without repeats.
+fn model_list(kept: [Score]) -> List<Score> {
+  var list = List<Score>()
+  for pond in reverse kept {
+    if list.size < 5 and not list.has(pond) { list.push(pond) }
+  }
+
+  list
+}
+
+test "Ponds has the last five of one's own that a change to a shared pond replaced" (
+  head_start: Place,
+  steps: Steps,
+) {
+  set_time_limit(5m)
+  tab = open_blank_tab()
+  tab.store(:local, "score", json.encode(pond_with([20])))
+  tab.visit("/")
+  var now = Ponds { saved: pond_with([20]) }, past = List<Ponds>(), future = List<Ponds>()
+  var kept = List<Score>()
+  for step in List.filled_by(head_start, at => Step.change_link(at, :stone)) + steps {
+    if step is :open_link(jump) | :change_link(jump, _) {
+      tab.visit(link_with([jump]))
+      past.push(now)
+      future.clear()
+      now.shared = pond_with([jump])
+    }
+
+    kept_before = kept.size
+    if step is :change(change) | :change_link(_, change) {
+      shown = copy (now.shared else now.saved)
+      changed = make(tab, change, shown, model_list(kept))
+      if changed != shown {
+        is_mine = Preset.all.all(preset => preset.score() != now.saved)
+        if now.shared is not none and is_mine and changed != now.saved { kept.push(now.saved) }
+        past.push(replace(edit now, Ponds { saved: changed }))
+        future.clear()
+      }
+    } else if step is :undo and past.pop() is some(earlier) {
+      tab.click("Undo")
+      future.push(replace(edit now, earlier))
+    } else if step is :redo and future.pop() is some(later) {
+      tab.click("Redo")
+      past.push(replace(edit now, later))
+    } else if step is :reload {
+      tab.reload()
+      now.shared = none
+      past.clear()
+      future.clear()
+    }
+
+    expect saved(tab) == now.saved and tab.is_visible(notice) == (kept.size > kept_before)
+    wait(10s)
+  }
+
+  expect earlier_ponds(tab) == model_list(kept)
+}
+
+// Makes the change in the page, and returns the pond that it should give.
+fn make(tab: BrowserTab, change: Change, shown: Score, listed: [Score]) -> Score {
+  var changed = copy shown
+  match change {
+    :stone => {
+      tab.click("Stone on {shown.scale.note_name(11)}")
+      changed.toggle_stone(11)
+    }
+    :ready_made => {
+      choose(tab, "Rivals")
+      changed = Preset.rivals.score()
+    }
+    :earlier(place) => if listed.get(place) is some(pond) {
+      choose(tab, "Earlier pond {place + 1}")
+      changed = pond
+    }
+  }
+
+  changed
 }
