@@ -54,6 +54,14 @@ pub fn Score.new(
 
 pub fn Score.beat_seconds(self) -> F64 { 60.0 / F64(@tempo) }
 
+// They're the same pond, though its stones may have been dropped in another order.
+pub fn Score.is_like(self, other: Score) -> Bool {
+  spec has_same_rest = Score { ..self, stones: [] } == Score { ..other, stones: [] }
+  claim result == (has_same_rest and is_permutation(@stones, other.stones))
+
+  Score { ..self, stones: @stones.sorted() } == Score { ..other, stones: other.stones.sorted() }
+}
+
 // The frog whose home this is.
 pub fn Score.resident(self, pad: Pad) -> Character? {
   @frogs.first_where(frog => frog.home == pad)?.character
