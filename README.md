@@ -16,6 +16,7 @@ It's written in Stet, whose pages are experimental. It has been tried only in Ch
 - **Hover over a pad** to see where a stone there would first change the music, and click to drop or lift one. With a finger, the first tap previews and the second drops. The arrow keys and Enter work too.
 - **Ponds** and **Surprise me** give places to start. **Share** copies a link, or downloads the tune as a WAV file.
 - The pond is saved in the browser. The last 200 changes can be undone, until the page is reloaded or the pond is changed in another tab. `?` lists the keys.
+- **Changing a shared pond makes it yours.** The pond that it replaces is kept under **Ponds**, as "Earlier pond 1". Five are kept, newest first, and a sixth pushes out the oldest. They outlast a reload, and every tab has the same list.
 
 ## The rules
 
@@ -42,6 +43,13 @@ Where the brief is silent, the page decides as follows.
 - A change applies to the whole tune, from beat 1, and the playhead stays where it is. So a preview may name a beat that has already been played. If the tune is cut shorter than that, the playhead waits on the last beat, and goes back to its place if the tune is lengthened before it has moved.
 - Typing in one field, or one drag of a slider, is one step to undo. A finger that lands on a slider and then scrolls the page changes nothing.
 - A pond that's opened from a link replaces the saved one only once it's changed. Moving to or from it by Undo or Redo isn't changing it, and undoing the change brings back the saved pond that it replaced.
+
+Earlier ponds work as follows.
+
+- Any change while a shared pond is showing keeps the replaced one, and says so. That includes Surprise me, and choosing from Ponds. Links, Undo and Redo never alter the list.
+- Nothing is kept or said if the replaced pond is exactly a ready-made one, or the same as the pond that replaces it. One that's already listed moves to the top. The order in which its stones were dropped doesn't make a pond a different one.
+- Choosing an earlier pond opens it as a ready-made one opens, and leaves it listed. The exception is choosing the oldest of five while a shared pond is showing. If that keeps a sixth, the chosen pond is pushed out as it becomes your saved one.
+- A kept pond that's damaged is left out of the list, and the others still open.
 
 ## What's proved, and what's tested
 
@@ -92,7 +100,7 @@ It's all in site/src.
 
 | Part | Files |
 |-|-|
-| The rules, with no vars or views | `pond` (one beat), `runs` (a proof about taking turns), `tune`, `preview`, `frog`, `score`, `notes`, `session` (shared ponds and Undo) |
+| The rules, with no vars or views | `pond` (one beat), `runs` (a proof about taking turns), `tune`, `preview`, `frog`, `score`, `notes`, `session` (shared ponds and Undo), `earlier` (the kept ponds) |
 | Other plain functions | `scale`, `geometry`, `words`, `presets`, `surprise`, `link`, `wav` |
 | State | `studio` (the score, and saving it), `playhead` (the clock) |
 | Sound | `synth`, `speaker`, `recording` |

@@ -2,6 +2,7 @@
 // The player's own pond is kept in the browser. So each method is given it, and those that may
 // replace it return what it's to be.
 import extra/undo
+import ./earlier { is_worth_keeping }
 import ./frog { Character }
 import ./score { Score }
 
@@ -41,6 +42,11 @@ pub fn Session.visit(edit self, own: Score, shared: Score) {
   @history.record(Version { own, visited: @visited })
   @gesture = none
   @visited = shared
+}
+
+// Whether this would be a change to a shared pond that replaces one of the player's own making.
+pub fn Session.displaces(self, own: Score, changed: Score) -> Bool {
+  @visited is some(shared) and changed != shared and is_worth_keeping(own, changed)
 }
 
 pub fn Session.change(edit self, own: Score, changed: Score, gesture: Gesture?) -> Score {

@@ -1,5 +1,7 @@
 // The score that's being worked on. It's kept in the browser, and every change can be undone.
 import storage
+import widgets/toasts
+import ./earlier { Earlier }
 import ./frog { Character, Frog }
 import ./pond { Pad }
 import ./presets { Preset }
@@ -11,8 +13,12 @@ var session = Session()
 
 live saved = storage.slot("score", Preset.duet.score(), on.outside_change: forget_history())
 
+live kept =
+  storage.slot("earlier", Earlier(), from_text: earlier.from_text, to_text: earlier.to_text)
+
 pub live score = @session.shown(@saved.value)
 pub live tune = compose(@score)
+pub live earlier_ponds = @kept.value.ponds
 pub live is_visiting = @session.visited is not none
 pub live can_undo = @session.can_undo()
 pub live can_redo = @session.can_redo()
@@ -28,6 +34,11 @@ pub fn change(make_change: fn(edit Score), gesture: Gesture? = none) {
 
   var changed = copy @score
   make_change(edit changed)
+  if @session.displaces(@saved.value, changed) {
+    keep(@saved.value)
+    toasts.show("This pond is now yours. Your earlier one is under Ponds.")
+  }
+
   save(@session.change(@saved.value, changed, gesture))
 }
 
@@ -60,6 +71,8 @@ fn forget_history() { @session.forget_history(@saved.value) }
 fn save(own: Score) {
   if own != @saved.value { @saved.set(own) }
 }
+
+fn keep(own: Score) { @kept.change(list => list.keep(own)) }
 
 pub fn open(other: Score) { change(score => score = other) }
 

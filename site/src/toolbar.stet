@@ -21,6 +21,10 @@ pub view Toolbar() {
       for preset in Preset.all {
         <menus.MenuItem on.click={open(preset.score())}>{preset.label}</menus.MenuItem>
       }
+      if not studio.earlier_ponds.is_empty() { <hr/> }
+      for at, pond in studio.earlier_ponds key at {
+        <menus.MenuItem on.click={open(pond)}>"Earlier pond {at + 1}"</menus.MenuItem>
+      }
     </menus.Menu>
     <button on.click={open(surprise(Random.below(1_000_000_000)))}>
       <Icon name={icons.dices}/>"Surprise me"

@@ -1,6 +1,6 @@
 import json
-import test_tabs { BrowserTab, open_blank_tab, role, wait }
-import ./frog { Jump }
+import test_tabs { BrowserTab, open_blank_tab, open_tab, role, wait }
+import ./frog { Jump, Jumps, jumps_text }
 import ./sharing { link_with, open_mine, pond_with }
 
 with test_tabs
@@ -55,6 +55,81 @@ fn earlier_ponds(tab: BrowserTab) -> List<Score> {
   }
 
   ponds
+}
+
+fn jumps_of(ponds: [Score]) -> List<Text> { ponds.map(pond => jumps_text(pond.frogs[0].jumps)) }
+
+fn drop_stone_in(tab: BrowserTab, jumps: Jumps) {
+  tab.visit(link_with(jumps))
+  tab.click("Stone on G4")
+}
+
+test "a pond that's replaced twice is listed once" {
+  tab = open_mine()
+  drop_stone_in(tab, [2, 2])
+  for _ in 0..2 { tab.click("Undo") }
+
+  expect tab.value("Fern’s jumps") == "9 9"
+  tab.visit(link_with([3, 3]))
+  tab.click("Surprise me")
+  expect jumps_of(earlier_ponds(tab)) == ["9 9"]
+}
+
+test "a sixth earlier pond pushes out the oldest" {
+  tab = open_mine()
+  for jump in 1..=6 { drop_stone_in(tab, [jump]) }
+
+  tab.reload()
+  expect tab.value("Fern’s jumps") == "6"
+  ponds = earlier_ponds(tab)
+  expect jumps_of(ponds) == ["5", "4", "3", "2", "1"] and ponds.all(pond => pond.stones == [11])
+}
+
+test "choosing the oldest of five over a shared pond opens it, and keeps the one it replaces" {
+  tab = open_mine()
+  for jump in 1..=5 { drop_stone_in(tab, [jump]) }
+
+  tab.visit(link_with([6]))
+  choose(tab, "Earlier pond 5")
+  expect jumps_of([saved(tab)]) == ["9 9"]
+  expect jumps_of(earlier_ponds(tab)) == ["5", "4", "3", "2", "1"]
+}
+
+test "on a first visit there's nothing to keep" {
+  tab = open_tab(link_with([2, 2]))
+  tab.click("Stone on G4")
+  expect not tab.is_visible(notice) and earlier_labels(tab) == []
+}
+
+test "nothing is kept if a change turns a shared pond into one's own" {
+  tab = open_tab(link_with([2, 2]))
+  tab.type("Fern’s jumps", "7")
+  tab.visit(link_with([2, 2]))
+  tab.type("Fern’s jumps", "7")
+  expect not tab.is_visible(notice) and earlier_labels(tab) == []
+}
+
+test "tabs that each change a shared pond add to one list" {
+  mine = open_mine()
+  tabs = [open_tab(link_with([1])), open_tab(link_with([2])), open_tab(link_with([3]))]
+  mine.type("Fern’s jumps", "7")
+  for tab in tabs { tab.click("Stone on G4") }
+
+  wait(100ms)
+  expect earlier_labels(mine).size == 3 and earlier_labels(tabs[0]).size == 3
+  expect jumps_of(earlier_ponds(mine)) == ["2", "1", "7"]
+}
+
+test "a damaged earlier pond costs neither the saved one nor the others" {
+  tab = open_mine()
+  for jump in 1..=2 { drop_stone_in(tab, [jump]) }
+
+  text = tab.stored(:local, "earlier") else ""
+  tab.store(:local, "earlier", text.replace(`"jumps":[1]`, each(`"jumps":[99]`, "[[[", "\n")))
+  tab.reload()
+  expect tab.value("Fern’s jumps") == "2" and earlier_labels(tab) == ["Earlier pond 1"]
+  drop_stone_in(tab, [3])
+  expect jumps_of(earlier_ponds(tab)) == ["2", "9 9"]
 }
 
 // With so few, a link often gives a pond that has been seen before.
