@@ -50,6 +50,7 @@ Earlier ponds work as follows.
 - Nothing is kept or said if the replaced pond is exactly a ready-made one, or the same as the pond that replaces it. One that's already listed moves to the top. The order in which its stones were dropped doesn't make a pond a different one.
 - Choosing an earlier pond opens it as a ready-made one opens, and leaves it listed. The exception is choosing the oldest of five while a shared pond is showing. If that keeps a sixth, the chosen pond is pushed out as it becomes your saved one.
 - A kept pond that's damaged is left out of the list, and the others still open.
+- If the browser has no room to keep your pond, it isn't replaced. The page says that it couldn't save, and shows the change as part of the shared pond, with a step to undo for each key or move of a slider. The next change tries again.
 
 ## What's proved, and what's tested
 
@@ -81,7 +82,9 @@ The saved pond:
 - Undo straight after a link shows what was there before. Undo straight after a change to a shared pond brings back the saved pond that it replaced. Undo and Redo cancel each other.
 - Each change is a step of its own to undo, unless it's more of the same typing or drag.
 - Undo straight after another tab's save gives that tab's pond, even if a shared one was showing.
-- These proofs look two or three steps ahead, from any state, since a claim can't read the list inside extra/undo. So that a longer run of Undos retraces its steps is only tested. So is `studio.save`, the one line that does the writing, which controls make a change, and when typing or a drag ends. The proofs rely on Stet's experimental model of a page.
+- A change to a shared pond replaces one of your own making only after the page has stored that in the list of earlier ponds. Nothing but a change writes to that list.
+- The list has at most five ponds, and none twice. A kept pond goes to the top, and stays listed until five others have been kept since.
+- The proofs about Undo look two or three steps ahead, from any state, since a claim can't read the list inside extra/undo. So that a longer run of Undos retraces its steps is only tested. So are `studio.save` and `studio.keep`, which do the writing, reading the earlier ponds back, which controls make a change, and when typing or a drag ends. The proofs rely on Stet's experimental model of a page.
 
 ### Checked as it runs
 
@@ -92,6 +95,8 @@ A score from a link or from storage is refused if it breaks a limit, lists a sto
 - That the views pass the right score, beat and frog to the proved functions and draw their answers, and the clock, starting over, links and their notices, typed jumps, and fingers on sliders. Page tests read these back.
 - The explanations. Every sentence in generated tunes is compared with one from a plain model, which checks where the frogs land too. Those tunes go up to four frogs, 12 jumps, a jump of 28 and 128 beats. One tune is compared with Recamán's sequence.
 - Longer runs of links, changes, Undo, Redo and another tab's saves. Generated ones are compared with a plain list, both on the rules alone and, with reloads, in the page.
+- The Ponds menu and its notice. Generated runs of links, changes, Undo, Redo and reloads are compared with a plain list, and each earlier pond is opened. Other tests have several tabs, a tab that missed a save, and storage that's damaged or full.
+- That the only tunes which differ from those of the earlier limit, where the queue alone decided, are those in which a frog lost to the same frog three times running.
 - The sound. Tests download recordings, and measure each voice's pitch and timing, the accents, and the level of the busiest ready-made pond. For live playing, they check which notes are sent to the speaker. Nobody has judged the voices by ear.
 
 ## The code
@@ -102,7 +107,7 @@ It's all in site/src.
 |-|-|
 | The rules, with no vars or views | `pond` (one beat), `runs` (a proof about taking turns), `tune`, `preview`, `frog`, `score`, `notes`, `session` (shared ponds and Undo), `earlier` (the kept ponds) |
 | Other plain functions | `scale`, `geometry`, `words`, `presets`, `surprise`, `link`, `wav` |
-| State | `studio` (the score, and saving it), `playhead` (the clock) |
+| State | `studio` (the score and the kept ponds, and saving them), `playhead` (the clock) |
 | Sound | `synth`, `speaker`, `recording` |
 | Views | `app`, `pond_view`, `leaper`, `ghost`, `stones`, `sprites`, `scenery`, `timeline`, `transport`, `band`, `settings`, `slider`, `toolbar`, `sharing`, `help` |
 

@@ -16,10 +16,10 @@ with Speaker = WebAudio {}
 
 // The saved pond is written in one place, and only by a change, Undo or Redo.
 claim never uses Storage.set except [studio.save, studio.keep]
-claim never uses studio.save except [studio.change, studio.undo, studio.redo]
+claim never uses studio.save except [studio.apply, studio.undo, studio.redo]
 
 // Only a change alters the list of earlier ponds.
-claim never uses studio.keep except [studio.change]
+claim never uses studio.keep except [studio.apply]
 
 view Page() {
   <main class="dark" on.keydown={help.press_key(event)}>

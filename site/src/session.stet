@@ -4,6 +4,7 @@
 import extra/undo
 import ./earlier { is_worth_keeping }
 import ./frog { Character }
+import ./presets { Preset }
 import ./score { Score }
 
 const max_steps = 200
@@ -124,6 +125,14 @@ pub proof fn a_change_can_be_undone(tab: Tab, changed: Score, gesture: Gesture?)
   require changed != tab.session.shown(tab.own)
   require gesture is none or gesture != tab.session.gesture
   claim tab.change(changed, gesture).undo().holds(tab.own, tab.session.visited)
+}
+
+// A change to a shared pond is said to displace the saved one exactly when it would be lost.
+pub proof fn no_loss_goes_unnoticed(tab: Tab, changed: Score, gesture: Gesture?) {
+  spec is_replaced = not tab.own.is_like(tab.change(changed, gesture).own)
+  spec is_ready_made = any preset in Preset.all { tab.own.is_like(preset.score()) }
+  claim tab.session.displaces(tab.own, changed)
+    == (tab.session.visited is not none and is_replaced and not is_ready_made)
 }
 
 pub proof fn undo_and_redo_cancel(tab: Tab) {

@@ -13,33 +13,50 @@ var session = Session()
 
 live saved = storage.slot("score", Preset.duet.score(), on.outside_change: forget_history())
 
-live kept =
+live shelf =
   storage.slot("earlier", Earlier(), from_text: earlier.from_text, to_text: earlier.to_text)
 
 pub live score = @session.shown(@saved.value)
 pub live tune = compose(@score)
-pub live earlier_ponds = @kept.value.ponds
+pub live earlier_ponds = @shelf.value.ponds
 pub live is_visiting = @session.visited is not none
 pub live can_undo = @session.can_undo()
 pub live can_redo = @session.can_redo()
 
+pub fn change(make_change: fn(edit Score), gesture: Gesture? = none) {
+  // A tab that was frozen may have missed another's saves, which this change mustn't lose.
+  if @is_visiting {
+    @saved.read_again()
+    @shelf.read_again()
+  }
+
+  var changed = copy @score
+  make_change(edit changed)
+  apply(changed, gesture)
+}
+
 // Each of the three functions that save claims two things: that it saves what the session's rules
 // gave, and when that can only be the pond that was saved already.
-pub fn change(make_change: fn(edit Score), gesture: Gesture? = none) {
+fn apply(changed: Score, gesture: Gesture?) {
   claim before save(own) {
     any Session.change(_, _, _, _) returned kept { kept == own }
   }
 
   claim before save(own) { @session.visited is none or own == old @saved.value }
 
-  var changed = copy @score
-  make_change(edit changed)
-  if @session.displaces(@saved.value, changed) {
-    keep(@saved.value)
+  // A shared pond replaces one of the player's own making only once that has been kept.
+  claim before save(_) {
+    if (old @session).displaces(old @saved.value, changed) { keep(old @saved.value) returned true }
+  }
+
+  replaced = copy @saved.value
+  if @session.displaces(replaced, changed) {
+    // With no room for both, the change is only shown, as part of the shared pond.
+    if not keep(replaced) { return visit(changed) }
     toasts.show("This pond is now yours. Your earlier one is under Ponds.")
   }
 
-  save(@session.change(@saved.value, changed, gesture))
+  save(@session.change(replaced, changed, gesture))
 }
 
 pub fn visit(shared: Score) { @session.visit(@saved.value, shared) }
@@ -72,7 +89,13 @@ fn save(own: Score) {
   if own != @saved.value { @saved.set(own) }
 }
 
-fn keep(own: Score) { @kept.change(list => list.keep(own)) }
+// Returns false if the browser wouldn't store it, which the slot tells the player.
+fn keep(own: Score) -> Bool {
+  var list = copy @shelf.value
+  list.keep(own)
+  @shelf.set(list)
+  not @shelf.has_failed
+}
 
 pub fn open(other: Score) { change(score => score = other) }
 

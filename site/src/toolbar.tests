@@ -120,6 +120,40 @@ test "tabs that each change a shared pond add to one list" {
   expect jumps_of(earlier_ponds(mine)) == ["2", "1", "7"]
 }
 
+test "a tab that missed another's saves keeps the pond that's really saved, and the others" {
+  tab = open_mine()
+  tab.visit(link_with([2, 2]))
+  tab.store(:local, "earlier", json.encode(pond_with([6])), is_heard: false)
+  tab.store(:local, "score", json.encode(pond_with([7])), is_heard: false)
+  tab.click("Stone on G4")
+  expect jumps_of([saved(tab)]) == ["2 2"]
+  tab.click("Undo")
+  expect jumps_of([saved(tab)]) == ["7"] and tab.value("Fern’s jumps") == "2 2"
+  expect jumps_of(earlier_ponds(tab)) == ["7", "6"]
+}
+
+test "one's own pond isn't replaced until there's room to keep it" {
+  tab = open_mine()
+  tab.visit(link_with([2, 2]))
+  tab.set_storage_full(true)
+  tab.click("Stone on G4")
+  expect has_stone(tab) and not tab.is_visible(notice) and jumps_of([saved(tab)]) == ["9 9"]
+  expect tab.is_visible("Your changes couldn't be saved on this device.")
+  tab.set_storage_full(false)
+  tab.click("Stone on A4")
+  expect tab.is_visible(notice) and saved(tab).stones == [11, 12]
+  expect jumps_of(earlier_ponds(tab)) == ["9 9"]
+}
+
+test "a pond of one's own that there was no room to save is still the one that's kept" {
+  tab = open_mine()
+  tab.set_storage_full(true)
+  tab.type("Fern’s jumps", "7")
+  tab.set_storage_full(false)
+  drop_stone_in(tab, [2, 2])
+  expect jumps_of(earlier_ponds(tab)) == ["7"]
+}
+
 test "a damaged earlier pond costs neither the saved one nor the others" {
   tab = open_mine()
   for jump in 1..=2 { drop_stone_in(tab, [jump]) }
