@@ -41,6 +41,7 @@ Where the brief is silent, the page decides as follows.
 - A rest uses up its jump. A jump of 0 is a pause, and doesn't grow.
 - A tune has 16 to 128 beats, and then starts over with every pad afloat, and as if no frogs had competed yet.
 - A change applies to the whole tune, from beat 1, and the playhead stays where it is. So a preview may name a beat that has already been played. If the tune is cut shorter than that, the playhead waits on the last beat, and goes back to its place if the tune is lengthened before it has moved.
+- A mistake in a list of jumps leaves the last list that made sense, so typing `30` leaves `3`.
 - Typing in one field, or one drag of a slider, is one step to undo. A finger that lands on a slider and then scrolls the page changes nothing.
 - A pond that's opened from a link replaces the saved one only once it's changed. Moving to or from it by Undo or Redo isn't changing it, and undoing the change brings back the saved pond that it replaced.
 

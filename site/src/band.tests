@@ -49,6 +49,9 @@ test "a mistake in the jumps is explained, and leaving the field brings back the
   expect tab.texts(role(:alert)) == ["“x” isn’t a whole number from 0 to 28."]
   tab.press("tab")
   expect tab.value("Fern’s jumps") == "2" and tab.count(role(:alert)) == 0
+  tab.type("Fern’s jumps", "30")
+  tab.reload()
+  expect tab.value("Fern’s jumps") == "3"
 }
 
 test "each of a frog's habits changes its jumps" {
