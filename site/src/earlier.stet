@@ -55,7 +55,6 @@ pub proof fn only_five_others_push_a_pond_out(earlier: Earlier, mine: Score, sin
   last = since.last() else return
   before = since[..since.size - 1]
   only_five_others_push_a_pond_out(earlier, mine, before)
-  prove every pond in before { since.has(pond) }
   a_pond_sinks_below_newer_ones(after_keeping(earlier, mine, before), mine, last, since)
 }
 

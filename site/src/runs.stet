@@ -93,7 +93,6 @@ proof fn Step.keeps_limit(self, a: Size, b: Size) {
   d = @link(a, b, c)
   prove not is_trap(@before, a, b, c, d)
   if d == a { return }
-  prove @link(a, b, d) == a or @link(a, b, d) == b
   prove not is_trap(@before, b, c, d, a)
 }
 
@@ -143,7 +142,6 @@ proof fn Step.sets_no_trap(self, a: Size, b: Size, c: Size, d: Size) {
     @needed_ring(a, b, c, d)
     @needed_ring(b, c, d, a)
     @needed_ring(c, d, a, b)
-    @needed_ring(b, c, a, d)
     prove not is_trap(@before, a, b, c, d)
     prove not is_trap(@before, b, c, d, a)
     prove not is_trap(@before, c, d, a, b)
