@@ -83,9 +83,9 @@ The saved pond:
 - Undo straight after a link shows what was there before. Undo straight after a change to a shared pond brings back the saved pond that it replaced. Undo and Redo cancel each other.
 - Each change is a step of its own to undo, unless it's more of the same typing or drag.
 - Undo straight after another tab's save gives that tab's pond, even if a shared one was showing.
-- A change to a shared pond replaces one of your own making only after the page has stored that in the list of earlier ponds. Nothing but a change writes to that list.
+- A change to a shared pond replaces one of your own making only after `studio.keep` has reported that it's stored among the earlier ponds. Nothing but a change calls that. Storing the list and reading it back are only tested.
 - The list has at most five ponds, and none twice. A kept pond goes to the top, and stays listed until five others have been kept since.
-- The proofs about Undo look two or three steps ahead, from any state, since a claim can't read the list inside extra/undo. So that a longer run of Undos retraces its steps is only tested. So are `studio.save` and `studio.keep`, which do the writing, reading the earlier ponds back, which controls make a change, and when typing or a drag ends. The proofs rely on Stet's experimental model of a page.
+- The proofs about Undo look two or three steps ahead, from any state, since a claim can't read the list inside extra/undo. So that a longer run of Undos retraces its steps is only tested. So is `studio.save`, the one line that writes the saved pond, which controls make a change, and when typing or a drag ends. The proofs rely on Stet's experimental model of a page.
 
 ### Checked as it runs
 
