@@ -243,6 +243,9 @@ test "a link's notice calls a pond one's own exactly when it's the saved one" (s
       :change => {
         tab.type("Fern’s jumps", "{fresh}")
         tab.press("tab")
+
+        // A change to a shared pond has a notice of its own, which isn't a link's.
+        wait(10s)
       }
     }
   }
