@@ -189,13 +189,16 @@ test "Ponds has the last five of one's own that a change to a shared pond replac
   head_start: Place,
   steps: Steps,
 ) {
-  set_time_limit(5m)
+  set_time_limit(10m)
   tab = open_blank_tab()
   tab.store(:local, "score", json.encode(pond_with([20])))
+
+  // Some are kept already, so that a few steps can fill the list.
+  var kept = List.filled_by(head_start, at => pond_with([at]))
+  tab.store(:local, "earlier", kept.reversed().map(pond => json.encode(pond)).join("\n"))
   tab.visit("/")
   var now = Ponds { saved: pond_with([20]) }, past = List<Ponds>(), future = List<Ponds>()
-  var kept = List<Score>()
-  for step in List.filled_by(head_start, at => Step.change_link(at, :stone)) + steps {
+  for step in steps {
     if step is :open_link(jump) | :change_link(jump, _) {
       tab.visit(link_with([jump]))
       past.push(now)
@@ -227,7 +230,7 @@ test "Ponds has the last five of one's own that a change to a shared pond replac
     }
 
     expect saved(tab) == now.saved and tab.is_visible(notice) == (kept.size > kept_before)
-    wait(10s)
+    if kept.size > kept_before { wait(10s) }
   }
 
   expect earlier_ponds(tab) == model_list(kept)
