@@ -14,6 +14,7 @@ It's written in Stet, whose pages are experimental. It has been tried only in Ch
 - **Play,** or step a beat at a time. Each frog's row says why it did what it did. The timeline shows the whole tune, and moves the playhead.
 - **Type a frog's jumps,** such as `3 5 2`, and choose how they grow each round. Invite up to four frogs.
 - **Hover over a pad** to see where a stone there would first change the music, and click to drop or lift one. With a finger, the first tap previews and the second drops. The arrow keys and Enter work too.
+- **Choose a passage** with "From beat" and "To beat", and a click drops or lifts a stone for just those beats. What comes before them stays as it was. "Repeat passage" makes Play go round them, and "Whole tune" resets them.
 - **Ponds** and **Surprise me** give places to start. **Share** copies a link, or downloads the tune as a WAV file.
 - The pond is saved in the browser. The last 200 changes can be undone, until the page is reloaded or the pond is changed in another tab. `?` lists the keys.
 - **Changing a shared pond makes it yours.** The pond that it replaces is kept under **Ponds**, as "Earlier pond 1". Five are kept, newest first, and a sixth pushes out the oldest. They outlast a reload, and every tab has the same list.
@@ -34,13 +35,27 @@ Taking turns works as follows.
 - **There's one limit.** Three or four frogs can want one pad when every one of them would have to stand aside. Then each one's longest run over any of the others is taken, and the frog for whom that's shortest gets the pad. The queue decides among those who tie.
 - Only then can a frog lose to the same frog twice running. It never does so more than three times running, or more than twice in a pond of three frogs.
 
+Passages work as follows.
+
+- A passage includes both ends, and moving one end past the other takes that along. One that ends on the last beat also covers any beats that lengthening the tune would add.
+- Choosing one isn't saved, shared or undone. It returns to the whole tune when the page loads, a pond is opened from Ponds, Surprise me or a link, or the tune's length changes. Undo, Redo and another tab's save reset it only if they change the length.
+- With "Repeat passage" on, Play goes round just those beats, with the notes that they have in the whole tune. From outside the passage it goes to the passage's first beat, and so does "Back to the start" while the music plays. Stepping and the download aren't affected.
+
+Stones work as follows.
+
+- A click on a pad that has a stone on any beat of the passage lifts it for the passage. Otherwise it drops one for the passage. "Lift 2 stones" counts and clears only those in the passage. None of these changes a note before the passage, or a stone outside it.
+- A stone blocks its pad on just its beats. A sunk pad goes on counting beneath it, and if both are in the way, rows blame the stone.
+- A stone never pushes a frog off. It's drawn from the beat on which the frog leaves, and still goes on time. Rows blame the frog up to and including that beat, since the frog was there when it began. The timeline's bar has all of the stone's beats, even those on which it waits.
+- A home never takes a stone, and a pad with a stone on any beat can't become a home. Shortening the tune keeps the stones beyond its end.
+- Ponds with stones on the same pads and beats are the same, however those were dropped. In a link or a saved pond from before there were passages, the stones lie there throughout.
+
 Where the brief is silent, the page decides as follows.
 
 - A pad isn't free if it's sunk, has a stone, had a frog on it when the beat began, or has been taken on that beat by a frog with priority.
 - A pad sinks when a frog lands, and resting on it doesn't keep it down. On beat 1, each frog lands on its home pad, which can't take a stone.
 - A rest uses up its jump. A jump of 0 is a pause, and doesn't grow.
 - A tune has 16 to 128 beats, and then starts over with every pad afloat, and as if no frogs had competed yet.
-- A change applies to the whole tune, from beat 1, and the playhead stays where it is. So a preview may name a beat that has already been played. If the tune is cut shorter than that, the playhead waits on the last beat, and goes back to its place if the tune is lengthened before it has moved.
+- Any change but a stone's applies to the whole tune, from beat 1. The playhead stays where it is, so a preview may name a beat that has already been played. If the tune is cut shorter than that, the playhead waits on the last beat, and goes back to its place if the tune is lengthened before it has moved.
 - A mistake in a list of jumps leaves the last list that made sense, so typing `30` leaves `3`.
 - Typing in one field, or one drag of a slider, is one step to undo. A finger that lands on a slider and then scrolls the page changes nothing.
 - A pond that's opened from a link replaces the saved one only once it's changed. Moving to or from it by Undo or Redo isn't changing it, and undoing the change brings back the saved pond that it replaced.
@@ -48,7 +63,7 @@ Where the brief is silent, the page decides as follows.
 Earlier ponds work as follows.
 
 - Any change while a shared pond is showing keeps the replaced one, and says so. That includes Surprise me, and choosing from Ponds. Links, Undo and Redo never alter the list.
-- Nothing is kept or said if the replaced pond is exactly a ready-made one, or the same as the pond that replaces it. One that's already listed moves to the top. The order in which its stones were dropped doesn't make a pond a different one.
+- Nothing is kept or said if the replaced pond is exactly a ready-made one, or the same as the pond that replaces it. One that's already listed moves to the top.
 - Choosing an earlier pond opens it as a ready-made one opens, and leaves it listed. The exception is choosing the oldest of five while a shared pond is showing. If that keeps a sixth, the chosen pond is pushed out as it becomes your saved one.
 - A kept pond that's damaged is left out of the list, and the others still open.
 - If the browser has no room to keep your pond, it isn't replaced. The page says that it couldn't save, and shows the change as part of the shared pond, with a step to undo for each key or move of a slider. The next change tries again.
