@@ -63,6 +63,18 @@ test "on a phone the pond stands on end, and each pad's button is over its pad" 
   expect_buttons_over_pads(tab)
 }
 
+test "on a phone the pond says that backward is down its left, and forward up its right" {
+  tab = open_tab("/")
+  expect tab.is_visible("← backward, over the top") and not tab.is_visible("↓ backward")
+  tab.resize(340, 800)
+  (pond, leaf) = (tab.bounding_box(css(".pond")), tab.bounding_boxes(css(".leaf"))[14])
+  (back, ahead) = (tab.bounding_box(css(".back")), tab.bounding_box(css(".ahead")))
+  expect tab.is_visible("↓ backward") and tab.is_visible("forward ↑")
+  expect pond.x < back.x < leaf.x - back.width
+  expect leaf.x + leaf.width < ahead.x < pond.x + pond.width - ahead.width
+  expect pond.y < ahead.y < leaf.y < back.y < pond.y + pond.height - back.height
+}
+
 test "on a wide screen each pad's button is over its pad" {
   tab = open_tab("/")
   tab.resize(each(800, 1600), 900)

@@ -8,6 +8,9 @@
 svg { display: block; width: 100%; overflow: visible; user-select: none }
 
 .direction { fill: var(--mist); font: italic 14px var(--font-heading); opacity: 0.75 }
+.signpost { display: none; position: absolute; color: var(--mist); font: italic 14px var(--font-heading) }
+.back { bottom: 12px; left: 14px }
+.ahead { top: 12px; right: 14px }
 
 .arcs path { fill: none; stroke: var(--frog); stroke-linecap: round }
 .planned { stroke-width: 1; stroke-opacity: 0.3 }
@@ -35,4 +38,5 @@ svg { display: block; width: 100%; overflow: visible; user-select: none }
   .home { translate: -27px 6px }
   .pad text { font-size: 13px }
   .direction { display: none }
+  .signpost { display: block }
 }

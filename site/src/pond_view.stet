@@ -13,6 +13,9 @@ const bright_beats = 8
 
 pub view PondView() {
   <div class="pond" class.previewing={stones.outlook is not none}>
+    // On a phone, these stand in for the picture's labels, which would lie on their sides.
+    <span class="signpost back" aria-hidden="true">"↓ backward"</span>
+    <span class="signpost ahead" aria-hidden="true">"forward ↑"</span>
     <div class="water">
       <svg viewBox="0 0 {geometry.width} {geometry.height}" aria-hidden="true">
         <Scenery/>
