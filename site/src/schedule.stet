@@ -1,0 +1,96 @@
+// Which pads have a stone on which beats.
+import json { Json }
+import ./passage { Beat, Passage, whole_tune }
+import ./pond { Pad, pad_count }
+import ./score { max_beats }
+
+// Nothing records how the stones were dropped, so the same stones are always the same value.
+pub type Schedule { rows: [[Bool; max_beats]; pad_count] }
+
+pub fn Schedule.new() -> Schedule {
+  claim every pad: Pad { not result.has_in(pad, whole_tune) }
+
+  Schedule { rows: [[false; max_beats]; pad_count] }
+}
+
+pub fn Schedule.has(self, pad: Pad, beat: Beat) -> Bool { @rows[pad][beat] }
+
+pub fn Schedule.has_in(self, pad: Pad, passage: Passage) -> Bool {
+  any beat in passage.first..=passage.last { @has(pad, beat) }
+}
+
+pub fn Schedule.pads_on(self, beat: Beat) -> List<Pad> {
+  claim every pad: Pad { result.has(pad) == @has(pad, beat) }
+
+  List.filled_by(pad_count, pad => Pad(pad)).filter(pad => @has(pad, beat))
+}
+
+pub fn Schedule.set(edit self, pad: Pad, passage: Passage, has_stone: Bool) {
+  claim every other: Pad {
+    every beat: Beat {
+      is_set = other == pad and passage.has(beat)
+      @has(other, beat) == if is_set { has_stone } else { (old self).has(other, beat) }
+    }
+  }
+
+  for beat in passage.first..=passage.last { @rows[pad][beat] = has_stone }
+}
+
+// Each time that the pad's stone comes and goes, in order.
+pub fn Schedule.stays(self, pad: Pad) -> List<Passage> {
+  var stays = List<Passage>(), first = 0
+  for beat in 0..max_beats {
+    if not @has(pad, beat) {
+      first = beat + 1
+    } else if beat == max_beats - 1 or not @has(pad, beat + 1) {
+      stays.push(Passage { first, last: beat })
+    }
+  }
+
+  stays
+}
+
+// A stone as it's written in a link or in storage. One that's there throughout is just its pad, as
+// every stone was before there were passages. Beats count from 1, as they do on the page.
+pub type Written = throughout(Pad) | passing(Stay)
+pub type BeatNumber = Int where 1 <= it <= max_beats
+pub data Stay { pad: Pad, from: BeatNumber, to: BeatNumber } where from <= to
+
+pub Written is Json { tag = :untagged }
+pub Stay is Json
+
+pub Schedule is StandIn {
+  fn stand_in(self) -> List<Written> {
+    var stones = List<Written>()
+    for pad in 0..pad_count {
+      for stay in @stays(pad) {
+        stones.push(
+          if stay == whole_tune {
+            :throughout(pad)
+          } else {
+            :passing(Stay { pad, from: stay.first + 1, to: stay.last + 1 })
+          }
+        )
+      }
+    }
+
+    stones
+  }
+
+  rejection = "must not have two stones on a pad at once"
+
+  fn from_stand_in(take stones: List<Written>) -> Schedule? {
+    var schedule = Schedule()
+    for stone in stones {
+      (pad, passage) = match stone {
+        :throughout(pad) => (pad, whole_tune)
+        :passing(stay) => (stay.pad, Passage { first: stay.from - 1, last: stay.to - 1 })
+      }
+
+      if schedule.has_in(pad, passage) { return none }
+      schedule.set(pad, passage, true)
+    }
+
+    schedule
+  }
+}
