@@ -47,6 +47,7 @@ pub fn Move.lost_to(self, frog: Size) -> Bool {
 }
 
 pub type Pond {
+  // The stones that lie there now, and not any that are waiting for a frog to leave.
   pub readonly stones: List<Pad>,
   pub readonly sink_beats: SinkBeats,
   // Each frog's latest move, which ended where it's sitting now.
@@ -106,8 +107,20 @@ pub fn Pond.seats(self) -> List<Pad> {
 
 pub spec fn Pond.lengths(self) -> List<Size> { @moves.map(move => move.length) }
 
+pub fn Pond.has_frog(self, pad: Pad) -> Bool { @moves.any(move => move.to == pad) }
+
 pub fn Pond.has_landing(self, pad: Pad) -> Bool {
   @moves.any(move => move.lands() and move.to == pad)
+}
+
+// The pond with just these stones, less any that have to wait because a frog is on the pad.
+pub fn Pond.with_stones(self, due: [Pad]) -> Pond {
+  claim identical(result, Pond { ..self, stones: result.stones })
+  claim every pad: Pad {
+    result.stones.has(pad) == (due.has(pad) and not @has_frog(pad))
+  }
+
+  Pond { ..self, stones: due.filter(pad => not @has_frog(pad)) }
 }
 
 // The pond a beat later, after each frog has tried a jump of its length. A length of 0 is no jump.

@@ -58,3 +58,18 @@ test "a frog who loses one pad and wins another still goes ahead of the frog who
   expect seats(pond) == [8, 16, 24]
   expect pond.queue == [2, 1, 0]
 }
+
+test "a stone waits for the frog on its pad, who's blamed until it has left" {
+  pond = Pond([10, 7], [], 1).with_stones([7, 20])
+  expect pond.stones == [20]
+  left = pond.next([3, 2])
+  expect left.moves[0].choice == :forward(:sitter(1))
+  expect left.with_stones([7]).next([6, 0]).moves[0].choice == :forward(:stone)
+}
+
+test "a sunk pad goes on counting beneath a stone, which takes the blame" {
+  covered = Pond([0], [], 4).next([20]).with_stones([0]).next([20])
+  expect covered.moves[0].choice == :rest(:stone, :bank)
+  bare = covered.with_stones([]).next([20])
+  expect bare.moves[0].choice == :rest(:sunk, :bank) and seats(bare.next([20])) == [0]
+}
