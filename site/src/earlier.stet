@@ -10,7 +10,7 @@ pub type Earlier { pub readonly ponds: List<Score> = [] }
   claim @ponds.size <= max_ponds
   // allow(slow-guard): there are at most five.
   claim every a in 0..@ponds.size {
-    every b in 0..a { not @ponds[a].is_like(@ponds[b]) }
+    every b in 0..a { @ponds[a] != @ponds[b] }
   }
 
 pub Earlier is Json
@@ -18,20 +18,19 @@ pub Earlier is Json
 pub fn Earlier.new() -> Earlier { Earlier {} }
 
 pub fn is_worth_keeping(replaced: Score, replacement: Score) -> Bool {
-  not replaced.is_like(replacement)
-    and Preset.all.all(preset => not replaced.is_like(preset.score()))
+  replaced != replacement and Preset.all.all(preset => replaced != preset.score())
 }
 
 // The pond goes to the top, and those that were above it move down. A sixth pushes out the oldest.
 pub fn Earlier.keep(edit self, pond: Score) {
   spec was = old @ponds
-  spec place = was.find_where(other => other.is_like(pond)) else was.size
+  spec place = was.find(pond) else was.size
   claim @ponds.size == min(max(was.size, place + 1), 5) and @ponds[0] == pond
   claim every at in 1..@ponds.size {
     @ponds[at] == was[if at <= place { at - 1 } else { at }]
   }
 
-  if @ponds.find_where(other => other.is_like(pond)) is some(at) { _ = @ponds.remove(at) }
+  if @ponds.find(pond) is some(at) { _ = @ponds.remove(at) }
   @ponds.insert(0, pond)
   @ponds.truncate(max_ponds)
 }
@@ -70,7 +69,7 @@ proof fn a_pond_sinks_below_newer_ones(
 
 // Only ponds that were kept since are above mine, and there are five of them if it's gone.
 spec fn is_below_only(listed: [Score], mine: Score, since: [Score]) -> Bool {
-  place = listed.find_where(pond => pond.is_like(mine)) else 5
+  place = listed.find(mine) else 5
   place <= listed.size and every at in 0..place { since.has(listed[at]) }
 }
 

@@ -1,3 +1,4 @@
+import ./passage { whole_tune }
 import ./score { Tempo }
 import ./tune { full_size }
 
@@ -22,9 +23,9 @@ expect tempos(keeping([61, 62, 63, 64, 65, 63])) == [63, 65, 64, 62, 61]
 
 test "the order in which its stones were dropped doesn't make a pond another one" {
   var first = pond_at(61), second = pond_at(61)
-  for pad in [3, 5] { first.toggle_stone(pad) }
+  for pad in [3, 5] { first.toggle_stone(pad, whole_tune) }
 
-  for pad in [5, 3] { second.toggle_stone(pad) }
+  for pad in [5, 3] { second.toggle_stone(pad, whole_tune) }
 
   var earlier = Earlier()
   for pond in [first, pond_at(61), second] { earlier.keep(pond) }
@@ -36,7 +37,7 @@ test "the order in which its stones were dropped doesn't make a pond another one
 test "a ready-made pond is worth keeping only once it has been changed" {
   var pond = each(Preset.all).score()
   expect not is_worth_keeping(pond, pond_at(61))
-  pond.toggle_stone(1)
+  pond.toggle_stone(1, whole_tune)
   expect is_worth_keeping(pond, pond_at(61))
 }
 

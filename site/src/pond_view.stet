@@ -2,6 +2,7 @@
 import ./geometry { pad_center }
 import ./ghost { Ghost }
 import ./leaper { Leaper }
+import ./passage { whole_tune }
 import ./playhead
 import ./pond { Pad, pad_count }
 import ./scenery { Scenery }
@@ -60,7 +61,7 @@ view Arcs(frog: Size) {
 
 view LilyPad(pad: Pad) {
   live depth = playhead.pond.depths[pad]
-  live has_stone = studio.score.stones.has(pad)
+  live has_stone = studio.score.stones.has_in(pad, whole_tune)
 
   <g
     class="pad"

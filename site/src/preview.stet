@@ -1,4 +1,5 @@
 // What would happen to the music if a stone were dropped on a pad, or lifted from it.
+import ./passage { whole_tune }
 import ./pond { Pad, Pond }
 import ./score { Score }
 import ./tune { compose }
@@ -36,7 +37,7 @@ pub fn preview(score: Score, pad: Pad) -> Preview {
   }
 
   var changed = copy score
-  changed.toggle_stone(pad)
+  changed.toggle_stone(pad, whole_tune)
   other = compose(changed)
   Preview { pad, first_change: first_difference(compose(score), other), tune: other }
 }
@@ -76,7 +77,7 @@ spec fn plays_alike(pond: Pond, other: Pond, frog: Int) -> Bool {
 // The claims of `toggle_stone` say what this does: it drops or lifts that one stone, and no more.
 spec fn after_click(score: Score, pad: Pad) -> Score {
   var changed = copy score
-  changed.toggle_stone(pad)
+  changed.toggle_stone(pad, whole_tune)
   changed
 }
 

@@ -39,7 +39,7 @@ fn expect_change_at_landing(score: Score, pad: Pad) {
 
   // Lifting it again brings back the old tune, from that same beat.
   var stony = copy score
-  stony.toggle_stone(pad)
+  stony.toggle_stone(pad, whole_tune)
   expect preview(score, pad).tune == compose(stony)
   expect first_change(stony, pad) == landing
 }

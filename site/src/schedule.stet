@@ -19,6 +19,11 @@ pub fn Schedule.has_in(self, pad: Pad, passage: Passage) -> Bool {
   any beat in passage.first..=passage.last { @has(pad, beat) }
 }
 
+// How many pads have a stone on any beat of the passage.
+pub fn Schedule.count_in(self, passage: Passage) -> Size {
+  List.filled_by(pad_count, pad => Pad(pad)).count(pad => @has_in(pad, passage))
+}
+
 pub fn Schedule.pads_on(self, beat: Beat) -> List<Pad> {
   claim every pad: Pad { result.has(pad) == @has(pad, beat) }
 
@@ -50,27 +55,18 @@ pub fn Schedule.stays(self, pad: Pad) -> List<Passage> {
   stays
 }
 
-// A stone as it's written in a link or in storage. One that's there throughout is just its pad, as
-// every stone was before there were passages. Beats count from 1, as they do on the page.
-pub type Written = throughout(Pad) | passing(Stay)
+// A stone as it's written in a link or in storage. Its beats count from 1, as they do on the page.
+pub data Stone { pad: Pad, from: BeatNumber, to: BeatNumber } where from <= to
 pub type BeatNumber = Int where 1 <= it <= max_beats
-pub data Stay { pad: Pad, from: BeatNumber, to: BeatNumber } where from <= to
 
-pub Written is Json { tag = :untagged }
-pub Stay is Json
+pub Stone is Json
 
 pub Schedule is StandIn {
-  fn stand_in(self) -> List<Written> {
-    var stones = List<Written>()
+  fn stand_in(self) -> List<Stone> {
+    var stones = List<Stone>()
     for pad in 0..pad_count {
       for stay in @stays(pad) {
-        stones.push(
-          if stay == whole_tune {
-            :throughout(pad)
-          } else {
-            :passing(Stay { pad, from: stay.first + 1, to: stay.last + 1 })
-          }
-        )
+        stones.push(Stone { pad, from: stay.first + 1, to: stay.last + 1 })
       }
     }
 
@@ -79,16 +75,12 @@ pub Schedule is StandIn {
 
   rejection = "must not have two stones on a pad at once"
 
-  fn from_stand_in(take stones: List<Written>) -> Schedule? {
+  fn from_stand_in(take stones: List<Stone>) -> Schedule? {
     var schedule = Schedule()
     for stone in stones {
-      (pad, passage) = match stone {
-        :throughout(pad) => (pad, whole_tune)
-        :passing(stay) => (stay.pad, Passage { first: stay.from - 1, last: stay.to - 1 })
-      }
-
-      if schedule.has_in(pad, passage) { return none }
-      schedule.set(pad, passage, true)
+      stay = Passage { first: stone.from - 1, last: stone.to - 1 }
+      if schedule.has_in(stone.pad, stay) { return none }
+      schedule.set(stone.pad, stay, true)
     }
 
     schedule

@@ -2,6 +2,13 @@ import ./passage { span }
 
 data Setting { pad: Pad, passage: Passage, has_stone: Bool }
 
+pub fn throughout(pads: [Pad]) -> Schedule {
+  var stones = Schedule()
+  for pad in pads { stones.rows[pad] = [true; 128] }
+
+  stones
+}
+
 fn read(text: Str) -> Schedule? { json.try_decode<Schedule>(text) }
 
 test "stones that meet become one, and lifting the middle of one leaves two" {
@@ -15,20 +22,26 @@ test "stones that meet become one, and lifting the middle of one leaves two" {
   expect stones.has_in(5, span(4, 9)) and not stones.has_in(5, span(4, 8))
 }
 
-test "a stone is written as its pad, with its beats unless it's there throughout" {
+test "a stone is written with its beats, and read in any order or pieces" {
   var stones = Schedule()
   stones.set(15, whole_tune, true)
   stones.set(11, span(33, 48), true)
-  expect json.encode(stones) == `[{"pad":11,"from":33,"to":48},15]`
-  expect read(`[15,{"pad":11,"from":41,"to":48},{"pad":11,"from":33,"to":40}]`) == stones
+  expect json.encode(stones) == `[{"pad":11,"from":33,"to":48},{"pad":15,"from":1,"to":128}]`
+  expect read(
+    `[{"pad":15,"from":1,"to":128},{"pad":11,"from":41,"to":48},{"pad":11,"from":33,"to":40}]`
+  ) == stones
 }
 
 test "impossible beats aren't read, and nor are two stones on a pad at once" {
-  expect read(`[{"pad":28,"from":1,"to":128}]`) == read("[28]") and read("[28]") is not none
+  expect read(`[{"pad":28,"from":1,"to":128}]`) is not none
   for stones in [
-    `{"pad":28,"from":0,"to":128}`, `{"pad":28,"from":1,"to":129}`, `{"pad":28,"from":9,"to":8}`,
-    `{"pad":28,"from":1.5,"to":8}`, `{"pad":28,"from":1}`, `{"pad":29,"from":1,"to":8}`, "29",
-    `28,{"pad":28,"from":128,"to":128}`,
+    `{"pad":28,"from":0,"to":128}`,
+    `{"pad":28,"from":1,"to":129}`,
+    `{"pad":28,"from":9,"to":8}`,
+    `{"pad":28,"from":1.5,"to":8}`,
+    `{"pad":28,"from":1}`,
+    `{"pad":29,"from":1,"to":8}`,
+    `{"pad":28,"from":9,"to":128},{"pad":28,"from":128,"to":128}`,
   ] {
     expect read("[{stones}]") is none
   }

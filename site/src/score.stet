@@ -1,8 +1,10 @@
 // Everything that the player has chosen. The tune follows from this alone.
 import json { Json }
 import ./frog { Character, Frog }
+import ./passage { Beat, Passage, whole_tune }
 import ./pond { Pad, SinkBeats, pad_count }
 import ./scale { Scale }
+import ./schedule { Schedule }
 
 pub const max_frogs = 4
 pub const min_beats = 16
@@ -16,11 +18,46 @@ pub type Frogs = List<Frog> where 1 <= it.size <= max_frogs
 
 pub type Score {
   pub readonly frogs: Frogs,
-  pub readonly stones: List<Pad> = [],
+  pub readonly stones: Schedule = Schedule(),
   pub sink_beats: SinkBeats,
   pub beats: Beats,
   pub tempo: Tempo,
   pub scale: Scale,
+}
+  claim are_apart(@frogs)
+  claim every frog in @frogs { not @stones.has_in(frog.home, whole_tune) }
+
+pub Score is Json {
+  is_saved = true
+  version = 2
+
+  fn upgrade(take was: ScoreV1) -> Score {
+    claim every pad: Pad {
+      every beat: Beat { result.stones.has(pad, beat) == (old was).stones.has(pad) }
+    }
+
+    var stones = Schedule()
+    for pad in was.stones { stones.set(pad, whole_tune, true) }
+
+    Score {
+      frogs: was.frogs,
+      stones,
+      sink_beats: was.sink_beats,
+      beats: was.beats,
+      tempo: was.tempo,
+      scale: was.scale,
+    }
+  }
+}
+
+// A score as it was linked to and saved before there were passages.
+type ScoreV1 {
+  frogs: Frogs,
+  stones: List<Pad> = [],
+  sink_beats: SinkBeats,
+  beats: Beats,
+  tempo: Tempo,
+  scale: Scale,
 }
   claim are_apart(@frogs)
   // allow(slow-guard): a list that's longer than the pond fails at its first repeat.
@@ -29,7 +66,7 @@ pub type Score {
   }
   claim every frog in @frogs { not @stones.has(frog.home) }
 
-pub Score is Json
+pub ScoreV1 is Json
 
 // Each frog has a name and a home of its own.
 fn are_apart(frogs: [Frog]) -> Bool {
@@ -54,43 +91,54 @@ pub fn Score.new(
 
 pub fn Score.beat_seconds(self) -> F64 { 60.0 / F64(@tempo) }
 
-// They're the same pond, though its stones may have been dropped in another order.
-pub fn Score.is_like(self, other: Score) -> Bool {
-  spec has_same_rest = Score { ..self, stones: [] } == Score { ..other, stones: [] }
-  claim result == (has_same_rest and is_permutation(@stones, other.stones))
-
-  Score { ..self, stones: @stones.sorted() } == Score { ..other, stones: other.stones.sorted() }
-}
-
 // The frog whose home this is.
 pub fn Score.resident(self, pad: Pad) -> Character? {
   @frogs.first_where(frog => frog.home == pad)?.character
 }
 
-pub fn Score.is_vacant(self, pad: Pad) -> Bool { not @stones.has(pad) and @resident(pad) is none }
-
-// Drops a stone on the pad, or lifts the one that's there. A frog's home can't take one.
-pub fn Score.toggle_stone(edit self, pad: Pad) {
-  spec is_home = any frog in old @frogs { frog.home == pad }
-  claim identical(self, Score { ..old self, stones: @stones })
-  claim @stones.has(pad) == (not is_home and not (old @stones).has(pad))
-  claim every other: Pad {
-    other == pad or @stones.has(other) == (old @stones).has(other)
-  }
-
-  if @is_vacant(pad) { @stones.push(pad) } else { @stones.retain(stone => stone != pad) }
+// The pad could become a home: it's nobody's yet, and has no stone on any beat.
+pub fn Score.is_vacant(self, pad: Pad) -> Bool {
+  not @stones.has_in(pad, whole_tune) and @resident(pad) is none
 }
 
-pub fn Score.lift_stones(edit self) {
-  claim identical(self, Score { ..old self, stones: [] })
+// Lifts the pad's stone for the passage if it has one on any of those beats, and otherwise drops
+// one for them all. A frog's home can't take one.
+pub fn Score.toggle_stone(edit self, pad: Pad, passage: Passage) {
+  spec is_home = any frog in old @frogs { frog.home == pad }
+  spec had_stone = any beat: Beat { passage.has(beat) and (old @stones).has(pad, beat) }
+  claim identical(self, Score { ..old self, stones: @stones })
+  claim every other: Pad {
+    every beat: Beat {
+      if other == pad and passage.has(beat) {
+        @stones.has(pad, beat) == (not is_home and not had_stone)
+      } else {
+        @stones.has(other, beat) == (old @stones).has(other, beat)
+      }
+    }
+  }
 
-  @stones.clear()
+  @stones.set(pad, passage, @would_drop(pad, passage))
+}
+
+pub fn Score.would_drop(self, pad: Pad, passage: Passage) -> Bool {
+  not @stones.has_in(pad, passage) and @resident(pad) is none
+}
+
+pub fn Score.lift_stones(edit self, passage: Passage) {
+  claim identical(self, Score { ..old self, stones: @stones })
+  claim every pad: Pad {
+    every beat: Beat {
+      @stones.has(pad, beat) == ((old @stones).has(pad, beat) and not passage.has(beat))
+    }
+  }
+
+  for pad in 0..pad_count { @stones.set(pad, passage, false) }
 }
 
 // Replaces the frog of the same character, unless it would move to a pad that's in use.
 pub fn Score.update_frog(edit self, take frog: Frog) {
   spec new = old frog
-  spec is_in_use = (old @stones).has(new.home)
+  spec is_in_use = (old @stones).has_in(new.home, whole_tune)
     or any other in old @frogs { other.home == new.home and other.character != new.character }
 
   claim identical(self, Score { ..old self, frogs: @frogs }) and @frogs.size == old @frogs.size

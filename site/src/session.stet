@@ -129,8 +129,8 @@ pub proof fn a_change_can_be_undone(tab: Tab, changed: Score, gesture: Gesture?)
 
 // A change to a shared pond is said to displace the saved one exactly when it would be lost.
 pub proof fn no_loss_goes_unnoticed(tab: Tab, changed: Score, gesture: Gesture?) {
-  spec is_replaced = not tab.own.is_like(tab.change(changed, gesture).own)
-  spec is_ready_made = any preset in Preset.all { tab.own.is_like(preset.score()) }
+  spec is_replaced = tab.own != tab.change(changed, gesture).own
+  spec is_ready_made = any preset in Preset.all { tab.own == preset.score() }
   claim tab.session.displaces(tab.own, changed)
     == (tab.session.visited is not none and is_replaced and not is_ready_made)
 }

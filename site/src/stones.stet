@@ -1,5 +1,6 @@
 // A button over each pad, which previews a stone there and drops or lifts it.
 import widgets/list_keys
+import ./passage { whole_tune }
 import ./pond { Pad, pad_count }
 import ./preview { Preview, preview }
 import ./studio
@@ -35,7 +36,7 @@ pub view PadButtons() {
         id="pad-{pad}"
         class="plain"
         aria-label="Stone on {studio.score.scale.note_name(pad)}"
-        aria-pressed={studio.score.stones.has(pad)}
+        aria-pressed={studio.score.stones.has_in(pad, whole_tune)}
         aria-describedby="caption"
         tabindex={if pad == @tab_stop { 0 } else { -1 }}
         on.pointerenter={if not event.touch { @considered = pad }}

@@ -1,6 +1,9 @@
 import json
 import test_tabs { BrowserTab, open_blank_tab, open_tab, role, wait }
 import ./frog { Jump, Jumps, jumps_text }
+import ./link { link_to, old_pond }
+import ./passage { whole_tune }
+import ./schedule { throughout }
 import ./sharing { link_with, open_mine, pond_with }
 
 with test_tabs
@@ -82,7 +85,7 @@ test "a sixth earlier pond pushes out the oldest" {
   tab.reload()
   expect tab.value("Fern’s jumps") == "6"
   ponds = earlier_ponds(tab)
-  expect jumps_of(ponds) == ["5", "4", "3", "2", "1"] and ponds.all(pond => pond.stones == [11])
+  expect jumps_of(ponds) == ["5", "4", "3", "2", "1"] and ponds.all(pond => pond.stones == throughout([11]))
 }
 
 test "choosing the oldest of five over a shared pond opens it, and keeps the one it replaces" {
@@ -141,7 +144,7 @@ test "one's own pond isn't replaced until there's room to keep it" {
   expect tab.is_visible("Your changes couldn't be saved on this device.")
   tab.set_storage_full(false)
   tab.click("Stone on A4")
-  expect tab.is_visible(notice) and saved(tab).stones == [11, 12]
+  expect tab.is_visible(notice) and saved(tab).stones == throughout([11, 12])
   expect jumps_of(earlier_ponds(tab)) == ["9 9"]
 }
 
@@ -164,6 +167,16 @@ test "a damaged earlier pond costs neither the saved one nor the others" {
   expect tab.value("Fern’s jumps") == "2" and earlier_labels(tab) == ["Earlier pond 1"]
   drop_stone_in(tab, [3])
   expect jumps_of(earlier_ponds(tab)) == ["2", "9 9"]
+}
+
+test "a saved pond, an earlier one and a link from before passages all still open" {
+  tab = open_blank_tab()
+  tab.store(:local, "score", old_pond.replace("[15]", "[15,11]"))
+  tab.store(:local, "earlier", old_pond.replace("[15]", "[3]"))
+  tab.visit(link_to(old_pond))
+  tab.click("Stone on A4")
+  expect saved(tab).stones == throughout([12, 15]) and saved(tab).frogs == Preset.duet.score().frogs
+  expect earlier_ponds(tab).map(pond => pond.stones) == [throughout([11, 15]), throughout([3])]
 }
 
 // With so few, a link often gives a pond that has been seen before.
@@ -242,7 +255,7 @@ fn make(tab: BrowserTab, change: Change, shown: Score, listed: [Score]) -> Score
   match change {
     :stone => {
       tab.click("Stone on {shown.scale.note_name(11)}")
-      changed.toggle_stone(11)
+      changed.toggle_stone(11, whole_tune)
     }
     :ready_made => {
       choose(tab, "Rivals")

@@ -1,5 +1,6 @@
 // A tune is the pond on every beat, worked out from the score before any of it is played.
 import ./frog { Frog }
+import ./passage { Beat }
 import ./pond { Move, Pad, Pond }
 import ./score { Score }
 
@@ -7,8 +8,18 @@ pub fn compose(score: Score) -> List<Pond> {
   claim never panics
   claim terminates
   claim result.size == score.beats and result[0] == opening(score)
-  claim every pond in result {
-    pond.stones == score.stones and pond.moves.size == score.frogs.size
+  claim every pond in result { pond.moves.size == score.frogs.size }
+
+  // A stone lies on its pad on just its beats, once any frog who was there has left.
+  claim every beat, pond in result {
+    every pad: Pad {
+      pond.stones.has(pad) == (score.stones.has(pad, beat) and not pond.has_frog(pad))
+    }
+  }
+
+  // No frog lands on a pad on any of its stone's beats, even while the stone is waiting.
+  claim every beat, pond in result {
+    every pad: Pad { not (score.stones.has(pad, beat) and pond.has_landing(pad)) }
   }
 
   // On the first beat each frog lands at home, and the queue is in the order of the rows.
@@ -17,9 +28,7 @@ pub fn compose(score: Score) -> List<Pond> {
       and result[0].queue[at] == at
   }
 
-  claim every beat in 1..result.size {
-    result[beat] == result[beat - 1].next(lengths_on(score.frogs, beat))
-  }
+  claim every beat in 1..result.size { result[beat] == play_beat(score, result[beat - 1], beat) }
 
   // Each frog tries the jump that its list, its growth and its pace call for.
   claim every beat, pond in result {
@@ -34,7 +43,7 @@ pub fn compose(score: Score) -> List<Pond> {
     invariant tune.size == beat and tune[beat - 1].sink_beats == score.sink_beats
     invariant competes_by_rule(tune, score.frogs.size)
 
-    pond = tune[beat - 1].next(lengths_on(score.frogs, beat))
+    pond = play_beat(score, tune[beat - 1], beat)
     prove follows_turns(tune[beat - 1], pond)
     tune.push(pond)
   }
@@ -43,7 +52,15 @@ pub fn compose(score: Score) -> List<Pond> {
 }
 
 fn opening(score: Score) -> Pond {
-  Pond(score.frogs.map(frog => frog.home), score.stones, score.sink_beats)
+  Pond(score.frogs.map(frog => frog.home), score.stones.pads_on(0), score.sink_beats)
+}
+
+// The beat's stones are laid, the frogs jump, and then any stone whose frog has left is laid too.
+fn play_beat(score: Score, before: Pond, beat: Beat) -> Pond {
+  proved require before.moves.size == score.frogs.size
+
+  due = score.stones.pads_on(beat)
+  before.with_stones(due).next(lengths_on(score.frogs, beat)).with_stones(due)
 }
 
 fn lengths_on(frogs: [Frog], beat: Size) -> List<Size> { frogs.map(frog => frog.length_on(beat)) }

@@ -1,5 +1,6 @@
 import random
 import ./frog { Character, Growth, Jump, Pace, Rounds }
+import ./passage { Passage, whole_tune }
 import ./pond { SinkBeats, pad_count }
 import ./presets { Preset }
 import ./scale { Scale }
@@ -43,7 +44,7 @@ pub fn score_of(sketches: [Sketch], stones: [Pad], sink_beats: SinkBeats) -> Sco
   }
 
   var score = Score(frogs, sink_beats: sink_beats, beats: 40)
-  for stone in stones[..min(stones.size, 4)] { score.toggle_stone(stone) }
+  for stone in stones[..min(stones.size, 4)] { score.toggle_stone(stone, whole_tune) }
 
   score
 }
@@ -109,7 +110,7 @@ fn play_model(score: Score, turns: Turns) -> Playing {
     for frog, seat in seats {
       wishes.push([seat - lengths[frog][beat], seat + lengths[frog][beat]].filter(pad => {
         is_sunk = landed.get(pad) is some(when) and beat < when + score.sink_beats
-        0 <= pad <= 28 and not (is_sunk or score.stones.has(pad) or seats.has(pad))
+        0 <= pad <= 28 and not (is_sunk or score.stones.has(pad, beat) or seats.has(pad))
       }))
     }
 
@@ -232,7 +233,7 @@ pub fn full_size(seed: Int) -> Score {
   }
 
   var score = Score(frogs, sink_beats: 1 + rng.below([4, 32][rng.below(2)]), beats: 128)
-  for stone in pads[4..] { score.toggle_stone(stone) }
+  for stone in pads[4..] { score.toggle_stone(stone, whole_tune) }
 
   score
 }
@@ -240,6 +241,32 @@ pub fn full_size(seed: Int) -> Score {
 test "a full-size tune agrees with the model" (seed: Int) {
   score = full_size(seed)
   expect seats_in(score) == model(score)
+}
+
+pub fn random_passage(edit rng: random.Rng, score: Score) -> Passage {
+  first = rng.below(score.beats)
+  reach = min([4, 128][rng.below(2)], score.beats - first)
+  Passage(first, first + rng.below(reach), score.beats)
+}
+
+// The score after some clicks for passages. Half are on a pad where a frog sits as one begins.
+pub fn with_passing_stones(take score: Score, seed: Int) -> Score {
+  var rng = random.new(seed)
+  for _ in 0..12 {
+    passage = random_passage(edit rng, score)
+    seats = compose(score)[max(passage.first - 1, 0)].seats()
+    pad = if rng.below(2) == 0 { seats[rng.below(seats.size)] } else { Pad(rng.below(29)) }
+    score.toggle_stone(pad, passage)
+  }
+
+  score
+}
+
+test "a tune whose stones come and go agrees with the model" (seed: Int) {
+  for plain in [crowd(seed), full_size(seed)] {
+    score = with_passing_stones(plain, seed)
+    expect seats_in(score) == model(score)
+  }
 }
 
 test "a jump of 28 crosses the whole pond, to and fro, for 128 beats" {

@@ -1,5 +1,6 @@
 // Sentences that explain what the frogs do. Beats are counted from 1 here, as a musician would.
 import ./frog { JumpsError, max_jump, max_jumps }
+import ./passage { whole_tune }
 import ./pond { Move, Obstacle, Pad }
 import ./preview { Preview, changed_frogs }
 import ./score { Score }
@@ -47,7 +48,7 @@ pub fn describe_preview(score: Score, preview: Preview) -> Text {
     return "{note} is {character.label}’s home, so a stone can’t go there."
   }
 
-  has_stone = score.stones.has(preview.pad)
+  has_stone = score.stones.has_in(preview.pad, whole_tune)
   deed = if has_stone { "Lifting the stone from {note}" } else { "A stone on {note}" }
   beat =
     preview.first_change else return "{deed} would change nothing, since no frog wants that pad."

@@ -1,7 +1,7 @@
 import ./frog { Frog }
 import ./pond { Choice }
 import ./preview
-import ./tune { crowd, full_size, model, model_lengths }
+import ./tune { crowd, full_size, model, model_lengths, with_passing_stones }
 
 const fern = Frog { character: :fern, voice: :marimba, home: 10, jumps: [2] }
 const coral = Frog { character: :coral, voice: :harp, home: 12, jumps: [4] }
@@ -38,11 +38,11 @@ fn model_reason(score: Score, seats: [List<Int>], beat: Int, place: Int) -> Text
   if place < 0 { return "there’s no pad that far back" }
   if place > 28 { return "there’s no pad that far forward" }
   note = score.scale.note_name(place)
-  if score.stones.has(place) { return "{note} has a stone" }
   if seats[beat - 1].find(place) is some(sitter) {
     return "{score.frogs[sitter].character.label} was on {note}"
   }
 
+  if score.stones.has(place, beat) { return "{note} has a stone" }
   if seats[beat].find(place) is some(taker) {
     return "it was {score.frogs[taker].character.label}’s turn to have {note}"
   }
@@ -67,7 +67,7 @@ fn model_story(score: Score, seats: [List<Int>], beat: Int, frog: Int, length: I
 }
 
 test "every explanation in a tune tells what happened in the plain model" (seed: Int) {
-  for score in [crowd(seed), full_size(seed)] {
+  for score in [crowd(seed), full_size(seed), with_passing_stones(crowd(seed), seed)] {
     (tune, seats) = (compose(score), model(score))
     for at, frog in score.frogs {
       lengths = model_lengths(frog, score.beats)
