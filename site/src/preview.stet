@@ -1,26 +1,29 @@
-// What would happen to the music if a stone were dropped on a pad, or lifted from it.
-import ./passage { whole_tune }
+// What would happen to the music if a stone were dropped on a pad, or lifted from it, for a
+// passage.
+import ./passage { Passage }
 import ./pond { Pad, Pond }
 import ./score { Score }
 import ./tune { compose }
 
 pub data Preview {
   pad: Pad,
+  passage: Passage,
   // The tune as it would be.
   tune: List<Pond>,
   // The first beat that would sound different, if any would.
   first_change: Size?,
 }
 
-pub fn preview(score: Score, pad: Pad) -> Preview {
+pub fn preview(score: Score, pad: Pad, passage: Passage) -> Preview {
   claim never panics
   claim terminates
 
   spec tune = compose(score)
-  claim result.pad == pad and result.tune.size == tune.size
+  spec clicked = after_click(score, pad, passage)
+  claim result.pad == pad and result.passage == passage and result.tune.size == tune.size
 
   // What's shown is the tune that a click on the pad then gives.
-  claim result.tune == compose(after_click(score, pad))
+  claim result.tune == compose(clicked)
 
   // The two tunes sound the same up to the first change, and they differ there.
   claim if result.first_change is some(beat) {
@@ -33,13 +36,14 @@ pub fn preview(score: Score, pad: Pad) -> Preview {
 
   // A stone is never called harmless, or its beat put late, when it would keep a frog off the pad.
   claim every beat in 0..(result.first_change else tune.size) {
-    is_home(score, pad) or not (tune[beat].has_landing(pad) or result.tune[beat].has_landing(pad))
+    score.stones.has(pad, beat) == clicked.stones.has(pad, beat)
+      or not (tune[beat].has_landing(pad) or result.tune[beat].has_landing(pad))
   }
 
   var changed = copy score
-  changed.toggle_stone(pad, whole_tune)
+  changed.toggle_stone(pad, passage)
   other = compose(changed)
-  Preview { pad, first_change: first_difference(compose(score), other), tune: other }
+  Preview { pad, passage, first_change: first_difference(compose(score), other), tune: other }
 }
 
 fn first_difference(tune: [Pond], other: [Pond]) -> Size? {
@@ -75,12 +79,8 @@ spec fn plays_alike(pond: Pond, other: Pond, frog: Int) -> Bool {
 }
 
 // The claims of `toggle_stone` say what this does: it drops or lifts that one stone, and no more.
-spec fn after_click(score: Score, pad: Pad) -> Score {
+spec fn after_click(score: Score, pad: Pad, passage: Passage) -> Score {
   var changed = copy score
-  changed.toggle_stone(pad, whole_tune)
+  changed.toggle_stone(pad, passage)
   changed
-}
-
-spec fn is_home(score: Score, pad: Pad) -> Bool {
-  any frog in score.frogs { frog.home == pad }
 }

@@ -1,6 +1,8 @@
+import random
 import ./frog { Frog }
+import ./passage { whole_tune }
 import ./pond { SinkBeats }
-import ./tune { Sketch, full_size, score_of }
+import ./tune { Sketch, crowd, full_size, model, random_passage, score_of, with_passing_stones }
 
 // The frog goes 0, 1, 3, 6, 2, 7, 13, 20, 12, 21, 11, 22, 10, 23, 9, 24.
 fn recaman() -> Score {
@@ -8,7 +10,7 @@ fn recaman() -> Score {
   Score([fern], sink_beats: 32, beats: 16)
 }
 
-fn first_change(score: Score, pad: Pad) -> Size? { preview(score, pad).first_change }
+fn first_change(score: Score, pad: Pad) -> Size? { preview(score, pad, whole_tune).first_change }
 
 expect first_change(recaman(), 1) == 1
 expect first_change(recaman(), 2) == 4
@@ -40,6 +42,18 @@ fn expect_change_at_landing(score: Score, pad: Pad) {
   // Lifting it again brings back the old tune, from that same beat.
   var stony = copy score
   stony.toggle_stone(pad, whole_tune)
-  expect preview(score, pad).tune == compose(stony)
+  expect preview(score, pad, whole_tune).tune == compose(stony)
   expect first_change(stony, pad) == landing
+}
+
+test "a preview names the beat where the model's tunes part, which is in the passage" (seed: Int) {
+  var rng = random.new(~seed)
+  score = with_passing_stones(crowd(seed), seed)
+  (pad, passage) = (Pad(rng.below(12)), random_passage(edit rng, score))
+  var clicked = copy score
+  clicked.toggle_stone(pad, passage)
+  (now, then) = (model(score), model(clicked))
+  parting = List.filled_by(now.size, beat => now[beat] == then[beat]).find(false)
+  expect preview(score, pad, passage).first_change == parting
+  if parting is some(beat) { expect passage.has(beat) }
 }

@@ -9,7 +9,7 @@ import ./words
 // The pad that's under the pointer, has the focus, or was last tapped.
 var considered: Pad? = none
 
-pub live outlook: Preview? = @considered.map(pad => preview(studio.score, pad))
+pub live outlook: Preview? = @considered.map(pad => preview(studio.score, pad, whole_tune))
 
 fn look_away(pad: Pad) {
   if @considered == pad { @considered = none }

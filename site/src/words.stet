@@ -1,6 +1,6 @@
 // Sentences that explain what the frogs do. Beats are counted from 1 here, as a musician would.
 import ./frog { JumpsError, max_jump, max_jumps }
-import ./passage { whole_tune }
+import ./passage { Passage, whole_tune }
 import ./pond { Move, Obstacle, Pad }
 import ./preview { Preview, changed_frogs }
 import ./score { Score }
@@ -48,16 +48,28 @@ pub fn describe_preview(score: Score, preview: Preview) -> Text {
     return "{note} is {character.label}’s home, so a stone can’t go there."
   }
 
-  has_stone = score.stones.has_in(preview.pad, whole_tune)
-  deed = if has_stone { "Lifting the stone from {note}" } else { "A stone on {note}" }
-  beat =
-    preview.first_change else return "{deed} would change nothing, since no frog wants that pad."
+  has_stone = score.stones.has_in(preview.pad, preview.passage)
+  place = note + describe_passage(score, preview.passage)
+  deed = if has_stone { "Lifting the stone from {place}" } else { "A stone on {place}" }
+  beat = preview.first_change else {
+    is_throughout = preview.passage == whole_tune
+      and (not has_stone or every at in 0..score.beats { score.stones.has(preview.pad, at) })
+    reason = if is_throughout { "no frog wants that pad" } else { "no frog would land there then" }
+    return "{deed} would change nothing, since {reason}."
+  }
+
   (now, then) = (compose(score)[beat], preview.tune[beat])
   changes = changed_frogs(now, then).map(frog => {
     "{name(score, frog)} would {outcome(score, then.moves[frog])}"
   })
 
   "{deed} would first change beat {beat + 1}: {changes.join(", and ")}."
+}
+
+fn describe_passage(score: Score, passage: Passage) -> Text {
+  if passage == whole_tune { return "" }
+  (from, to) = (passage.first + 1, passage.last_in(score.beats) + 1)
+  if from == to { " for beat {from}" } else { " for beats {from} to {to}" }
 }
 
 fn outcome(score: Score, move: Move) -> Text {

@@ -1,16 +1,52 @@
 import ./frog { Frog }
+import ./passage { span }
 import ./pond { Choice }
+import ./presets { Preset }
 import ./preview
 import ./tune { crowd, full_size, model, model_lengths, with_passing_stones }
 
 const fern = Frog { character: :fern, voice: :marimba, home: 10, jumps: [2] }
 const coral = Frog { character: :coral, voice: :harp, home: 12, jumps: [4] }
 
-fn foresee(score: Score, pad: Pad) -> Text { describe_preview(score, preview.preview(score, pad)) }
+fn foresee(score: Score, pad: Pad, passage: Passage = whole_tune) -> Text {
+  describe_preview(score, preview.preview(score, pad, passage))
+}
 
 test "a stone that no frog would meet changes nothing" {
   expect foresee(Score([fern], scale: :major), 7)
     == "A stone on C4 would change nothing, since no frog wants that pad."
+}
+
+test "a passage that runs to the end is named by the tune's last beat" {
+  score = Score([fern], scale: :major)
+  expect foresee(score, 7, passage: span(49, 128))
+    == "A stone on C4 for beats 49 to 64 would change nothing, since no frog would land there then."
+  expect foresee(score, 7, passage: span(64, 128))
+    == "A stone on C4 for beat 64 would change nothing, since no frog would land there then."
+}
+
+test "lifting a stone says that no frog wants its pad only if it covers the whole tune" {
+  var score = Score([fern], scale: :major)
+  score.toggle_stone(7, span(1, 63))
+  expect foresee(score, 7)
+    == "Lifting the stone from C4 would change nothing, since no frog would land there then."
+  score.beats = 63
+  expect foresee(score, 7)
+    == "Lifting the stone from C4 would change nothing, since no frog wants that pad."
+}
+
+test "rivals who are both kept off a pad by a stone haven't competed for it" {
+  var score = Preset.rivals.score()
+  expect compose(score).find_where(pond => pond.runs != [[0, 0], [0, 0]]) == 8
+  score.toggle_stone(3, span(9, 9))
+  tune = compose(score)
+  expect tune[8].moves.map(move => describe_move(score, move)) == [
+    "Rests, as there’s no pad that far back and G3 has a stone.",
+    "Forward 5 to C5, as G3 has a stone.",
+  ]
+  expect tune.find_where(pond => pond.runs != [[0, 0], [0, 0]]) == 17
+  expect describe_move(score, tune[17].moves[1])
+    == "Forward 5 to A5, as it was Fern’s turn to have E4."
 }
 
 // Fern takes pad 8, which sends Coral forward. With a stone on 8, Fern has nowhere to go.
