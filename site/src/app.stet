@@ -4,6 +4,7 @@ import widgets/tooltips
 import ./band { Band }
 import ./help
 import ./pond_view { PondView }
+import ./selection { PassageControls }
 import ./settings { Settings }
 import ./speaker { Speaker, WebAudio }
 import ./stones { Caption }
@@ -36,6 +37,7 @@ view Page() {
       <PondView/>
       <div class="deck"><Transport/><Caption/></div>
       <Timeline/>
+      <PassageControls/>
     </section>
     <div class="workbench"><Band/><Settings/></div>
     <toasts.ToastList/>

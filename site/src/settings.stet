@@ -1,13 +1,13 @@
 // The settings that the whole pond shares.
-import ./passage { whole_tune }
 import ./pond { max_sink_beats }
 import ./scale { Scale }
 import ./score { max_beats, max_tempo, min_beats, min_tempo }
+import ./selection
 import ./slider { Slider }
 import ./studio
 
 pub view Settings() {
-  live stone_count = studio.score.stones.count_in(whole_tune)
+  live stone_count = studio.score.stones.count_in(selection.passage)
 
   <section class="settings" aria-label="Pond settings">
     <Setting
@@ -44,7 +44,7 @@ pub view Settings() {
       >
         for scale in Scale.all { <option value={scale.name}>{scale.label}</option> }
       </select>
-      <button disabled={@stone_count == 0} on.click={studio.change(score => score.lift_stones(whole_tune))}>
+      <button disabled={@stone_count == 0} on.click={studio.change(score => score.lift_stones(selection.passage))}>
         if @stone_count == 0 {
           "No stones"
         } else {

@@ -7,6 +7,7 @@ import widgets/toasts
 import ./link
 import ./playhead
 import ./recording { record }
+import ./selection
 import ./studio
 
 task open_links {
@@ -32,6 +33,7 @@ task open_links {
 
   earlier = if studio.is_visiting { "the last shared one" } else { "your own" }
   studio.visit(score)
+  selection.reset()
   playhead.rewind()
   toasts.show("This pond was shared with you. Undo brings back {earlier}.")
 }

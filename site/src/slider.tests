@@ -2,7 +2,9 @@ import test_tabs { BrowserTab, css, open_blank_tab }
 
 with test_tabs
 
-const sliders: List<Text> = ["Beat", "Pads sink for", "Tempo", "Start over after"]
+const sliders: List<Text> = [
+  "Beat", "From beat", "To beat", "Pads sink for", "Tempo", "Start over after",
+]
 
 pub fn open_phone() -> BrowserTab {
   tab = open_blank_tab()
@@ -13,7 +15,7 @@ pub fn open_phone() -> BrowserTab {
 }
 
 // What the page says that the sliders are set to, which isn't read from the sliders themselves.
-fn readings(tab: BrowserTab) -> List<Text> { tab.texts(css(".beat-count, .reading b")) }
+fn readings(tab: BrowserTab) -> List<Text> { tab.texts(css(".beat-count, .bound b, .reading b")) }
 
 test "a finger that scrolls the page changes nothing, whichever control it lands on" {
   set_time_limit(120s)
@@ -37,10 +39,11 @@ test "a finger that taps a slider sets it, and one that slides it is followed on
   width = tab.bounding_box(slider).width
   tab.finger_down(slider, width - 2.0, 8.0)
   tab.finger_up()
-  expect readings(tab)[at] == ["Beat 64 of 64", "32 beats", "400 a minute", "128 beats"][at]
+  expect readings(tab)[at]
+    == ["Beat 64 of 64", "64", "64", "32 beats", "400 a minute", "128 beats"][at]
   tab.finger_down(slider, width / 2.0, 8.0)
   tab.finger_move(slider, 2.0, 8.0)
-  expect readings(tab)[at] == ["Beat 1 of 64", "1 beat", "60 a minute", "16 beats"][at]
+  expect readings(tab)[at] == ["Beat 1 of 64", "1", "1", "1 beat", "60 a minute", "16 beats"][at]
   tab.finger_up()
-  expect readings(tab)[at] == ["Beat 1 of 64", "1 beat", "60 a minute", "16 beats"][at]
+  expect readings(tab)[at] == ["Beat 1 of 64", "1", "1", "1 beat", "60 a minute", "16 beats"][at]
 }

@@ -1,15 +1,15 @@
-// A button over each pad, which previews a stone there and drops or lifts it.
+// A button over each pad, which previews a stone there and drops or lifts it for the passage.
 import widgets/list_keys
-import ./passage { whole_tune }
 import ./pond { Pad, pad_count }
 import ./preview { Preview, preview }
+import ./selection
 import ./studio
 import ./words
 
 // The pad that's under the pointer, has the focus, or was last tapped.
 var considered: Pad? = none
 
-pub live outlook: Preview? = @considered.map(pad => preview(studio.score, pad, whole_tune))
+pub live outlook: Preview? = @considered.map(pad => preview(studio.score, pad, selection.passage))
 
 fn look_away(pad: Pad) {
   if @considered == pad { @considered = none }
@@ -36,7 +36,7 @@ pub view PadButtons() {
         id="pad-{pad}"
         class="plain"
         aria-label="Stone on {studio.score.scale.note_name(pad)}"
-        aria-pressed={studio.score.stones.has_in(pad, whole_tune)}
+        aria-pressed={studio.score.stones.has_in(pad, selection.passage)}
         aria-describedby="caption"
         tabindex={if pad == @tab_stop { 0 } else { -1 }}
         on.pointerenter={if not event.touch { @considered = pad }}
@@ -49,7 +49,7 @@ pub view PadButtons() {
         on.blur={look_away(pad)}
         on.click={
           @considered = pad
-          if not @is_first_tap { studio.toggle_stone(pad) }
+          if not @is_first_tap { studio.toggle_stone(pad, selection.passage) }
           @is_first_tap = false
         }
       ></button>

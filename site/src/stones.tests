@@ -5,7 +5,7 @@ import ./tune { pond_of }
 
 with test_tabs
 
-fn caption(tab: BrowserTab) -> Text { tab.texts(css("#caption")).join("") }
+pub fn caption(tab: BrowserTab) -> Text { tab.texts(css("#caption")).join("") }
 
 // On beat 4 Fern goes back 5, from G5 (pad 16) to G4 (pad 11). Forward would be G6 (pad 21).
 test "a hover tells and draws where a stone would first change the music, and a click makes it so" {

@@ -3,7 +3,7 @@ import storage
 import widgets/toasts
 import ./earlier { Earlier }
 import ./frog { Character, Frog }
-import ./passage { whole_tune }
+import ./passage { Passage }
 import ./pond { Pad }
 import ./presets { Preset }
 import ./score { Score }
@@ -100,7 +100,7 @@ fn keep(own: Score) -> Bool {
 
 pub fn open(other: Score) { change(score => score = other) }
 
-pub fn toggle_stone(pad: Pad) { change(score => score.toggle_stone(pad, whole_tune)) }
+pub fn toggle_stone(pad: Pad, passage: Passage) { change(score => score.toggle_stone(pad, passage)) }
 
 pub fn add_frog() { change(score => score.add_frog()) }
 

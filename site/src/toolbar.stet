@@ -5,12 +5,14 @@ import ./help { Help }
 import ./playhead
 import ./presets { Preset }
 import ./score { Score }
+import ./selection
 import ./sharing { ShareMenu }
 import ./studio
 import ./surprise { surprise }
 
 fn open(score: Score) {
   studio.open(score)
+  selection.reset()
   playhead.rewind()
 }
 
