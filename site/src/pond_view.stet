@@ -6,7 +6,7 @@ import ./passage { whole_tune }
 import ./playhead
 import ./pond { Pad, pad_count }
 import ./scenery { Scenery }
-import ./sprites { LeafSprite, LotusSprite, StoneSprite }
+import ./sprites { LeafSprite, LotusSprite, StoneOutline, StoneSprite }
 import ./stones
 import ./studio
 
@@ -61,7 +61,8 @@ view Arcs(frog: Size) {
 
 view LilyPad(pad: Pad) {
   live depth = playhead.pond.depths[pad]
-  live has_stone = studio.score.stones.has_in(pad, whole_tune)
+  live has_stone = playhead.pond.stones.has(pad)
+  live ever_has_stone = studio.score.stones.has_in(pad, whole_tune)
 
   <g
     class="pad"
@@ -74,6 +75,7 @@ view LilyPad(pad: Pad) {
       if @has_stone {
         <StoneSprite/>
       } else {
+        if @ever_has_stone { <StoneOutline/> }
         <text y="4.5">
           if @depth > 0 { "{@depth}" } else { {studio.score.scale.note_name(pad)} }
         </text>

@@ -10,5 +10,6 @@
 .leaf { fill: var(--leaf); stroke: #7fd69a88 }
 .rock { fill: #78858c; stroke: #78858c; stroke-width: 4; stroke-linejoin: round }
 .shine { fill: #a9b5ba }
+.stone-outline { fill: #a9b5ba22; stroke: #c5d0d4b0; stroke-width: 1.3; stroke-dasharray: 3 2.5; stroke-linejoin: round }
 .lotus path { fill: var(--frog); stroke: #08242b; stroke-width: 0.7 }
 .snore { fill: none; stroke: var(--moonlight); stroke-width: 1.3; stroke-linejoin: round }

@@ -29,11 +29,18 @@ pub view LeafSprite() {
   <path class="leaf" d="M6-6L13-9.3A18.5 13 0 1 1 6-12.3z"/>
 }
 
+const rock = "M-16 3l2-12 8-8 13 1 8 9 1 10-8 6h-16z"
+
 pub view StoneSprite() {
   <g class="stone-sprite">
-    <path class="rock" d="M-16 3l2-12 8-8 13 1 8 9 1 10-8 6h-16z"/>
+    <path class="rock" d={rock}/>
     <path class="shine" d="M-14-9l8-8 13 1 3 7-12 4z"/>
   </g>
+}
+
+// This marks a pad that has a stone at other times.
+pub view StoneOutline() {
+  <path class="stone-outline" d={rock}/>
 }
 
 // A lotus marks a frog's home.

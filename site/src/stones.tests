@@ -1,6 +1,7 @@
 import test_tabs { BrowserTab, css, open_blank_tab, open_tab, wait }
 import ./app { pad_of }
 import ./link
+import ./selection { click_for }
 import ./tune { pond_of }
 
 with test_tabs
@@ -106,5 +107,17 @@ test "a pad that no frog wants, and a home, are flagged as such and draw no othe
     tab.hover("Stone on {note}")
     expect tab.texts(css(".flag")) == [flag]
     expect tab.count(css(".gained")) == 0 and tab.count(css(".other")) == 0
+  }
+}
+
+// Coral sits on C5 until beat 17, so the stone that's due there on 16 has to wait.
+test "a stone is drawn on the beats that it lies there, and faintly marked on the others" {
+  (note, from, to, first_drawn) = each(("G4", 33, 48, 33), ("C5", 16, 25, 17))
+  tab = open_tab("/")
+  click_for(tab, note, from, to)
+  for beat in from - 1..=to + 1 {
+    tab.type("Beat", "{beat}")
+    expect (tab.count(css(".pad .stone-sprite")), tab.count(css(".stone-outline")))
+      == if first_drawn <= beat <= to { (1, 0) } else { (0, 1) }
   }
 }

@@ -9,6 +9,8 @@ path, line { fill: none; stroke-linecap: round; stroke-linejoin: round; vector-e
 .notes { stroke: var(--frog); stroke-width: var(--dot, 6px); stroke-opacity: 0.5 }
 .heard, .other { stroke-opacity: 1 }
 .veil { fill: #1b3f46; fill-opacity: 0.82 }
+.chosen { fill: #8fe38816; stroke: #8fe38899; vector-effect: non-scaling-stroke }
+.stone-bar { fill: #a9b5ba }
 .fork { stroke: var(--moonlight); stroke-width: 1.5; stroke-dasharray: 2 4 }
 
 /* The thumb is as wide as the two margins, so that its middle is always over its beat. */

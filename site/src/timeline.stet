@@ -1,8 +1,10 @@
 // The whole tune from left to right, with the playhead on it. A clear slider lies over it.
 import ./geometry
+import ./passage { Passage, whole_tune }
 import ./playhead
 import ./pond { pad_count }
 import ./preview { Preview }
+import ./selection
 import ./slider { Slider }
 import ./stones
 import ./studio
@@ -26,6 +28,10 @@ pub view Timeline() {
         </g>
       }
       if stones.outlook is some(outlook) { <OtherFuture outlook={outlook}/> }
+      if selection.passage != whole_tune {
+        <Stretch class="chosen" passage={selection.passage} y={top} height={height}/>
+      }
+      <StoneBars/>
       <Upright beat={min(F64(playhead.beat) + playhead.phase, F64(@last_beat))} class="playhead"/>
     </svg>
     <Slider
@@ -40,6 +46,25 @@ pub view Timeline() {
 }
 
 view Upright(beat: F64, ...line) {<line x1={beat} x2={beat} y1={top} y2={top + height} .../>}
+
+// A box along a passage's beats, as far as the tune goes.
+view Stretch(passage: Passage, ...rect) {
+  <rect
+    x={F64(passage.first) - 0.5}
+    width={passage.last_in(studio.score.beats) - passage.first + 1}
+    ...
+  />
+}
+
+view StoneBars() {
+  for pad in 0..pad_count {
+    for stay in studio.score.stones.stays(pad) key stay.first {
+      if stay.first < studio.score.beats {
+        <Stretch class="stone-bar" passage={stay} y={F64(-pad) - 0.5} height="1"/>
+      }
+    }
+  }
+}
 
 // From the first change onward, this veils the tune and shows the notes that would replace it.
 view OtherFuture(outlook: Preview) {

@@ -1,5 +1,7 @@
 import test_tabs { BrowserTab, css, open_tab, wait }
 import ./app { pad_of }
+import ./link { link_to, old_pond }
+import ./selection { click_for, set_passage }
 
 with test_tabs
 
@@ -42,4 +44,34 @@ test "a click on the timeline goes to the beat that's drawn there" {
   tab.pointer_down()
   tab.pointer_up()
   expect tab.is_visible("Beat {beat + 1} of 64")
+}
+
+// Each box's left edge, width and top. Beat 1 is at 0, and a box reaches half a beat past its ends.
+fn boxes(tab: BrowserTab, selector: Str) -> List<Text> {
+  List.filled_by(tab.count(css(selector)), at => {
+    box = css(":nth-child({at + 1} of {selector})")
+    ["x", "width", "y"].map(name => tab.attribute(box, name) else "").join(" ")
+  })
+}
+
+test "the passage is marked along its beats" {
+  tab = open_tab("/")
+  set_passage(tab, 33, 48)
+  expect boxes(tab, ".chosen") == ["31.5 16 -31"]
+  tab.type("From beat", "64")
+  expect boxes(tab, ".chosen") == ["62.5 1 -31"]
+  tab.click("Whole tune")
+  expect boxes(tab, ".chosen") == []
+}
+
+test "each stone is a bar at its pad's height, along its beats, as far as the tune goes" {
+  tab = open_tab(link_to(old_pond))
+  expect boxes(tab, ".stone-bar") == ["-0.5 64 -15.5"]
+  click_for(tab, "F5", 17, 32)
+  expect boxes(tab, ".stone-bar") == ["-0.5 16 -15.5", "31.5 32 -15.5"]
+  click_for(tab, "D6", 49, 64)
+  tab.type("Start over after", "32")
+  expect boxes(tab, ".stone-bar") == ["-0.5 16 -15.5"]
+  tab.type("Start over after", "96")
+  expect boxes(tab, ".stone-bar") == ["-0.5 16 -15.5", "31.5 64 -15.5", "47.5 48 -19.5"]
 }
