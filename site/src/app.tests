@@ -59,6 +59,12 @@ test "on a phone the pond stands on end, and each pad's button is over its pad" 
   tab.visit("/")
   expect tab.bounding_box("Play").x >= tab.bounding_box(css(".stage")).x
   expect not tab.overflows_horizontally(css("html"))
+  stage = tab.bounding_box(css(".stage"))
+  for control in ["From beat", "To beat", "Repeat passage", "Whole tune"] {
+    box = tab.bounding_box(control)
+    expect stage.x < box.x < stage.x + stage.width - box.width and box.height >= 24.0
+  }
+
   expect tab.bounding_box("Stone on C8").y < tab.bounding_box("Stone on F2").y
   expect_buttons_over_pads(tab)
 }

@@ -1,6 +1,6 @@
 .body { transform-origin: 0 -14px }
 
-/* When the tune starts over, the frogs fade away and are back at home. */
+/* When the tune or the passage starts over, the frogs fade away and are back where it begins. */
 .leaving { opacity: calc(1 - var(--flight)) }
 
 .ripple { fill: none; stroke: var(--frog); stroke-width: 1.2; opacity: 0 }

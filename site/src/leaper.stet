@@ -6,7 +6,7 @@ import ./sprites { FrogSprite }
 pub view Leaper(frog: Size) {
   live last = playhead.pond.moves[frog]
   live next = playhead.next_pond.moves[frog]
-  live is_jumping = playhead.flight > 0.0 and @next.from != @next.to
+  live is_jumping = playhead.flight > 0.0 and not playhead.is_starting_over and @next.from != @next.to
   live place = if @is_jumping {
     geometry.along(@next, playhead.flight)
   } else {
@@ -21,7 +21,7 @@ pub view Leaper(frog: Size) {
   <g
     class="frog"
     class.backflip={@is_jumping and @next.choice is :backward}
-    class.leaving={playhead.next_beat == 0}
+    class.leaving={playhead.is_starting_over}
     style.--flight={playhead.flight}
     transform="translate({@place.text()})"
   >

@@ -24,3 +24,12 @@ pub fn Passage.has(self, beat: Int) -> Bool { @first <= beat <= @last }
 
 // The last of its beats that a tune of this length reaches.
 pub fn Passage.last_in(self, beats: Beats) -> Beat { min(@last, beats - 1) }
+
+// The beat that comes next in going round the passage, in a tune of this length.
+pub fn Passage.beat_after(self, beat: Int, beats: Beats) -> Beat {
+  require @first < beats
+  claim @has(result) and result < beats
+  claim result == if @has(beat) and @has(beat + 1) and beat + 1 < beats { beat + 1 } else { @first }
+
+  if @first <= beat < @last_in(beats) { beat + 1 } else { @first }
+}

@@ -1,5 +1,7 @@
 // How far through the tune the frogs have got, and the clock that moves them on.
 import ./notes { notes_of }
+import ./passage { whole_tune }
+import ./selection
 import ./speaker { Speaker }
 import ./studio
 
@@ -12,15 +14,22 @@ const crouch = 0.2
 var position: Size = 0
 var landed_at = Clock.monotonic()
 
-// Whether the next beat's notes have gone to the speaker, which can't take them back.
-var is_next_sent = false
+// The next beat, once its notes have gone to the speaker, which can't take them back.
+var sent_beat: Size? = none
 
 // How much of the time between this beat and the next has passed, from 0 to 1.
 pub var phase = 0.0
 
 // The tune may have been shortened since the position was set.
 pub live beat: Size = min(@position, studio.tune.size - 1)
-pub live next_beat: Size = (@beat + 1) % studio.tune.size
+
+pub live next_beat: Size = if @sent_beat is some(sent) and sent < studio.tune.size {
+  sent
+} else {
+  @circuit.beat_after(@beat, studio.score.beats)
+}
+
+pub live is_starting_over = @next_beat != @beat + 1
 pub live pond = studio.tune[@beat]
 pub live next_pond = studio.tune[@next_beat]
 pub live is_playing = keep_time.running
@@ -28,19 +37,22 @@ pub live is_playing = keep_time.running
 // How far through their jumps the frogs are, from 0 to 1.
 pub live flight = max(@phase - crouch, 0.0) / (1.0 - crouch)
 
+// The beats that Play goes round.
+live circuit = if selection.is_repeating { selection.passage } else { whole_tune }
 live beat_length = 1m / studio.score.tempo
 
 pub fn toggle() {
   if @is_playing { return pause() }
+  if not @circuit.has(@beat) { seek(@circuit.first) }
 
   // Any other beat has been heard already, but the speaker still has to be woken by this click.
-  if @beat == 0 { sound(0, 0s) } else { Speaker.play([], 0s) }
+  if @beat == @circuit.first { sound(@beat, 0s) } else { Speaker.play([], 0s) }
   keep_time()
 }
 
 pub fn pause() {
   keep_time.stop()
-  if @is_next_sent { land(@next_beat, Clock.monotonic()) }
+  if @sent_beat is not none { land(@next_beat, Clock.monotonic()) }
   @phase = 0.0
 }
 
@@ -50,8 +62,8 @@ pub fn seek(beat: Int) {
 }
 
 pub fn rewind() {
-  seek(0)
-  if @is_playing { sound(0, 0s) }
+  seek(if @is_playing { @circuit.first } else { 0 })
+  if @is_playing { sound(@beat, 0s) }
 }
 
 // Stops to look at, and hear, one beat.
@@ -70,7 +82,7 @@ action keep_time() {
     due = max(@landed_at + @beat_length, Clock.monotonic() + notice)
     await sleep(time_until(due - notice))
     sound(@next_beat, time_until(due))
-    @is_next_sent = true
+    @sent_beat = @next_beat
     await sleep(time_until(due))
     land(@next_beat, due)
   }
@@ -89,7 +101,7 @@ task follow_clock {
 fn land(beat: Size, time: MonotonicTime) {
   @position = beat
   @landed_at = time
-  @is_next_sent = false
+  @sent_beat = none
   @phase = 0.0
 }
 

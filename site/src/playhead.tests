@@ -1,6 +1,7 @@
-import test_tabs { css, open_tab, wait }
+import test_tabs { BrowserTab, css, open_tab, wait }
 import ./app { pad_of }
 import ./notes { Note }
+import ./selection { set_passage }
 
 type SilentSpeaker {}
 
@@ -146,6 +147,92 @@ test "going back to the start while playing sounds the opening again" {
   tab.click("Back to the start")
   wait(310ms)
   expect heard() == ["1397+349", "1175", "1397+349", "1175"]
+}
+
+// Beats 33 to 35 of the first pond are A4 with A5, G4, and D5 with F6.
+const passage_chords: List<Text> = ["440+880", "392", "587+1397"]
+
+fn open_repeating(from: Int, to: Int) -> BrowserTab {
+  tab = open_tab("/")
+  set_passage(tab, from, to)
+  expect tab.attribute("Repeat passage", "aria-pressed") == "false"
+  tab.click("Repeat passage")
+  tab
+}
+
+test "Play goes round a repeating passage in time, and carries on once the repeat is off" {
+  tab = open_repeating(33, 35)
+  tab.click("Play")
+  wait(10ms)
+  for count in 0..7 {
+    for pause in [280ms, 20ms] {
+      expect tab.is_visible("Beat {33 + count % 3} of 64")
+      wait(pause)
+    }
+  }
+
+  expect heard() == passage_chords + passage_chords + passage_chords[..2]
+  tab.click("Repeat passage")
+  wait(600ms)
+  expect tab.is_visible("Beat 36 of 64")
+}
+
+test "a passage of one beat repeats, at either end of the tune" {
+  (only, chord) = each((1, "1397+349"), (64, "698"))
+  tab = open_repeating(only, only)
+  tab.click("Play")
+  wait(610ms)
+  expect tab.is_visible("Beat {only} of 64") and heard() == List.filled(3, Text(chord))
+}
+
+test "stepping ignores the repeat, but playing from outside the passage goes to its first beat" {
+  tab = open_repeating(33, 35)
+  tab.type("Beat", "35")
+  tab.click("Next beat")
+  expect tab.is_visible("Beat 36 of 64")
+  tab.click("Back to the start")
+  expect tab.is_visible("Beat 1 of 64")
+  tab.click("Play")
+  tab.type("Beat", "50")
+  wait(610ms)
+  tab.click("Back to the start")
+  expect heard()[1..] == [0, 0, 1, 0].map(at => passage_chords[at])
+}
+
+test "turning the repeat off just before a landing lands on the beat that's heard" {
+  tab = open_repeating(33, 35)
+  tab.click("Play")
+  wait(870ms)
+  tab.click("Repeat passage")
+  wait(340ms)
+  expect tab.is_visible("Beat 34 of 64") and heard() == passage_chords + passage_chords[..2]
+}
+
+test "as a passage starts over, the frogs fade where they are and don't leap from elsewhere" {
+  tab = open_repeating(33, 35)
+  tab.click("Play")
+  wait(780ms)
+  expect pad_of(tab, "fern") == 14.0 and pad_of(tab, "coral") == 20.0
+  expect tab.count(css(".leaving")) == 2 and tab.count(css(".wake")) == 0
+}
+
+test "cutting off a repeating passage, or opening another pond, leaves the whole tune playing" {
+  tab = open_repeating(33, 35)
+  tab.click("Play")
+  wait(270ms)
+  tab.type("Start over after", "16")
+  wait(340ms)
+  expect tab.is_visible("Beat 2 of 16")
+  set_passage(tab, 9, 12)
+  for button in ["Ponds", "Rivals"] { tab.click(button) }
+  expect tab.is_visible("Beat 1 of 64") and tab.is_visible("Pause")
+}
+
+test "Enter turns the repeat on, and Space then starts the music" {
+  tab = open_tab("/")
+  tab.press_in("Repeat passage", "enter")
+  tab.press("space")
+  expect tab.attribute("Repeat passage", "aria-pressed") == "true" and tab.is_visible("Pause")
 }
 
 test "the page stands up to random use" {

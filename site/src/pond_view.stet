@@ -54,7 +54,7 @@ view Arcs(frog: Size) {
       stroke-opacity={1.0 - F64(age) / F64(bright_beats)}
     />
   }
-  if playhead.flight > 0.0 {
+  if playhead.flight > 0.0 and not playhead.is_starting_over {
     <path class="wake" d={geometry.arc(playhead.next_pond.moves[frog], playhead.flight)}/>
   }
 }

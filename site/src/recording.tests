@@ -1,15 +1,17 @@
 // These listen to the real synthesizer, by way of a downloaded recording.
 import math { tau }
-import test_tabs { becomes_true, open_tab }
+import test_tabs { BrowserTab, becomes_true, open_tab }
 import ./frog { Frog, Voice }
 import ./link
 import ./presets { Preset }
+import ./selection { click_for }
 
 with test_tabs
 
+fn listen_to(score: Score) -> List<F64> { download(open_tab("/#" + link.fragment_of(score))) }
+
 // The left ear's samples, from -1 to 1.
-fn listen_to(score: Score) -> List<F64> {
-  tab = open_tab("/#" + link.fragment_of(score))
+fn download(tab: BrowserTab) -> List<F64> {
   tab.click("Share")
   tab.click("Download the sound")
   expect becomes_true(60s, () => tab.downloads().size == 1)
@@ -66,4 +68,16 @@ test "a forward landing sounds louder than a backward one, up to the tune's last
   samples = listen_to(Score([frog], sink_beats: 1, beats: 16, tempo: 100, scale: :major))
   (forward, backward) = (strength(samples, 13.0 * 0.6, 440.0), strength(samples, 15.0 * 0.6, 440.0))
   expect 0.5 * forward < backward < 0.9 * forward
+}
+
+// Fern plays G4 on beat 4, and the stone turns her G4 on beat 34 into C5.
+test "a recording keeps a stone's beats, and has the whole tune though a passage repeats" {
+  set_time_limit(120s)
+  tab = open_tab("/")
+  click_for(tab, "G4", 33, 35)
+  tab.click("Repeat passage")
+  samples = download(tab)
+  expect (F64(samples.size) / 44100.0 - lead_in_seconds - tail_seconds).to_fixed(2) == "19.20"
+  expect strength(samples, 0.9, 392.0) > 2.0 * strength(samples, 0.9, 523.3)
+  expect strength(samples, 9.9, 523.3) > 2.0 * strength(samples, 9.9, 392.0)
 }

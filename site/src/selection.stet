@@ -1,5 +1,6 @@
 // The passage that's being worked on, and its controls. It's no part of the score, so it isn't
 // saved, shared or undone.
+import icons { Icon }
 import ./passage { Beat, Passage, whole_tune }
 import ./score { Beats }
 import ./slider { Slider }
@@ -8,6 +9,8 @@ import ./studio
 // The passage, and the length of the tune that it was chosen in. A task only runs after a change,
 // and the passage mustn't outlast that length even for a moment.
 var chosen: (Passage, Beats)? = none
+
+pub var is_repeating = false
 
 pub live passage = if @chosen is some((choice, beats)) and beats == studio.score.beats {
   choice
@@ -34,6 +37,10 @@ pub view PassageControls() {
   <div class="passage" role="group" aria-label="Passage">
     <End label="From beat" beat={@first} on.slide={choose(value, max(value, @last))}/>
     <End label="To beat" beat={@last} on.slide={choose(min(value, @first), value)}/>
+    // Space always plays, so this is a button, which Enter can press, and not a checkbox.
+    <button class="small" aria-pressed={@is_repeating} on.click={@is_repeating = not @is_repeating}>
+      <Icon name={icons.repeat}/>"Repeat passage"
+    </button>
     <button class="small" on.click={reset()}>"Whole tune"</button>
   </div>
 }
