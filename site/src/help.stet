@@ -64,6 +64,10 @@ pub view Help() {
           <b>"Frogs take turns. "</b>
           "When several want one pad, a frog stands aside if it beat any of the others when those two last competed. If they would all have to, the pad goes to the one whose longest run of wins over any of the others is shortest. A queue settles any tie. It starts in the order of the rows, and a frog who beats another goes to the back. So no frog loses to the same frog more than three times running. When the tune starts over, so do the turns."
         </li>
+        <li>
+          <b>"Stones come and go. "</b>
+          "Choose a passage with “From beat” and “To beat”, and a click on a pad drops or lifts a stone for just those beats. Every note before them stays as it was. A stone waits for a frog to leave its pad, and still goes on time. “Repeat passage” makes Play go round the passage, and “Whole tune” resets it."
+        </li>
       </ol>
       <p>
         "Nothing in a tune is random, so one stone can change all that follows it. The idea comes from Recamán’s sequence, whose opening is among the ponds."

@@ -47,6 +47,7 @@ test "the help opens and closes" {
   expect tab.count(role(:dialog)) == 1 and tab.has_text(css("dl"), "Play or pause")
   expect tab.has_text(role(:dialog), "a frog stands aside if it beat any of the others")
   expect tab.has_text(role(:dialog), "longest run of wins over any of the others is shortest")
+  expect tab.has_text(role(:dialog), "drops or lifts a stone for just those beats")
   tab.click("Back to the pond")
   expect tab.count(role(:dialog)) == 0
 }
