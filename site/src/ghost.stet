@@ -18,7 +18,9 @@ pub view Ghost(outlook: Preview) {
   }
   <g transform="translate({pad_center(outlook.pad).text()})">
     <g class="upright">
-      if studio.score.would_drop(outlook.pad, outlook.passage) { <g class="ghost-stone"><StoneSprite/></g> }
+      if studio.score.would_drop(outlook.pad, outlook.passage) {
+        <g class="ghost-stone"><StoneSprite/></g>
+      }
       <g class="flag">
         <rect x="-36" y="-68" width="72" height="22" rx="11"/>
         <text y="-52.5">{flag_text(outlook)}</text>

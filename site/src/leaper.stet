@@ -6,7 +6,8 @@ import ./sprites { FrogSprite }
 pub view Leaper(frog: Size) {
   live last = playhead.pond.moves[frog]
   live next = playhead.next_pond.moves[frog]
-  live is_jumping = playhead.flight > 0.0 and not playhead.is_starting_over and @next.from != @next.to
+  live is_jumping =
+    playhead.flight > 0.0 and not playhead.is_starting_over and @next.from != @next.to
   live place = if @is_jumping {
     geometry.along(@next, playhead.flight)
   } else {

@@ -44,7 +44,10 @@ pub view Settings() {
       >
         for scale in Scale.all { <option value={scale.name}>{scale.label}</option> }
       </select>
-      <button disabled={@stone_count == 0} on.click={studio.change(score => score.lift_stones(selection.passage))}>
+      <button
+        disabled={@stone_count == 0}
+        on.click={studio.change(score => score.lift_stones(selection.passage))}
+      >
         if @stone_count == 0 {
           "No stones"
         } else {

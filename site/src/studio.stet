@@ -100,7 +100,9 @@ fn keep(own: Score) -> Bool {
 
 pub fn open(other: Score) { change(score => score = other) }
 
-pub fn toggle_stone(pad: Pad, passage: Passage) { change(score => score.toggle_stone(pad, passage)) }
+pub fn toggle_stone(pad: Pad, passage: Passage) {
+  change(score => score.toggle_stone(pad, passage))
+}
 
 pub fn add_frog() { change(score => score.add_frog()) }
 

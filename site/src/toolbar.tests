@@ -85,7 +85,8 @@ test "a sixth earlier pond pushes out the oldest" {
   tab.reload()
   expect tab.value("Fern’s jumps") == "6"
   ponds = earlier_ponds(tab)
-  expect jumps_of(ponds) == ["5", "4", "3", "2", "1"] and ponds.all(pond => pond.stones == throughout([11]))
+  expect jumps_of(ponds) == ["5", "4", "3", "2", "1"]
+    and ponds.all(pond => pond.stones == throughout([11]))
 }
 
 test "choosing the oldest of five over a shared pond opens it, and keeps the one it replaces" {
