@@ -1,9 +1,9 @@
 // What would happen to the music if a stone were dropped on a pad, or lifted from it, for a
 // passage.
-import ./passage { Passage }
+import ./passage { Beat, Passage }
 import ./pond { Pad, Pond }
 import ./score { Score }
-import ./tune { compose }
+import ./tune { compose, stones_leave_the_past_alone }
 
 pub data Preview {
   pad: Pad,
@@ -78,9 +78,25 @@ spec fn plays_alike(pond: Pond, other: Pond, frog: Int) -> Bool {
   move.lands() == other_move.lands() and (not move.lands() or move.to == other_move.to)
 }
 
+// Neither a click on a pad nor lifting all of a passage's stones changes a beat before the passage.
+pub proof fn earlier_beats_are_safe(score: Score, pad: Pad, passage: Passage, beat: Beat) {
+  require beat < passage.first and beat < score.beats
+  claim compose(after_click(score, pad, passage))[beat] == compose(score)[beat]
+  claim compose(after_lifting(score, passage))[beat] == compose(score)[beat]
+
+  stones_leave_the_past_alone(score, after_click(score, pad, passage), beat)
+  stones_leave_the_past_alone(score, after_lifting(score, passage), beat)
+}
+
 // The claims of `toggle_stone` say what this does: it drops or lifts that one stone, and no more.
 spec fn after_click(score: Score, pad: Pad, passage: Passage) -> Score {
   var changed = copy score
   changed.toggle_stone(pad, passage)
+  changed
+}
+
+spec fn after_lifting(score: Score, passage: Passage) -> Score {
+  var changed = copy score
+  changed.lift_stones(passage)
   changed
 }

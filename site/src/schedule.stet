@@ -26,8 +26,21 @@ pub fn Schedule.count_in(self, passage: Passage) -> Size {
 
 pub fn Schedule.pads_on(self, beat: Beat) -> List<Pad> {
   claim every pad: Pad { result.has(pad) == @has(pad, beat) }
+  claim result == range_list(0, pad_count).filter(pad => @has(pad, beat))
 
-  List.filled_by(pad_count, pad => Pad(pad)).filter(pad => @has(pad, beat))
+  var pads = List<Pad>()
+  for pad in 0..pad_count {
+    if @has(pad, beat) { pads.push(pad) }
+  }
+
+  pads
+}
+
+pub proof fn Schedule.lists_alike(self, other: Schedule, beat: Beat) {
+  require every pad: Pad { @has(pad, beat) == other.has(pad, beat) }
+  claim @pads_on(beat) == other.pads_on(beat)
+
+  filter_same(range_list(0, pad_count), pad => @has(pad, beat), pad => other.has(pad, beat))
 }
 
 pub fn Schedule.set(edit self, pad: Pad, passage: Passage, has_stone: Bool) {
@@ -38,13 +51,31 @@ pub fn Schedule.set(edit self, pad: Pad, passage: Passage, has_stone: Bool) {
     }
   }
 
-  for beat in passage.first..=passage.last { @rows[pad][beat] = has_stone }
+  @rows[pad][passage.first..=passage.last].fill(has_stone)
 }
 
 // Each time that the pad's stone comes and goes, in order.
 pub fn Schedule.stays(self, pad: Pad) -> List<Passage> {
+  claim every beat: Beat {
+    @has(pad, beat) == any stay in result { stay.has(beat) }
+  }
+
   var stays = List<Passage>(), first = 0
   for beat in 0..max_beats {
+    invariant 0 <= first <= beat and every earlier in first..beat { @has(pad, earlier) }
+    invariant every stay in stays {
+      every at: Beat {
+        if stay.has(at) { @has(pad, at) }
+      }
+    }
+
+    invariant every earlier in 0..beat {
+      is_unfinished = earlier >= first and beat < max_beats and @has(pad, beat)
+      if @has(pad, earlier) {
+        is_unfinished or any stay in stays { stay.has(earlier) }
+      }
+    }
+
     if not @has(pad, beat) {
       first = beat + 1
     } else if beat == max_beats - 1 or not @has(pad, beat + 1) {

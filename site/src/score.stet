@@ -37,7 +37,13 @@ pub Score is Json {
     }
 
     var stones = Schedule()
-    for pad in was.stones { stones.set(pad, whole_tune, true) }
+    for at, stone in was.stones {
+      invariant every pad: Pad {
+        every beat: Beat { stones.has(pad, beat) == was.stones[..at].has(pad) }
+      }
+
+      stones.set(stone, whole_tune, true)
+    }
 
     Score {
       frogs: was.frogs,

@@ -42,10 +42,12 @@ pub fn compose(score: Score) -> List<Pond> {
   for beat in 1..score.beats {
     invariant tune.size == beat and tune[beat - 1].sink_beats == score.sink_beats
     invariant competes_by_rule(tune, score.frogs.size)
+    invariant every pad: Pad { sinks_by_rule(tune, pad, score.sink_beats) }
+    invariant every at, pond in tune {
+      every pad: Pad { not (score.stones.has(pad, at) and pond.has_landing(pad)) }
+    }
 
-    pond = play_beat(score, tune[beat - 1], beat)
-    prove follows_turns(tune[beat - 1], pond)
-    tune.push(pond)
+    tune.push(play_beat(score, tune[beat - 1], beat))
   }
 
   tune
@@ -58,12 +60,55 @@ fn opening(score: Score) -> Pond {
 // The beat's stones are laid, the frogs jump, and then any stone whose frog has left is laid too.
 fn play_beat(score: Score, before: Pond, beat: Beat) -> Pond {
   proved require before.moves.size == score.frogs.size
+  claim result.moves.size == before.moves.size and result.sink_beats == before.sink_beats
+  claim every at, frog in score.frogs { result.moves[at].length == frog.jump_due(beat) }
+  claim every pad: Pad {
+    if result.has_landing(pad) {
+      before.depths[pad] <= 1 and result.depths[pad] == before.sink_beats
+    } else {
+      result.depths[pad] == max(before.depths[pad] - 1, 0)
+    }
+  }
+
+  claim follows_turns(before, result)
+  claim every pad: Pad {
+    not (score.stones.has(pad, beat) and result.has_landing(pad))
+  }
 
   due = score.stones.pads_on(beat)
-  before.with_stones(due).next(lengths_on(score.frogs, beat)).with_stones(due)
+  pond = before.with_stones(due).next(lengths_on(score.frogs, beat)).with_stones(due)
+  proof same_stones_were_met(before, pond, due)
+  prove before.with_stones(pond.stones) == before.with_stones(due)
+  pond
 }
 
-fn lengths_on(frogs: [Frog], beat: Size) -> List<Size> { frogs.map(frog => frog.length_on(beat)) }
+// A stone that's still waiting after a beat was waiting before it. So the stones that the frogs met
+// can be told from those that lie there afterward.
+proof fn same_stones_were_met(before: Pond, after: Pond, due: [Pad]) {
+  require every pad in due { before.has_frog(pad) or not after.has_frog(pad) }
+  claim due.filter(pad => not after.has_frog(pad)).filter(pad => not before.has_frog(pad))
+    == due.filter(pad => not before.has_frog(pad))
+
+  if due.size > 0 { same_stones_were_met(before, after, due[..due.size - 1]) }
+}
+
+fn lengths_on(frogs: [Frog], beat: Beat) -> List<Size> { frogs.map(frog => frog.length_on(beat)) }
+
+// Changing the stones from some beat onward changes nothing before it.
+pub proof fn stones_leave_the_past_alone(score: Score, other: Score, beat: Beat) {
+  require beat < score.beats and other.beats == score.beats
+  require other.frogs == score.frogs and other.sink_beats == score.sink_beats
+  require every pad: Pad {
+    every earlier in 0..=beat {
+      other.stones.has(pad, earlier) == score.stones.has(pad, earlier)
+    }
+  }
+
+  claim compose(other)[beat] == compose(score)[beat]
+
+  score.stones.lists_alike(other.stones, beat)
+  if beat > 0 { stones_leave_the_past_alone(score, other, beat - 1) }
+}
 
 // What each single beat does to a pad.
 spec fn sinks_by_rule(tune: [Pond], pad: Pad, sink_beats: Int) -> Bool {
@@ -125,8 +170,9 @@ spec fn competes_by_rule(tune: [Pond], frog_count: Int) -> Bool {
 
 spec fn follows_turns(before: Pond, pond: Pond) -> Bool {
   opaque
-  before.honors_priority(pond.lengths(), pond.seats())
-    and before.records_wins(pond.lengths(), pond.seats(), pond.runs)
+  found = before.with_stones(pond.stones)
+  found.honors_priority(pond.lengths(), pond.seats())
+    and found.records_wins(pond.lengths(), pond.seats(), pond.runs)
 }
 
 // What that adds up to over a whole tune. A frog who lost when two last competed doesn't lose to
@@ -155,7 +201,7 @@ pub proof fn frogs_take_turns(
 
   pond_remembers(tune, frog_count, beat - 1)
   prove follows_turns(tune[beat - 1], tune[beat])
-  prove tune[beat - 1].honors_priority(tune[beat].lengths(), tune[beat].seats())
+  prove takeoff(tune, beat).honors_priority(tune[beat].lengths(), tune[beat].seats())
   if wins(tune, beat, winner, loser) { prove wants(tune, beat, loser, prize) }
 }
 
@@ -180,12 +226,15 @@ proof fn pond_remembers(tune: [Pond], frog_count: Int, beat: Int) {
   if beat > 0 { pond_remembers(tune, frog_count, beat - 1) }
 }
 
+// The pond that the frogs jump from: as the last beat left it, but with this beat's stones.
+spec fn takeoff(tune: [Pond], beat: Int) -> Pond { tune[beat - 1].with_stones(tune[beat].stones) }
+
 spec fn wants(tune: [Pond], beat: Int, frog: Int, pad: Int) -> Bool {
-  tune[beat - 1].wants(frog, pad, tune[beat].lengths(), tune[beat].seats())
+  takeoff(tune, beat).wants(frog, pad, tune[beat].lengths(), tune[beat].seats())
 }
 
 spec fn wins(tune: [Pond], beat: Int, winner: Int, loser: Int) -> Bool {
-  tune[beat - 1].loses_pad(loser, winner, tune[beat].lengths(), tune[beat].seats())
+  takeoff(tune, beat).loses_pad(loser, winner, tune[beat].lengths(), tune[beat].seats())
 }
 
 // How many times running the frog has beaten the other, up to and including this beat.
