@@ -43,6 +43,14 @@ pub fn preview(score: Score, pad: Pad, passage: Passage) -> Preview {
   var changed = copy score
   changed.toggle_stone(pad, passage)
   other = compose(changed)
+
+  // A landing in one tune, on a beat when the other has the stone, is a difference between them.
+  prove every beat in 0..tune.size {
+    if sound_alike(tune[beat], other[beat]) {
+      tune[beat].has_landing(pad) == other[beat].has_landing(pad)
+    }
+  }
+
   Preview { pad, passage, first_change: first_difference(compose(score), other), tune: other }
 }
 

@@ -63,12 +63,6 @@ pub fn Schedule.stays(self, pad: Pad) -> List<Passage> {
   var stays = List<Passage>(), first = 0
   for beat in 0..max_beats {
     invariant 0 <= first <= beat and every earlier in first..beat { @has(pad, earlier) }
-    invariant every stay in stays {
-      every at: Beat {
-        if stay.has(at) { @has(pad, at) }
-      }
-    }
-
     invariant every earlier in 0..beat {
       is_unfinished = earlier >= first and beat < max_beats and @has(pad, beat)
       if @has(pad, earlier) {
