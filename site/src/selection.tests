@@ -1,5 +1,6 @@
 import test_tabs { BrowserTab, css, open_tab, wait }
 import ./link { link_to, old_pond }
+import ./presets { Preset }
 import ./sharing { link_with, open_mine }
 import ./stones { caption }
 
@@ -197,4 +198,20 @@ test "a link with impossible beats is damaged, and leaves the pond and the passa
   tab.visit(link_to(pond.replace(`"to":48`, each(`"to":32`, `"to":129`))))
   expect tab.is_visible("That link is damaged, so here’s your own pond.")
   expect ends(tab) == "33 to 48" and landings(tab, "fern", 11) == [4, 23, 60]
+}
+
+test "a pond with a stone on every other beat of every pad opens from its link, and is saved" {
+  set_time_limit(120s)
+  var score = Preset.chorus.score()
+  score.beats = 128
+  for pad in 0..29 {
+    for beat in 0..128 by 2 { score.toggle_stone(pad, Passage { first: beat, last: beat }) }
+  }
+
+  tab = open_tab("/#" + link.fragment_of(score))
+  expect tab.count(css(".stone-bar")) == 25 * 64
+  set_passage(tab, 1, 2)
+  tab.click("Lift 25 stones")
+  tab.reload()
+  expect tab.count(css(".stone-bar")) == 25 * 63
 }
