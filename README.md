@@ -11,10 +11,10 @@ It's written in Stet, whose pages are experimental. It has been tried only in Ch
 
 ## Using it
 
-- **Play,** or step a beat at a time. Each frog's row says why it did what it did. The timeline shows the whole tune, and moves the playhead.
+- **Play,** or step a beat at a time. Each frog's row says why it did what it did. The timeline shows the whole tune, with a bar for each stone, and moves the playhead.
 - **Type a frog's jumps,** such as `3 5 2`, and choose how they grow each round. Invite up to four frogs.
 - **Hover over a pad** to see where a stone there would first change the music, and click to drop or lift one. With a finger, the first tap previews and the second drops. The arrow keys and Enter work too.
-- **Choose a passage** with "From beat" and "To beat", and a click drops or lifts a stone for just those beats. What comes before them stays as it was. "Repeat passage" makes Play go round them, and "Whole tune" resets them.
+- **Choose a passage** with "From beat" and "To beat", and a click drops or lifts a stone for just those beats. What comes before them stays as it was. A dashed outline marks a pad that has a stone at other times. "Repeat passage" makes Play go round them, and "Whole tune" resets them.
 - **Ponds** and **Surprise me** give places to start. **Share** copies a link, or downloads the tune as a WAV file.
 - The pond is saved in the browser. The last 200 changes can be undone, until the page is reloaded or the pond is changed in another tab. `?` lists the keys.
 - **Changing a shared pond makes it yours.** The pond that it replaces is kept under **Ponds**, as "Earlier pond 1". Five are kept, newest first, and a sixth pushes out the oldest. They outlast a reload, and every tab has the same list.
@@ -78,6 +78,7 @@ The tune:
 - On beat 1 each frog lands at home, and the queue is in the order of the rows.
 - Each beat's jump is the one that you'd get by counting through the frog's list, with its pace, its pauses, its growth and its shrinking back.
 - On every later beat, each frog ends up where rule 1 says for that jump. No two frogs ever share a pad, and none is ever on a stone.
+- A stone lies on its pad on exactly those of its beats when no frog is sitting there, and no frog lands there on any of them.
 - A pad is under water for exactly its set beats after a landing, and no frog lands on it again any sooner.
 - Over a whole tune, a frog who lost when two last competed doesn't lose to the same frog again, unless every frog who wants that pad would have to stand aside.
 - No frog ever loses to the same frog more than three times running, or more than twice in a pond of three. `runs.stet` shows why.
@@ -87,12 +88,15 @@ The tune:
 
 Previews and changes:
 
-- A preview's tune is the tune of the score with that one stone dropped or lifted. On a home, it's the present tune.
-- It has the same notes as the present tune up to the beat that it names, and differs on that beat. If it names none, the two are the same throughout. Before that beat, no frog lands on the pad in either tune, unless it's a home.
+- A preview's tune is the tune of the score with that one stone dropped or lifted for the passage. On a home, it's the present tune.
+- It has the same notes as the present tune up to the beat that it names, and differs on that beat. If it names none, the two are the same throughout. Before that beat, no frog lands on the pad in either tune on a beat whose stone the click would change.
+- Dropping or lifting stones for a passage never changes a beat before it, or a stone outside it. A passage that ends on the last beat covers all later ones.
+- In going round a passage, each of its beats leads to the next, and its last or any outside it leads to its first. That the clock follows this is only tested.
 - No change to a score puts a stone on a home, or gives two frogs one home. Dropping or lifting stones, and changing, inviting or dismissing a frog, do what was asked whenever the rules allow it, and nothing else.
 
 The saved pond:
 
+- A score from before passages is given just the stones that it had, on every beat. Reading and writing the text of a link or a saved pond are only tested.
 - Nothing in the page writes to the browser's storage but a change, Undo and Redo. Opening a link doesn't.
 - A change that alters nothing, Undo from a shared pond and Redo to one all leave the saved pond as it was.
 - Undo straight after a link shows what was there before. Undo straight after a change to a shared pond brings back the saved pond that it replaced. Undo and Redo cancel each other.
@@ -104,12 +108,13 @@ The saved pond:
 
 ### Checked as it runs
 
-A score from a link or from storage is refused if it breaks a limit, lists a stone twice, puts a stone on a home, or gives two frogs one home or name.
+A score from a link or from storage is refused if it breaks a limit, gives a stone impossible beats, has two stones on a pad at once, puts a stone on a home, or gives two frogs one home or name.
 
 ### Only tested
 
 - That the views pass the right score, beat and frog to the proved functions and draw their answers, and the clock, starting over, links and their notices, typed jumps, and fingers on sliders. Page tests read these back.
-- The explanations. Every sentence in generated tunes is compared with one from a plain model, which checks where the frogs land too. Those tunes go up to four frogs, 12 jumps, a jump of 28 and 128 beats. One tune is compared with Recamán's sequence.
+- Choosing a passage, when it returns to the whole tune, the count on "Lift 2 stones", the timeline's bars, and a preview's wording.
+- The explanations. Every sentence in generated tunes is compared with one from a plain model, which checks where the frogs land too. Those tunes go up to four frogs, 12 jumps, a jump of 28 and 128 beats, and some have stones that come and go. One tune is compared with Recamán's sequence.
 - Longer runs of links, changes, Undo, Redo and another tab's saves. Generated ones are compared with a plain list, both on the rules alone and, with reloads, in the page.
 - The Ponds menu and its notice. Generated runs of links, changes, Undo, Redo and reloads are compared with a plain list, and each earlier pond is opened. Other tests have several tabs, a tab that missed a save, and storage that's damaged or full.
 - That the only tunes which differ from those of the earlier limit, where the queue alone decided, are those in which a frog lost to the same frog three times running.
@@ -121,10 +126,10 @@ It's all in site/src.
 
 | Part | Files |
 |-|-|
-| The rules, with no vars or views | `pond` (one beat), `runs` (a proof about taking turns), `tune`, `preview`, `frog`, `score`, `notes`, `session` (shared ponds and Undo), `earlier` (the kept ponds) |
+| The rules, with no vars or views | `pond` (one beat), `runs` (a proof about taking turns), `tune`, `preview`, `frog`, `score`, `passage`, `schedule` (the stones' beats), `notes`, `session` (shared ponds and Undo), `earlier` (the kept ponds) |
 | Other plain functions | `scale`, `geometry`, `words`, `presets`, `surprise`, `link`, `wav` |
-| State | `studio` (the score and the kept ponds, and saving them), `playhead` (the clock) |
+| State | `studio` (the score and the kept ponds, and saving them), `playhead` (the clock), `selection` (the passage, with its controls) |
 | Sound | `synth`, `speaker`, `recording` |
 | Views | `app`, `pond_view`, `leaper`, `ghost`, `stones`, `sprites`, `scenery`, `timeline`, `transport`, `band`, `settings`, `slider`, `toolbar`, `sharing`, `help` |
 
-The page uses Stet's look, icons, menus, dialog, toasts, tooltips, shortcuts, list keys and undo. It leaves out extra/zoomable, since the whole pond always fits and stands on end on a phone, and extra/sortable, since jumps are quicker to type than to drag.
+The page uses Stet's look, icons, menus, dialog, toasts, tooltips, shortcuts, list keys and undo. It leaves out extra/zoomable, since the whole pond always fits and stands on end on a phone, extra/sortable, since jumps are quicker to type than to drag, and widgets/range_slider, since a passage's ends have to take each other along, and ignore a finger that's scrolling.
