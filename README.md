@@ -13,6 +13,7 @@ It's written in Stet, whose pages are experimental. It has been tried only in Ch
 
 - **Play,** or step a beat at a time. Each frog's row says why it did what it did. The timeline shows the whole tune, with a bar for each stone, and moves the playhead.
 - **Type a frog's jumps,** such as `3 5 2`, and choose how they grow each round. Invite up to four frogs.
+- **Let a frog come in later** with "Joins on", so that a tune opens with one voice and builds up.
 - **Hover over a pad** to see where a stone there would first change the music, and click to drop or lift one. With a finger, the first tap previews and the second drops. The arrow keys and Enter work too.
 - **Choose a passage** with "From beat" and "To beat", and a click drops or lifts a stone for just those beats. What comes before them stays as it was. A dashed outline marks a pad that has a stone at other times. "Repeat passage" makes Play go round them, and "Whole tune" resets them.
 - **Ponds** and **Surprise me** give places to start. **Share** copies a link, or downloads the tune as a WAV file.
@@ -35,6 +36,15 @@ Taking turns works as follows.
 - **There's one limit.** Three or four frogs can want one pad when every one of them would have to stand aside. Then each one's longest run over any of the others is taken, and the frog for whom that's shortest gets the pad. The queue decides among those who tie.
 - Only then can a frog lose to the same frog twice running. It never does so more than three times running, or more than twice in a pond of three frogs.
 
+Joining works as follows.
+
+- "Joins on" is any beat of the tune. It's 1 for the ready-made ponds, Surprise me, a newly invited frog, and links and saved ponds from before there was such a setting.
+- Until it joins, a frog isn't in the pond, and the others play exactly as they would without it. So they may land on its home, though that's still marked, and can't take a stone or be another frog's home.
+- On its beat it lands at home, which sounds the note and sinks the pad. Its jumps, pace and rounds count from that landing. When the tune starts over, it's gone until it joins again.
+- **If its home isn't free on that beat, it joins on the first beat when it is.** Landing sooner would put two frogs on a pad, or land on a sunk one. Its row says why, as in "Waits to join, as F4 is sunk." A frog who never leaves that pad keeps it out for the whole tune.
+- If another frog wants its home on the beat when it lands, the joining frog has it, wherever they are in the queue. That counts as its turn, so the other has priority when those two next compete. Otherwise it keeps its row's place in the queue while it's away.
+- Every frog may come in late, and the tune then opens in silence. Shortening the tune keeps the setting, and a frog whose beat is past the end never appears.
+
 Passages work as follows.
 
 - A passage includes both ends, and moving one end past the other takes that along. One that ends on the last beat also covers any beats that lengthening the tune would add.
@@ -52,7 +62,7 @@ Stones work as follows.
 Where the brief is silent, the page decides as follows.
 
 - A pad isn't free if it's sunk, has a stone, had a frog on it when the beat began, or has been taken on that beat by a frog with priority.
-- A pad sinks when a frog lands, and resting on it doesn't keep it down. On beat 1, each frog lands on its home pad, which can't take a stone.
+- A pad sinks when a frog lands, and resting on it doesn't keep it down. A frog's first landing is on its home pad, which can't take a stone.
 - A rest uses up its jump. A jump of 0 is a pause, and doesn't grow.
 - A tune has 16 to 128 beats, and then starts over with every pad afloat, and as if no frogs had competed yet.
 - Any change but a stone's applies to the whole tune, from beat 1. The playhead stays where it is, so a preview may name a beat that has already been played. If the tune is cut shorter than that, the playhead waits on the last beat, and goes back to its place if the tune is lengthened before it has moved.
