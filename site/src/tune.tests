@@ -405,3 +405,26 @@ test "in a pond of four, a frog can lose a third time if each rival has a run of
   expect longest_losing_run(tune[..56]) == 2 and longest_losing_run(tune) == 3
   expect tune[56].runs[0][1] == 3 and seats_in(score) == model(score)
 }
+
+// A number that changes with any note, its beat, its frog or its direction.
+fn fingerprint(scores: [Score]) -> Int {
+  var sum = 0
+  for score in scores {
+    for pond in compose(score) {
+      for move in pond.moves {
+        sound = if move.note() is some(pad) { 1 + pad + 29 * move.from } else { 0 }
+        sum = (sum * 1009 + sound) % 1_000_000_007
+      }
+    }
+  }
+
+  sum
+}
+
+// These numbers were taken before a frog could join later.
+test "ponds whose frogs all join on beat 1 sound as they always have" {
+  expect fingerprint(Preset.all.map(preset => preset.score())) == 127573141
+  expect fingerprint(List.filled_by(200, seed => crowd(seed))) == 511546032
+  expect fingerprint(List.filled_by(20, seed => with_passing_stones(full_size(seed), seed)))
+    == 479660838
+}
