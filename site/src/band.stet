@@ -83,7 +83,7 @@ view FrogRow(at: Size, frog: Frog) {
         <p class="mistake" role="alert">{mistake}</p>
       } else {
         <ThisRound frog={frog}/>
-        <p class="story">{words.describe_move(studio.score, playhead.pond.moves[at])}</p>
+        <p class="story">{words.describe_move(studio.score, frog, playhead.pond.moves[at])}</p>
       }
     </div>
   </article>

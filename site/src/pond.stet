@@ -16,16 +16,25 @@ pub type Obstacle =
   | rival(frog: Size)  // A frog with priority took it on this same beat.
 
 pub type Choice =
+  | away                // Its beat to join hasn't come.
+  | kept_out(Obstacle)  // Its beat has come, but its home isn't free.
   | start
   | wait  // It had no jump to make.
   | backward
   | forward(behind: Obstacle)
   | rest(behind: Obstacle, ahead: Obstacle)
 
-// What one frog did on one beat.
+// What one frog did on one beat. Until it has joined, both pads are its home.
 pub data Move { from: Pad, to: Pad, length: Size, choice: Choice }
 
 fn Move.staying(pad: Pad, choice: Choice) -> Move { Move { from: pad, to: pad, length: 0, choice } }
+
+pub fn Move.is_in_pond(self) -> Bool { @choice is not :away | :kept_out(_) }
+
+// The pad that the frog is sitting on, once it has joined.
+pub fn Move.seat(self) -> Pad? {
+  if @is_in_pond() { @to } else { none }
+}
 
 // Whether the frog came down on a pad, which sounds its note and sinks it.
 pub fn Move.lands(self) -> Bool {
@@ -52,6 +61,9 @@ pub type Pond {
   pub readonly sink_beats: SinkBeats,
   // Each frog's latest move, which ended where it's sitting now.
   pub readonly moves: List<Move>,
+  // For each frog, the beats since it joined. Before that it counts up from below 0, and stops at
+  // -1 for as long as the frog is kept out.
+  pub readonly ages: List<Int>,
   // For each pad, how many more beats it stays under water.
   pub readonly depths: List<Size>,
   // `runs[a][b]` is how many times running frog a has beaten frog b.
@@ -70,11 +82,21 @@ pub type Pond {
   claim @queue.size == @moves.size and every frog in @queue { frog < @moves.size }
   claim every frog in 0..@moves.size { @queue.has(frog) }
   claim are_distinct(@queue)
-  // No two frogs share a pad, and none sits on a stone.
+  // No two frogs share a pad, or are waiting for the same home, and none sits on a stone.
   claim every a in 0..@moves.size {
-    every b in 0..a { @moves[a].to != @moves[b].to }
+    every b in 0..a {
+      @moves[a].to != @moves[b].to or @moves[a].is_in_pond() != @moves[b].is_in_pond()
+    }
   }
-  claim every move in @moves { not @stones.has(move.to) }
+  claim every move in @moves { not (move.is_in_pond() and @stones.has(move.to)) }
+  claim @ages.size == @moves.size
+  claim every frog, move in @moves { move.is_in_pond() == (@ages[frog] >= 0) }
+  // A frog who hasn't joined has never competed.
+  claim every frog, move in @moves {
+    every other in 0..@moves.size {
+      move.is_in_pond() or (@runs[frog][other] == 0 and @runs[other][frog] == 0)
+    }
+  }
   // Each frog went the way that its choice says.
   claim every move in @moves { move.matches_choice() }
 
@@ -84,30 +106,37 @@ pub spec fn are_distinct(numbers: [Int]) -> Bool {
   }
 }
 
-// The first beat, on which each frog lands on its home pad.
-pub fn Pond.new(homes: [Pad], stones: [Pad], sink_beats: SinkBeats) -> Pond {
-  proved require homes.size <= 4
+// The first beat. Each frog is to join after its delay, so those with none land on their home pads.
+pub fn Pond.new(homes: [Pad], delays: [Size], stones: [Pad], sink_beats: SinkBeats) -> Pond {
+  proved require delays.size == homes.size <= 4
   proved require are_distinct(homes) and every home in homes { not stones.has(home) }
+
+  moves = List.filled_by(homes.size, frog => {
+    Move.staying(homes[frog], if delays[frog] == 0 { :start } else { :away })
+  })
 
   Pond {
     stones,
     sink_beats,
-    moves: homes.map(home => Move.staying(home, :start)),
-    depths: List.filled_by(pad_count, pad => if homes.has(pad) { sink_beats } else { 0 }),
+    moves,
+    ages: delays.map(delay => -Int(delay)),
+    depths: List.filled_by(pad_count, pad => {
+      if moves.any(move => move.lands() and move.to == pad) { sink_beats } else { 0 }
+    }),
     runs: homes.map(_ => homes.map(_ => 0)),
     queue: List.filled_by(homes.size, frog => frog),
   }
 }
 
-pub fn Pond.seats(self) -> List<Pad> {
-  claim result.size == @moves.size and every frog, move in @moves { result[frog] == move.to }
+pub fn Pond.seats(self) -> List<Pad?> {
+  claim result.size == @moves.size and every frog, move in @moves { result[frog] == move.seat() }
 
-  @moves.map(move => move.to)
+  @moves.map(move => move.seat())
 }
 
 pub spec fn Pond.lengths(self) -> List<Size> { @moves.map(move => move.length) }
 
-pub fn Pond.has_frog(self, pad: Pad) -> Bool { @moves.any(move => move.to == pad) }
+pub fn Pond.has_frog(self, pad: Pad) -> Bool { @moves.any(move => move.seat() == pad) }
 
 pub fn Pond.has_landing(self, pad: Pad) -> Bool {
   @moves.any(move => move.lands() and move.to == pad)
@@ -124,8 +153,9 @@ pub fn Pond.with_stones(self, due: [Pad]) -> Pond {
 }
 
 // The pond a beat later, after each frog has tried a jump of its length. A length of 0 is no jump.
+// A frog whose beat has come tries to land at home instead.
 pub fn Pond.next(self, lengths: [Size]) -> Pond {
-  proved require lengths.size == @moves.size
+  proved require @suits(lengths)
   claim result.stones == @stones and result.sink_beats == @sink_beats
   claim result.moves.size == @moves.size and result.lengths() == lengths
 
@@ -136,7 +166,14 @@ pub fn Pond.next(self, lengths: [Size]) -> Pond {
     move.from == @moves[frog].to and move.to == @landing(frog, lengths[frog], outcome)
   }
 
-  claim every move in result.moves { move.lands() == (move.to != move.from) }
+  // A frog joins exactly when its beat has come and its home is open, and then it never leaves.
+  claim every frog, move in result.moves {
+    is_kept_out = @ages[frog] == -1 and not @is_open(move.from)
+    result.ages[frog] == if is_kept_out { -1 } else { @ages[frog] + 1 }
+      and (move.choice is :start) == (result.ages[frog] == 0)
+  }
+
+  claim every frog, move in result.moves { move.lands() == (move.seat() != @moves[frog].seat()) }
 
   // Whatever a frog blames for not going backward, or for resting, really was in its way.
   claim every frog, move in result.moves { @bears_out(frog, move, lengths, outcome) }
@@ -167,7 +204,7 @@ pub fn Pond.next(self, lengths: [Size]) -> Pond {
 
   seats = @seats_after(lengths)
   moves = List.filled_by(seats.size, frog => @move_of(frog, lengths, seats))
-  prove moves.map(move => move.to) == seats
+  prove moves.map(move => move.seat()) == seats
   prove every loser in 0..@moves.size {
     every winner in 0..@moves.size {
       moves[loser].lost_to(winner) == @loses_pad(loser, winner, lengths, seats)
@@ -182,6 +219,7 @@ pub fn Pond.next(self, lengths: [Size]) -> Pond {
   Pond {
     ..self,
     moves,
+    ages: @ages_after(moves),
     depths: @depths_after(moves),
     runs: @runs_after(moves),
     queue: @queue_after(moves),
@@ -190,8 +228,8 @@ pub fn Pond.next(self, lengths: [Size]) -> Pond {
 
 // Where each frog ends up. The pads are given out from the lowest up, so that a frog knows whether
 // it has its backward pad by the time that its forward one comes up.
-fn Pond.seats_after(self, lengths: [Size]) -> List<Pad> {
-  proved require lengths.size == @moves.size
+fn Pond.seats_after(self, lengths: [Size]) -> List<Pad?> {
+  proved require @suits(lengths)
   claim @is_settled(pad_count, lengths, result)
 
   var seats = @seats()
@@ -199,9 +237,11 @@ fn Pond.seats_after(self, lengths: [Size]) -> List<Pad> {
     invariant @is_settled(pad, lengths, seats)
 
     if @obstacle_at(pad) is not none { continue }
+
+    // A frog who's joining has a length of 0, which takes it to its home.
     rivals = @queue.filter(frog => {
-      from = @moves[frog].to
-      seats[frog] == from and (pad - from).abs() == lengths[frog]
+      last = @moves[frog]
+      (pad - last.to).abs() == lengths[frog] and seats[frog] == last.seat() and @ages[frog] >= -1
     })
 
     prove every frog in 0..seats.size { rivals.has(frog) == @wants(frog, pad, lengths, seats) }
@@ -234,7 +274,7 @@ fn Pond.seats_after(self, lengths: [Size]) -> List<Pad> {
     prove every frog in 0..seats.size {
       every other in 0..seats.size {
         if frog != winner and @loses_pad(other, frog, lengths, seats) {
-          seats[frog] < pad and @loses_pad(other, frog, lengths, before)
+          (seats[frog] else pad) < pad and @loses_pad(other, frog, lengths, before)
         }
       }
     }
@@ -250,21 +290,25 @@ fn Pond.seats_after(self, lengths: [Size]) -> List<Pad> {
 }
 
 // The rivals are in the queue's order, which breaks a tie. One who needn't stand aside has no run
-// over any of the others, and so comes before all who must.
+// over any of the others, and so comes before all who must. A frog who's joining has no run either,
+// and goes ahead of the queue.
 fn Pond.winner_among(self, rivals: [Size]) -> Size? {
   proved require every frog in rivals { frog < @moves.size }
   proved require every a in 0..rivals.size {
-    every b in 0..a { @is_ahead(rivals[b], rivals[a]) }
+    every b in 0..a {
+      @is_ahead(rivals[b], rivals[a]) and (@ages[rivals[a]] >= 0 or @ages[rivals[b]] >= 0)
+    }
   }
 
   claim (result is none) == rivals.is_empty()
   claim if result is some(winner) {
     rivals.has(winner) and every frog in rivals {
       (run, other_run) = (@longest_run(winner, rivals), @longest_run(frog, rivals))
-      frog == winner or run < other_run or (run == other_run and @is_ahead(winner, frog))
+      frog == winner or run < other_run or (run == other_run and @wins_tie(winner, frog))
     }
   }
 
+  if rivals.first_where(frog => @ages[frog] < 0) is some(frog) { return frog }
   rivals.min_by(frog => @longest_run(frog, rivals))
 }
 
@@ -276,10 +320,13 @@ fn Pond.longest_run(self, frog: Size, rivals: [Size]) -> Size {
   rivals.map(other => @runs[frog][other]).max() else 0
 }
 
-fn Pond.move_of(self, frog: Size, lengths: [Size], seats: [Pad]) -> Move {
-  proved require frog < @moves.size == lengths.size and @is_settled(pad_count, lengths, seats)
+fn Pond.move_of(self, frog: Size, lengths: [Size], seats: [Pad?]) -> Move {
+  proved require frog < @moves.size and @suits(lengths) and @is_settled(pad_count, lengths, seats)
 
-  (from, to, length) = (@moves[frog].to, seats[frog], lengths[frog])
+  (from, length) = (@moves[frog].to, lengths[frog])
+  if @ages[frog] < -1 { return Move.staying(from, :away) }
+  to = seats[frog] else return Move.staying(from, :kept_out(@why_not(from, seats)))
+  if @ages[frog] == -1 { return Move.staying(from, :start) }
   if length == 0 { return Move.staying(from, :wait) }
   if to < from { return Move { from, to, length, choice: :backward } }
   behind = @why_not(from - length, seats)
@@ -288,7 +335,7 @@ fn Pond.move_of(self, frog: Size, lengths: [Size], seats: [Pad]) -> Move {
 }
 
 // Why a frog who tried for this place didn't get it.
-fn Pond.why_not(self, place: Int, seats: [Pad]) -> Obstacle {
+fn Pond.why_not(self, place: Int, seats: [Pad?]) -> Obstacle {
   proved require not @is_open(place) or any seat in seats { seat == place }
 
   @obstacle_at(place)
@@ -299,10 +346,18 @@ fn Pond.why_not(self, place: Int, seats: [Pad]) -> Obstacle {
 fn Pond.obstacle_at(self, place: Int) -> Obstacle? {
   pad = Pad.of(place) else return :bank
   if @stones.has(pad) { return :stone }
-  if @moves.find_where(move => move.to == pad) is some(frog) { return :sitter(frog) }
+  if @moves.find_where(move => move.seat() == pad) is some(frog) { return :sitter(frog) }
 
   // A pad with one beat left surfaces just as the frog comes down.
   if @depths[pad] > 1 { :sunk } else { none }
+}
+
+fn Pond.ages_after(self, moves: [Move]) -> List<Int> {
+  proved require moves.size == @moves.size
+
+  List.filled_by(moves.size, frog => {
+    if moves[frog].choice is :kept_out(_) { -1 } else { @ages[frog] + 1 }
+  })
 }
 
 fn Pond.runs_after(self, moves: [Move]) -> List<List<Size>> {
@@ -360,20 +415,26 @@ fn turn_in(queue: [Size], frog: Int) -> Size {
 
 // The rest of this file states the rules in the brief's own terms, for the claims above.
 
+// There's a length for each frog, and a frog makes no jump before it has joined.
+spec fn Pond.suits(self, lengths: [Size]) -> Bool {
+  lengths.size == @moves.size
+    and every frog, move in @moves { move.is_in_pond() or lengths[frog] == 0 }
+}
+
 // The pad exists, has no stone or frog on it, and will be afloat on the coming beat.
 spec fn Pond.is_open(self, pad: Int) -> Bool {
   0 <= pad < pad_count
     and not @stones.has(pad)
     and @depths[pad] <= 1
-    and every move in @moves { move.to != pad }
+    and every move in @moves { move.seat() != pad }
 }
 
 // The pad is open, and no other frog ends the beat on it.
-spec fn Pond.is_free(self, pad: Int, frog: Int, seats: [Pad]) -> Bool {
+spec fn Pond.is_free(self, pad: Int, frog: Int, seats: [Pad?]) -> Bool {
   @is_open(pad) and every other in 0..seats.size { other == frog or seats[other] != pad }
 }
 
-spec fn Pond.landing(self, frog: Int, length: Int, seats: [Pad]) -> Int {
+spec fn Pond.landing(self, frog: Int, length: Int, seats: [Pad?]) -> Int {
   from = @moves[frog].to
   if @is_free(from - length, frog, seats) { return from - length }
   if @is_free(from + length, frog, seats) { return from + length }
@@ -382,17 +443,20 @@ spec fn Pond.landing(self, frog: Int, length: Int, seats: [Pad]) -> Int {
 
 spec fn Move.matches_choice(self) -> Bool {
   match @choice {
-    :start | :wait => @length == 0 and @to == @from
+    :away | :kept_out(_) | :start | :wait => @length == 0 and @to == @from
     :backward => @length > 0 and @to == @from - @length
     :forward(_) => @length > 0 and @to == @from + @length
     :rest(_, _) => @length > 0 and @to == @from
   }
 }
 
-spec fn Pond.bears_out(self, frog: Int, move: Move, lengths: [Size], seats: [Pad]) -> Bool {
+spec fn Pond.bears_out(self, frog: Int, move: Move, lengths: [Size], seats: [Pad?]) -> Bool {
   (back, front) = (move.from - move.length, move.from + move.length)
   match move.choice {
-    :start => false
+    :away => @ages[frog] < -1
+    :kept_out(obstacle) =>
+      @ages[frog] == -1 and @is_blocked_by(obstacle, frog, move.from, lengths, seats)
+    :start => @ages[frog] == -1
     :wait | :backward => true
     :forward(behind) => @is_blocked_by(behind, frog, back, lengths, seats)
     :rest(behind, ahead) => @is_blocked_by(behind, frog, back, lengths, seats)
@@ -406,14 +470,14 @@ spec fn Pond.is_blocked_by(
   frog: Int,
   place: Int,
   lengths: [Size],
-  seats: [Pad],
+  seats: [Pad?],
 ) -> Bool {
   exists = 0 <= place < pad_count
   match obstacle {
     :bank => not exists
     :stone => exists and @stones.has(place)
     :sunk => exists and @depths[place] > 1
-    :sitter(other) => other < @moves.size and other != frog and @moves[other].to == place
+    :sitter(other) => other < @moves.size and other != frog and @moves[other].seat() == place
     :rival(other) => other < @moves.size
       and seats[other] == place
       and @loses_pad(frog, other, lengths, seats)
@@ -422,18 +486,20 @@ spec fn Pond.is_blocked_by(
 }
 
 // A frog wants an open pad that's behind it, and one that's ahead only if it can't go backward.
-pub spec fn Pond.wants(self, frog: Int, pad: Int, lengths: [Size], seats: [Pad]) -> Bool {
+// One who hasn't joined wants nothing until its beat comes, and then only its home.
+pub spec fn Pond.wants(self, frog: Int, pad: Int, lengths: [Size], seats: [Pad?]) -> Bool {
   (from, length) = (@moves[frog].to, lengths[frog])
   @is_open(pad)
+    and @ages[frog] >= -1
     and (pad == from - length or (pad == from + length and seats[frog] != from - length))
 }
 
 // Two frogs compete when one takes a pad that the other wanted.
-pub spec fn Pond.loses_pad(self, loser: Int, winner: Int, lengths: [Size], seats: [Pad]) -> Bool {
-  loser != winner and @wants(loser, seats[winner], lengths, seats)
+pub spec fn Pond.loses_pad(self, loser: Int, winner: Int, lengths: [Size], seats: [Pad?]) -> Bool {
+  loser != winner and seats[winner] is some(pad) and @wants(loser, pad, lengths, seats)
 }
 
-spec fn Pond.wins_pad(self, frog: Int, lengths: [Size], seats: [Pad]) -> Bool {
+spec fn Pond.wins_pad(self, frog: Int, lengths: [Size], seats: [Pad?]) -> Bool {
   any loser in 0..@moves.size { @loses_pad(loser, frog, lengths, seats) }
 }
 
@@ -441,8 +507,13 @@ spec fn Pond.is_ahead(self, frog: Int, other: Int) -> Bool {
   turn_in(@queue, frog) < turn_in(@queue, other)
 }
 
+// A frog who's joining wins a tie, and otherwise the queue decides.
+spec fn Pond.wins_tie(self, frog: Int, other: Int) -> Bool {
+  @ages[other] >= 0 and (@ages[frog] < 0 or @is_ahead(frog, other))
+}
+
 // The frog's longest run over any who want this pad. It stands aside unless that's 0.
-spec fn Pond.run_at(self, frog: Int, pad: Int, lengths: [Size], seats: [Pad]) -> Int {
+spec fn Pond.run_at(self, frog: Int, pad: Int, lengths: [Size], seats: [Pad?]) -> Int {
   opaque
 
   require 0 <= frog < @moves.size and @moves.size == lengths.size == seats.size
@@ -462,14 +533,14 @@ spec fn Pond.run_at(self, frog: Int, pad: Int, lengths: [Size], seats: [Pad]) ->
 }
 
 // The frog has a better right than the other to the pad that it took.
-spec fn Pond.has_priority(self, frog: Int, other: Int, lengths: [Size], seats: [Pad]) -> Bool {
-  run = @run_at(frog, seats[frog], lengths, seats)
-  other_run = @run_at(other, seats[frog], lengths, seats)
-  if run == other_run { @is_ahead(frog, other) } else { run < other_run }
+spec fn Pond.has_priority(self, frog: Int, other: Int, lengths: [Size], seats: [Pad?]) -> Bool {
+  pad = seats[frog] else return false
+  (run, other_run) = (@run_at(frog, pad, lengths, seats), @run_at(other, pad, lengths, seats))
+  if run == other_run { @wins_tie(frog, other) } else { run < other_run }
 }
 
-// A pad goes to the frog whose longest run is shortest, and the queue decides among those who tie.
-pub spec fn Pond.honors_priority(self, lengths: [Size], seats: [Pad]) -> Bool {
+// A pad goes to the frog whose longest run is shortest, or who wins the tie.
+pub spec fn Pond.honors_priority(self, lengths: [Size], seats: [Pad?]) -> Bool {
   every loser in 0..@moves.size {
     every winner in 0..@moves.size {
       if @loses_pad(loser, winner, lengths, seats) { @has_priority(winner, loser, lengths, seats) }
@@ -478,7 +549,7 @@ pub spec fn Pond.honors_priority(self, lengths: [Size], seats: [Pad]) -> Bool {
 }
 
 // A run grows when the frog beats the other, and ends only when the other beats it.
-pub spec fn Pond.records_wins(self, lengths: [Size], seats: [Pad], runs: [List<Size>]) -> Bool {
+pub spec fn Pond.records_wins(self, lengths: [Size], seats: [Pad?], runs: [List<Size>]) -> Bool {
   every frog in 0..@moves.size {
     every other in 0..@moves.size {
       if @loses_pad(other, frog, lengths, seats) {
@@ -493,7 +564,7 @@ pub spec fn Pond.records_wins(self, lengths: [Size], seats: [Pad], runs: [List<S
 }
 
 // A beat that's played by these rules is a step of the kind that runs.stet is about.
-proof fn Pond.turns_stay_fair(self, lengths: [Size], seats: [Pad], runs: [List<Size>]) {
+proof fn Pond.turns_stay_fair(self, lengths: [Size], seats: [Pad?], runs: [List<Size>]) {
   require lengths.size == @moves.size and @is_settled(pad_count, lengths, seats)
   require runs.size == @moves.size and every row in runs { row.size == @moves.size }
   require @records_wins(lengths, seats, runs)
@@ -503,12 +574,15 @@ proof fn Pond.turns_stay_fair(self, lengths: [Size], seats: [Pad], runs: [List<S
 }
 
 // The pads below `end` have been given out by the rules, and no others have.
-spec fn Pond.is_settled(self, end: Int, lengths: [Size], seats: [Pad]) -> Bool {
+spec fn Pond.is_settled(self, end: Int, lengths: [Size], seats: [Pad?]) -> Bool {
   seats.size == @moves.size
-    and are_distinct(seats)
+    and (every a in 0..seats.size {
+      every b in 0..a { seats[a] is none or seats[a] != seats[b] }
+    })
     and @honors_priority(lengths, seats)
     and every frog, seat in seats {
-      (seat == @moves[frog].to or (seat < end and @wants(frog, seat, lengths, seats)))
+      (seat == @moves[frog].seat()
+          or (seat is some(taken) and taken < end and @wants(frog, taken, lengths, seats)))
         and every pad in 0..end {
           if @wants(frog, pad, lengths, seats) { seats.has(pad) }
         }

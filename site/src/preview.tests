@@ -2,7 +2,9 @@ import random
 import ./frog { Frog }
 import ./passage { whole_tune }
 import ./pond { SinkBeats }
-import ./tune { Sketch, crowd, full_size, model, random_passage, score_of, with_passing_stones }
+import ./tune {
+  Sketch, crowd, full_size, model, random_passage, score_of, with_latecomers, with_passing_stones,
+}
 
 // The frog goes 0, 1, 3, 6, 2, 7, 13, 20, 12, 21, 11, 22, 10, 23, 9, 24.
 fn recaman() -> Score {
@@ -47,8 +49,13 @@ fn expect_change_at_landing(score: Score, pad: Pad) {
 }
 
 test "a preview names the beat where the model's tunes part, which is in the passage" (seed: Int) {
-  var rng = random.new(~seed)
   score = with_passing_stones(crowd(seed), seed)
+  expect_change_at_parting(score, seed)
+  expect_change_at_parting(with_latecomers(score, seed), seed)
+}
+
+fn expect_change_at_parting(score: Score, seed: Int) {
+  var rng = random.new(~seed)
   (pad, passage) = (Pad(rng.below(12)), random_passage(edit rng, score))
   var clicked = copy score
   clicked.toggle_stone(pad, passage)

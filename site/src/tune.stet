@@ -22,17 +22,22 @@ pub fn compose(score: Score) -> List<Pond> {
     every pad: Pad { not (score.stones.has(pad, beat) and pond.has_landing(pad)) }
   }
 
-  // On the first beat each frog lands at home, and the queue is in the order of the rows.
+  // On the first beat each frog who joins then lands at home, and the queue is in the rows' order.
   claim every at, frog in score.frogs {
-    result[0].moves[at] == Move { from: frog.home, to: frog.home, length: 0, choice: :start }
-      and result[0].queue[at] == at
+    result[0].moves[at] == Move {
+      from: frog.home,
+      to: frog.home,
+      length: 0,
+      choice: if frog.joins_on == 1 { :start } else { :away },
+    } and result[0].queue[at] == at
   }
 
   claim every beat in 1..result.size { result[beat] == play_beat(score, result[beat - 1], beat) }
 
-  // Each frog tries the jump that its list, its growth and its pace call for.
-  claim every beat, pond in result {
-    every at, frog in score.frogs { pond.moves[at].length == frog.jump_due(beat) }
+  // Each frog tries the jump that its list, its growth and its pace call for, counting from
+  // its landing at home.
+  claim every pond in result {
+    every at, frog in score.frogs { pond.moves[at].length == frog.jump_due(pond.ages[at]) }
   }
 
   claim every pad: Pad { sinks_by_rule(result, pad, score.sink_beats) }
@@ -54,14 +59,15 @@ pub fn compose(score: Score) -> List<Pond> {
 }
 
 fn opening(score: Score) -> Pond {
-  Pond(score.frogs.map(frog => frog.home), score.stones.pads_on(0), score.sink_beats)
+  delays = score.frogs.map(frog => Size(frog.joins_on - 1))
+  Pond(score.frogs.map(frog => frog.home), delays, score.stones.pads_on(0), score.sink_beats)
 }
 
 // The beat's stones are laid, the frogs jump, and then any stone whose frog has left is laid too.
 fn play_beat(score: Score, before: Pond, beat: Beat) -> Pond {
   proved require before.moves.size == score.frogs.size
   claim result.moves.size == before.moves.size and result.sink_beats == before.sink_beats
-  claim every at, frog in score.frogs { result.moves[at].length == frog.jump_due(beat) }
+  claim every at, frog in score.frogs { result.moves[at].length == frog.jump_due(result.ages[at]) }
   claim every pad: Pad {
     if result.has_landing(pad) {
       before.depths[pad] <= 1 and result.depths[pad] == before.sink_beats
@@ -76,7 +82,7 @@ fn play_beat(score: Score, before: Pond, beat: Beat) -> Pond {
   }
 
   due = score.stones.pads_on(beat)
-  pond = before.with_stones(due).next(lengths_on(score.frogs, beat)).with_stones(due)
+  pond = before.with_stones(due).next(lengths_after(score.frogs, before)).with_stones(due)
   proof same_stones_were_met(before, pond, due)
   prove before.with_stones(pond.stones) == before.with_stones(due)
   pond
@@ -92,7 +98,11 @@ proof fn same_stones_were_met(before: Pond, after: Pond, due: [Pad]) {
   if due.size > 0 { same_stones_were_met(before, after, due[..due.size - 1]) }
 }
 
-fn lengths_on(frogs: [Frog], beat: Beat) -> List<Size> { frogs.map(frog => frog.length_on(beat)) }
+fn lengths_after(frogs: [Frog], before: Pond) -> List<Size> {
+  List.filled_by(frogs.size, at => {
+    if before.ages[at] < 0 { 0 } else { frogs[at].length_on(before.ages[at] + 1) }
+  })
+}
 
 // Changing the stones from some beat onward changes nothing before it.
 pub proof fn stones_leave_the_past_alone(score: Score, other: Score, beat: Beat) {

@@ -1,7 +1,7 @@
 import random
 import ./frog { Character, Growth, Jump, Pace, Rounds }
 import ./passage { Passage, whole_tune }
-import ./pond { SinkBeats, pad_count }
+import ./pond { SinkBeats, all_home, pad_count }
 import ./presets { Preset }
 import ./scale { Scale }
 import ./words
@@ -89,6 +89,9 @@ fn model_run(wins: [(Int, Int)], frog: Int, other: Int) -> Int {
   wins[since..].count(win => win == (frog, other))
 }
 
+// Where the model has a frog who hasn't joined.
+pub const nowhere = -1
+
 // Every frog's pad on every beat, and the most times running that any frog beat another.
 data Playing { seats: List<List<Int>>, longest_run: Int }
 
@@ -100,15 +103,22 @@ pub fn model(score: Score, turns: Turns = :shortest_run_in_deadlock) -> List<Lis
 // that anyone wants is settled first, since a frog who's refused one can only want a higher one.
 fn play_model(score: Score, turns: Turns) -> Playing {
   lengths = score.frogs.map(frog => model_lengths(frog, score.beats))
-  var seats = score.frogs.map(frog => Int(frog.home))
-  var landed = Map.of(seats, pad => (pad, 0))
+  var seats = score.frogs.map(frog => if frog.joins_on == 1 { Int(frog.home) } else { nowhere })
+  var landed = Map.of(seats.filter(pad => pad != nowhere), pad => (pad, 0))
   var queue = List.filled_by(seats.size, frog => Int(frog))
   var wins = List<(Int, Int)>(), longest_run = 0
   var history: List<List<Int>> = [seats]
   for beat in 1..score.beats {
     var wishes = List<List<Int>>()
     for frog, seat in seats {
-      wishes.push([seat - lengths[frog][beat], seat + lengths[frog][beat]].filter(pad => {
+      var places = List<Int>()
+      if history.find_where(past => past[frog] != nowhere) is some(joined) {
+        places = [seat - lengths[frog][beat - joined], seat + lengths[frog][beat - joined]]
+      } else if beat + 1 >= score.frogs[frog].joins_on {
+        places = [score.frogs[frog].home]
+      }
+
+      wishes.push(places.filter(pad => {
         is_sunk = landed.get(pad) is some(when) and beat < when + score.sink_beats
         0 <= pad <= 28 and not (is_sunk or score.stones.has(pad, beat) or seats.has(pad))
       }))
@@ -117,7 +127,8 @@ fn play_model(score: Score, turns: Turns) -> Playing {
     var winners = Set<Int>()
     while wishes.filter_map(pads => pads.first()).min() is some(pad) {
       rivals = queue.filter(frog => wishes[frog].first() == pad)
-      winner = model_winner(rivals, wins, turns)
+      winner =
+        rivals.first_where(frog => seats[frog] == nowhere) else model_winner(rivals, wins, turns)
       seats[winner] = pad
       landed[pad] = beat
       wishes[winner].clear()
@@ -138,7 +149,7 @@ fn play_model(score: Score, turns: Turns) -> Playing {
 }
 
 fn seats_in(score: Score) -> List<List<Int>> {
-  compose(score).map(pond => pond.moves.map(move => Int(move.to)))
+  compose(score).map(pond => pond.seats().map(seat => seat.map(pad => Int(pad)) else nowhere))
 }
 
 test "a tune agrees with a plain model" (
@@ -201,7 +212,7 @@ test "however the frogs meet, none loses to another as many times running as the
 ) {
   var rng = random.new(seed)
   homes = List.filled_by(2 + rng.below(3), frog => Pad(frog))
-  var pond = Pond(homes, [], 1), tune = List<Pond>()
+  var pond = all_home(homes, [], 1), tune = List<Pond>()
   for _ in 0..100 {
     pond = pond.next(homes.map(home => if rng.below(3) == 0 { 0 } else { Size(20 - home) }))
     tune.push(pond)
@@ -254,7 +265,7 @@ pub fn with_passing_stones(take score: Score, seed: Int) -> Score {
   var rng = random.new(seed)
   for _ in 0..12 {
     passage = random_passage(edit rng, score)
-    seats = compose(score)[max(passage.first - 1, 0)].seats()
+    seats = compose(score)[max(passage.first - 1, 0)].moves.map(move => move.to)
     pad = if rng.below(2) == 0 { seats[rng.below(seats.size)] } else { Pad(rng.below(29)) }
     score.toggle_stone(pad, passage)
   }
@@ -267,6 +278,60 @@ test "a tune whose stones come and go agrees with the model" (seed: Int) {
     score = with_passing_stones(plain, seed)
     expect seats_in(score) == model(score)
   }
+}
+
+// The score with most of its frogs joining later: some early on, and some even past the end.
+pub fn with_latecomers(take score: Score, seed: Int) -> Score {
+  var rng = random.new(~seed)
+  for frog in copy score.frogs {
+    score.update_frog(Frog { ..frog, joins_on: 1 + rng.below([1, 8, 24, 128][rng.below(4)]) })
+  }
+
+  score
+}
+
+test "a tune whose frogs join later agrees with the model" (seed: Int) {
+  for plain in [crowd(seed), full_size(seed)] {
+    score = with_passing_stones(with_latecomers(plain, seed), seed)
+    expect seats_in(score) == model(score)
+  }
+}
+
+fn stories(score: Score, pond: Pond) -> List<Text> {
+  List.filled_by(
+    score.frogs.size,
+    at => words.describe_move(score, score.frogs[at], pond.moves[at]),
+  )
+}
+
+test "until a frog joins, the others do what they would without it, for the same reasons" (
+  seed: Int,
+) {
+  score = with_passing_stones(with_latecomers(crowd(seed), seed), seed)
+  for at, frog in score.frogs {
+    var without = copy score
+    without.remove_frog(frog.character)
+    other = compose(without)
+    for beat, pond in compose(score) {
+      if pond.moves[at].lands() { break }
+      var told = stories(score, pond)
+      _ = told.remove(at)
+      expect told == stories(without, other[beat]) and pond.depths == other[beat].depths
+    }
+  }
+}
+
+test "frogs who all join on one beat play their usual tune from there" (seed: Int, delay: u8) {
+  plain = full_size(seed)
+  silence = delay % 128
+  var late = copy plain
+  for frog in plain.frogs {
+    late.update_frog(Frog { ..frog, joins_on: 1 + Int(silence) })
+  }
+
+  tune = compose(late)
+  expect tune[..silence].all(pond => pond.moves.all(move => not move.lands()))
+  expect tune[silence..] == compose(plain)[..128 - silence]
 }
 
 test "a jump of 28 crosses the whole pond, to and fro, for 128 beats" {
@@ -375,7 +440,7 @@ fn first_turning(score: Score) -> Int? {
 }
 
 fn story(score: Score, beat: Int, frog: Int) -> Text {
-  words.describe_move(score, compose(score)[beat - 1].moves[frog])
+  words.describe_move(score, score.frogs[frog], compose(score)[beat - 1].moves[frog])
 }
 
 test "a frog who keeps losing a pad that all would stand aside for gets its turn" {

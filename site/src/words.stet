@@ -1,14 +1,16 @@
 // Sentences that explain what the frogs do. Beats are counted from 1 here, as a musician would.
-import ./frog { JumpsError, max_jump, max_jumps }
+import ./frog { Frog, JumpsError, max_jump, max_jumps }
 import ./passage { Passage, whole_tune }
 import ./pond { Move, Obstacle, Pad }
 import ./preview { Preview, changed_frogs }
 import ./score { Score }
 import ./tune { compose }
 
-pub fn describe_move(score: Score, move: Move) -> Text {
+pub fn describe_move(score: Score, frog: Frog, move: Move) -> Text {
   note = score.scale.note_name(move.to)
   match move.choice {
+    :away => "Joins on beat {frog.joins_on}."
+    :kept_out(obstacle) => "Waits to join, as {blame(score, obstacle, move.to)}."
     :start => "Starts on {note}."
     :wait => "Waits on {note}."
     :backward => "Back {move.length} to {note}."

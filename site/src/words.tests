@@ -3,7 +3,9 @@ import ./passage { span }
 import ./pond { Choice }
 import ./presets { Preset }
 import ./preview
-import ./tune { crowd, full_size, model, model_lengths, with_passing_stones }
+import ./tune {
+  crowd, full_size, model, model_lengths, nowhere, with_latecomers, with_passing_stones,
+}
 
 const fern = Frog { character: :fern, voice: :marimba, home: 10, jumps: [2] }
 const coral = Frog { character: :coral, voice: :harp, home: 12, jumps: [4] }
@@ -40,12 +42,12 @@ test "rivals who are both kept off a pad by a stone haven't competed for it" {
   expect compose(score).find_where(pond => pond.runs != [[0, 0], [0, 0]]) == 8
   score.toggle_stone(3, span(9, 9))
   tune = compose(score)
-  expect tune[8].moves.map(move => describe_move(score, move)) == [
+  expect [0, 1].map(at => describe_move(score, score.frogs[at], tune[8].moves[at])) == [
     "Rests, as there’s no pad that far back and G3 has a stone.",
     "Forward 5 to C5, as G3 has a stone.",
   ]
   expect tune.find_where(pond => pond.runs != [[0, 0], [0, 0]]) == 17
-  expect describe_move(score, tune[17].moves[1])
+  expect describe_move(score, score.frogs[1], tune[17].moves[1])
     == "Forward 5 to A5, as it was Fern’s turn to have E4."
 }
 
@@ -62,7 +64,7 @@ test "a stone can change one frog's note through another's" {
 }
 
 fn explain(choice: Choice, to: Pad) -> Text {
-  describe_move(Score([fern, coral], scale: :major), Move { from: 9, to, length: 2, choice })
+  describe_move(Score([fern, coral], scale: :major), fern, Move { from: 9, to, length: 2, choice })
 }
 
 expect explain(:backward, 7) == "Back 2 to C4."
@@ -86,10 +88,18 @@ fn model_reason(score: Score, seats: [List<Int>], beat: Int, place: Int) -> Text
   "{note} is sunk"
 }
 
-fn model_story(score: Score, seats: [List<Int>], beat: Int, frog: Int, length: Int) -> Text {
+fn model_story(score: Score, seats: [List<Int>], beat: Int, frog: Int, lengths: [Int]) -> Text {
+  Frog { home, joins_on, .. } = score.frogs[frog]
   to = seats[beat][frog]
+  if beat + 1 < joins_on { return "Joins on beat {joins_on}." }
+  if to == nowhere {
+    return "Waits to join, as {model_reason(score, seats, beat, home)}."
+  }
+
   note = score.scale.note_name(to)
-  if beat == 0 { return "Starts on {note}." }
+  joined = seats.count(pads => pads[frog] == nowhere)
+  if beat == joined { return "Starts on {note}." }
+  length = lengths[beat - joined]
   if length == 0 { return "Waits on {note}." }
   from = seats[beat - 1][frog]
   if to < from { return "Back {from - to} to {note}." }
@@ -103,13 +113,14 @@ fn model_story(score: Score, seats: [List<Int>], beat: Int, frog: Int, length: I
 }
 
 test "every explanation in a tune tells what happened in the plain model" (seed: Int) {
-  for score in [crowd(seed), full_size(seed), with_passing_stones(crowd(seed), seed)] {
+  stony = with_passing_stones(crowd(seed), seed)
+  for score in [crowd(seed), full_size(seed), stony, with_latecomers(stony, seed)] {
     (tune, seats) = (compose(score), model(score))
     for at, frog in score.frogs {
       lengths = model_lengths(frog, score.beats)
       for beat, pond in tune {
-        expect describe_move(score, pond.moves[at])
-          == model_story(score, seats, beat, at, lengths[beat])
+        expect describe_move(score, frog, pond.moves[at])
+          == model_story(score, seats, beat, at, lengths)
       }
     }
   }
