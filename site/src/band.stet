@@ -6,6 +6,8 @@ import ./frog {
 }
 import ./playhead
 import ./pond { Pad, pad_count }
+import ./schedule { BeatNumber }
+import ./session { Gesture }
 import ./sprites { FrogSprite }
 import ./studio
 import ./words
@@ -69,6 +71,7 @@ view FrogRow(at: Size, frog: Frog) {
         />
       </label>
       <Habits frog={frog}/>
+      <JoinsOn frog={frog}/>
     </div>
     <button
       class="ghost icon small dismiss"
@@ -82,7 +85,7 @@ view FrogRow(at: Size, frog: Frog) {
       if @mistake is some(mistake) {
         <p class="mistake" role="alert">{mistake}</p>
       } else {
-        <ThisRound frog={frog}/>
+        <ThisRound frog={frog} age={playhead.pond.ages[at]}/>
         <p class="story">{words.describe_move(studio.score, frog, playhead.pond.moves[at])}</p>
       }
     </div>
@@ -158,9 +161,40 @@ view Habits(frog: Frog) {
   </label>
 }
 
+view JoinsOn(frog: Frog) {
+  live beats = studio.score.beats
+
+  // Keys pass through other beats on their way to the one that's meant, so they make one step to
+  // undo, as typing does.
+  var is_typing = false
+
+  fn choose(beat: BeatNumber) {
+    gesture: Gesture? = if @is_typing { :joins_on(frog.character) } else { none }
+    studio.update_frog(Frog { ..frog, joins_on: beat }, gesture: gesture)
+  }
+
+  <label class="joins">
+    "Joins on"
+    <select
+      aria-label="{frog.character.label} joins on"
+      value={frog.joins_on}
+      on.change={choose(value)}
+      on.keydown={@is_typing = true}
+      on.pointerdown={@is_typing = false}
+      on.blur={
+        @is_typing = false
+        studio.end_gesture()
+      }
+    >
+      for beat in 1..=@beats { <option value={beat}>"{beat}"</option> }
+      if frog.joins_on > @beats { <option value={frog.joins_on}>"{frog.joins_on}"</option> }
+    </select>
+  </label>
+}
+
 // The jumps as they've grown by now, with the latest one lit.
-view ThisRound(frog: Frog) {
-  live progress = frog.progress(playhead.beat)
+view ThisRound(frog: Frog, age: Int) {
+  live progress = if age < 0 { none } else { frog.progress(age) }
   live round = @progress?.round else 0
 
   <span class="round">"Round {@round + 1}"</span>

@@ -1,7 +1,8 @@
 import json
-import test_tabs { BrowserTab, css, open_tab, role, wait }
+import test_tabs { BrowserTab, css, open_blank_tab, open_tab, role, wait }
 import ./app { pad_of }
 import ./link
+import ./selection { dots, foresee, landings, melodies, stories }
 import ./tune { deadlocked_pond, pond_of }
 
 with test_tabs
@@ -150,4 +151,151 @@ test "whatever changes the pond, the field shows the jumps that the frog has" (s
   tab.focus("Play")
   expect tab.value(field) == shown
   expect tab.texts(css(".frog-row:first-child .lengths li")).join(" ") == shown
+}
+
+fn open_joining(name: Str, beat: Int) -> BrowserTab {
+  tab = open_tab("/")
+  tab.type("{name} joins on", "{beat}")
+  tab
+}
+
+fn drawn(tab: BrowserTab) -> List<Text> {
+  ["fern", "coral"].filter(name => tab.count(css(".{name} .frog")) > 0).map(name => Text(name))
+}
+
+test "until Coral joins, Fern plays as if Coral had been sent away" {
+  tab = open_joining("Coral", 25)
+  alone = open_tab("/", browser: "other")
+  alone.click("Send Coral away")
+  for beat in 1..=24 {
+    expect stories(tab, beat) == stories(alone, beat) + ["Joins on beat 25."]
+    expect drawn(tab) == ["fern"] and tab.count(css(".coral [aria-current=true]")) == 0
+  }
+
+  expect dots(tab, "coral").starts_with("M24 -10h") and tab.count(css(".home.coral")) == 1
+  expect stories(tab, 25)[1] == "Starts on F4." and pad_of(tab, "coral") == 10.0
+  expect tab.texts(css(".pad text"))[10] == "8"
+  expect stories(tab, 26)[1] == "Waits on F4."
+  expect stories(tab, 29)[1] == "Back 2 to C5."
+  expect tab.texts(css(".coral .round, .coral [aria-current=true]")) == ["Round 1", "2"]
+}
+
+test "the beat that a frog joins on is saved, shared and one step to undo" {
+  tab = open_tab("/")
+  duet = melodies(tab)
+  tab.type("Coral joins on", "25")
+  round = melodies(tab)
+  tab.click("Undo")
+  expect melodies(tab) == duet and duet != round
+  expect tab.value("Coral joins on") == "1" and tab.is_disabled("Undo")
+  for button in ["Redo", "Share", "Copy a link"] { tab.click(button) }
+  friend = open_tab("/#" + ((tab.copied() else "").cut('#').1 else ""), browser: "friend")
+  tab.reload()
+  for other in [tab, friend] {
+    expect melodies(other) == round and other.value("Coral joins on") == "25"
+  }
+}
+
+test "the first frog can join later, and is gone when the tune starts over" {
+  tab = open_joining("Fern", 9)
+  expect stories(tab, 3) == ["Joins on beat 9.", "Back 5 to F3."]
+  expect stories(tab, 9) == ["Starts on F6.", "Forward 6 to D4, as there’s no pad that far back."]
+  expect stories(tab, 10)[0] == "Back 1 to D6."
+  tab.type("Beat", "64")
+  expect drawn(tab) == ["fern", "coral"]
+  tab.click("Next beat")
+  expect tab.is_visible("Beat 1 of 64") and drawn(tab) == ["coral"]
+}
+
+test "a preview allows for a frog who joins later, whose home is still hers" {
+  tab = open_joining("Coral", 25)
+  expect foresee(tab, "F5") == "A stone on F5 would first change beat 27: Coral would rest."
+  expect foresee(tab, "F4") == "F4 is Coral’s home, so a stone can’t go there."
+  tab.click("Stone on F4")
+  expect tab.is_visible("No stones")
+  expect tab.is_disabled(css(".fern option", text: "F4"))
+}
+
+test "shortening the tune keeps the beat of a frog who then never appears" {
+  tab = open_joining("Coral", 25)
+  round = melodies(tab)
+  tab.type("Start over after", "16")
+  expect tab.value("Coral joins on") == "25"
+  expect tab.texts(css(".coral .joins option"))[14..] == ["15", "16", "25"]
+  for beat in 1..=16 {
+    expect stories(tab, beat)[1] == "Joins on beat 25." and drawn(tab) == ["fern"]
+  }
+
+  expect dots(tab, "coral") == "" and tab.attribute(css(".coral .melody"), "d") == ""
+  tab.type("Start over after", "64")
+  expect melodies(tab) == round and tab.value("Coral joins on") == "25"
+  tab.type("Start over after", "128")
+  tab.type("Coral joins on", "128")
+  expect tab.count(css(".coral .joins option")) == 128
+}
+
+test "a frog who joins later finds the pads that others have sunk" {
+  tab = open_tab("/")
+  for button in ["Ponds", "Rivals"] { tab.click(button) }
+  tab.type("Coral joins on", "5")
+  expect [5, 6, 7].map(beat => stories(tab, beat)[1])
+    == ["Starts on F5.", "Forward 2 to A5, as D5 is sunk.", "Back 5 to C5."]
+}
+
+// Alone, Fern lands on F4 on beat 5, which is then sunk until beat 13.
+test "a frog whose home isn't free says why, and counts from the beat when she does land" {
+  tab = open_joining("Coral", 6)
+  expect stories(tab, 5)[1] == "Joins on beat 6."
+  expect stories(tab, 6)[1] == "Waits to join, as Fern was on F4."
+  expect stories(tab, 12)[1] == "Waits to join, as F4 is sunk." and drawn(tab) == ["fern"]
+  expect stories(tab, 13)[1] == "Starts on F4." and landings(tab, "coral", 10)[0] == 13
+  expect stories(tab, 14)[1] == "Waits on F4." and tab.value("Coral joins on") == "6"
+  expect stories(tab, 15)[1].contains(" 5 to ")
+}
+
+test "a frog who's joining has her home from one who wanted it on that beat" {
+  expect stories(open_joining("Coral", 5), 5)
+    == ["Forward 1 to A4, as it was Coral’s turn to have F4.", "Starts on F4."]
+}
+
+test "frogs who are invited, ready-made or a surprise join on beat 1" {
+  tab = open_joining("Coral", 25)
+  tab.click("Send Coral away")
+  tab.click("Invite Coral into the pond")
+  expect tab.value("Coral joins on") == "1"
+  tab.type("Fern joins on", "9")
+  tab.click("Surprise me")
+  expect tab.texts(css(".story")).all(told => told.starts_with("Starts on"))
+}
+
+test "a beat can be typed, which is one step to undo and isn't a shortcut" {
+  tab = open_tab("/")
+  tab.type("Beat", "5")
+
+  // Asking about the layout moves the test to Chromium, whose own handling of keys is what matters.
+  expect tab.bounding_box("Coral joins on").width > 0.0
+  tab.focus("Coral joins on")
+  for key in ["3", "0", "down"] { tab.press(key) }
+  expect tab.value("Coral joins on") == "31" and tab.is_visible("Beat 5 of 64")
+  tab.click("Undo")
+  expect tab.value("Coral joins on") == "1" and tab.is_disabled("Undo")
+}
+
+test "each beat that's picked from the list is a step of its own" {
+  tab = open_joining("Coral", 25)
+  tab.type("Coral joins on", "9")
+  tab.click("Undo")
+  expect tab.value("Coral joins on") == "25"
+}
+
+test "the beat that a frog joins on fits a phone" {
+  tab = open_blank_tab()
+  tab.add_touch_screen()
+  tab.resize(340, 800)
+  tab.visit("/")
+  tab.type("Start over after", "128")
+  tab.type("Coral joins on", "128")
+  (row, box) = (tab.bounding_box(css(".frog-row.coral")), tab.bounding_box("Coral joins on"))
+  expect row.x < box.x < row.x + row.width - box.width and box.height >= 24.0
+  expect not tab.overflows_horizontally(css("html"))
 }

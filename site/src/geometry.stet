@@ -50,8 +50,11 @@ pub fn dots(tune: [Pond], frog: Size, first: Size = 0) -> Text {
   note_places(tune, frog, first).map(place => "M{place}h0").join("")
 }
 
-// The line that joins those dots.
-pub fn melody(tune: [Pond], frog: Size) -> Text { "M" + note_places(tune, frog, 0).join("L") }
+// The line that joins those dots. It's empty if the frog never joins.
+pub fn melody(tune: [Pond], frog: Size) -> Text {
+  places = note_places(tune, frog, 0)
+  if places.is_empty() { "" } else { "M" + places.join("L") }
+}
 
 fn note_places(tune: [Pond], frog: Size, first: Size) -> List<Text> {
   var places = List<Text>()

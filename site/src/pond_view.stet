@@ -34,7 +34,9 @@ pub view PondView() {
         }
         for pad in 0..pad_count { <LilyPad pad={pad}/> }
         for at, frog in studio.score.frogs {
-          <g class={frog.character.name}><Leaper frog={at}/></g>
+          if playhead.pond.moves[at].is_in_pond() {
+            <g class={frog.character.name}><Leaper frog={at}/></g>
+          }
         }
         if stones.outlook is some(outlook) { <Ghost outlook={outlook}/> }
       </svg>

@@ -22,25 +22,25 @@ fn ends(tab: BrowserTab) -> Text {
   shown.join(" to ")
 }
 
-fn foresee(tab: BrowserTab, note: Str) -> Text {
+pub fn foresee(tab: BrowserTab, note: Str) -> Text {
   tab.hover("Play")
   tab.hover("Stone on {note}")
   caption(tab)
 }
 
-fn stories(tab: BrowserTab, beat: Int) -> List<Text> {
+pub fn stories(tab: BrowserTab, beat: Int) -> List<Text> {
   tab.type("Beat", "{beat}")
   tab.texts(css(".story"))
 }
 
-fn dots(tab: BrowserTab, frog: Str) -> Text {
+pub fn dots(tab: BrowserTab, frog: Str) -> Text {
   tab.attribute(css(".{frog} .notes:not(.heard)"), "d") else panic("{frog} has no notes")
 }
 
-fn melodies(tab: BrowserTab) -> List<Text> { [dots(tab, "fern"), dots(tab, "coral")] }
+pub fn melodies(tab: BrowserTab) -> List<Text> { [dots(tab, "fern"), dots(tab, "coral")] }
 
 // The beats on which the timeline has the frog land on the pad.
-fn landings(tab: BrowserTab, frog: Str, pad: Int) -> List<Int> {
+pub fn landings(tab: BrowserTab, frog: Str, pad: Int) -> List<Int> {
   path = dots(tab, frog)
   List.filled_by(128, at => Int(at + 1)).filter(beat => path.contains("M{beat - 1} {-pad}h"))
 }

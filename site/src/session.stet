@@ -13,7 +13,7 @@ const max_steps = 200
 data Version { own: Score, visited: Score? }
 
 // A field that's typed in or a slider that's dragged, all of which is undone as one step.
-pub type Gesture = jumps(Character) | sink_beats | tempo | beats
+pub type Gesture = jumps(Character) | joins_on(Character) | sink_beats | tempo | beats
 
 pub type Session {
   // A pond from a link isn't saved until it's changed, so just listening to one loses nothing.
