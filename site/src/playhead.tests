@@ -235,6 +235,29 @@ test "Enter turns the repeat on, and Space then starts the music" {
   expect tab.attribute("Repeat passage", "aria-pressed") == "true" and tab.is_visible("Pause")
 }
 
+test "a passage that repeats across a frog's joining has her landing each time round" {
+  tab = open_repeating(24, 25)
+  tab.type("Coral joins on", "25")
+  tab.click("Play")
+  wait(10ms)
+  for frogs in [1, 2, 1, 2] {
+    expect tab.count(css(".frog")) == frogs
+    wait(300ms)
+  }
+
+  expect heard() == ["98", "131+349", "98", "131+349", "98"]
+}
+
+test "a tune whose frogs all join later opens in silence, and is no longer for it" {
+  tab = open_tab("/")
+  for name in ["Fern", "Coral"] { tab.type("{name} joins on", "9") }
+  tab.click("Play")
+  wait(2110ms)
+  expect tab.is_visible("Beat 8 of 64") and heard() == [] and tab.count(css(".frog")) == 0
+  wait(600ms)
+  expect heard() == ["1397+349", "1175"]
+}
+
 test "the page stands up to random use" {
   set_time_limit(120s)
   tab = open_tab("/")

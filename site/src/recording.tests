@@ -81,3 +81,22 @@ test "a recording keeps a stone's beats, and has the whole tune though a passage
   expect strength(samples, 0.9, 392.0) > 2.0 * strength(samples, 0.9, 523.3)
   expect strength(samples, 9.9, 523.3) > 2.0 * strength(samples, 9.9, 392.0)
 }
+
+test "a recording is silent until the first frog joins, and is no longer for it" {
+  set_time_limit(120s)
+  tab = open_tab("/")
+  for name in ["Fern", "Coral"] { tab.type("{name} joins on", "9") }
+  samples = download(tab)
+  expect (F64(samples.size) / 44100.0 - lead_in_seconds - tail_seconds).to_fixed(2) == "19.20"
+
+  // Beat 9 begins 2.4 seconds after the lead-in, with F6 and F4.
+  expect peak(samples[..26 * 4410]) == 0.0
+  for hertz in [1396.9, 349.2] { expect strength(samples, 2.4, hertz) > 0.02 }
+}
+
+test "a tune that no frog ever joins is recorded as silence" {
+  set_time_limit(120s)
+  frog = Frog { character: :fern, voice: :marimba, home: 0, jumps: [1], joins_on: 17 }
+  samples = listen_to(Score([frog], beats: 16, tempo: 400))
+  expect samples.size > 0 and peak(samples) == 0.0
+}

@@ -334,6 +334,13 @@ test "frogs who all join on one beat play their usual tune from there" (seed: In
   expect tune[silence..] == compose(plain)[..128 - silence]
 }
 
+test "with both frogs joining on beat 9, Evening duet follows eight silent beats" {
+  duet = Preset.duet.score()
+  var late = copy duet
+  for frog in duet.frogs { late.update_frog(Frog { ..frog, joins_on: 9 }) }
+  expect seats_in(late) == List.filled(8, List.filled(2, nowhere)) + seats_in(duet)[..56]
+}
+
 test "a jump of 28 crosses the whole pond, to and fro, for 128 beats" {
   jumps = List.filled(12, Jump(28))
   fern = Frog { character: :fern, voice: :marimba, home: 28, jumps }
