@@ -1,8 +1,10 @@
 import json
 import test_tabs { BrowserTab, css, open_blank_tab, open_tab, wait }
 import ./frog { Frog, Jump, Jumps, jumps_text }
+import ./link { link_to, pond_before_joining }
 import ./presets { Preset }
 import ./score { Score }
+import ./selection { stories }
 
 with test_tabs
 
@@ -47,6 +49,34 @@ test "a damaged link says so, and leaves the pond alone" {
   tab = open_tab("/#pond=eyJmcm9ncyI6")
   expect tab.is_visible("That link is damaged, so here’s your own pond.")
   expect tab.value("Fern’s jumps") == "1 3 5 1"
+}
+
+test "a link, a saved pond and an earlier one from before \"Joins on\" have every frog join at once" {
+  tab = open_blank_tab()
+  match each("link", "saved", "earlier") {
+    "link" => tab.visit(link_to(pond_before_joining))
+    "saved" => {
+      tab.store(:local, "score", pond_before_joining)
+      tab.visit("/")
+    }
+    else => {
+      tab.store(:local, "earlier", pond_before_joining)
+      tab.visit("/")
+      for button in ["Ponds", "Earlier pond 1"] { tab.click(button) }
+    }
+  }
+
+  expect tab.value("Fern joins on") == "1" and tab.value("Coral joins on") == "1"
+  expect stories(tab, 34)[0] == "Forward 1 to C5, as G4 has a stone."
+}
+
+test "a link is damaged unless each frog joins on a beat from 1 to 128" {
+  (beat, is_damaged) = each((0, true), (1, false), (128, false), (129, true))
+  tab = open_tab(
+    link_to(pond_before_joining.replace(`"pace":2`, `"pace":2,"joins_on":` + "{beat}"))
+  )
+  expect tab.is_visible("That link is damaged, so here’s your own pond.") == is_damaged
+  expect tab.value("Coral joins on") == if is_damaged { "1" } else { "{beat}" }
 }
 
 pub fn pond_with(jumps: Jumps) -> Score {
