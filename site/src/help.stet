@@ -65,6 +65,10 @@ pub view Help() {
           "When several want one pad, a frog stands aside if it beat any of the others when those two last competed. If they would all have to, the pad goes to the one whose longest run of wins over any of the others is shortest. A queue settles any tie. It starts in the order of the rows, and a frog who beats another goes to the back. So no frog loses to the same frog more than three times running. When the tune starts over, so do the turns."
         </li>
         <li>
+          <b>"Frogs can come in later. "</b>
+          "Until the beat that it “Joins on”, a frog isn’t in the pond, and the others play as they would without it. Then it lands at home, and its jumps count from there. If its home is sunk or has a frog on it, it waits until that’s free. If another frog wants the pad just then, it’s the joining frog’s turn."
+        </li>
+        <li>
           <b>"Stones come and go. "</b>
           "Choose a passage with “From beat” and “To beat”, and a click on a pad drops or lifts a stone for just those beats. Every note before them stays as it was. A stone waits for a frog to leave its pad, and still goes on time. “Repeat passage” makes Play go round the passage, and “Whole tune” resets it."
         </li>

@@ -48,6 +48,7 @@ test "the help opens and closes" {
   expect tab.has_text(role(:dialog), "a frog stands aside if it beat any of the others")
   expect tab.has_text(role(:dialog), "longest run of wins over any of the others is shortest")
   expect tab.has_text(role(:dialog), "drops or lifts a stone for just those beats")
+  expect tab.has_text(role(:dialog), "Until the beat that it “Joins on”, a frog isn’t in the pond")
   tab.click("Back to the pond")
   expect tab.count(role(:dialog)) == 0
 }
