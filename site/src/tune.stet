@@ -2,7 +2,7 @@
 import ./frog { Frog }
 import ./passage { Beat }
 import ./pond { Move, Pad, Pond }
-import ./score { Score }
+import ./score { Score, max_beats }
 
 pub fn compose(score: Score) -> List<Pond> {
   claim never panics
@@ -32,12 +32,31 @@ pub fn compose(score: Score) -> List<Pond> {
     } and result[0].queue[at] == at
   }
 
-  claim every beat in 1..result.size { result[beat] == play_beat(score, result[beat - 1], beat) }
+  claim every beat in 1..result.size {
+    result[beat] == play_beat(score.frogs, score.stones.pads_on(beat), result[beat - 1], beat)
+  }
 
   // Each frog tries the jump that its list, its growth and its pace call for, counting from
   // its landing at home.
   claim every pond in result {
     every at, frog in score.frogs { pond.moves[at].length == frog.jump_due(pond.ages[at]) }
+  }
+
+  claim every beat in 1..result.size {
+    every at, frog in score.frogs {
+      joins_by_rule(frog, at, beat, result[beat - 1], result[beat])
+    }
+  }
+
+  claim every beat, pond in result { keeps_count(score.frogs, pond, beat) }
+
+  // A frog who joins on the first beat is in the pond throughout, and counts from the tune's start.
+  claim every beat, pond in result {
+    every at, frog in score.frogs {
+      if frog.joins_on == 1 {
+        pond.moves[at].is_in_pond() and pond.moves[at].length == frog.jump_due(beat)
+      }
+    }
   }
 
   claim every pad: Pad { sinks_by_rule(result, pad, score.sink_beats) }
@@ -47,12 +66,13 @@ pub fn compose(score: Score) -> List<Pond> {
   for beat in 1..score.beats {
     invariant tune.size == beat and tune[beat - 1].sink_beats == score.sink_beats
     invariant competes_by_rule(tune, score.frogs.size)
+    invariant every at, pond in tune { keeps_count(score.frogs, pond, at) }
     invariant every pad: Pad { sinks_by_rule(tune, pad, score.sink_beats) }
     invariant every at, pond in tune {
       every pad: Pad { not (score.stones.has(pad, at) and pond.has_landing(pad)) }
     }
 
-    tune.push(play_beat(score, tune[beat - 1], beat))
+    tune.push(play_beat(score.frogs, score.stones.pads_on(beat), tune[beat - 1], beat))
   }
 
   tune
@@ -64,10 +84,14 @@ fn opening(score: Score) -> Pond {
 }
 
 // The beat's stones are laid, the frogs jump, and then any stone whose frog has left is laid too.
-fn play_beat(score: Score, before: Pond, beat: Beat) -> Pond {
-  proved require before.moves.size == score.frogs.size
+fn play_beat(frogs: [Frog], due: [Pad], before: Pond, beat: Beat) -> Pond {
+  proved require keeps_count(frogs, before, beat - 1)
+  proved require every frog in frogs { not due.has(frog.home) }
+  claim never panics
+  claim keeps_count(frogs, result, beat)
+  claim every at, frog in frogs { joins_by_rule(frog, at, beat, before, result) }
   claim result.moves.size == before.moves.size and result.sink_beats == before.sink_beats
-  claim every at, frog in score.frogs { result.moves[at].length == frog.jump_due(result.ages[at]) }
+  claim every at, frog in frogs { result.moves[at].length == frog.jump_due(result.ages[at]) }
   claim every pad: Pad {
     if result.has_landing(pad) {
       before.depths[pad] <= 1 and result.depths[pad] == before.sink_beats
@@ -77,12 +101,9 @@ fn play_beat(score: Score, before: Pond, beat: Beat) -> Pond {
   }
 
   claim follows_turns(before, result)
-  claim every pad: Pad {
-    not (score.stones.has(pad, beat) and result.has_landing(pad))
-  }
+  claim every pad: Pad { not (due.has(pad) and result.has_landing(pad)) }
 
-  due = score.stones.pads_on(beat)
-  pond = before.with_stones(due).next(lengths_after(score.frogs, before)).with_stones(due)
+  pond = before.with_stones(due).next(lengths_after(frogs, before)).with_stones(due)
   proof same_stones_were_met(before, pond, due)
   prove before.with_stones(pond.stones) == before.with_stones(due)
   pond
@@ -99,6 +120,9 @@ proof fn same_stones_were_met(before: Pond, after: Pond, due: [Pad]) {
 }
 
 fn lengths_after(frogs: [Frog], before: Pond) -> List<Size> {
+  proved require before.ages.size == frogs.size and every age in before.ages { age < max_beats }
+  claim never panics
+
   List.filled_by(frogs.size, at => {
     if before.ages[at] < 0 { 0 } else { frogs[at].length_on(before.ages[at] + 1) }
   })
@@ -118,6 +142,37 @@ pub proof fn stones_leave_the_past_alone(score: Score, other: Score, beat: Beat)
 
   score.stones.lists_alike(other.stones, beat)
   if beat > 0 { stones_leave_the_past_alone(score, other, beat - 1) }
+}
+
+// A frog lands at home on the first beat, from its own onward, when no frog was on that pad and
+// it's afloat. Until then it's silent and isn't in the pond. After that it stays, and counts the
+// beats.
+spec fn joins_by_rule(frog: Frog, at: Int, beat: Int, before: Pond, pond: Pond) -> Bool {
+  move = pond.moves[at]
+  if before.moves[at].is_in_pond() {
+    return move.is_in_pond() and pond.ages[at] == before.ages[at] + 1
+  }
+
+  if beat + 1 >= frog.joins_on
+      and not before.has_frog(frog.home)
+      and before.depths[frog.home] <= 1 {
+    move.choice is :start and move.note() == frog.home and pond.ages[at] == 0
+  } else {
+    not move.is_in_pond() and not move.lands()
+  }
+}
+
+// No frog joins early, and one who hasn't joined is counting down to its beat.
+spec fn keeps_count(frogs: [Frog], pond: Pond, beat: Int) -> Bool {
+  pond.moves.size == frogs.size and every at, frog in frogs {
+    (move, age, since_due) = (pond.moves[at], pond.ages[at], beat + 1 - frog.joins_on)
+    (move.choice is :away) == (since_due < 0)
+      and if move.is_in_pond() {
+        age <= since_due and (frog.joins_on > 1 or age == beat)
+      } else {
+        age == min(since_due, -1) and move.to == frog.home and frog.joins_on > 1
+      }
+  }
 }
 
 // What each single beat does to a pad.
