@@ -202,6 +202,8 @@ pub fn Pond.next(self, lengths: [Size]) -> Pond {
     }
   }
 
+  claim @leads_to(result)
+
   seats = @seats_after(lengths)
   moves = List.filled_by(seats.size, frog => @move_of(frog, lengths, seats))
   prove moves.map(move => move.seat()) == seats
@@ -422,7 +424,7 @@ spec fn Pond.suits(self, lengths: [Size]) -> Bool {
 }
 
 // The pad exists, has no stone or frog on it, and will be afloat on the coming beat.
-spec fn Pond.is_open(self, pad: Int) -> Bool {
+pub spec fn Pond.is_open(self, pad: Int) -> Bool {
   0 <= pad < pad_count
     and not @stones.has(pad)
     and @depths[pad] <= 1
@@ -499,11 +501,11 @@ pub spec fn Pond.loses_pad(self, loser: Int, winner: Int, lengths: [Size], seats
   loser != winner and seats[winner] is some(pad) and @wants(loser, pad, lengths, seats)
 }
 
-spec fn Pond.wins_pad(self, frog: Int, lengths: [Size], seats: [Pad?]) -> Bool {
+pub spec fn Pond.wins_pad(self, frog: Int, lengths: [Size], seats: [Pad?]) -> Bool {
   any loser in 0..@moves.size { @loses_pad(loser, frog, lengths, seats) }
 }
 
-spec fn Pond.is_ahead(self, frog: Int, other: Int) -> Bool {
+pub spec fn Pond.is_ahead(self, frog: Int, other: Int) -> Bool {
   turn_in(@queue, frog) < turn_in(@queue, other)
 }
 
@@ -513,7 +515,7 @@ spec fn Pond.wins_tie(self, frog: Int, other: Int) -> Bool {
 }
 
 // The frog's longest run over any who want this pad. It stands aside unless that's 0.
-spec fn Pond.run_at(self, frog: Int, pad: Int, lengths: [Size], seats: [Pad?]) -> Int {
+pub spec fn Pond.run_at(self, frog: Int, pad: Int, lengths: [Size], seats: [Pad?]) -> Int {
   opaque
 
   require 0 <= frog < @moves.size and @moves.size == lengths.size == seats.size
@@ -561,6 +563,30 @@ pub spec fn Pond.records_wins(self, lengths: [Size], seats: [Pad?], runs: [List<
       }
     }
   }
+}
+
+// The rules together, which leave only one way for a beat to go. absence.stet reasons from these.
+pub spec fn Pond.leads_to(self, after: Pond) -> Bool {
+  (lengths, seats) = (after.lengths(), after.seats())
+  @suits(lengths)
+    and after.sink_beats == @sink_beats
+    and @is_settled(pad_count, lengths, seats)
+    and @records_wins(lengths, seats, after.runs)
+    and (every pad: Pad {
+      after.depths[pad]
+        == if after.has_landing(pad) { @sink_beats } else { max(@depths[pad] - 1, 0) }
+    })
+    and every frog, move in after.moves {
+      is_kept_out = @ages[frog] == -1 and not @is_open(move.from)
+      move.from == @moves[frog].to
+        and move.lands() == (move.seat() != @moves[frog].seat())
+        and after.ages[frog] == (if is_kept_out { -1 } else { @ages[frog] + 1 })
+        and every other in 0..@moves.size {
+          if @is_ahead(frog, other) {
+            after.is_ahead(other, frog) == @wins_pad(frog, lengths, seats)
+          }
+        }
+    }
 }
 
 // A beat that's played by these rules is a step of the kind that runs.stet is about.

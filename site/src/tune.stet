@@ -36,6 +36,10 @@ pub fn compose(score: Score) -> List<Pond> {
     result[beat] == play_beat(score.frogs, score.stones.pads_on(beat), result[beat - 1], beat)
   }
 
+  claim every beat in 1..result.size {
+    result[beat - 1].with_stones(score.stones.pads_on(beat)).leads_to(result[beat])
+  }
+
   // Each frog tries the jump that its list, its growth and its pace call for, counting from
   // its landing at home.
   claim every pond in result {
@@ -100,7 +104,7 @@ fn play_beat(frogs: [Frog], due: [Pad], before: Pond, beat: Beat) -> Pond {
     }
   }
 
-  claim follows_turns(before, result)
+  claim follows_turns(before, result) and before.with_stones(due).leads_to(result)
   claim every pad: Pad { not (due.has(pad) and result.has_landing(pad)) }
 
   pond = before.with_stones(due).next(lengths_after(frogs, before)).with_stones(due)
