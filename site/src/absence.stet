@@ -18,7 +18,6 @@ pub proof fn others_play_as_without_it(score: Score, absent: Size, beat: Size) {
   prove fewer.frogs.size == score.frogs.size - 1
   prove every at, frog in fewer.frogs { score.frogs[now.row(at)] == frog }
   if beat == 0 {
-    prove now.moves_alike()
     now.same_pads_are_taken()
     prove every pad: Pad { now.full.depths[pad] == now.less.depths[pad] }
     now.opens_alike()
@@ -30,17 +29,13 @@ pub proof fn others_play_as_without_it(score: Score, absent: Size, beat: Size) {
   due = score.stones.pads_on(beat)
   last.stones_keep_alike(due)
   before = last.with_stones(due)
-  prove before.full.leads_to(now.full)
-  prove before.less.leads_to(now.less)
+
+  // Both ponds follow the rules, and each frog's jump depends only on how long it has been in.
+  prove before.full.leads_to(now.full) and before.less.leads_to(now.less)
   prove every at, frog in fewer.frogs {
     now.less.moves[at].length == frog.jump_due(last.less.ages[at] + 1)
   }
 
-  prove every at, frog in score.frogs {
-    now.full.moves[at].length == frog.jump_due(last.full.ages[at] + 1)
-  }
-
-  prove every at, move in now.less.moves { now.full.moves[now.row(at)].length == move.length }
   Leap { before, after: now }.ends_alike()
 }
 
@@ -289,7 +284,6 @@ proof fn Leap.ends_alike(self) {
 
   @same_moves()
   @after.same_pads_are_taken()
-  prove @after.full.depths == @after.less.depths
   prove every frog in 0..@after.less.moves.size {
     every other in 0..@after.less.moves.size {
       @after.full.runs[@after.row(frog)][@after.row(other)] == @after.less.runs[frog][other]

@@ -271,7 +271,15 @@ pub proof fn frogs_take_turns(
   pond_remembers(tune, frog_count, beat - 1)
   prove follows_turns(tune[beat - 1], tune[beat])
   prove takeoff(tune, beat).honors_priority(tune[beat].lengths(), tune[beat].seats())
-  if wins(tune, beat, winner, loser) { prove wants(tune, beat, loser, prize) }
+  if not wins(tune, beat, winner, loser) or run_over(tune, beat - 1, winner, loser) == 0 { return }
+  prove tune[beat].seats()[winner] == prize and wants(tune, beat, loser, prize)
+
+  // The winner had a run, and no frog who wanted the pad had a shorter one.
+  prove every frog in 0..frog_count {
+    if wants(tune, beat, frog, prize) {
+      takeoff(tune, beat).run_at(frog, prize, tune[beat].lengths(), tune[beat].seats()) > 0
+    }
+  }
 }
 
 // Nobody is shut out. No frog loses to the same frog more than three times running, or more than
