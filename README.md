@@ -31,7 +31,7 @@ Taking turns works as follows.
 - A frog wants its backward pad, and wants its forward pad only if it can't have the backward one.
 - Two frogs compete when one takes a pad that the other wanted and could otherwise have had. Two who both lose to a third haven't competed with each other.
 - Among the frogs who want a pad, a frog stands aside if it beat any of the others when those two last competed, at whatever pad, and whatever either has won or lost against other frogs since.
-- If that leaves more than one, a queue decides among those who are left. It starts in the order of the frogs' rows, and a frog goes to the back when it wins a pad that another wanted. If several win on one beat, they go to the back in reverse order.
+- If that leaves more than one, and none is just joining, a queue decides among those who are left. It starts in the order of the frogs' rows, and a frog goes to the back when it wins a pad that another wanted. If several win on one beat, they go to the back in reverse order.
 - A frog's *run* over another is how many times running it has beaten that frog, at whatever pad. It ends only when the other beats it, or the tune starts over.
 - **There's one limit.** Three or four frogs can want one pad when every one of them would have to stand aside. Then each one's longest run over any of the others is taken, and the frog for whom that's shortest gets the pad. The queue decides among those who tie.
 - Only then can a frog lose to the same frog twice running. It never does so more than three times running, or more than twice in a pond of three frogs.
@@ -67,7 +67,7 @@ Where the brief is silent, the page decides as follows.
 - A tune has 16 to 128 beats, and then starts over with every pad afloat, and as if no frogs had competed yet.
 - Any change but a stone's applies to the whole tune, from beat 1. The playhead stays where it is, so a preview may name a beat that has already been played. If the tune is cut shorter than that, the playhead waits on the last beat, and goes back to its place if the tune is lengthened before it has moved.
 - A mistake in a list of jumps leaves the last list that made sense, so typing `30` leaves `3`.
-- Typing in one field, or one drag of a slider, is one step to undo. A finger that lands on a slider and then scrolls the page changes nothing.
+- Typing in one field, or one drag of a slider, is one step to undo. So are the keys that choose a beat for "Joins on", until the focus leaves it. A finger that lands on a slider and then scrolls the page changes nothing.
 - A pond that's opened from a link replaces the saved one only once it's changed. Moving to or from it by Undo or Redo isn't changing it, and undoing the change brings back the saved pond that it replaced.
 
 Earlier ponds work as follows.
@@ -85,15 +85,17 @@ Earlier ponds work as follows.
 The tune:
 
 - Working out a tune or a preview always finishes, and never panics.
-- On beat 1 each frog lands at home, and the queue is in the order of the rows.
-- Each beat's jump is the one that you'd get by counting through the frog's list, with its pace, its pauses, its growth and its shrinking back.
-- On every later beat, each frog ends up where rule 1 says for that jump. No two frogs ever share a pad, and none is ever on a stone.
+- Each frog lands at home on the first beat, from the one that it joins on, when no frog was on that pad and it's afloat. Until then it's silent and isn't in the pond, and afterward it stays. On beat 1 the queue is in the order of the rows.
+- Until a frog joins, every other frog makes the same moves and landings as it would with that one sent away, and the sunk pads and the turns are the same too. `absence.stet` shows why. That the rows give the same reasons is only tested.
+- A frog who joins on beat 1 is in the pond throughout, and counts its jumps from there. That a pond of such frogs has the very tune that it had before "Joins on" is only tested.
+- Each beat's jump is the one that you'd get by counting through the frog's list from its landing at home, with its pace, its pauses, its growth and its shrinking back.
+- On every beat after it has joined, each frog ends up where rule 1 says for that jump. No two frogs ever share a pad, and none is ever on a stone.
 - A stone lies on its pad on exactly those of its beats when no frog is sitting there, and no frog lands there on any of them.
 - A pad is under water for exactly its set beats after a landing, and no frog lands on it again any sooner.
 - Over a whole tune, a frog who lost when two last competed doesn't lose to the same frog again, unless every frog who wants that pad would have to stand aside.
 - No frog ever loses to the same frog more than three times running, or more than twice in a pond of three. `runs.stet` shows why.
-- Each contested pad goes to the frog whose longest run over the others who want it is shortest, which is a frog who needn't stand aside if there is one. The queue breaks a tie. In the queue, a frog who wins a pad from another falls behind all who were behind it, and no other frog is ever overtaken.
-- A move that's called backward, forward, a rest or a wait is just that. Whatever it blames really was in the way: the bank, a stone, a sunk pad, the frog who sat there, or the frog whose turn it was. Putting that into words is only tested, and so is which is named when two are true.
+- Each contested pad goes to the frog whose longest run over the others who want it is shortest, which is a frog who needn't stand aside if there is one. A frog who's joining wins a tie, and otherwise the queue breaks it. In the queue, a frog who wins a pad from another falls behind all who were behind it, and no other frog is ever overtaken.
+- A move that's called backward, forward, a rest or a wait is just that. Whatever it blames, or a frog who's waiting to join does, really was in the way: the bank, a stone, a sunk pad, the frog who sat there, or the frog whose turn it was. Putting that into words is only tested, and so is which is named when two are true.
 - A beat has one note for each frog who lands, in that frog's voice and at the pitch that the scale gives its pad. It's soft exactly when the frog went backward. The scales' tuning is only tested.
 
 Previews and changes:
@@ -118,15 +120,16 @@ The saved pond:
 
 ### Checked as it runs
 
-A score from a link or from storage is refused if it breaks a limit, gives a stone impossible beats, has two stones on a pad at once, puts a stone on a home, or gives two frogs one home or name.
+A score from a link or from storage is refused if it breaks a limit, gives a stone or a frog impossible beats, has two stones on a pad at once, puts a stone on a home, or gives two frogs one home or name.
 
 ### Only tested
 
 - That the views pass the right score, beat and frog to the proved functions and draw their answers, and the clock, starting over, links and their notices, typed jumps, and fingers on sliders. Page tests read these back.
 - Choosing a passage, when it returns to the whole tune, the count on "Lift 2 stones", the timeline's bars, and a preview's wording.
-- The explanations. Every sentence in generated tunes is compared with one from a plain model, which checks where the frogs land too. Those tunes go up to four frogs, 12 jumps, a jump of 28 and 128 beats, and some have stones that come and go. One tune is compared with Recamán's sequence.
+- The explanations. Every sentence in generated tunes is compared with one from a plain model, which checks where the frogs land too. Those tunes go up to four frogs, 12 jumps, a jump of 28 and 128 beats, and some have stones that come and go, or frogs who join later. One tune is compared with Recamán's sequence.
 - Longer runs of links, changes, Undo, Redo and another tab's saves. Generated ones are compared with a plain list, both on the rules alone and, with reloads, in the page.
 - The Ponds menu and its notice. Generated runs of links, changes, Undo, Redo and reloads are compared with a plain list, and each earlier pond is opened. Other tests have several tabs, a tab that missed a save, and storage that's damaged or full.
+- That ponds whose frogs all join on beat 1 sound as they did. Fingerprints of 227 tunes, including the ready-made ones, were taken before there was "Joins on".
 - That the only tunes which differ from those of the earlier limit, where the queue alone decided, are those in which a frog lost to the same frog three times running.
 - The sound. Tests download recordings, and measure each voice's pitch and timing, the accents, and the level of the busiest ready-made pond. For live playing, they check which notes are sent to the speaker. Nobody has judged the voices by ear.
 
@@ -136,10 +139,10 @@ It's all in site/src.
 
 | Part | Files |
 |-|-|
-| The rules, with no vars or views | `pond` (one beat), `runs` (a proof about taking turns), `tune`, `preview`, `frog`, `score`, `passage`, `schedule` (the stones' beats), `notes`, `session` (shared ponds and Undo), `earlier` (the kept ponds) |
+| The rules, with no vars or views | `pond` (one beat), `runs` (a proof about taking turns), `absence` (one about a frog who hasn't joined), `tune`, `preview`, `frog`, `score`, `passage`, `schedule` (the stones' beats), `notes`, `session` (shared ponds and Undo), `earlier` (the kept ponds) |
 | Other plain functions | `scale`, `geometry`, `words`, `presets`, `surprise`, `link`, `wav` |
 | State | `studio` (the score and the kept ponds, and saving them), `playhead` (the clock), `selection` (the passage, with its controls) |
 | Sound | `synth`, `speaker`, `recording` |
 | Views | `app`, `pond_view`, `leaper`, `ghost`, `stones`, `sprites`, `scenery`, `timeline`, `transport`, `band`, `settings`, `slider`, `toolbar`, `sharing`, `help` |
 
-The page uses Stet's look, icons, menus, dialog, toasts, tooltips, shortcuts, list keys and undo. It leaves out extra/zoomable, since the whole pond always fits and stands on end on a phone, extra/sortable, since jumps are quicker to type than to drag, and widgets/range_slider, since a passage's ends have to take each other along, and ignore a finger that's scrolling.
+The page uses Stet's look, icons, menus, dialog, toasts, tooltips, shortcuts, list keys and undo. It leaves out extra/zoomable, since the whole pond always fits and stands on end on a phone, extra/sortable, since jumps are quicker to type than to drag, widgets/combobox, since the browser's own list for "Joins on" matches the row's other settings, takes typed digits and needs no keyboard on a phone, and widgets/range_slider, since a passage's ends have to take each other along, and ignore a finger that's scrolling.
