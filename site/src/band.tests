@@ -234,6 +234,19 @@ test "shortening the tune keeps the beat of a frog who then never appears" {
   expect tab.count(css(".coral .joins option")) == 128
 }
 
+test "the setting follows a link, Undo and Redo that change the tune's length along with it" {
+  var score = pond_of(2, [("C5", 2), ("D5", 3)])
+  score.beats = each(16, 128)
+  score.update_frog(Frog { ..score.frogs[1], joins_on: 100 })
+  tab = open_joining("Coral", 25)
+  tab.visit("/#" + link.fragment_of(score))
+  expect tab.value("Coral joins on") == "100"
+  for (button, beat) in [("Undo", "25"), ("Redo", "100")] {
+    tab.click(button)
+    expect tab.value("Coral joins on") == beat
+  }
+}
+
 test "a frog who joins later finds the pads that others have sunk" {
   tab = open_tab("/")
   for button in ["Ponds", "Rivals"] { tab.click(button) }
