@@ -82,41 +82,47 @@ Earlier ponds work as follows.
 
 ### Proved, for every score
 
+These are proved of the rules that work out a tune and change a pond. That the page calls on those rules at the right moment, and shows, plays and saves their answers, is only tested.
+
 The tune:
 
 - Working out a tune or a preview always finishes, and never panics.
-- Each frog lands at home on the first beat, from the one that it joins on, when no frog was on that pad and it's afloat. Until then it's silent and isn't in the pond, and afterward it stays. On beat 1 the queue is in the order of the rows.
-- Until a frog joins, every other frog makes the same moves and landings as it would with that one sent away, and the sunk pads and the turns are the same too. `absence.stet` shows why. That the rows give the same reasons is only tested.
-- A frog who joins on beat 1 is in the pond throughout, and counts its jumps from there. That a pond of such frogs has the very tune that it had before "Joins on" is only tested.
-- Each beat's jump is the one that you'd get by counting through the frog's list from its landing at home, with its pace, its pauses, its growth and its shrinking back.
-- On every beat after it has joined, each frog ends up where rule 1 says for that jump. No two frogs ever share a pad, and none is ever on a stone.
-- A stone lies on its pad on exactly those of its beats when no frog is sitting there, and no frog lands there on any of them.
+- A frog is silent and out of the pond until its "Joins on" beat. It then lands at home on the first beat when that pad is afloat and has no frog on it, and stays in the pond. So it may join late, or never.
+- Until a frog joins, the others make the same moves, sink the same pads and take the same turns as they would with it sent away. `absence.stet` shows why. That their rows give the same reasons is only tested.
+- A frog who joins on beat 1 is in the pond throughout. That a pond of such frogs has the very tune that it had before "Joins on" is only tested.
+- A frog's jumps follow its list, with its pace, pauses, growth and shrinking back, counting from its landing at home.
+- Every jump goes backward if that pad is free, or else forward if that one is, and otherwise the frog rests. No two frogs ever share a pad, and none is ever on a stone.
+- A stone lies on its pad on all of its beats, except while a frog is still sitting there. No frog lands there on any of those beats.
 - A pad is under water for exactly its set beats after a landing, and no frog lands on it again any sooner.
-- Over a whole tune, a frog who lost when two last competed doesn't lose to the same frog again, unless every frog who wants that pad would have to stand aside.
-- No frog ever loses to the same frog more than three times running, or more than twice in a pond of three. `runs.stet` shows why.
-- Each contested pad goes to the frog whose longest run over the others who want it is shortest, which is a frog who needn't stand aside if there is one. A frog who's joining wins a tie, and otherwise the queue breaks it. In the queue, a frog who wins a pad from another falls behind all who were behind it, and no other frog is ever overtaken.
-- A move that's called backward, forward, a rest or a wait is just that. Whatever it blames, or a frog who's waiting to join does, really was in the way: the bank, a stone, a sunk pad, the frog who sat there, or the frog whose turn it was. Putting that into words is only tested, and so is which is named when two are true.
-- A beat has one note for each frog who lands, in that frog's voice and at the pitch that the scale gives its pad. It's soft exactly when the frog went backward. The scales' tuning is only tested.
+- A move that's called backward, forward, a rest or a wait is just that. Whatever is blamed for a move, or for a wait to join, really was in the way. The wording is only tested, and so is which reason is given when two are true.
+- A beat has one note for each frog who lands, in that frog's voice and at its pad's pitch. It's soft exactly when the frog went backward. The scales' tuning is only tested.
+
+Taking turns, within one time through the tune:
+
+- A frog never loses to the same frog twice running, unless every frog who wants that pad would have to stand aside.
+- Even then, it never does so more than three times running, or more than twice in a pond of three. `runs.stet` shows why.
+- A pad that several want goes to the frog whose longest run over the others is shortest. A frog who's joining wins a tie, and otherwise the queue breaks it.
+- The queue starts in the order of the rows. A frog who wins a pad from another falls behind all who were behind it, and no other frog is ever overtaken.
 
 Previews and changes:
 
-- A preview's tune is the tune of the score with that one stone dropped or lifted for the passage. On a home, it's the present tune.
-- It has the same notes as the present tune up to the beat that it names, and differs on that beat. If it names none, the two are the same throughout. Before that beat, no frog lands on the pad in either tune on a beat whose stone the click would change.
+- A preview shows the tune that a click on that pad would give. On a home, that's the present tune.
+- The beat that a preview names is the first on which the notes would differ. If it names none, the notes are the same throughout.
 - Dropping or lifting stones for a passage never changes a beat before it, or a stone outside it. A passage that ends on the last beat covers all later ones.
-- In going round a passage, each of its beats leads to the next, and its last or any outside it leads to its first. That the clock follows this is only tested.
-- No change to a score puts a stone on a home, or gives two frogs one home. Dropping or lifting stones, and changing, inviting or dismissing a frog, do what was asked whenever the rules allow it, and nothing else.
+- When a passage repeats, each of its beats leads to the next. Its last beat, or any outside it, leads to its first.
+- No change puts a stone on a home, or gives two frogs one home.
+- Dropping or lifting stones, and changing, inviting or dismissing a frog, do what was asked whenever the rules allow it, and nothing else. The settings that an invited frog starts with are only tested.
 
-The saved pond:
+Undo and your saved pond. These proofs rely on Stet's experimental model of a page. They limit when a pond may be saved, and which. That each change, Undo and Redo really is saved is only tested.
 
-- A score from before passages is given just the stones that it had, on every beat. Reading and writing the text of a link or a saved pond are only tested.
-- Nothing in the page writes to the browser's storage but a change, Undo and Redo. Opening a link doesn't.
-- A change that alters nothing, Undo from a shared pond and Redo to one all leave the saved pond as it was.
-- Undo straight after a link shows what was there before. Undo straight after a change to a shared pond brings back the saved pond that it replaced. Undo and Redo cancel each other.
-- Each change is a step of its own to undo, unless it's more of the same typing or drag.
-- Undo straight after another tab's save gives that tab's pond, even if a shared one was showing.
-- A change to a shared pond replaces one of your own making only after `studio.keep` has reported that it's stored among the earlier ponds. Nothing but a change calls that. Storing the list and reading it back are only tested.
-- The list has at most five ponds, and none twice. A kept pond goes to the top, and stays listed until five others have been kept since.
-- The proofs about Undo look two or three steps ahead, from any state, since a claim can't read the list inside extra/undo. So that a longer run of Undos retraces its steps is only tested. So is `studio.save`, the one line that writes the saved pond, which controls make a change, and when typing or a drag ends. The proofs rely on Stet's experimental model of a page.
+- Only a change, Undo or Redo saves a pond. Opening a link doesn't.
+- A change that alters nothing, Undo from a shared pond and Redo to one all leave your saved pond as it was.
+- Each change is a step of its own to undo, unless it's more of the same typing or drag. When typing or a drag ends is only tested.
+- Undo straight after a link shows what was there before. Undo straight after a change to a shared pond brings back the saved pond that it replaced. Undo and Redo cancel each other. Longer runs of Undos are only tested.
+- Once a tab has noticed another tab's save, its next Undo gives that tab's pond, even if a shared one was showing. That it notices is only tested.
+- A change to a shared pond replaces one of your own making only after yours is reported to be stored among the earlier ponds. Only a change alters that list. Storing it and reading it back are only tested.
+- There are at most five earlier ponds, and none is listed twice. A kept pond goes to the top, and stays listed until five others have been kept since.
+- A pond from before passages is given just the stones that it had, on every beat. Reading and writing the text of a link or a saved pond are only tested.
 
 ### Checked as it runs
 
