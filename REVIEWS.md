@@ -1,5 +1,35 @@
 # Reviews
 
+## 2027-01-09, a second look at the same code
+
+Two small bugs were found, both in "How it works". No wrong note or lost pond was found. The review below still stands, since no code has changed.
+
+### Bugs
+
+1. **"How it works" opens at its end, with the main rules out of sight.** (Small: scrolling up shows them.)
+   - Input: press "How it works" on a phone of 390 by 844, or in a laptop's window of 1366 by 650.
+   - Right answer: it opens at its title and rule 1, "Backward first". It's where the page explains itself to a newcomer.
+   - What happened: it opens scrolled to the bottom. On both, it starts in mid-sentence near the end of rule 4, and the title and rules 1 to 3 are hidden. On a phone on its side, 711 of its 1,061 pixels are scrolled away. The `?` key does the same. It opened at the top only where all of it fits, as at 1920 by 950.
+2. **On a phone, "How it works" loses its last paragraph.** (Very small.)
+   - Input: open it at 390 by 844, and read on from rule 6.
+   - Right answer: "Nothing in a tune is random, so one stone can change all that follows it. The idea comes from Recamán’s sequence…", as on a laptop. Nothing else in the page explains the pond "Recamán’s frog".
+   - What happened: the keys come straight after rule 6, and no scrolling shows the paragraph. The numbered rules are also centered there, away from their numbers.
+
+### For the owner to decide
+
+1. **Play skips the beat that was chosen on the timeline.** In Evening duet, have Coral join on 25, click beat 25 on the timeline, and press Play. The click is silent and the music starts with beat 26, so her opening F4 is never heard. A repeating passage from 25 does start with it. Should Play sound a beat that hasn't been heard yet?
+2. **A silent opening drags in a hidden tab.** With one frog who joins on 100, at a tempo of 200, press Play and switch tabs. After 45 seconds it had reached beat 47, though the frog was due after 30. Music that's already sounding keeps its tempo in a hidden tab. Does that matter?
+
+### What was tried
+
+All of it was in Chromium, on the site that `stet release` builds, which the last review didn't try. Phones were emulated. No other browser was tried, and nothing was judged by ear.
+
+- **The picture and the notes:** on 2,016 beats of 42 generated ponds, in all seven scales, the frogs' places, stones, countdowns, number of arcs, timeline dots and pitches sent to the synthesizer all agreed with the rows.
+- **Sizes:** eleven, from 320 to 2560 wide. Each pad's button lay over its pad, and previews didn't shift the layout. The fifth earlier pond can be reached on a phone on its side.
+- **Fingers and keys:** 120 broad taps near pads' edges never dropped a stone without a preview. Swipes from four sliders at eight angles either slid or scrolled, and never both. Shortcuts worked after the focused button was disabled or removed. Of 205 changes, exactly 200 could be undone.
+- **Keeping time:** four frogs at a tempo of 400 stayed within 2 ms a beat while pads were hovered over or a slider was dragged. With the processor slowed four times, hovering made it uneven and dragging nearly halved the tempo. Three minutes of playing didn't grow the script's memory.
+- **Storage and links:** storage that's blocked altogether, or cleared by another tab, Back after a link, and links with a query, `%3D` or a full stop at the end. A download had the length of the pond that it began with, though another was opened meanwhile.
+
 ## 2027-01-09, after "Let a frog come in later"
 
 One small bug was found. The frogs' rules, the previews and saving held up.
