@@ -1,6 +1,6 @@
 import json
 import test_tabs { BrowserTab, open_blank_tab, open_tab, role, wait }
-import ./frog { Jump, Jumps, jumps_text }
+import ./frog { Frog, Jump, Jumps, jumps_text }
 import ./link { link_to, old_pond }
 import ./passage { whole_tune }
 import ./schedule { throughout }
@@ -9,6 +9,7 @@ import ./sharing { link_with, open_mine, pond_with }
 with test_tabs
 
 const notice = "This pond is now yours. Your earlier one is under Ponds."
+const opening_notice = "Your earlier pond is under Ponds."
 
 // What Ponds lists below the seven ready-made ones.
 fn earlier_labels(tab: BrowserTab) -> List<Text> {
@@ -47,12 +48,15 @@ test "a stone on a friend's pond doesn't cost one's own, even after a reload" {
 
 fn saved(tab: BrowserTab) -> Score { json.decode<Score>(tab.stored(:local, "score") else "") }
 
-// Reloads the page, and opens each earlier pond in turn.
+// Reloads the page, and opens each earlier pond in turn. The saved pond is cleared before each, so
+// that opening one keeps nothing.
 fn earlier_ponds(tab: BrowserTab) -> List<Score> {
   tab.reload()
   var ponds = List<Score>()
   for at, label in earlier_labels(tab) {
     expect label == "Earlier pond {at + 1}"
+    tab.store(:local, "score", none)
+    wait(100ms)
     choose(tab, label)
     ponds.push(saved(tab))
   }
@@ -178,6 +182,57 @@ test "a saved pond, an earlier one and a link from before passages all still ope
   tab.click("Stone on A4")
   expect saved(tab).stones == throughout([12, 15]) and saved(tab).frogs == Preset.duet.score().frogs
   expect earlier_ponds(tab).map(pond => pond.stones) == [throughout([11, 15]), throughout([3])]
+}
+
+fn open_sevens() -> BrowserTab {
+  tab = open_tab("/")
+  tab.type("Fern’s jumps", "7 7")
+  tab
+}
+
+fn duet_with(jumps: Jumps) -> Score {
+  var score = Preset.duet.score()
+  score.update_frog(Frog { ..score.frogs[0], jumps })
+  score
+}
+
+test "listening to a ready-made pond doesn't cost one's own, even after a reload" {
+  tab = open_sevens()
+  choose(tab, "Rivals")
+  expect tab.is_visible(opening_notice)
+  tab.reload()
+  expect tab.value("Fern’s jumps") == "3 2 4" and earlier_labels(tab) == ["Earlier pond 1"]
+  choose(tab, "Earlier pond 1")
+  expect tab.value("Fern’s jumps") == "7 7" and saved(tab) == duet_with([7, 7])
+  expect not tab.is_visible(opening_notice) and earlier_ponds(tab) == [duet_with([7, 7])]
+}
+
+test "a run of surprises keeps just one's own pond, and a surprise is kept once it's changed" {
+  tab = open_sevens()
+  for press in 1..=10 {
+    tab.click("Surprise me")
+    expect tab.is_visible(opening_notice) == (press == 1)
+    wait(10s)
+  }
+
+  expect earlier_labels(tab) == ["Earlier pond 1"]
+  tab.type("Tempo", "90")
+  changed = saved(tab)
+  tab.click("Surprise me")
+  expect tab.is_visible(opening_notice) and earlier_ponds(tab) == [changed, duet_with([7, 7])]
+}
+
+test "choosing an earlier pond keeps the one that it replaces, and Undo leaves the list alone" {
+  tab = open_sevens()
+  choose(tab, "Evening duet")
+  tab.type("Fern’s jumps", "8 8")
+  expect earlier_labels(tab) == ["Earlier pond 1"]
+  choose(tab, "Earlier pond 1")
+  expect tab.value("Fern’s jumps") == "7 7"
+  listed = tab.stored(:local, "earlier")
+  tab.click("Undo")
+  expect tab.value("Fern’s jumps") == "8 8" and tab.stored(:local, "earlier") == listed
+  expect earlier_ponds(tab) == [duet_with([8, 8]), duet_with([7, 7])]
 }
 
 // With so few, a link often gives a pond that has been seen before.
