@@ -238,7 +238,7 @@ test "choosing an earlier pond keeps the one that it replaces, and Undo leaves t
 // With so few, a link often gives a pond that has been seen before.
 type Few = Jump where it <= 6
 type Place = Int where 0 <= it < 5
-type Change = stone | ready_made | earlier(Place)
+type Change = stone | ready_made | surprise | earlier(Place)
 type Step = open_link(Few) | change(Change) | change_link(Few, Change) | undo | redo | reload
 type Steps = List<Step> where it.size <= 8
 
@@ -254,7 +254,7 @@ fn model_list(kept: [Score]) -> List<Score> {
   list
 }
 
-test "Ponds has the last five of one's own that a change to a shared pond replaced" (
+test "Ponds has the last five of one's own that another pond replaced" (
   head_start: Place,
   steps: Steps,
 ) {
@@ -267,6 +267,7 @@ test "Ponds has the last five of one's own that a change to a shared pond replac
   tab.store(:local, "earlier", kept.reversed().map(pond => json.encode(pond)).join("\n"))
   tab.visit("/")
   var now = Ponds { saved: pond_with([20]) }, past = List<Ponds>(), future = List<Ponds>()
+  var last_surprise: Score? = none
   for step in steps {
     if step is :open_link(jump) | :change_link(jump, _) {
       tab.visit(link_with([jump]))
@@ -275,16 +276,26 @@ test "Ponds has the last five of one's own that a change to a shared pond replac
       now.shared = pond_with([jump])
     }
 
-    kept_before = kept.size
+    var said = List<Text>()
     if step is :change(change) | :change_link(_, change) {
       shown = copy (now.shared else now.saved)
       changed = make(tab, change, shown, model_list(kept))
       if changed != shown {
         is_mine = Preset.all.all(preset => preset.score() != now.saved)
-        if now.shared is not none and is_mine and changed != now.saved { kept.push(now.saved) }
+        if is_mine and changed != now.saved {
+          if now.shared is not none {
+            said.push(notice)
+          } else if change is not :stone and now.saved != last_surprise {
+            said.push(opening_notice)
+          }
+        }
+
+        if not said.is_empty() { kept.push(now.saved) }
         past.push(replace(edit now, Ponds { saved: changed }))
         future.clear()
       }
+
+      if change is :surprise { last_surprise = changed }
     } else if step is :undo and past.pop() is some(earlier) {
       tab.click("Undo")
       future.push(replace(edit now, earlier))
@@ -294,12 +305,14 @@ test "Ponds has the last five of one's own that a change to a shared pond replac
     } else if step is :reload {
       tab.reload()
       now.shared = none
+      last_surprise = none
       past.clear()
       future.clear()
     }
 
-    expect saved(tab) == now.saved and tab.is_visible(notice) == (kept.size > kept_before)
-    if kept.size > kept_before { wait(10s) }
+    expect saved(tab) == now.saved
+    for text in [notice, opening_notice] { expect tab.is_visible(text) == said.has(text) }
+    if not said.is_empty() { wait(10s) }
   }
 
   expect earlier_ponds(tab) == model_list(kept)
@@ -316,6 +329,10 @@ fn make(tab: BrowserTab, change: Change, shown: Score, listed: [Score]) -> Score
     :ready_made => {
       choose(tab, "Rivals")
       changed = Preset.rivals.score()
+    }
+    :surprise => {
+      tab.click("Surprise me")
+      changed = saved(tab)
     }
     :earlier(place) => if listed.get(place) is some(pond) {
       choose(tab, "Earlier pond {place + 1}")
