@@ -18,7 +18,7 @@ It's written in Stet, whose pages are experimental. It has been tried only in Ch
 - **Choose a passage** with "From beat" and "To beat", and a click drops or lifts a stone for just those beats. What comes before them stays as it was. A dashed outline marks a pad that has a stone at other times. "Repeat passage" makes Play go round them, and "Whole tune" resets them.
 - **Ponds** and **Surprise me** give places to start. **Share** copies a link, or downloads the tune as a WAV file.
 - The pond is saved in the browser. The last 200 changes can be undone, until the page is reloaded or the pond is changed in another tab. `?` lists the keys.
-- **Changing a shared pond makes it yours.** The pond that it replaces is kept under **Ponds**, as "Earlier pond 1". Five are kept, newest first, and a sixth pushes out the oldest. They outlast a reload, and every tab has the same list.
+- **Your pond is kept when another replaces it,** whether you choose from Ponds, press Surprise me, or change a shared pond, which makes that yours. It's under **Ponds**, as "Earlier pond 1". Five are kept, newest first, and a sixth pushes out the oldest. They outlast a reload, and every tab has the same list.
 
 ## The rules
 
@@ -72,11 +72,12 @@ Where the brief is silent, the page decides as follows.
 
 Earlier ponds work as follows.
 
-- Any change while a shared pond is showing keeps the replaced one, and says so. That includes Surprise me, and choosing from Ponds. Links, Undo and Redo never alter the list.
+- Choosing from Ponds or pressing Surprise me keeps the replaced pond, and says so. So does any change while a shared pond is showing. Links, Undo and Redo never alter the list.
 - Nothing is kept or said if the replaced pond is exactly a ready-made one, or the same as the pond that replaces it. One that's already listed moves to the top.
-- Choosing an earlier pond opens it as a ready-made one opens, and leaves it listed. The exception is choosing the oldest of five while a shared pond is showing. If that keeps a sixth, the chosen pond is pushed out as it becomes your saved one.
+- Nor is anything kept or said if the replaced pond is exactly the last that Surprise me gave since the page loaded, unless a shared pond is showing. So a run of surprises pushes nothing out.
+- Choosing an earlier pond opens it as a ready-made one opens, and leaves it listed. The exception is choosing the oldest of five. If that keeps a sixth, the chosen pond is pushed out as it becomes your saved one.
 - A kept pond that's damaged is left out of the list, and the others still open.
-- If the browser has no room to keep your pond, it isn't replaced. The page says that it couldn't save, and shows the change as part of the shared pond, with a step to undo for each key or move of a slider. The next change tries again.
+- If the browser has no room to keep your pond, it isn't replaced. The page says that it couldn't save, and shows the new pond or the change as it would a shared pond: unsaved, and with a step to undo for each key or move of a slider. The next change tries again.
 
 ## What's proved, and what's tested
 
@@ -120,7 +121,7 @@ Undo and your saved pond. These proofs rely on Stet's experimental model of a pa
 - Each change is a step of its own to undo, unless it's more of the same typing or drag. When typing or a drag ends is only tested.
 - Undo straight after a link shows what was there before. Undo straight after a change to a shared pond brings back the saved pond that it replaced. Undo and Redo cancel each other. Longer runs of Undos are only tested.
 - Once a tab has noticed another tab's save, its next Undo gives that tab's pond, even if a shared one was showing. That it notices is only tested.
-- A change to a shared pond replaces one of your own making only after yours is reported to be stored among the earlier ponds. Only a change alters that list. Storing it and reading it back are only tested.
+- Opening another pond, or changing a shared one, replaces one of your own making only after yours is reported to be stored among the earlier ponds. The last surprise isn't of your making. Only opening or changing a pond alters that list. That Ponds and Surprise me count as opening one, remembering the last surprise, storing the list and reading it back are only tested.
 - There are at most five earlier ponds, and none is listed twice. A kept pond goes to the top, and stays listed until five others have been kept since.
 - A pond from before passages is given just the stones that it had, on every beat. Reading and writing the text of a link or a saved pond are only tested.
 
@@ -134,7 +135,7 @@ A score from a link or from storage is refused if it breaks a limit, gives a sto
 - Choosing a passage, when it returns to the whole tune, the count on "Lift 2 stones", the timeline's bars, and a preview's wording.
 - The explanations. Every sentence in generated tunes is compared with one from a plain model, which checks where the frogs land too. Those tunes go up to four frogs, 12 jumps, a jump of 28 and 128 beats, and some have stones that come and go, or frogs who join later. One tune is compared with Recamán's sequence.
 - Longer runs of links, changes, Undo, Redo and another tab's saves. Generated ones are compared with a plain list, both on the rules alone and, with reloads, in the page.
-- The Ponds menu and its notice. Generated runs of links, changes, Undo, Redo and reloads are compared with a plain list, and each earlier pond is opened. Other tests have several tabs, a tab that missed a save, and storage that's damaged or full.
+- The Ponds menu and its notices. Generated runs of links, changes, chosen ponds, surprises, Undo, Redo and reloads are compared with a plain list, and each earlier pond is opened. Other tests have several tabs, a tab that missed a save, and storage that's damaged or full.
 - That ponds whose frogs all join on beat 1 sound as they did. Fingerprints of 227 tunes, including the ready-made ones, were taken before there was "Joins on".
 - That the only tunes which differ from those of the earlier limit, where the queue alone decided, are those in which a frog lost to the same frog three times running.
 - The sound. Tests download recordings, and measure each voice's pitch and timing, the accents, and the level of the busiest ready-made pond. For live playing, they check which notes are sent to the speaker. Nobody has judged the voices by ear.

@@ -1,4 +1,4 @@
-// The player's own ponds that changes to shared ones have replaced.
+// The player's own ponds that others have replaced.
 import json { Json }
 import ./presets { Preset }
 import ./score { Score }

@@ -1,6 +1,6 @@
-// What the page remembers until it's reloaded: any shared pond that's shown, and the steps to undo.
-// The player's own pond is kept in the browser. So each method is given it, and those that may
-// replace it return what it's to be.
+// What the page remembers until it's reloaded: any shared pond that's shown, the last surprise, and
+// the steps to undo. The player's own pond is kept in the browser. So each method is given it, and
+// those that may replace it return what it's to be.
 import extra/undo
 import ./earlier { is_worth_keeping }
 import ./frog { Character }
@@ -18,6 +18,7 @@ pub type Gesture = jumps(Character) | joins_on(Character) | sink_beats | tempo |
 pub type Session {
   // A pond from a link isn't saved until it's changed, so just listening to one loses nothing.
   pub readonly visited: Score? = none,
+  pub last_surprise: Score? = none,
   history: undo.History<Version>,
   gesture: Gesture? = none,
 }
@@ -45,9 +46,16 @@ pub fn Session.visit(edit self, own: Score, shared: Score) {
   @visited = shared
 }
 
-// Whether this would be a change to a shared pond that replaces one of the player's own making.
-pub fn Session.displaces(self, own: Score, changed: Score) -> Bool {
-  @visited is some(shared) and changed != shared and is_worth_keeping(own, changed)
+// Whether a pond of the player's own making would be replaced, either by a change to a shared pond
+// or by opening another. The last surprise gives way, so that a run of them pushes nothing out.
+pub fn Session.displaces(self, own: Score, changed: Score, is_opening: Bool) -> Bool {
+  is_at_risk = if @visited is some(shared) {
+    changed != shared
+  } else {
+    is_opening and own != @last_surprise
+  }
+
+  is_at_risk and is_worth_keeping(own, changed)
 }
 
 pub fn Session.change(edit self, own: Score, changed: Score, gesture: Gesture?) -> Score {
@@ -127,12 +135,16 @@ pub proof fn a_change_can_be_undone(tab: Tab, changed: Score, gesture: Gesture?)
   claim tab.change(changed, gesture).undo().holds(tab.own, tab.session.visited)
 }
 
-// A change to a shared pond is said to displace the saved one exactly when it would be lost.
+// A change to a shared pond, or opening another, is said to displace the saved one exactly when it
+// would be lost. The last surprise is no loss, unless a shared pond is showing.
 pub proof fn no_loss_goes_unnoticed(tab: Tab, changed: Score, gesture: Gesture?) {
   spec is_replaced = tab.own != tab.change(changed, gesture).own
   spec is_ready_made = any preset in Preset.all { tab.own == preset.score() }
-  claim tab.session.displaces(tab.own, changed)
-    == (tab.session.visited is not none and is_replaced and not is_ready_made)
+  spec is_visiting = tab.session.visited is not none
+  spec is_lost = is_replaced and not is_ready_made
+  claim tab.session.displaces(tab.own, changed, false) == (is_lost and is_visiting)
+  claim tab.session.displaces(tab.own, changed, true)
+    == (is_lost and (is_visiting or tab.own != tab.session.last_surprise))
 }
 
 pub proof fn undo_and_redo_cancel(tab: Tab) {

@@ -25,36 +25,52 @@ pub live can_undo = @session.can_undo()
 pub live can_redo = @session.can_redo()
 
 pub fn change(make_change: fn(edit Score), gesture: Gesture? = none) {
-  // A tab that was frozen may have missed another's saves, which this change mustn't lose.
-  if @is_visiting {
-    @saved.read_again()
-    @shelf.read_again()
-  }
-
+  if @is_visiting { catch_up() }
   var changed = copy @score
   make_change(edit changed)
-  apply(changed, gesture)
+  apply(changed, gesture, false)
+}
+
+pub fn open(other: Score) {
+  catch_up()
+  apply(other, none, true)
+}
+
+pub fn remember_surprise(given: Score) { @session.last_surprise = given }
+
+// A tab that was frozen may have missed another's saves, which replacing the pond mustn't lose.
+fn catch_up() {
+  @saved.read_again()
+  @shelf.read_again()
 }
 
 // Each of the three functions that save claims two things: that it saves what the session's rules
 // gave, and when that can only be the pond that was saved already.
-fn apply(changed: Score, gesture: Gesture?) {
+fn apply(changed: Score, gesture: Gesture?, is_opening: Bool) {
   claim before save(own) {
     any Session.change(_, _, _, _) returned kept { kept == own }
   }
 
   claim before save(own) { @session.visited is none or own == old @saved.value }
 
-  // A shared pond replaces one of the player's own making only once that has been kept.
+  // Another pond replaces one of the player's own making only once that has been kept.
   claim before save(_) {
-    if (old @session).displaces(old @saved.value, changed) { keep(old @saved.value) returned true }
+    if (old @session).displaces(old @saved.value, changed, is_opening) {
+      keep(old @saved.value) returned true
+    }
   }
 
   replaced = copy @saved.value
-  if @session.displaces(replaced, changed) {
-    // With no room for both, the change is only shown, as part of the shared pond.
+  if @session.displaces(replaced, changed, is_opening) {
+    // With no room for both, the new pond is only shown, as a shared one is.
     if not keep(replaced) { return visit(changed) }
-    toasts.show("This pond is now yours. Your earlier one is under Ponds.")
+    toasts.show(
+      if @is_visiting {
+        "This pond is now yours. Your earlier one is under Ponds."
+      } else {
+        "Your earlier pond is under Ponds."
+      }
+    )
   }
 
   save(@session.change(replaced, changed, gesture))
@@ -97,8 +113,6 @@ fn keep(own: Score) -> Bool {
   @shelf.set(list)
   not @shelf.has_failed
 }
-
-pub fn open(other: Score) { change(score => score = other) }
 
 pub fn toggle_stone(pad: Pad, passage: Passage) {
   change(score => score.toggle_stone(pad, passage))

@@ -16,6 +16,12 @@ fn open(score: Score) {
   playhead.rewind()
 }
 
+fn open_surprise() {
+  given = surprise(Random.below(1_000_000_000))
+  open(given)
+  studio.remember_surprise(given)
+}
+
 pub view Toolbar() {
   <div class="toolbar">
     <menus.Menu>
@@ -28,7 +34,7 @@ pub view Toolbar() {
         <menus.MenuItem on.click={open(pond)}>"Earlier pond {at + 1}"</menus.MenuItem>
       }
     </menus.Menu>
-    <button on.click={open(surprise(Random.below(1_000_000_000)))}>
+    <button on.click={open_surprise()}>
       <Icon name={icons.dices}/>"Surprise me"
     </button>
     <button

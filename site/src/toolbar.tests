@@ -1,5 +1,5 @@
 import json
-import test_tabs { BrowserTab, open_blank_tab, open_tab, role, wait }
+import test_tabs { BrowserTab, css, open_blank_tab, open_tab, role, wait }
 import ./frog { Frog, Jump, Jumps, jumps_text }
 import ./link { link_to, old_pond }
 import ./passage { whole_tune }
@@ -41,7 +41,8 @@ test "a stone on a friend's pond doesn't cost one's own, even after a reload" {
   tab.type("Beat", "30")
   choose(tab, "Earlier pond 1")
   expect tab.value("Fern’s jumps") == "9 9" and tab.stored(:local, "score") == mine
-  expect tab.is_visible("Beat 1 of 64") and earlier_labels(tab) == ["Earlier pond 1"]
+  expect tab.is_visible("Beat 1 of 64")
+    and earlier_labels(tab) == ["Earlier pond 1", "Earlier pond 2"]
   tab.click("Undo")
   expect tab.value("Fern’s jumps") == "2 2" and has_stone(tab)
 }
@@ -233,6 +234,54 @@ test "choosing an earlier pond keeps the one that it replaces, and Undo leaves t
   tab.click("Undo")
   expect tab.value("Fern’s jumps") == "8 8" and tab.stored(:local, "earlier") == listed
   expect earlier_ponds(tab) == [duet_with([8, 8]), duet_with([7, 7])]
+}
+
+test "a surprise is kept unless it's the last since the page loaded, and no link is showing" {
+  tab = open_tab("/")
+  tab.click("Surprise me")
+  given = saved(tab)
+  way = each("straight on", "reload", "undo", "link")
+  match way {
+    "reload" => tab.reload()
+    "undo" => for button in ["Surprise me", "Undo"] { tab.click(button) }
+    "link" => tab.visit(link_with([2, 2]))
+    else => {}
+  }
+
+  choose(tab, "Rivals")
+  expect earlier_ponds(tab) == if way == "straight on" { [] } else { [given] }
+}
+
+test "choosing the oldest of five opens it, and keeps the pond of one's own that it replaces" {
+  tab = open_mine()
+  for jump in 1..=5 { drop_stone_in(tab, [jump]) }
+
+  choose(tab, "Earlier pond 5")
+  expect jumps_of([saved(tab)]) == ["9 9"]
+  choose(tab, "Rivals")
+  expect jumps_of(earlier_ponds(tab)) == ["9 9", "5", "4", "3", "2"]
+}
+
+test "opening a pond in a tab that missed another's saves keeps the one that's really saved" {
+  tab = open_tab("/")
+  tab.store(:local, "earlier", json.encode(pond_with([6])), is_heard: false)
+  tab.store(:local, "score", json.encode(pond_with([7])), is_heard: false)
+  choose(tab, each("Rivals", "Evening duet"))
+  expect jumps_of(earlier_ponds(tab)) == ["7", "6"]
+}
+
+test "with no room to keep one's own pond, another can be heard but doesn't replace it" {
+  tab = open_sevens()
+  tab.set_storage_full(true)
+  if each(true, false) { choose(tab, "Rivals") } else { tab.click("Surprise me") }
+  expect tab.is_visible("Your changes couldn't be saved on this device.")
+  expect not tab.is_visible(opening_notice) and saved(tab) == duet_with([7, 7])
+  expect tab.texts(css(".reading b")) != ["8 beats", "200 a minute", "64 beats"]
+  tab.click("Undo")
+  expect tab.value("Fern’s jumps") == "7 7"
+  tab.set_storage_full(false)
+  choose(tab, "Lullaby")
+  expect tab.is_visible(opening_notice) and earlier_ponds(tab) == [duet_with([7, 7])]
 }
 
 // With so few, a link often gives a pond that has been seen before.
