@@ -266,6 +266,36 @@ test "a frog whose home isn't free says why, and counts from the beat when she d
   expect stories(tab, 15)[1].contains(" 5 to ")
 }
 
+test "a row says when a frog will really join, in the tune as it stands" {
+  tab = open_joining("Coral", 9)
+  for beat in 1..=8 {
+    expect stories(tab, beat)[1] == "Joins on beat 13, as F4 isn’t free on beat 9."
+  }
+
+  expect stories(tab, 9)[1] == "Waits to join, as F4 is sunk."
+  expect stories(tab, 13)[1] == "Starts on F4."
+  tab.type("Beat", "1")
+  tab.click("Stone on G4")
+  expect story(tab, "coral") == "Joins on beat 9." and landings(tab, "coral", 10)[0] == 9
+  for note in ["G4", "D6"] { tab.click("Stone on {note}") }
+  expect story(tab, "coral") == "Joins on beat 14, as F4 isn’t free on beat 9."
+  expect landings(tab, "coral", 10)[0] == 14 and tab.value("Coral joins on") == "9"
+}
+
+test "a row warns that a frog will never join, and the setting keeps its beat" {
+  tab = open_joining("Coral", 60)
+  expect story(tab, "coral") == "Never joins, as F4 isn’t free from beat 60 on."
+  expect dots(tab, "coral") == "" and tab.value("Coral joins on") == "60"
+  tab.type("Start over after", "72")
+  expect story(tab, "coral") == "Joins on beat 67, as F4 isn’t free on beat 60."
+  expect landings(tab, "coral", 10)[0] == 67 and tab.value("Coral joins on") == "60"
+  tab.type("Start over after", "60")
+  expect story(tab, "coral") == "Never joins, as F4 isn’t free from beat 60 on."
+  tab.type("Start over after", "56")
+  expect story(tab, "coral") == "Never joins, as the tune ends before beat 60."
+  expect tab.value("Coral joins on") == "60"
+}
+
 test "a frog who's joining has her home from one who wanted it on that beat" {
   expect stories(open_joining("Coral", 5), 5)
     == ["Forward 1 to A4, as it was Coral’s turn to have F4.", "Starts on F4."]
