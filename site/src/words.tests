@@ -91,13 +91,25 @@ fn model_reason(score: Score, seats: [List<Int>], beat: Int, place: Int) -> Text
 fn model_story(score: Score, seats: [List<Int>], beat: Int, frog: Int, lengths: [Int]) -> Text {
   Frog { home, joins_on, .. } = score.frogs[frog]
   to = seats[beat][frog]
-  if beat + 1 < joins_on { return "Joins on beat {joins_on}." }
+  note = score.scale.note_name(if to == nowhere { home } else { to })
+  joined = seats.count(pads => pads[frog] == nowhere)
+  if beat + 1 < joins_on {
+    if joins_on > score.beats {
+      return "Never joins, as the tune ends before beat {joins_on}."
+    }
+
+    if joined == score.beats {
+      return "Never joins, as {note} isn’t free from beat {joins_on} on."
+    }
+
+    if joined + 1 == joins_on { return "Joins on beat {joins_on}." }
+    return "Joins on beat {joined + 1}, as {note} isn’t free on beat {joins_on}."
+  }
+
   if to == nowhere {
     return "Waits to join, as {model_reason(score, seats, beat, home)}."
   }
 
-  note = score.scale.note_name(to)
-  joined = seats.count(pads => pads[frog] == nowhere)
   if beat == joined { return "Starts on {note}." }
   length = lengths[beat - joined]
   if length == 0 { return "Waits on {note}." }
@@ -121,6 +133,23 @@ test "every explanation in a tune tells what happened in the plain model" (seed:
       for beat, pond in tune {
         expect describe_move(score, frog, pond.moves[at])
           == model_story(score, seats, beat, at, lengths)
+      }
+    }
+  }
+}
+
+test "a frog first lands on the beat that its row promises, and never if it promises none" (
+  seed: Int,
+) {
+  for plain in [crowd(seed), full_size(seed)] {
+    score = with_passing_stones(with_latecomers(plain, seed), seed)
+    tune = compose(score)
+    for at, frog in score.frogs {
+      landing = tune.find_where(pond => pond.moves[at].note() is not none)
+      for pond in tune[..min(frog.joins_on - 1, tune.size)] {
+        told = describe_move(score, frog, pond.moves[at]).replace(",", ".")
+        expect told.cut('.').0
+          == if landing is some(beat) { "Joins on beat {beat + 1}" } else { "Never joins" }
       }
     }
   }
