@@ -42,6 +42,7 @@ Joining works as follows.
 - Until it joins, a frog isn't in the pond, and the others play exactly as they would without it. So they may land on its home, though that's still marked, and can't take a stone or be another frog's home.
 - On its beat it lands at home, which sounds the note and sinks the pad. Its jumps, pace and rounds count from that landing. When the tune starts over, it's gone until it joins again.
 - **If its home isn't free on that beat, it joins on the first beat when it is.** Landing sooner would put two frogs on a pad, or land on a sunk one. Its row says why, as in "Waits to join, as F4 is sunk." A frog who never leaves that pad keeps it out for the whole tune.
+- Before the beat that's set, its row says what will happen in the tune as it stands: "Joins on beat 25.", "Joins on beat 13, as F4 isn’t free on beat 9.", "Never joins, as F4 isn’t free from beat 60 on." or "Never joins, as the tune ends before beat 25." The setting keeps the beat that was chosen.
 - If another frog wants its home on the beat when it lands, the joining frog has it, wherever they are in the queue. That counts as its turn, so the other has priority when those two next compete. Otherwise it keeps its row's place in the queue while it's away.
 - Every frog may come in late, and the tune then opens in silence. Shortening the tune keeps the setting, and a frog whose beat is past the end never appears.
 
@@ -89,6 +90,7 @@ The tune:
 
 - Working out a tune or a preview always finishes, and never panics.
 - A frog is silent and out of the pond until its "Joins on" beat. It then lands at home on the first beat when that pad is afloat and has no frog on it, and stays in the pond. So it may join late, or never.
+- The beat that's found for a row to promise is the frog's first landing, and if none is found it never lands. On every beat that it's late, its home is sunk or has a frog on it. Putting that into the row's words is only tested.
 - Until a frog joins, the others make the same moves, sink the same pads and take the same turns as they would with it sent away. `absence.stet` shows why. That their rows give the same reasons is only tested.
 - A frog who joins on beat 1 is in the pond throughout. That a pond of such frogs has the very tune that it had before "Joins on" is only tested.
 - A frog's jumps follow its list, with its pace, pauses, growth and shrinking back, counting from its landing at home.

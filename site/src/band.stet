@@ -86,7 +86,9 @@ view FrogRow(at: Size, frog: Frog) {
         <p class="mistake" role="alert">{mistake}</p>
       } else {
         <ThisRound frog={frog} age={playhead.pond.ages[at]}/>
-        <p class="story">{words.describe_move(studio.score, frog, playhead.pond.moves[at])}</p>
+        <p class="story">
+          {words.describe_move(studio.score, studio.tune, at, playhead.pond.moves[at])}
+        </p>
       }
     </div>
   </article>

@@ -223,7 +223,8 @@ test "shortening the tune keeps the beat of a frog who then never appears" {
   expect tab.value("Coral joins on") == "25"
   expect tab.texts(css(".coral .joins option"))[14..] == ["15", "16", "25"]
   for beat in 1..=16 {
-    expect stories(tab, beat)[1] == "Joins on beat 25." and drawn(tab) == ["fern"]
+    expect stories(tab, beat)[1] == "Never joins, as the tune ends before beat 25."
+    expect drawn(tab) == ["fern"]
   }
 
   expect dots(tab, "coral") == "" and tab.attribute(css(".coral .melody"), "d") == ""
@@ -258,7 +259,7 @@ test "a frog who joins later finds the pads that others have sunk" {
 // Alone, Fern lands on F4 on beat 5, which is then sunk until beat 13.
 test "a frog whose home isn't free says why, and counts from the beat when she does land" {
   tab = open_joining("Coral", 6)
-  expect stories(tab, 5)[1] == "Joins on beat 6."
+  expect stories(tab, 5)[1] == "Joins on beat 13, as F4 isn’t free on beat 6."
   expect stories(tab, 6)[1] == "Waits to join, as Fern was on F4."
   expect stories(tab, 12)[1] == "Waits to join, as F4 is sunk." and drawn(tab) == ["fern"]
   expect stories(tab, 13)[1] == "Starts on F4." and landings(tab, "coral", 10)[0] == 13

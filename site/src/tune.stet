@@ -132,6 +132,33 @@ fn lengths_after(frogs: [Frog], before: Pond) -> List<Size> {
   })
 }
 
+// The beat on which the frog really joins, which may be later than its setting.
+pub fn first_landing(tune: [Pond], frog: Size) -> Size? {
+  require every pond in tune { frog < pond.moves.size }
+  claim never panics
+  claim if result is some(beat) { beat < tune.size and tune[beat].moves[frog].lands() }
+  claim every beat in 0..(result else tune.size) { not tune[beat].moves[frog].lands() }
+
+  tune.find_where(pond => pond.moves[frog].lands())
+}
+
+// What a row gives as the reason. A frog is never early, and on each beat that it's late its home
+// has a frog on it or is sunk.
+pub proof fn only_its_home_makes_a_frog_late(score: Score, at: Size, beat: Size) {
+  require at < score.frogs.size and beat < score.beats
+
+  spec tune = compose(score)
+  spec frog = score.frogs[at]
+  spec landing = first_landing(tune, at) else score.beats
+  claim if beat == landing { beat + 1 >= frog.joins_on }
+  claim if beat < landing { not tune[beat].moves[at].is_in_pond() }
+  claim if frog.joins_on <= beat + 1 <= landing {
+    beat > 0 and (tune[beat - 1].has_frog(frog.home) or tune[beat - 1].depths[frog.home] > 1)
+  }
+
+  if beat > 0 { only_its_home_makes_a_frog_late(score, at, beat - 1) }
+}
+
 // Changing the stones from some beat onward changes nothing before it.
 pub proof fn stones_leave_the_past_alone(score: Score, other: Score, beat: Beat) {
   require beat < score.beats and other.beats == score.beats

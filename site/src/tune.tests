@@ -297,11 +297,12 @@ test "a tune whose frogs join later agrees with the model" (seed: Int) {
   }
 }
 
-fn stories(score: Score, pond: Pond) -> List<Text> {
-  List.filled_by(
-    score.frogs.size,
-    at => words.describe_move(score, score.frogs[at], pond.moves[at]),
-  )
+// What the frogs do on a beat. When one is going to join depends on the later beats too.
+fn stories(score: Score, tune: [Pond], beat: Size) -> List<Text> {
+  List.filled_by(score.frogs.size, at => {
+    move = tune[beat].moves[at]
+    if move.choice is :away { "Away." } else { words.describe_move(score, tune, at, move) }
+  })
 }
 
 test "until a frog joins, the others do what they would without it, for the same reasons" (
@@ -311,12 +312,12 @@ test "until a frog joins, the others do what they would without it, for the same
   for at, frog in score.frogs {
     var without = copy score
     without.remove_frog(frog.character)
-    other = compose(without)
-    for beat, pond in compose(score) {
+    (tune, other) = (compose(score), compose(without))
+    for beat, pond in tune {
       if pond.moves[at].lands() { break }
-      var told = stories(score, pond)
+      var told = stories(score, tune, beat)
       _ = told.remove(at)
-      expect told == stories(without, other[beat]) and pond.depths == other[beat].depths
+      expect told == stories(without, other, beat) and pond.depths == other[beat].depths
     }
   }
 }
@@ -447,7 +448,8 @@ fn first_turning(score: Score) -> Int? {
 }
 
 fn story(score: Score, beat: Int, frog: Int) -> Text {
-  words.describe_move(score, score.frogs[frog], compose(score)[beat - 1].moves[frog])
+  tune = compose(score)
+  words.describe_move(score, tune, frog, tune[beat - 1].moves[frog])
 }
 
 test "a frog who keeps losing a pad that all would stand aside for gets its turn" {

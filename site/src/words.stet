@@ -1,15 +1,15 @@
 // Sentences that explain what the frogs do. Beats are counted from 1 here, as a musician would.
-import ./frog { Frog, JumpsError, max_jump, max_jumps }
+import ./frog { JumpsError, max_jump, max_jumps }
 import ./passage { Passage, whole_tune }
-import ./pond { Move, Obstacle, Pad }
+import ./pond { Move, Obstacle, Pad, Pond }
 import ./preview { Preview, changed_frogs }
 import ./score { Score }
-import ./tune { compose }
+import ./tune { compose, first_landing }
 
-pub fn describe_move(score: Score, frog: Frog, move: Move) -> Text {
+pub fn describe_move(score: Score, tune: [Pond], frog: Size, move: Move) -> Text {
   note = score.scale.note_name(move.to)
   match move.choice {
-    :away => "Joins on beat {frog.joins_on}."
+    :away => describe_joining(score, tune, frog)
     :kept_out(obstacle) => "Waits to join, as {blame(score, obstacle, move.to)}."
     :start => "Starts on {note}."
     :wait => "Waits on {note}."
@@ -19,6 +19,16 @@ pub fn describe_move(score: Score, frog: Frog, move: Move) -> Text {
     :rest(:bank, :bank) => "Rests, as a jump of {move.length} would leave the pond either way."
     :rest(behind, ahead) => "Rests, as {blame(score, behind, move.from - move.length)} and {blame(score, ahead, move.from + move.length)}."
   }
+}
+
+fn describe_joining(score: Score, tune: [Pond], frog: Size) -> Text {
+  (home, due) = (score.scale.note_name(score.frogs[frog].home), score.frogs[frog].joins_on)
+  if due > score.beats { return "Never joins, as the tune ends before beat {due}." }
+  beat =
+    first_landing(tune, frog) else return "Never joins, as {home} isn’t free from beat {due} on."
+
+  if beat + 1 == due { return "Joins on beat {due}." }
+  "Joins on beat {beat + 1}, as {home} isn’t free on beat {due}."
 }
 
 fn blame(score: Score, obstacle: Obstacle, place: Int) -> Text {

@@ -42,12 +42,12 @@ test "rivals who are both kept off a pad by a stone haven't competed for it" {
   expect compose(score).find_where(pond => pond.runs != [[0, 0], [0, 0]]) == 8
   score.toggle_stone(3, span(9, 9))
   tune = compose(score)
-  expect [0, 1].map(at => describe_move(score, score.frogs[at], tune[8].moves[at])) == [
+  expect [0, 1].map(at => describe_move(score, tune, at, tune[8].moves[at])) == [
     "Rests, as there’s no pad that far back and G3 has a stone.",
     "Forward 5 to C5, as G3 has a stone.",
   ]
   expect tune.find_where(pond => pond.runs != [[0, 0], [0, 0]]) == 17
-  expect describe_move(score, score.frogs[1], tune[17].moves[1])
+  expect describe_move(score, tune, 1, tune[17].moves[1])
     == "Forward 5 to A5, as it was Fern’s turn to have E4."
 }
 
@@ -64,7 +64,8 @@ test "a stone can change one frog's note through another's" {
 }
 
 fn explain(choice: Choice, to: Pad) -> Text {
-  describe_move(Score([fern, coral], scale: :major), fern, Move { from: 9, to, length: 2, choice })
+  score = Score([fern, coral], scale: :major)
+  describe_move(score, compose(score), 0, Move { from: 9, to, length: 2, choice })
 }
 
 expect explain(:backward, 7) == "Back 2 to C4."
@@ -131,7 +132,7 @@ test "every explanation in a tune tells what happened in the plain model" (seed:
     for at, frog in score.frogs {
       lengths = model_lengths(frog, score.beats)
       for beat, pond in tune {
-        expect describe_move(score, frog, pond.moves[at])
+        expect describe_move(score, tune, at, pond.moves[at])
           == model_story(score, seats, beat, at, lengths)
       }
     }
@@ -147,7 +148,7 @@ test "a frog first lands on the beat that its row promises, and never if it prom
     for at, frog in score.frogs {
       landing = tune.find_where(pond => pond.moves[at].note() is not none)
       for pond in tune[..min(frog.joins_on - 1, tune.size)] {
-        told = describe_move(score, frog, pond.moves[at]).replace(",", ".")
+        told = describe_move(score, tune, at, pond.moves[at]).replace(",", ".")
         expect told.cut('.').0
           == if landing is some(beat) { "Joins on beat {beat + 1}" } else { "Never joins" }
       }
