@@ -325,6 +325,40 @@ test "a beat can be typed, which is one step to undo and isn't a shortcut" {
   expect tab.value("Coral joins on") == "1" and tab.is_disabled("Undo")
 }
 
+// Asking about the layout moves a test to Chromium, whose own handling of keys is what matters.
+fn tab_to_joins_on(tab: BrowserTab) {
+  expect tab.bounding_box("Coral joins on").width > 0.0
+  tab.press_in("Coral’s voice", "tab")
+}
+
+fn type_keys(tab: BrowserTab, keys: Str) {
+  for key in keys.chars { tab.press("{key}") }
+}
+
+test "the beat that's typed is the one that's set, whatever was there before" {
+  (was, typed, beat) = each(
+    (1, "33", 33),
+    (1, "22", 22),
+    (1, "44", 44),
+    (1, "55", 55),
+    (1, "30", 30),
+    (25, "5", 5),
+    (25, "2", 2),
+    (25, "11", 11),
+    (25, "70", 7),
+  )
+
+  tab = open_joining("Coral", was)
+  tab.type("Beat", "5")
+  tab_to_joins_on(tab)
+  type_keys(tab, typed)
+  tab.press("tab")
+  expect tab.value("Coral joins on") == "{beat}" and tab.is_visible("Beat 5 of 64")
+  if beat == 33 { expect landings(tab, "coral", 10)[0] == 33 }
+  tab.click("Undo")
+  expect tab.value("Coral joins on") == "{was}"
+}
+
 test "each beat that's picked from the list is a step of its own" {
   tab = open_joining("Coral", 25)
   tab.type("Coral joins on", "9")
