@@ -1,7 +1,9 @@
 import json
+import random
 import test_tabs { BrowserTab, css, open_blank_tab, open_tab, role, wait }
 import ./app { pad_of }
 import ./link
+import ./score { Score }
 import ./selection { dots, foresee, landings, melodies, stories }
 import ./tune { deadlocked_pond, pond_of }
 
@@ -357,6 +359,38 @@ test "the beat that's typed is the one that's set, whatever was there before" {
   if beat == 33 { expect landings(tab, "coral", 10)[0] == 33 }
   tab.click("Undo")
   expect tab.value("Coral joins on") == "{was}"
+}
+
+test "every number that's typed gives the last beat of the tune that it spelled on the way" {
+  set_time_limit(5m)
+  beats = each(64, 128)
+  tab = open_tab("/")
+  for length in [16, beats] { tab.type("Start over after", "{length}") }
+  var rng = random.new(beats), beat = 1
+  var numbers = List.filled_by(beats + 10, number => Int(number))
+  rng.shuffle(edit numbers)
+  tab_to_joins_on(tab)
+  for number in numbers {
+    // These are the ways to begin a number.
+    match rng.below(4) {
+      0 => tab.press_in("Coral’s voice", "tab")
+      1 => tab.click("Coral joins on")
+      2 => tab.press("enter")
+      else => {
+        tab.press("up")
+        beat = max(beat - 1, 1)
+      }
+    }
+
+    var spelled = 0
+    for digit in "{number}".chars {
+      tab.press("{digit}")
+      spelled = 10 * spelled + (digit.to_digit(10) else panic("a number has only digits"))
+      if 1 <= spelled <= beats { beat = spelled }
+    }
+
+    expect json.decode<Score>(tab.stored(:local, "score") else "").frogs[1].joins_on == beat
+  }
 }
 
 test "each beat that's picked from the list is a step of its own" {
