@@ -39,6 +39,8 @@ Taking turns works as follows.
 Joining works as follows.
 
 - "Joins on" is any beat of the tune. It's 1 for the ready-made ponds, Surprise me, a newly invited frog, and links and saved ponds from before there was such a setting.
+- Click or tap the field to pick a beat from its list, press Up or Down for the beat before or after, or type one. Each digit takes effect at once, and a number that isn't a beat of the tune leaves the last that was, so `70` leaves 7 in a tune of 64.
+- **A typed number ends** when you leave the field, click it, pick from its list, or press Enter, Escape, Up, Down or the keys for Undo or Redo, and also if something else changes the beat. The next key begins a new number, which replaces what's there. A pause, however long, doesn't end one.
 - Until it joins, a frog isn't in the pond, and the others play exactly as they would without it. So they may land on its home, though that's still marked, and can't take a stone or be another frog's home.
 - On its beat it lands at home, which sounds the note and sinks the pad. Its jumps, pace and rounds count from that landing. When the tune starts over, it's gone until it joins again.
 - **If its home isn't free on that beat, it joins on the first beat when it is.** Landing sooner would put two frogs on a pad, or land on a sunk one. Its row says why, as in "Waits to join, as F4 is sunk." A frog who never leaves that pad keeps it out for the whole tune.
@@ -133,7 +135,7 @@ A score from a link or from storage is refused if it breaks a limit, gives a sto
 
 ### Only tested
 
-- That the views pass the right score, beat and frog to the proved functions and draw their answers, and the clock, starting over, links and their notices, typed jumps, and fingers on sliders. Page tests read these back.
+- That the views pass the right score, beat and frog to the proved functions and draw their answers, and the clock, starting over, links and their notices, typed jumps and beats, and fingers on sliders. Page tests read these back.
 - Choosing a passage, when it returns to the whole tune, the count on "Lift 2 stones", the timeline's bars, and a preview's wording.
 - The explanations. Every sentence in generated tunes is compared with one from a plain model, which checks where the frogs land too. Those tunes go up to four frogs, 12 jumps, a jump of 28 and 128 beats, and some have stones that come and go, or frogs who join later. One tune is compared with Recamán's sequence.
 - Longer runs of links, changes, Undo, Redo and another tab's saves. Generated ones are compared with a plain list, both on the rules alone and, with reloads, in the page.
@@ -152,6 +154,6 @@ It's all in site/src.
 | Other plain functions | `scale`, `geometry`, `words`, `presets`, `surprise`, `link`, `wav` |
 | State | `studio` (the score and the kept ponds, and saving them), `playhead` (the clock), `selection` (the passage, with its controls) |
 | Sound | `synth`, `speaker`, `recording` |
-| Views | `app`, `pond_view`, `leaper`, `ghost`, `stones`, `sprites`, `scenery`, `timeline`, `transport`, `band`, `settings`, `slider`, `toolbar`, `sharing`, `help` |
+| Views | `app`, `pond_view`, `leaper`, `ghost`, `stones`, `sprites`, `scenery`, `timeline`, `transport`, `band`, `joins_on`, `settings`, `slider`, `toolbar`, `sharing`, `help` |
 
-The page uses Stet's look, icons, menus, dialog, toasts, tooltips, shortcuts, list keys and undo. It leaves out extra/zoomable, since the whole pond always fits and stands on end on a phone, extra/sortable, since jumps are quicker to type than to drag, widgets/combobox, since the browser's own list for "Joins on" matches the row's other settings, takes typed digits and needs no keyboard on a phone, and widgets/range_slider, since a passage's ends have to take each other along, and ignore a finger that's scrolling.
+The page uses Stet's look, icons, menus, dialog, combobox, toasts, tooltips, shortcuts, list keys and undo. It leaves out extra/zoomable, since the whole pond always fits and stands on end on a phone, extra/sortable, since jumps are quicker to type than to drag, and widgets/range_slider, since a passage's ends have to take each other along, and ignore a finger that's scrolling.

@@ -17,7 +17,6 @@ h2 { margin: 2px 0 0; font-family: var(--font-heading); color: var(--frog); font
 .fields { grid-area: fields; display: flex; flex-wrap: wrap; gap: 8px }
 .fields label { flex: 1 1 auto }
 .fields .jumps { flex: 20 1 150px }
-.fields .joins { max-width: 8em }
 .jumps input { width: 100%; color: var(--frog); font-size: 1rem; font-weight: 600; word-spacing: 0.3em }
 .dismiss { grid-area: dismiss; align-self: start }
 

@@ -4,16 +4,16 @@ import ./frog {
   Frog, Growth, Jumps, Pace, Rounds, Voice, jumps_text, max_growth, max_pace, max_rounds,
   parse_jumps,
 }
+import ./joins_on { JoinsOn }
 import ./playhead
 import ./pond { Pad, pad_count }
-import ./schedule { BeatNumber }
-import ./session { Gesture }
 import ./sprites { FrogSprite }
 import ./studio
 import ./words
 
 pub view Band() {
   <section class="band" aria-label="The frogs" tabindex="-1">
+    // allow(old-index): only the list in "Joins on" waits, and it knows its frog by name.
     for at, frog in studio.score.frogs { <FrogRow at={at} frog={frog}/> }
     if studio.score.newcomer() is some(newcomer) {
       <button class="ghost invite {newcomer.character.name}" on.click={studio.add_frog()}>
@@ -159,37 +159,6 @@ view Habits(frog: Frog) {
       on.change={studio.update_frog(Frog { ..frog, voice: value })}
     >
       for voice in Voice.all { <option value={voice.name}>{voice.label}</option> }
-    </select>
-  </label>
-}
-
-view JoinsOn(frog: Frog) {
-  live beats = studio.score.beats
-
-  // Keys pass through other beats on their way to the one that's meant, so they make one step to
-  // undo, as typing does.
-  var is_typing = false
-
-  fn choose(beat: BeatNumber) {
-    gesture: Gesture? = if @is_typing { :joins_on(frog.character) } else { none }
-    studio.update_frog(Frog { ..frog, joins_on: beat }, gesture: gesture)
-  }
-
-  <label class="joins">
-    "Joins on"
-    <select
-      aria-label="{frog.character.label} joins on"
-      value={frog.joins_on}
-      on.change={choose(value)}
-      on.keydown={@is_typing = true}
-      on.pointerdown={@is_typing = false}
-      on.blur={
-        @is_typing = false
-        studio.end_gesture()
-      }
-    >
-      for beat in 1..=@beats { <option value={beat}>"{beat}"</option> }
-      if frog.joins_on > @beats { <option value={frog.joins_on}>"{frog.joins_on}"</option> }
     </select>
   </label>
 }

@@ -158,6 +158,7 @@ test "whatever changes the pond, the field shows the jumps that the frog has" (s
 fn open_joining(name: Str, beat: Int) -> BrowserTab {
   tab = open_tab("/")
   tab.type("{name} joins on", "{beat}")
+  tab.press("tab")
   tab
 }
 
@@ -218,12 +219,19 @@ test "a preview allows for a frog who joins later, whose home is still hers" {
   expect tab.is_disabled(css(".fern option", text: "F4"))
 }
 
+fn listed_beats(tab: BrowserTab) -> List<Text> {
+  tab.click("Coral joins on")
+  beats = tab.texts(css("[role=option]"))
+  tab.press("escape")
+  beats
+}
+
 test "shortening the tune keeps the beat of a frog who then never appears" {
   tab = open_joining("Coral", 25)
   round = melodies(tab)
   tab.type("Start over after", "16")
   expect tab.value("Coral joins on") == "25"
-  expect tab.texts(css(".coral .joins option"))[14..] == ["15", "16", "25"]
+  expect listed_beats(tab)[14..] == ["15", "16"]
   for beat in 1..=16 {
     expect stories(tab, beat)[1] == "Never joins, as the tune ends before beat 25."
     expect drawn(tab) == ["fern"]
@@ -234,7 +242,7 @@ test "shortening the tune keeps the beat of a frog who then never appears" {
   expect melodies(tab) == round and tab.value("Coral joins on") == "25"
   tab.type("Start over after", "128")
   tab.type("Coral joins on", "128")
-  expect tab.count(css(".coral .joins option")) == 128
+  expect listed_beats(tab) == List.filled_by(128, at => "{at + 1}")
 }
 
 test "the setting follows a link, Undo and Redo that change the tune's length along with it" {
@@ -317,10 +325,7 @@ test "frogs who are invited, ready-made or a surprise join on beat 1" {
 test "a beat can be typed, which is one step to undo and isn't a shortcut" {
   tab = open_tab("/")
   tab.type("Beat", "5")
-
-  // Asking about the layout moves the test to Chromium, whose own handling of keys is what matters.
-  expect tab.bounding_box("Coral joins on").width > 0.0
-  tab.focus("Coral joins on")
+  tab_to_joins_on(tab)
   for key in ["3", "0", "down"] { tab.press(key) }
   expect tab.value("Coral joins on") == "31" and tab.is_visible("Beat 5 of 64")
   tab.click("Undo")
@@ -394,10 +399,72 @@ test "every number that's typed gives the last beat of the tune that it spelled 
 }
 
 test "each beat that's picked from the list is a step of its own" {
-  tab = open_joining("Coral", 25)
-  tab.type("Coral joins on", "9")
+  tab = open_tab("/")
+  for beat in ["25", "9"] {
+    tab.click("Coral joins on")
+    tab.click(css("[role=option]", text: beat))
+    expect tab.value("Coral joins on") == beat and tab.count(css("[role=option]")) == 0
+  }
+
   tab.click("Undo")
   expect tab.value("Coral joins on") == "25"
+}
+
+test "a number that isn't a beat is marked until it ends, and leaves the last that was" {
+  (typed, beat) =
+    each(("70", "7"), ("0", "25"), ("", "25"), ("x", "25"), ("3.5", "3"), ("-4", "25"))
+  tab = open_joining("Coral", 25)
+  tab.type("Coral joins on", typed)
+  expect tab.value("Coral joins on") == typed
+  expect tab.attribute("Coral joins on", "aria-invalid") == "true"
+  tab.press(each("enter", "escape", "tab"))
+  expect tab.value("Coral joins on") == beat
+  expect tab.attribute("Coral joins on", "aria-invalid") == "false"
+}
+
+test "the arrow keys go through every beat of the tune, and no further" {
+  tab = open_joining("Coral", 25)
+  tab.type("Start over after", "16")
+  tab_to_joins_on(tab)
+  tab.press("down")
+  expect tab.value("Coral joins on") == "25"
+  for press in 0..=16 {
+    tab.press("up")
+    expect tab.value("Coral joins on") == "{max(16 - press, 1)}"
+  }
+
+  for press in 0..=15 {
+    tab.press("down")
+    expect tab.value("Coral joins on") == "{min(2 + press, 16)}"
+  }
+}
+
+test "the keys for Undo and Redo work in the field, and end the number" {
+  tab = open_tab("/")
+  tab_to_joins_on(tab)
+  type_keys(tab, "33")
+  tab.press("ctrl+z")
+  expect tab.value("Coral joins on") == "1" and tab.is_disabled("Undo")
+  tab.press("ctrl+shift+z")
+  expect tab.value("Coral joins on") == "33"
+  type_keys(tab, "12")
+  expect tab.value("Coral joins on") == "12"
+}
+
+test "a number that comes without keys replaces the old one too" {
+  tab = open_tab("/")
+  tab_to_joins_on(tab)
+  tab.press("down")
+  tab.paste("Coral joins on", "5")
+  expect tab.value("Coral joins on") == "5"
+}
+
+test "Tab closes the list, and goes on to the next control" {
+  tab = open_tab("/")
+  tab_to_joins_on(tab)
+  tab.click("Coral joins on")
+  tab.press("tab")
+  expect tab.count(css("[role=option]")) == 0 and tab.is_focused("Send Coral away")
 }
 
 test "the beat that a frog joins on fits a phone" {
@@ -410,4 +477,19 @@ test "the beat that a frog joins on fits a phone" {
   (row, box) = (tab.bounding_box(css(".frog-row.coral")), tab.bounding_box("Coral joins on"))
   expect row.x < box.x < row.x + row.width - box.width and box.height >= 24.0
   expect not tab.overflows_horizontally(css("html"))
+  expect not tab.overflows_horizontally("Coral joins on")
+
+  // The list opens at the frog's beat, and a finger can scroll it and pick another.
+  tab.tap("Coral joins on")
+  wait(300ms)
+  (list, last) = (tab.bounding_box(css("[role=listbox]")), css("[role=option]", text: "128"))
+  expect 0.0 <= list.x <= 340.0 - list.width and 0.0 <= list.y <= 800.0 - list.height
+  expect list.y < tab.bounding_box(last).y < list.y + list.height
+  tab.finger_down(css("[role=listbox]"), 20.0, 20.0)
+  tab.finger_move(css("[role=listbox]"), 20.0, 250.0)
+  tab.finger_up()
+  wait(1s)
+  expect tab.value("Coral joins on") == "128" and tab.bounding_box(last).y > list.y + list.height
+  tab.tap(css("[role=option]", text: "113"))
+  expect tab.value("Coral joins on") == "113" and tab.count(css("[role=option]")) == 0
 }
