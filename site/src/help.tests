@@ -1,4 +1,4 @@
-import test_tabs { css, open_tab, role }
+import test_tabs { BrowserTab, css, open_tab, role, wait }
 
 with test_tabs
 
@@ -51,4 +51,28 @@ test "the help opens and closes" {
   expect tab.has_text(role(:dialog), "Until the beat that it “Joins on”, a frog isn’t in the pond")
   tab.click("Back to the pond")
   expect tab.count(role(:dialog)) == 0
+}
+
+// The top of the target is within the dialog, which is within the window.
+fn is_in_sight(tab: BrowserTab, target: Str) -> Bool {
+  (frame, box) = (tab.bounding_box(role(:dialog)), tab.bounding_box(target))
+  0.0 <= frame.y <= box.y <= frame.y + frame.height - 20.0
+}
+
+test "the help opens at its title, with its rules on the left and all of its text" {
+  (width, height) = each((390, 844), (844, 390), (1366, 650))
+  tab = open_tab("/")
+  tab.resize(width, height)
+  for is_by_key in [false, true] {
+    if is_by_key { tab.press("?") } else { tab.click("How it works") }
+    wait(1s)
+    expect is_in_sight(tab, css(".help h2")) and is_in_sight(tab, css(".help li:first-child"))
+    expect tab.bounding_boxes(css(".help li b")).map(box => box.x)
+      == tab.bounding_boxes(css(".help li")).map(box => box.x)
+    expect tab.has_text(css(".help ol + p"), "The idea comes from Recamán’s sequence")
+    tab.scroll_by(role(:dialog), 0.0, 5000.0)
+    wait(1s)
+    expect is_in_sight(tab, "Back to the pond") and not is_in_sight(tab, css(".help h2"))
+    tab.click("Back to the pond")
+  }
 }
