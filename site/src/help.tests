@@ -76,3 +76,29 @@ test "the help opens at its title, with its rules on the left and all of its tex
     tab.click("Back to the pond")
   }
 }
+
+// All of the help's text that shows, and how far in each rule begins.
+fn reading(tab: BrowserTab) -> (List<Text>, List<F64>) {
+  left = tab.bounding_box(css(".help ol")).x
+  (tab.texts(role(:dialog)), tab.bounding_boxes(css(".help b")).map(box => (box.x - left).round()))
+}
+
+test "at any size the help opens at its title, and reads as it does on a large screen" {
+  set_time_limit(120s)
+  tab = open_tab("/")
+  tab.resize(1920, 1200)
+  tab.press("?")
+  wait(1s)
+  whole = reading(tab)
+
+  // These are on both sides of each width at which the page's layout changes.
+  for width in [320, 699, 700, 999, 1000, 1920] {
+    for height in [320, 650, 1200] {
+      tab.press("escape")
+      tab.resize(width, height)
+      tab.press("?")
+      wait(1s)
+      expect reading(tab) == whole and is_in_sight(tab, css(".help h2"))
+    }
+  }
+}
