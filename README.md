@@ -71,6 +71,7 @@ Where the brief is silent, the page decides as follows.
 - Any change but a stone's applies to the whole tune, from beat 1. The playhead stays where it is, so a preview may name a beat that has already been played. If the tune is cut shorter than that, the playhead waits on the last beat, and goes back to its place if the tune is lengthened before it has moved.
 - A mistake in a list of jumps leaves the last list that made sense, so typing `30` leaves `3`.
 - Typing in one field, or one drag of a slider, is one step to undo. So are the keys that choose a beat for "Joins on", until the focus leaves it. A finger that lands on a slider and then scrolls the page changes nothing.
+- "How it works" opens at its title, and has the same text on every screen.
 - A pond that's opened from a link replaces the saved one only once it's changed. Moving to or from it by Undo or Redo isn't changing it, and undoing the change brings back the saved pond that it replaced.
 
 Earlier ponds work as follows.

@@ -42,9 +42,9 @@ main {
 }
 
 .masthead { display: flex; flex-wrap: wrap; gap: 8px 24px; align-items: center; justify-content: space-between }
-.masthead h1 { font-size: 1.75rem; font-weight: 500; color: var(--moonlight) }
-.masthead em { color: #8fe388 }
-.masthead p { margin: 0; color: var(--mist) }
+hgroup h1 { font-size: 1.75rem; font-weight: 500; color: var(--moonlight) }
+hgroup em { color: #8fe388 }
+hgroup p { margin: 0; color: var(--mist) }
 
 .stage { overflow: clip; border: 1px solid var(--edge); border-radius: 18px; background: var(--panel) }
 .deck { display: flex; gap: 6px 20px; align-items: center; padding: 10px 16px }
@@ -63,9 +63,10 @@ main {
 
 @media (width < 700px) {
   main { gap: 10px; padding: 10px 10px 24px }
-  .masthead { justify-content: center; gap: 6px; text-align: center }
-  .masthead h1 { font-size: 1.45rem }
-  .masthead p { display: none }
+  .masthead { justify-content: center; gap: 6px }
+  hgroup { text-align: center }
+  hgroup h1 { font-size: 1.45rem }
+  hgroup p { display: none }
   .toolbar { justify-content: center; gap: 2px }
   .toolbar button:not(.icon) svg { display: none }
   .deck { flex-direction: column-reverse; align-items: stretch; padding: 8px 10px }

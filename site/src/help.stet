@@ -46,7 +46,8 @@ pub view Help() {
   </button>
   if @is_open {
     <dialog.Dialog class="help" aria-label="How the pond works" on.close={@is_open = false}>
-      <h2>"How the pond works"</h2>
+      // A dialog scrolls to its focus, which would otherwise be the button at its end.
+      <h2 tabindex="-1" autofocus>"How the pond works"</h2>
       <ol>
         <li>
           <b>"Backward first. "</b>
