@@ -176,6 +176,25 @@ test "a second link says that Undo goes back to the first" {
   expect jumps_after(tab, "Undo") == "2 2"
 }
 
+test "a link's notice about Undo doesn't outlast a stone, Undo or a second link" {
+  promise = "This pond was shared with you. Undo brings back your own."
+  tab = open_tab("/")
+  tab.type("Fern’s jumps", "7 7")
+  tab.visit("/#" + link.fragment_of(Preset.rivals.score()))
+  wait(500ms)
+  expect tab.is_visible(promise)
+  match each("stone", "undo", "link") {
+    "stone" => {
+      tab.click("Stone on G4")
+      expect tab.is_visible("This pond is now yours. Your earlier one is under Ponds.")
+    }
+    "undo" => tab.click("Undo")
+    else => tab.visit(link_with([2, 2]))
+  }
+
+  expect not tab.is_visible(promise)
+}
+
 test "Undo still leaves a shared pond after one's own has been changed in another tab" {
   mine = open_mine()
   shared = open_tab(link_with([2, 2]))
