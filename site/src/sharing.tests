@@ -205,7 +205,7 @@ test "Undo still leaves a shared pond after one's own has been changed in anothe
   expect jumps_after(shared, "Redo") == "2 2" and saved_jump(shared) == 7
 }
 
-type Step = open_link | undo | redo | change | save_elsewhere | reload
+type Step = open_link | damaged_link | undo | redo | change | save_elsewhere | reload
 type Steps = List<Step> where it.size <= 10
 
 // A pond is known here by Fern's first jump.
@@ -215,7 +215,9 @@ fn saved_jump(tab: BrowserTab) -> Jump {
   json.decode<Score>(tab.stored(:local, "score") else "").frogs[0].jumps[0]
 }
 
-test "only a change that hasn't been undone replaces one's own pond" (steps: Steps) {
+test "only a change that isn't undone replaces one's own pond, and no notice misleads" (
+  steps: Steps,
+) {
   set_time_limit(5m)
   tab = open_blank_tab()
   tab.store(:local, "score", json.encode(pond_with([20])))
@@ -229,6 +231,7 @@ test "only a change that hasn't been undone replaces one's own pond" (steps: Ste
         future.clear()
         now.shown = fresh
       }
+      :damaged_link => tab.visit("/#pond=eyJmcm9ncyI6")
       :change => {
         tab.type("Fern’s jumps", "{fresh}")
         tab.press("tab")
@@ -266,7 +269,26 @@ test "only a change that hasn't been undone replaces one's own pond" (steps: Ste
     expect tab.value("Fern’s jumps") == "{now.shown}"
     expect tab.is_disabled("Undo") == past.is_empty()
       and tab.is_disabled("Redo") == future.is_empty()
+    for notice in tab.texts(css("[data-kind]")) { expect is_true(notice, now, past.last()) }
   }
+}
+
+// Whether what a notice says holds of the pond that's showing, and the one that Undo would give.
+fn is_true(notice: Str, now: Ponds, undone: Ponds?) -> Bool {
+  is_own = now.shown == now.saved
+  undoes_to_own = undone.map(ponds => ponds.shown == ponds.saved)
+  sayings: List<(Str, Bool)> = [
+    (
+      "This pond was shared with you. Undo brings back your own",
+      not is_own and undoes_to_own == true,
+    ),
+    ("This pond was shared with you. Undo brings back the", not is_own and undoes_to_own == false),
+    ("That link is damaged, so here’s your own pond", is_own),
+    ("That link is damaged, so this is still", not is_own),
+    ("This pond is now yours", is_own),
+  ]
+
+  sayings.any(((words, holds)) => holds and notice.starts_with(words))
 }
 
 type LinkStep = good_link | damaged_link | undo | change
