@@ -73,6 +73,7 @@ Where the brief is silent, the page decides as follows.
 - Typing in one field, or one drag of a slider, is one step to undo. So are the keys that choose a beat for "Joins on", until the focus leaves it. A finger that lands on a slider and then scrolls the page changes nothing.
 - "How it works" opens at its title, and has the same text on every screen.
 - A pond that's opened from a link replaces the saved one only once it's changed. Moving to or from it by Undo or Redo isn't changing it, and undoing the change brings back the saved pond that it replaced.
+- A notice about a link, or that a shared pond is now yours, goes as soon as something could make it false: another link, a change to a shared pond, Undo, Redo or another tab's save.
 
 Earlier ponds work as follows.
 
@@ -139,8 +140,9 @@ A score from a link or from storage is refused if it breaks a limit, gives a sto
 - That the views pass the right score, beat and frog to the proved functions and draw their answers, and the clock, starting over, links and their notices, typed jumps and beats, and fingers on sliders. Page tests read these back.
 - Choosing a passage, when it returns to the whole tune, the count on "Lift 2 stones", the timeline's bars, and a preview's wording.
 - The explanations. Every sentence in generated tunes is compared with one from a plain model, which checks where the frogs land too. Those tunes go up to four frogs, 12 jumps, a jump of 28 and 128 beats, and some have stones that come and go, or frogs who join later. One tune is compared with Recamán's sequence.
-- Longer runs of links, changes, Undo, Redo and another tab's saves. Generated ones are compared with a plain list, both on the rules alone and, with reloads, in the page.
+- Longer runs of links, changes, Undo, Redo and another tab's saves. Generated ones are compared with a plain list, both on the rules alone and, with reloads, in the page. There, each link's notice is checked for as long as it shows.
 - The Ponds menu and its notices. Generated runs of links, changes, chosen ponds, surprises, Undo, Redo and reloads are compared with a plain list, and each earlier pond is opened. Other tests have several tabs, a tab that missed a save, and storage that's damaged or full.
+- "Joins on", by typing every beat with real keys, and "How it works", at 21 sizes.
 - That ponds whose frogs all join on beat 1 sound as they did. Fingerprints of 227 tunes, including the ready-made ones, were taken before there was "Joins on".
 - That the only tunes which differ from those of the earlier limit, where the queue alone decided, are those in which a frog lost to the same frog three times running.
 - The sound. Tests download recordings, and measure each voice's pitch and timing, the accents, and the level of the busiest ready-made pond. For live playing, they check which notes are sent to the speaker. Nobody has judged the voices by ear.
@@ -153,7 +155,7 @@ It's all in site/src.
 |-|-|
 | The rules, with no vars or views | `pond` (one beat), `runs` (a proof about taking turns), `absence` (one about a frog who hasn't joined), `tune`, `preview`, `frog`, `score`, `passage`, `schedule` (the stones' beats), `notes`, `session` (shared ponds and Undo), `earlier` (the kept ponds) |
 | Other plain functions | `scale`, `geometry`, `words`, `presets`, `surprise`, `link`, `wav` |
-| State | `studio` (the score and the kept ponds, and saving them), `playhead` (the clock), `selection` (the passage, with its controls) |
+| State | `studio` (the score and the kept ponds, and saving them), `playhead` (the clock), `selection` (the passage, with its controls), `notice` (what's said of a shared pond) |
 | Sound | `synth`, `speaker`, `recording` |
 | Views | `app`, `pond_view`, `leaper`, `ghost`, `stones`, `sprites`, `scenery`, `timeline`, `transport`, `band`, `joins_on`, `settings`, `slider`, `toolbar`, `sharing`, `help` |
 

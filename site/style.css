@@ -57,6 +57,9 @@ hgroup p { margin: 0; color: var(--mist) }
 .workbench select { color: var(--moonlight) }
 .toolbar { display: flex; flex-wrap: wrap; gap: 4px; align-items: center }
 
+/* A notice that can be withdrawn has a blank button, as notice.stet explains. */
+.toast button:empty { display: none }
+
 @media (width < 1000px) {
   .workbench { grid-template-columns: minmax(0, 1fr) }
 }

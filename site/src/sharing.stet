@@ -5,6 +5,7 @@ import router
 import widgets/menus
 import widgets/toasts
 import ./link
+import ./notice
 import ./playhead
 import ./recording { record }
 import ./selection
@@ -23,19 +24,19 @@ task open_links {
   router.replace("/")
   score = link.score_in(fragment) else {
     outcome = if studio.is_visiting {
-      "this is still the pond that was shared with you"
+      "this is still the same pond"
     } else {
       "here’s your own pond"
     }
 
-    return toasts.show("That link is damaged, so {outcome}.", kind: :error)
+    return notice.show("That link is damaged, so {outcome}.", kind: :error)
   }
 
-  earlier = if studio.is_visiting { "the last shared one" } else { "your own" }
+  earlier = if studio.is_visiting { "the one before" } else { "your own" }
   studio.visit(score)
   selection.reset()
   playhead.rewind()
-  toasts.show("This pond was shared with you. Undo brings back {earlier}.")
+  notice.show("This pond was shared with you. Undo brings back {earlier}.")
 }
 
 action copy_link() {

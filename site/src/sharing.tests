@@ -165,14 +165,14 @@ test "a damaged link doesn't pass off a shared pond as one's own" {
   tab.visit(link_with([2, 2]))
   tab.visit("/#pond=eyJmcm9ncyI6")
   expect tab.value("Fern’s jumps") == "2 2"
-  expect tab.is_visible("That link is damaged, so this is still the pond that was shared with you.")
+  expect tab.is_visible("That link is damaged, so this is still the same pond.")
 }
 
 test "a second link says that Undo goes back to the first" {
   tab = open_mine()
   tab.visit(link_with([2, 2]))
   tab.visit(link_with([3, 3]))
-  expect tab.is_visible("This pond was shared with you. Undo brings back the last shared one.")
+  expect tab.is_visible("This pond was shared with you. Undo brings back the one before.")
   expect jumps_after(tab, "Undo") == "2 2"
 }
 
@@ -183,16 +183,33 @@ test "a link's notice about Undo doesn't outlast a stone, Undo or a second link"
   tab.visit("/#" + link.fragment_of(Preset.rivals.score()))
   wait(500ms)
   expect tab.is_visible(promise)
-  match each("stone", "undo", "link") {
+  match each("stone", "undo", "link", "no room") {
     "stone" => {
       tab.click("Stone on G4")
       expect tab.is_visible("This pond is now yours. Your earlier one is under Ponds.")
     }
     "undo" => tab.click("Undo")
-    else => tab.visit(link_with([2, 2]))
+    "link" => tab.visit(link_with([2, 2]))
+    else => {
+      tab.set_storage_full(true)
+      tab.click("Stone on G4")
+    }
   }
 
   expect not tab.is_visible(promise)
+}
+
+test "a link's notice stays for five seconds if nothing changes, and has only its × to press" {
+  tab = open_tab(link_with([2, 2]))
+  tab.resize(1366, 900)
+  expect tab.bounding_boxes(css(".toast button")).size == 1
+
+  // This is Fern's home, so the click changes nothing.
+  tab.click("Stone on C5")
+  wait(4s)
+  expect tab.is_visible("This pond was shared with you. Undo brings back your own.")
+  wait(2s)
+  expect tab.count(css(".toast")) == 0
 }
 
 test "Undo still leaves a shared pond after one's own has been changed in another tab" {
@@ -282,9 +299,12 @@ fn is_true(notice: Str, now: Ponds, undone: Ponds?) -> Bool {
       "This pond was shared with you. Undo brings back your own",
       not is_own and undoes_to_own == true,
     ),
-    ("This pond was shared with you. Undo brings back the", not is_own and undoes_to_own == false),
+    (
+      "This pond was shared with you. Undo brings back the one before",
+      not is_own and undoes_to_own == false,
+    ),
     ("That link is damaged, so here’s your own pond", is_own),
-    ("That link is damaged, so this is still", not is_own),
+    ("That link is damaged, so this is still the same pond", not is_own),
     ("This pond is now yours", is_own),
   ]
 

@@ -22,7 +22,8 @@ test "a finger that scrolls the page changes nothing, whichever control it lands
   tab = open_phone()
   expect tab.count(css("input[type=range]")) == sliders.size
   before = tab.screen()
-  for control in sliders + ["Fern’s jumps", "Fern joins on", "Scale", "Send Coral away", "Stone on G4"] {
+  for control in sliders
+      + ["Fern’s jumps", "Fern joins on", "Scale", "Send Coral away", "Stone on G4"] {
     for share in [0.1, 0.45, 0.9] {
       tab.finger_down(control, share * tab.bounding_box(control).width, 8.0)
       box = tab.bounding_box(control)

@@ -3,6 +3,7 @@ import storage
 import widgets/toasts
 import ./earlier { Earlier }
 import ./frog { Character, Frog }
+import ./notice
 import ./passage { Passage }
 import ./pond { Pad }
 import ./presets { Preset }
@@ -61,22 +62,24 @@ fn apply(changed: Score, gesture: Gesture?, is_opening: Bool) {
   }
 
   replaced = copy @saved.value
+  if @is_visiting and changed != @score { notice.withdraw() }
   if @session.displaces(replaced, changed, is_opening) {
     // With no room for both, the new pond is only shown, as a shared one is.
     if not keep(replaced) { return visit(changed) }
-    toasts.show(
-      if @is_visiting {
-        "This pond is now yours. Your earlier one is under Ponds."
-      } else {
-        "Your earlier pond is under Ponds."
-      }
-    )
+    if @is_visiting {
+      notice.show("This pond is now yours. Your earlier one is under Ponds.")
+    } else {
+      toasts.show("Your earlier pond is under Ponds.")
+    }
   }
 
   save(@session.change(replaced, changed, gesture))
 }
 
-pub fn visit(shared: Score) { @session.visit(@saved.value, shared) }
+pub fn visit(shared: Score) {
+  notice.withdraw()
+  @session.visit(@saved.value, shared)
+}
 
 pub fn undo() {
   claim before save(own) {
@@ -85,6 +88,7 @@ pub fn undo() {
 
   claim before save(own) { (old @session).visited is none or own == old @saved.value }
 
+  notice.withdraw()
   save(@session.undo(@saved.value))
 }
 
@@ -95,12 +99,16 @@ pub fn redo() {
 
   claim before save(own) { @session.visited is none or own == old @saved.value }
 
+  notice.withdraw()
   save(@session.redo(@saved.value))
 }
 
 pub fn end_gesture() { @session.end_gesture() }
 
-fn forget_history() { @session.forget_history(@saved.value) }
+fn forget_history() {
+  notice.withdraw()
+  @session.forget_history(@saved.value)
+}
 
 fn save(own: Score) {
   if own != @saved.value { @saved.set(own) }
