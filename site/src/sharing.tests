@@ -212,6 +212,14 @@ test "a link's notice stays for five seconds if nothing changes, and has only it
   expect tab.count(css(".toast")) == 0
 }
 
+test "each link has a notice, even if it says the same as the last" {
+  tab = open_mine()
+  for _ in 0..2 {
+    tab.visit("/#pond=eyJmcm9ncyI6")
+    expect take_notice(tab).starts_with("That link is damaged, so here’s your own pond.")
+  }
+}
+
 test "Undo still leaves a shared pond after one's own has been changed in another tab" {
   mine = open_mine()
   shared = open_tab(link_with([2, 2]))

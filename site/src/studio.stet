@@ -88,8 +88,8 @@ pub fn undo() {
 
   claim before save(own) { (old @session).visited is none or own == old @saved.value }
 
-  notice.withdraw()
   save(@session.undo(@saved.value))
+  notice.withdraw()
 }
 
 pub fn redo() {
@@ -99,8 +99,8 @@ pub fn redo() {
 
   claim before save(own) { @session.visited is none or own == old @saved.value }
 
-  notice.withdraw()
   save(@session.redo(@saved.value))
+  notice.withdraw()
 }
 
 pub fn end_gesture() { @session.end_gesture() }
