@@ -39,12 +39,12 @@ Taking turns works as follows.
 Joining works as follows.
 
 - "Joins on" is any beat of the tune. It's 1 for the ready-made ponds, Surprise me, a newly invited frog, and links and saved ponds from before there was such a setting.
-- Click or tap the field to pick a beat from its list, press Up or Down for the beat before or after, or type one. Each digit takes effect at once, and a number that isn't a beat of the tune leaves the last that was, so `70` leaves 7 in a tune of 64.
+- Click or tap "Joins on" to pick a beat from its list, press Up or Down for the beat before or after, or type one. Each digit takes effect at once, and a number that isn't a beat of the tune leaves the last that was, so `70` leaves 7 in a tune of 64.
 - **A typed number ends** when you leave the field, click it, pick from its list, or press Enter, Escape, Up, Down or the keys for Undo or Redo, and also if something else changes the beat. The next key begins a new number, which replaces what's there. A pause, however long, doesn't end one.
 - Until it joins, a frog isn't in the pond, and the others play exactly as they would without it. So they may land on its home, though that's still marked, and can't take a stone or be another frog's home.
 - On its beat it lands at home, which sounds the note and sinks the pad. Its jumps, pace and rounds count from that landing. When the tune starts over, it's gone until it joins again.
 - **If its home isn't free on that beat, it joins on the first beat when it is.** Landing sooner would put two frogs on a pad, or land on a sunk one. Its row says why, as in "Waits to join, as F4 is sunk." A frog who never leaves that pad keeps it out for the whole tune.
-- Before the beat that's set, its row says what will happen in the tune as it stands: "Joins on beat 25.", "Joins on beat 13, as F4 isn’t free on beat 9.", "Never joins, as F4 isn’t free from beat 60 on." or "Never joins, as the tune ends before beat 25." The setting keeps the beat that was chosen.
+- Before the beat that's set, a frog's row says what will happen in the tune as it stands: "Joins on beat 25.", "Joins on beat 13, as F4 isn’t free on beat 9.", "Never joins, as F4 isn’t free from beat 60 on." or "Never joins, as the tune ends before beat 25." The setting keeps the beat that was chosen.
 - If another frog wants its home on the beat when it lands, the joining frog has it, wherever they are in the queue. That counts as its turn, so the other has priority when those two next compete. Otherwise it keeps its row's place in the queue while it's away.
 - Every frog may come in late, and the tune then opens in silence. Shortening the tune keeps the setting, and a frog whose beat is past the end never appears.
 

@@ -2,7 +2,7 @@ import json
 import test_tabs { BrowserTab, css, open_blank_tab, open_tab, role, wait }
 import ./frog { Frog, Jump, Jumps, jumps_text }
 import ./link { link_to, old_pond }
-import ./passage { whole_tune }
+import ./passage { span, whole_tune }
 import ./schedule { throughout }
 import ./sharing { link_with, open_mine, pond_with }
 
@@ -390,4 +390,25 @@ fn make(tab: BrowserTab, change: Change, shown: Score, listed: [Score]) -> Score
   }
 
   changed
+}
+
+test "ponds with the most stones are kept exactly" {
+  set_time_limit(120s)
+  var ponds = List<Score>()
+  for jump in 1..=6 {
+    var pond = duet_with([jump])
+    pond.beats = 128
+    for pad in 0..29 {
+      for beat in 1..=128 by 2 { pond.toggle_stone(pad, span(beat, beat)) }
+    }
+
+    ponds.push(pond)
+  }
+
+  tab = open_blank_tab()
+  tab.store(:local, "score", json.encode(ponds[0]))
+  tab.store(:local, "earlier", ponds[1..].map(pond => json.encode(pond)).join("\n"))
+  tab.visit("/")
+  tab.click("Surprise me")
+  expect earlier_ponds(tab) == ponds[..5]
 }
