@@ -1,4 +1,4 @@
-import test_tabs { BrowserTab, css, open_tab, wait }
+import test_tabs { BrowserTab, css, open_blank_tab, open_tab, wait }
 import ./link
 import ./presets { Preset }
 
@@ -17,9 +17,11 @@ fn open_laptop() -> BrowserTab {
   tab
 }
 
-fn expect_only_notice(tab: BrowserTab, words: Str) {
-  expect tab.count(css(".toast")) == 1
-  expect tab.texts(css(".toast > *")) == [words, "×"]
+// The words of each notice that's showing. Each has to show those and its ×, and nothing else.
+pub fn notices(tab: BrowserTab) -> List<Text> {
+  words = tab.texts(css(".toast > :first-child"))
+  expect tab.texts(css(".toast > *")) == words.flat_map(said => [said, "×"])
+  words
 }
 
 test "a link's notice is just its words and its × after Space, and lasts five seconds" {
@@ -27,9 +29,9 @@ test "a link's notice is just its words and its × after Space, and lasts five s
   tab.visit(link_to_rivals())
   tab.press("space")
   expect tab.is_visible("Pause")
-  expect_only_notice(tab, shared_notice)
+  expect notices(tab) == [shared_notice]
   wait(4s)
-  expect_only_notice(tab, shared_notice)
+  expect notices(tab) == [shared_notice]
   wait(2s)
   expect tab.count(css(".toast")) == 0
 }
@@ -39,7 +41,7 @@ test "typing in a shared pond says only that it's now one's own, until Undo" {
   tab.type("Fern’s jumps", "7 7")
   tab.visit(link_to_rivals())
   tab.type("Fern’s jumps", "5")
-  expect_only_notice(tab, "This pond is now yours. Your earlier one is under Ponds.")
+  expect notices(tab) == ["This pond is now yours. Your earlier one is under Ponds."]
   tab.click("Undo")
   expect tab.value("Fern’s jumps") == "3 2 4" and tab.count(css(".toast")) == 0
 }
@@ -48,23 +50,64 @@ test "after typing, a damaged link says only that it's damaged" {
   tab = open_laptop()
   tab.type("Fern’s jumps", "7 7")
   tab.visit(damaged_link)
-  expect_only_notice(tab, "That link is damaged, so here’s your own pond.")
+  expect notices(tab) == ["That link is damaged, so here’s your own pond."]
 }
 
 test "after typing, a second link and then a damaged one each have just their own words" {
   tab = open_laptop()
   tab.type("Fern’s jumps", "7 7")
   for _ in 0..2 { tab.visit(link_to_rivals()) }
-  expect_only_notice(tab, "This pond was shared with you. Undo brings back the one before.")
+  expect notices(tab) == ["This pond was shared with you. Undo brings back the one before."]
   tab.visit(damaged_link)
-  expect_only_notice(tab, "That link is damaged, so this is still the same pond.")
+  expect notices(tab) == ["That link is damaged, so this is still the same pond."]
 }
 
 test "Enter on a notice's × dismisses it" {
   tab = open_laptop()
   tab.visit(link_to_rivals())
   tab.press("space")
-  expect_only_notice(tab, shared_notice)
+  expect notices(tab) == [shared_notice]
   tab.press_in("Dismiss", "enter")
   expect tab.count(css(".toast")) == 0 and tab.is_visible("Pause")
+}
+
+type Input = keys | mouse | finger
+
+fn activate(tab: BrowserTab, target: Str, input: Input) {
+  match input {
+    :keys => tab.press_in(target, "enter")
+    :mouse => tab.click(target)
+    :finger => tab.tap(target)
+  }
+}
+
+test "by keys, mouse or finger, a notice offers only its ×, which dismisses it" {
+  input = each(Input.keys, Input.mouse, Input.finger)
+  tab = open_blank_tab()
+  if input == :finger { tab.add_touch_screen() }
+  tab.visit("/")
+  tab.type("Fern’s jumps", "7 7")
+
+  // Each row has the links to open, the controls to use next, and what's then said.
+  rows: List<(List<Text>, List<Text>, Text)> = [
+    ([damaged_link], [], "That link is damaged, so here’s your own pond."),
+    ([link_to_rivals()], [], shared_notice),
+    ([damaged_link], [], "That link is damaged, so this is still the same pond."),
+    ([link_to_rivals()], [], "This pond was shared with you. Undo brings back the one before."),
+    ([], ["Send Coral away"], "This pond is now yours. Your earlier one is under Ponds."),
+    ([], ["Surprise me"], "Your earlier pond is under Ponds."),
+    ([], ["Share", "Copy a link"], "A link to this pond has been copied."),
+  ]
+
+  for (links, controls, words) in rows {
+    for address in links { tab.visit(address) }
+    for control in controls + ["Next beat"] { activate(tab, control, input) }
+    expect notices(tab) == [words]
+
+    // A screen reader is offered whatever has a box, even if it has no text.
+    expect tab.bounding_boxes(css(".toast *")).size == 2
+    expect tab.attribute("Dismiss", "aria-keyshortcuts") is none
+    activate(tab, "Dismiss", input)
+    expect notices(tab) == []
+  }
 }

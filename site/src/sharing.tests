@@ -2,6 +2,7 @@ import json
 import test_tabs { BrowserTab, css, open_blank_tab, open_tab, wait }
 import ./frog { Frog, Jump, Jumps, jumps_text }
 import ./link { link_to, pond_before_joining }
+import ./notice { notices }
 import ./presets { Preset }
 import ./score { Score }
 import ./selection { stories }
@@ -294,7 +295,7 @@ test "only a change that isn't undone replaces one's own pond, and no notice mis
     expect tab.value("Fern’s jumps") == "{now.shown}"
     expect tab.is_disabled("Undo") == past.is_empty()
       and tab.is_disabled("Redo") == future.is_empty()
-    for notice in tab.texts(css("[data-kind]")) { expect is_true(notice, now, past.last()) }
+    for notice in notices(tab) { expect is_true(notice, now, past.last()) }
   }
 }
 
@@ -352,10 +353,10 @@ test "a link's notice calls a pond one's own exactly when it's the saved one" (s
 
 // Reads the one notice that's showing, and waits for it to go.
 fn take_notice(tab: BrowserTab) -> Text {
-  notices = tab.texts(css("[data-kind]"))
-  expect notices.size == 1
+  showing = notices(tab)
+  expect showing.size == 1
   wait(10s)
-  notices[0]
+  showing[0]
 }
 
 fn shows_saved(tab: BrowserTab) -> Bool {
