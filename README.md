@@ -74,6 +74,7 @@ Where the brief is silent, the page decides as follows.
 - "How it works" opens at its title, and has the same text on every screen.
 - A pond that's opened from a link replaces the saved one only once it's changed. Moving to or from it by Undo or Redo isn't changing it, and undoing the change brings back the saved pond that it replaced.
 - A notice about a link, or that a shared pond is now yours, goes as soon as something could make it false: another link, a change to a shared pond, Undo, Redo or another tab's save.
+- A notice has just its words and its ×, whether you use keys, a mouse, a finger or a screen reader.
 
 Earlier ponds work as follows.
 
@@ -141,6 +142,7 @@ A score from a link or from storage is refused if it breaks a limit, gives a sto
 - Choosing a passage, when it returns to the whole tune, the count on "Lift 2 stones", the timeline's bars, and a preview's wording.
 - The explanations. Every sentence in generated tunes is compared with one from a plain model, which checks where the frogs land too. Those tunes go up to four frogs, 12 jumps, a jump of 28 and 128 beats, and some have stones that come and go, or frogs who join later. One tune is compared with Recamán's sequence.
 - Longer runs of links, changes, Undo, Redo and another tab's saves. Generated ones are compared with a plain list, both on the rules alone and, with reloads, in the page. There, each link's notice is checked for as long as it shows.
+- That a notice shows only its words and a × that dismisses it, by keys, mouse and finger. No real screen reader has been tried.
 - The Ponds menu and its notices. Generated runs of links, changes, chosen ponds, surprises, Undo, Redo and reloads are compared with a plain list, and each earlier pond is opened. Other tests have several tabs, a tab that missed a save, and storage that's damaged or full.
 - "Joins on", by typing every beat with real keys, and "How it works", at 21 sizes.
 - That ponds whose frogs all join on beat 1 sound as they did. Fingerprints of 227 tunes, including the ready-made ones, were taken before there was "Joins on".

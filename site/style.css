@@ -57,8 +57,8 @@ hgroup p { margin: 0; color: var(--mist) }
 .workbench select { color: var(--moonlight) }
 .toolbar { display: flex; flex-wrap: wrap; gap: 4px; align-items: center }
 
-/* A notice that can be withdrawn has a blank button, as notice.stet explains. */
-.toast button:empty { display: none }
+/* This hides notice.stet's blank button, and the hint for its key, from screen readers too. */
+.toast button:empty, .toast button:empty + kbd { display: none }
 
 @media (width < 1000px) {
   .workbench { grid-template-columns: minmax(0, 1fr) }

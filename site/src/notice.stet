@@ -19,6 +19,7 @@ task display {
 
   (text, kind) = copy (@latest else return)
 
-  // Only a toast that has a button goes when its caller is stopped. style.css hides this blank one.
+  // Only a toast that has a button goes when its caller is stopped. style.css hides this blank one,
+  // and the "F8" that's drawn beside a toast's button for someone who's using the keyboard.
   _ = await toasts.show_with_button(text, "", kind: kind, duration: 5s)
 }
