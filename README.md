@@ -145,6 +145,7 @@ A score from a link or from storage is refused if it breaks a limit, gives a sto
 - That a notice shows only its words and a × that dismisses it, by keys, mouse and finger. No real screen reader has been tried.
 - The Ponds menu and its notices. Generated runs of links, changes, chosen ponds, surprises, Undo, Redo and reloads are compared with a plain list, and each earlier pond is opened. Other tests have several tabs, a tab that missed a save, and storage that's damaged or full.
 - "Joins on", by typing every beat with real keys, and "How it works", at 21 sizes.
+- That each icon, such as the arrow in "Joins on", is within a pixel of halfway up its button or field, at 20 sizes with a mouse and with a touch screen.
 - That ponds whose frogs all join on beat 1 sound as they did. Fingerprints of 227 tunes, including the ready-made ones, were taken before there was "Joins on".
 - That the only tunes which differ from those of the earlier limit, where the queue alone decided, are those in which a frog lost to the same frog three times running.
 - The sound. Tests download recordings, and measure each voice's pitch and timing, the accents, and the level of the busiest ready-made pond. For live playing, they check which notes are sent to the speaker. Nobody has judged the voices by ear.
