@@ -1,6 +1,6 @@
 import ./passage { whole_tune }
 import ./score { Tempo }
-import ./tune { full_size }
+import ./testing/generators { full_size }
 
 // A pond is known here by its tempo.
 fn pond_at(tempo: Tempo) -> Score {

@@ -1,5 +1,5 @@
 import ./presets { Preset }
-import ./tune { full_size, with_passing_stones }
+import ./testing/generators { full_size, with_passing_stones }
 
 // Evening duet with a stone on F5, as the page wrote it before there were passages.
 pub const old_pond = `{"frogs":[{"character":"fern","voice":"marimba","home":20,"jumps":[1,3,5,1],"growth":1,"rounds":4,"pace":1},{"character":"coral","voice":"harp","home":10,"jumps":[5,2,7],"growth":1,"rounds":4,"pace":2}],"stones":[15],"sink_beats":8,"beats":64,"tempo":200,"scale":"pentatonic"}`

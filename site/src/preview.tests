@@ -2,9 +2,10 @@ import random
 import ./frog { Frog }
 import ./passage { whole_tune }
 import ./pond { SinkBeats }
-import ./tune {
-  Sketch, crowd, full_size, model, random_passage, score_of, with_latecomers, with_passing_stones,
+import ./testing/generators {
+  Sketch, crowd, full_size, random_passage, score_of, with_latecomers, with_passing_stones,
 }
+import ./testing/model { model }
 
 // The frog goes 0, 1, 3, 6, 2, 7, 13, 20, 12, 21, 11, 22, 10, 23, 9, 24.
 fn recaman() -> Score {

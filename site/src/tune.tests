@@ -1,9 +1,12 @@
 import random
-import ./frog { Character, Growth, Jump, Pace, Rounds }
-import ./passage { Passage, whole_tune }
 import ./pond { SinkBeats, all_home, pad_count }
+import ./frog { Character, Jump }
 import ./presets { Preset }
 import ./scale { Scale }
+import ./testing/generators {
+  Sketch, crowd, full_size, score_of, with_latecomers, with_passing_stones,
+}
+import ./testing/model { model, nowhere, play_model }
 import ./words
 
 fn pads_of(tune: [Pond], frog: Size) -> List<Int> { tune.map(pond => pond.moves[frog].to) }
@@ -12,140 +15,6 @@ test "a jump that grows by one, on pads that stay sunk, gives Recamán's sequenc
   fern = Frog { character: :fern, voice: :marimba, home: 0, jumps: [1], growth: 1 }
   tune = compose(Score([fern], sink_beats: 32, beats: 18))
   expect pads_of(tune, 0) == [0, 1, 3, 6, 2, 7, 13, 20, 12, 21, 11, 22, 10, 23, 9, 24, 8, 25]
-}
-
-// Short jumps from homes that are close together make the frogs meet often.
-type ShortJump = Jump where it <= 5
-type NearPad = Pad where it <= 11
-
-pub data Sketch {
-  home: NearPad,
-  jumps: [ShortJump; 3],
-  growth: Growth,
-  rounds: Rounds?,
-  pace: Pace,
-}
-
-pub fn score_of(sketches: [Sketch], stones: [Pad], sink_beats: SinkBeats) -> Score {
-  var frogs: List<Frog> = [Frog { character: :fern, voice: :marimba, home: 12, jumps: [2, 3] }]
-  for sketch in sketches {
-    character = Character.all.get(frogs.size) else break
-    if frogs.any(frog => frog.home == sketch.home) { continue }
-    Sketch { home, jumps, growth, rounds, pace } = sketch
-    frogs.push(Frog {
-      character,
-      voice: :harp,
-      home,
-      jumps: [jumps[0], jumps[1], jumps[2]],
-      growth,
-      rounds,
-      pace,
-    })
-  }
-
-  var score = Score(frogs, sink_beats: sink_beats, beats: 40)
-  for stone in stones[..min(stones.size, 4)] { score.toggle_stone(stone, whole_tune) }
-
-  score
-}
-
-// Writes out a frog's jumps beat by beat, by counting and not by arithmetic.
-pub fn model_lengths(frog: Frog, beats: Int) -> List<Int> {
-  var lengths: List<Int> = [0], round = 0
-  while lengths.size < beats {
-    for jump in frog.jumps {
-      for _ in 1..frog.pace { lengths.push(0) }
-      lengths.push(if jump == 0 { 0 } else { jump + round * frog.growth })
-    }
-
-    round += 1
-    if frog.rounds is some(rounds) and round == rounds { round = 0 }
-  }
-
-  lengths
-}
-
-// Who gets a pad. The first two are rules that the page once had, many of whose tunes it has kept.
-pub type Turns = queue_alone | queue_in_deadlock | shortest_run_in_deadlock
-
-// The rivals are in the queue's order. `wins` has every winner and loser so far, oldest first.
-fn model_winner(rivals: [Int], wins: [(Int, Int)], turns: Turns) -> Int {
-  if turns is :queue_alone { return rivals[0] }
-  left = rivals.filter(frog => rivals.all(other => model_run(wins, frog, other) == 0))
-  if left.first() is some(frog) { return frog }
-  if turns is :queue_in_deadlock { return rivals[0] }
-  var limit = 1
-  loop {
-    for frog in rivals {
-      if rivals.all(other => model_run(wins, frog, other) <= limit) { return frog }
-    }
-
-    limit += 1
-  }
-}
-
-fn model_run(wins: [(Int, Int)], frog: Int, other: Int) -> Int {
-  since = wins.find_last_where(win => win == (other, frog)) else 0
-  wins[since..].count(win => win == (frog, other))
-}
-
-// Where the model has a frog who hasn't joined.
-pub const nowhere = -1
-
-// Every frog's pad on every beat, and the most times running that any frog beat another.
-data Playing { seats: List<List<Int>>, longest_run: Int }
-
-pub fn model(score: Score, turns: Turns = :shortest_run_in_deadlock) -> List<List<Int>> {
-  play_model(score, turns).seats
-}
-
-// A plain version of the rules, which keeps the beat of each pad's latest landing. The lowest pad
-// that anyone wants is settled first, since a frog who's refused one can only want a higher one.
-fn play_model(score: Score, turns: Turns) -> Playing {
-  lengths = score.frogs.map(frog => model_lengths(frog, score.beats))
-  var seats = score.frogs.map(frog => if frog.joins_on == 1 { Int(frog.home) } else { nowhere })
-  var landed = Map.of(seats.filter(pad => pad != nowhere), pad => (pad, 0))
-  var queue = List.filled_by(seats.size, frog => Int(frog))
-  var wins = List<(Int, Int)>(), longest_run = 0
-  var history: List<List<Int>> = [seats]
-  for beat in 1..score.beats {
-    var wishes = List<List<Int>>()
-    for frog, seat in seats {
-      var places = List<Int>()
-      if history.find_where(past => past[frog] != nowhere) is some(joined) {
-        places = [seat - lengths[frog][beat - joined], seat + lengths[frog][beat - joined]]
-      } else if beat + 1 >= score.frogs[frog].joins_on {
-        places = [score.frogs[frog].home]
-      }
-
-      wishes.push(places.filter(pad => {
-        is_sunk = landed.get(pad) is some(when) and beat < when + score.sink_beats
-        0 <= pad <= 28 and not (is_sunk or score.stones.has(pad, beat) or seats.has(pad))
-      }))
-    }
-
-    var winners = Set<Int>()
-    while wishes.filter_map(pads => pads.first()).min() is some(pad) {
-      rivals = queue.filter(frog => wishes[frog].first() == pad)
-      winner =
-        rivals.first_where(frog => seats[frog] == nowhere) else model_winner(rivals, wins, turns)
-      seats[winner] = pad
-      landed[pad] = beat
-      wishes[winner].clear()
-      for loser in rivals.filter(frog => frog != winner) {
-        _ = wishes[loser].remove(0)
-        winners.add(winner)
-        wins.push((winner, loser))
-        longest_run = max(longest_run, model_run(wins, winner, loser))
-      }
-    }
-
-    queue = queue.filter(frog => not winners.has(frog))
-      + queue.reversed().filter(frog => winners.has(frog))
-    history.push(seats)
-  }
-
-  Playing { seats: history, longest_run }
 }
 
 fn seats_in(score: Score) -> List<List<Int>> {
@@ -161,19 +30,6 @@ test "a tune agrees with a plain model" (
   expect seats_in(score) == model(score)
 }
 
-// Three or four frogs who keep to a few pads, so that each competes with several others.
-pub fn crowd(seed: Int) -> Score {
-  var rng = random.new(seed)
-  homes = rng.sample(List.filled_by(12, pad => Pad(pad)), 3 + rng.below(2))
-  var frogs = List<Frog>()
-  for at, home in homes {
-    jumps = List.filled_by(1 + rng.below(2), _ => Jump(1 + rng.below(6)))
-    frogs.push(Frog { character: Character.all[at], voice: :harp, home, jumps })
-  }
-
-  Score(frogs, sink_beats: 1 + rng.below(3))
-}
-
 test "a crowded tune agrees with the model" (seed: Int) {
   score = crowd(seed)
   expect seats_in(score) == model(score)
@@ -183,8 +39,8 @@ test "a crowded tune agrees with the model" (seed: Int) {
 test "a tune is as it was when the queue broke deadlocks, unless a run reached 3" (seed: u32) {
   for offset in 0..20 {
     score = crowd(Int(seed) * 20 + offset)
-    earlier = play_model(score, :queue_in_deadlock)
-    expect seats_in(score) == if earlier.longest_run < 3 { earlier.seats } else { model(score) }
+    by_queue = play_model(score, :queue_in_deadlock)
+    expect seats_in(score) == if by_queue.longest_run < 3 { by_queue.seats } else { model(score) }
   }
 }
 
@@ -224,53 +80,9 @@ test "however the frogs meet, none loses to another as many times running as the
   expect longest_losing_run(tune) < homes.size
 }
 
-// A tune of 128 beats, drawn from all that the page allows. The limits are written out, so that
-// lowering one fails here.
-pub fn full_size(seed: Int) -> Score {
-  var rng = random.new(seed)
-  pads = rng.sample(List.filled_by(29, pad => Pad(pad)), 4 + rng.below(8))
-  var frogs = List<Frog>()
-  for at, home in pads[..4] {
-    (count, reach) = ([12, 1 + rng.below(12)][rng.below(2)], [6, 28][rng.below(2)])
-    frogs.push(Frog {
-      character: Character.all[at],
-      voice: :harp,
-      home,
-      jumps: List.filled_by(count, _ => Jump(rng.below(reach + 1))),
-      growth: rng.below(5),
-      rounds: Rounds.of(rng.below(17)),
-      pace: 1 + rng.below(4),
-    })
-  }
-
-  var score = Score(frogs, sink_beats: 1 + rng.below([4, 32][rng.below(2)]), beats: 128)
-  for stone in pads[4..] { score.toggle_stone(stone, whole_tune) }
-
-  score
-}
-
 test "a full-size tune agrees with the model" (seed: Int) {
   score = full_size(seed)
   expect seats_in(score) == model(score)
-}
-
-pub fn random_passage(edit rng: random.Rng, score: Score) -> Passage {
-  first = rng.below(score.beats)
-  reach = min([4, 128][rng.below(2)], score.beats - first)
-  Passage(first, first + rng.below(reach), score.beats)
-}
-
-// The score after some clicks for passages. Half are on a pad where a frog sits as one begins.
-pub fn with_passing_stones(take score: Score, seed: Int) -> Score {
-  var rng = random.new(seed)
-  for _ in 0..12 {
-    passage = random_passage(edit rng, score)
-    seats = compose(score)[max(passage.first - 1, 0)].moves.map(move => move.to)
-    pad = if rng.below(2) == 0 { seats[rng.below(seats.size)] } else { Pad(rng.below(29)) }
-    score.toggle_stone(pad, passage)
-  }
-
-  score
 }
 
 test "a tune whose stones come and go agrees with the model" (seed: Int) {
@@ -278,16 +90,6 @@ test "a tune whose stones come and go agrees with the model" (seed: Int) {
     score = with_passing_stones(plain, seed)
     expect seats_in(score) == model(score)
   }
-}
-
-// The score with most of its frogs joining later: some early on, and some even past the end.
-pub fn with_latecomers(take score: Score, seed: Int) -> Score {
-  var rng = random.new(~seed)
-  for frog in copy score.frogs {
-    score.update_frog(Frog { ..frog, joins_on: 1 + rng.below([1, 8, 24, 128][rng.below(4)]) })
-  }
-
-  score
 }
 
 test "a tune whose frogs join later agrees with the model" (seed: Int) {

@@ -3,9 +3,8 @@ import ./passage { span }
 import ./pond { Choice }
 import ./presets { Preset }
 import ./preview
-import ./tune {
-  crowd, full_size, model, model_lengths, nowhere, with_latecomers, with_passing_stones,
-}
+import ./testing/generators { crowd, full_size, with_latecomers, with_passing_stones }
+import ./testing/model { model, model_lengths, model_story }
 
 const fern = Frog { character: :fern, voice: :marimba, home: 10, jumps: [2] }
 const coral = Frog { character: :coral, voice: :harp, home: 12, jumps: [4] }
@@ -71,59 +70,6 @@ fn explain(choice: Choice, to: Pad) -> Text {
 expect explain(:backward, 7) == "Back 2 to C4."
 expect explain(:forward(:rival(1)), 11) == "Forward 2 to G4, as it was Coral’s turn to have C4."
 expect explain(:rest(:stone, :sitter(0)), 9) == "Rests, as C4 has a stone and Fern was on G4."
-
-// Why a frog didn't get to a place, judged only by where the frogs were on this beat and before.
-fn model_reason(score: Score, seats: [List<Int>], beat: Int, place: Int) -> Text {
-  if place < 0 { return "there’s no pad that far back" }
-  if place > 28 { return "there’s no pad that far forward" }
-  note = score.scale.note_name(place)
-  if seats[beat - 1].find(place) is some(sitter) {
-    return "{score.frogs[sitter].character.label} was on {note}"
-  }
-
-  if score.stones.has(place, beat) { return "{note} has a stone" }
-  if seats[beat].find(place) is some(taker) {
-    return "it was {score.frogs[taker].character.label}’s turn to have {note}"
-  }
-
-  "{note} is sunk"
-}
-
-fn model_story(score: Score, seats: [List<Int>], beat: Int, frog: Int, lengths: [Int]) -> Text {
-  Frog { home, joins_on, .. } = score.frogs[frog]
-  to = seats[beat][frog]
-  note = score.scale.note_name(if to == nowhere { home } else { to })
-  joined = seats.count(pads => pads[frog] == nowhere)
-  if beat + 1 < joins_on {
-    if joins_on > score.beats {
-      return "Never joins, as the tune ends before beat {joins_on}."
-    }
-
-    if joined == score.beats {
-      return "Never joins, as {note} isn’t free from beat {joins_on} on."
-    }
-
-    if joined + 1 == joins_on { return "Joins on beat {joins_on}." }
-    return "Joins on beat {joined + 1}, as {note} isn’t free on beat {joins_on}."
-  }
-
-  if to == nowhere {
-    return "Waits to join, as {model_reason(score, seats, beat, home)}."
-  }
-
-  if beat == joined { return "Starts on {note}." }
-  length = lengths[beat - joined]
-  if length == 0 { return "Waits on {note}." }
-  from = seats[beat - 1][frog]
-  if to < from { return "Back {from - to} to {note}." }
-  behind = model_reason(score, seats, beat, from - length)
-  if to > from { return "Forward {to - from} to {note}, as {behind}." }
-  if length > max(from, 28 - from) {
-    return "Rests, as a jump of {length} would leave the pond either way."
-  }
-
-  "Rests, as {behind} and {model_reason(score, seats, beat, from + length)}."
-}
 
 test "every explanation in a tune tells what happened in the plain model" (seed: Int) {
   stony = with_passing_stones(crowd(seed), seed)
