@@ -2,10 +2,9 @@ import json
 import random
 import test_tabs { BrowserTab, css, open_blank_tab, open_tab, role, wait }
 import ./app { pad_of }
-import ./link
 import ./score { Score }
 import ./selection { dots, foresee, landings, melodies, stories }
-import ./tune { deadlocked_pond, pond_of }
+import ./testing/samples { deadlocked_pond, link_to, pond_of }
 
 with test_tabs
 
@@ -23,7 +22,7 @@ test "a row shows the grown jumps of this round, and says why the frog did what 
 }
 
 test "the rows, the frogs and a preview all follow the turn that breaks a deadlock" {
-  tab = open_tab("/#" + link.fragment_of(deadlocked_pond()))
+  tab = open_tab(link_to(deadlocked_pond()))
   tab.type("Beat", "20")
   expect story(tab, "coral") == "Forward 2 to G3, as it was Sunny’s turn to have C3."
   expect story(tab, "fern") == "Forward 1 to B3, as it was Coral’s turn to have G3."
@@ -100,7 +99,7 @@ test "frogs come and go, between one and four of them" {
 }
 
 test "the rows say whose turn it was, and it comes to the frog who lost last time" {
-  tab = open_tab("/#" + link.fragment_of(pond_of(2, [("C6", 5), ("C5", 5), ("D3", 4)])))
+  tab = open_tab(link_to(pond_of(2, [("C6", 5), ("C5", 5), ("D3", 4)])))
   tab.type("Beat", "6")
   expect story(tab, "sunny").contains("it was Coral’s turn to have E4")
   tab.type("Beat", "10")
@@ -113,7 +112,7 @@ test "the rows say whose turn it was, and it comes to the frog who lost last tim
 test "a link that opens while jumps are being typed shows its own jumps" {
   tab = open_tab("/")
   tab.type("Fern’s jumps", "7 8")
-  tab.visit("/#" + link.fragment_of(pond_of(2, [("C5", 2)])))
+  tab.visit(link_to(pond_of(2, [("C5", 2)])))
   expect tab.value("Fern’s jumps") == "2"
 
   // A space changes no jump, so the player's own pond is still there.
@@ -135,7 +134,7 @@ test "whatever changes the pond, the field shows the jumps that the frog has" (s
     match step {
       :type_jumps => tab.type(field, "{fresh}, 9")
       :mistype => tab.type(field, "{fresh} 8 x")
-      :open_link => tab.visit("/#" + link.fragment_of(other))
+      :open_link => tab.visit(link_to(other))
       :save_elsewhere => tab.store(:local, "score", json.encode(other))
       // Not every browser moves the focus to a button that's pressed, so these don't.
       :undo => if tab.is_enabled("Undo") { tab.fire_event("Undo", "click") }
@@ -250,7 +249,7 @@ test "the setting follows a link, Undo and Redo that change the tune's length al
   score.beats = each(16, 128)
   score.update_frog(Frog { ..score.frogs[1], joins_on: 100 })
   tab = open_joining("Coral", 25)
-  tab.visit("/#" + link.fragment_of(score))
+  tab.visit(link_to(score))
   expect tab.value("Coral joins on") == "100"
   for (button, beat) in [("Undo", "25"), ("Redo", "100")] {
     tab.click(button)

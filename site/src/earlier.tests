@@ -1,13 +1,7 @@
 import ./passage { whole_tune }
 import ./score { Tempo }
 import ./testing/generators { full_size }
-
-// A pond is known here by its tempo.
-fn pond_at(tempo: Tempo) -> Score {
-  var score = Preset.solo.score()
-  score.tempo = tempo
-  score
-}
+import ./testing/samples { pond_at }
 
 fn keeping(tempos: [Tempo]) -> Earlier {
   var earlier = Earlier()

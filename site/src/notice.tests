@@ -1,13 +1,11 @@
 import test_tabs { BrowserTab, css, open_blank_tab, open_tab, wait }
-import ./link
 import ./presets { Preset }
+import ./testing/samples { damaged_link, link_to }
 
 with test_tabs
 
-const damaged_link = "/#pond=eyJmcm9ncyI6"
+const rivals = Preset.rivals.score()
 const shared_notice = "This pond was shared with you. Undo brings back your own."
-
-fn link_to_rivals() -> Text { "/#" + link.fragment_of(Preset.rivals.score()) }
 
 // Asking about the layout moves a test to Chromium, whose own handling of keys is what matters.
 fn open_laptop() -> BrowserTab {
@@ -26,7 +24,7 @@ pub fn notices(tab: BrowserTab) -> List<Text> {
 
 test "a link's notice is just its words and its × after Space, and lasts five seconds" {
   tab = open_laptop()
-  tab.visit(link_to_rivals())
+  tab.visit(link_to(rivals))
   tab.press("space")
   expect tab.is_visible("Pause")
   expect notices(tab) == [shared_notice]
@@ -39,7 +37,7 @@ test "a link's notice is just its words and its × after Space, and lasts five s
 test "typing in a shared pond says only that it's now one's own, until Undo" {
   tab = open_laptop()
   tab.type("Fern’s jumps", "7 7")
-  tab.visit(link_to_rivals())
+  tab.visit(link_to(rivals))
   tab.type("Fern’s jumps", "5")
   expect notices(tab) == ["This pond is now yours. Your earlier one is under Ponds."]
   tab.click("Undo")
@@ -56,7 +54,7 @@ test "after typing, a damaged link says only that it's damaged" {
 test "after typing, a second link and then a damaged one each have just their own words" {
   tab = open_laptop()
   tab.type("Fern’s jumps", "7 7")
-  for _ in 0..2 { tab.visit(link_to_rivals()) }
+  for _ in 0..2 { tab.visit(link_to(rivals)) }
   expect notices(tab) == ["This pond was shared with you. Undo brings back the one before."]
   tab.visit(damaged_link)
   expect notices(tab) == ["That link is damaged, so this is still the same pond."]
@@ -64,7 +62,7 @@ test "after typing, a second link and then a damaged one each have just their ow
 
 test "Enter on a notice's × dismisses it" {
   tab = open_laptop()
-  tab.visit(link_to_rivals())
+  tab.visit(link_to(rivals))
   tab.press("space")
   expect notices(tab) == [shared_notice]
   tab.press_in("Dismiss", "enter")
@@ -91,9 +89,9 @@ test "by keys, mouse or finger, a notice offers only its ×, which dismisses it"
   // Each row has the links to open, the controls to use next, and what's then said.
   rows: List<(List<Text>, List<Text>, Text)> = [
     ([damaged_link], [], "That link is damaged, so here’s your own pond."),
-    ([link_to_rivals()], [], shared_notice),
+    ([link_to(rivals)], [], shared_notice),
     ([damaged_link], [], "That link is damaged, so this is still the same pond."),
-    ([link_to_rivals()], [], "This pond was shared with you. Undo brings back the one before."),
+    ([link_to(rivals)], [], "This pond was shared with you. Undo brings back the one before."),
     ([], ["Send Coral away"], "This pond is now yours. Your earlier one is under Ponds."),
     ([], ["Surprise me"], "Your earlier pond is under Ponds."),
     ([], ["Share", "Copy a link"], "A link to this pond has been copied."),

@@ -1,5 +1,4 @@
-// Beats are counted from 1 here, as they are on the page.
-pub fn span(from: Int, to: Int) -> Passage { Passage { first: from - 1, last: to - 1 } }
+import ./testing/samples { span }
 
 expect Passage(32, 62, 64) == span(33, 63)
 expect Passage(48, 63, 64) == span(49, 128)

@@ -1,7 +1,4 @@
-// The first beat of a pond whose frogs all join at once.
-pub fn all_home(homes: [Pad], stones: [Pad], sink_beats: SinkBeats) -> Pond {
-  Pond(homes, homes.map(_ => Size(0)), stones, sink_beats)
-}
+import ./testing/samples { all_home }
 
 fn seats(pond: Pond) -> List<Int> { pond.moves.map(move => move.to) }
 

@@ -2,13 +2,13 @@
 import math { tau }
 import test_tabs { BrowserTab, becomes_true, open_tab }
 import ./frog { Frog, Voice }
-import ./link
 import ./presets { Preset }
 import ./selection { click_for }
+import ./testing/samples { link_to }
 
 with test_tabs
 
-fn listen_to(score: Score) -> List<F64> { download(open_tab("/#" + link.fragment_of(score))) }
+fn listen_to(score: Score) -> List<F64> { download(open_tab(link_to(score))) }
 
 // The left ear's samples, from -1 to 1.
 fn download(tab: BrowserTab) -> List<F64> {

@@ -1,15 +1,14 @@
-import ./passage { span }
+import ./testing/samples { span, throughout }
 
 data Setting { pad: Pad, passage: Passage, has_stone: Bool }
 
-pub fn throughout(pads: [Pad]) -> Schedule {
-  var stones = Schedule()
-  for pad in pads { stones.rows[pad] = [true; 128] }
-
-  stones
-}
-
 fn read(text: Str) -> Schedule? { json.try_decode<Schedule>(text) }
+
+test "the tests' stones that lie throughout are on just their pads, on every beat" (
+  pads: List<Pad>,
+) {
+  for pad, row in throughout(pads).rows { expect row == [pads.has(pad); 128] }
+}
 
 test "stones that meet become one, and lifting the middle of one leaves two" {
   var stones = Schedule()

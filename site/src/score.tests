@@ -1,5 +1,4 @@
-import ./passage { span }
-import ./schedule { throughout }
+import ./testing/samples { span, throughout }
 
 const fern = Frog { character: :fern, voice: :marimba, home: 4, jumps: [1] }
 const alone = Score { frogs: [fern], sink_beats: 4, beats: 16, tempo: 120, scale: :major }

@@ -1,8 +1,8 @@
 import test_tabs { BrowserTab, css, open_tab, wait }
-import ./link { link_to, old_pond }
 import ./presets { Preset }
-import ./sharing { link_with, open_mine }
+import ./sharing { open_mine }
 import ./stones { caption }
+import ./testing/samples { link_to, link_to_json, link_with, old_pond }
 
 with test_tabs
 
@@ -97,7 +97,7 @@ test "a stone waits for a frog to leave, and meanwhile the rows blame the frog" 
 }
 
 test "an old link's stone can be lifted for a passage" {
-  tab = open_tab(link_to(old_pond))
+  tab = open_tab(link_to_json(old_pond))
   set_passage(tab, 17, 32)
   expect foresee(tab, "F5")
     == "Lifting the stone from F5 for beats 17 to 32 would first change beat 21: Fern would go forward to F5."
@@ -195,7 +195,7 @@ test "a link with impossible beats is damaged, and leaves the pond and the passa
   tab = open_tab("/")
   click_for(tab, "G4", 33, 48)
   pond = tab.stored(:local, "score") else ""
-  tab.visit(link_to(pond.replace(`"to":48`, each(`"to":32`, `"to":129`))))
+  tab.visit(link_to_json(pond.replace(`"to":48`, each(`"to":32`, `"to":129`))))
   expect tab.is_visible("That link is damaged, so here’s your own pond.")
   expect ends(tab) == "33 to 48" and landings(tab, "fern", 11) == [4, 23, 60]
 }
@@ -208,7 +208,7 @@ test "a pond with a stone on every other beat of every pad opens from its link, 
     for beat in 0..128 by 2 { score.toggle_stone(pad, Passage { first: beat, last: beat }) }
   }
 
-  tab = open_tab("/#" + link.fragment_of(score))
+  tab = open_tab(link_to(score))
   expect tab.count(css(".stone-bar")) == 25 * 64
   set_passage(tab, 1, 2)
   tab.click("Lift 25 stones")

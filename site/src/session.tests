@@ -1,12 +1,5 @@
-import ./presets { Preset }
 import ./score { Tempo }
-
-// A pond is known here by its tempo.
-fn pond_at(tempo: Tempo) -> Score {
-  var score = Preset.solo.score()
-  score.tempo = tempo
-  score
-}
+import ./testing/samples { pond_at }
 
 // With only three ponds, a link or a change often gives one that's already shown or saved.
 type Few = Tempo where it <= 62

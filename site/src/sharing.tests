@@ -1,11 +1,13 @@
 import json
 import test_tabs { BrowserTab, css, open_blank_tab, open_tab, wait }
-import ./frog { Frog, Jump, Jumps, jumps_text }
-import ./link { link_to, pond_before_joining }
+import ./frog { Jump, jumps_text }
 import ./notice { notices }
 import ./presets { Preset }
 import ./score { Score }
 import ./selection { stories }
+import ./testing/samples {
+  damaged_link, link_to, link_to_json, link_with, pond_before_joining, pond_with,
+}
 
 with test_tabs
 
@@ -29,7 +31,7 @@ test "a copied link opens the same pond for a friend, whose own is one Undo away
 }
 
 test "changes to a shared pond outlast a reload" {
-  tab = open_tab("/#" + link.fragment_of(Preset.solo.score()))
+  tab = open_tab(link_to(Preset.solo.score()))
   expect tab.value("Fern’s jumps") == "2 4 4"
   expect tab.is_visible("This pond was shared with you. Undo brings back your own.")
   tab.type("Fern’s jumps", "9")
@@ -40,14 +42,14 @@ test "changes to a shared pond outlast a reload" {
 test "only listening to a shared pond leaves one's own saved" {
   tab = open_tab("/")
   tab.type("Fern’s jumps", "9")
-  other = open_tab("/#" + link.fragment_of(Preset.solo.score()))
+  other = open_tab(link_to(Preset.solo.score()))
   expect other.value("Fern’s jumps") == "2 4 4"
   other.reload()
   expect other.value("Fern’s jumps") == "9"
 }
 
 test "a damaged link says so, and leaves the pond alone" {
-  tab = open_tab("/#pond=eyJmcm9ncyI6")
+  tab = open_tab(damaged_link)
   expect tab.is_visible("That link is damaged, so here’s your own pond.")
   expect tab.value("Fern’s jumps") == "1 3 5 1"
 }
@@ -55,7 +57,7 @@ test "a damaged link says so, and leaves the pond alone" {
 test "a link, a saved pond and an earlier one from before \"Joins on\" have every frog join at once" {
   tab = open_blank_tab()
   match each("link", "saved", "earlier") {
-    "link" => tab.visit(link_to(pond_before_joining))
+    "link" => tab.visit(link_to_json(pond_before_joining))
     "saved" => {
       tab.store(:local, "score", pond_before_joining)
       tab.visit("/")
@@ -74,17 +76,11 @@ test "a link, a saved pond and an earlier one from before \"Joins on\" have ever
 test "a link is damaged unless each frog joins on a beat from 1 to 128" {
   (beat, is_damaged) = each((0, true), (1, false), (128, false), (129, true))
   tab = open_tab(
-    link_to(pond_before_joining.replace(`"pace":2`, `"pace":2,"joins_on":` + "{beat}"))
+    link_to_json(pond_before_joining.replace(`"pace":2`, `"pace":2,"joins_on":` + "{beat}"))
   )
   expect tab.is_visible("That link is damaged, so here’s your own pond.") == is_damaged
   expect tab.value("Coral joins on") == if is_damaged { "1" } else { "{beat}" }
 }
-
-pub fn pond_with(jumps: Jumps) -> Score {
-  Score([Frog { character: :fern, voice: :marimba, home: 14, jumps }], scale: :major)
-}
-
-pub fn link_with(jumps: Jumps) -> Text { "/#" + link.fragment_of(pond_with(jumps)) }
 
 // A tab whose own Fern jumps 9 9.
 pub fn open_mine() -> BrowserTab {
@@ -164,7 +160,7 @@ test "scrolling a shared pond on a phone doesn't save it, even if the finger lan
 test "a damaged link doesn't pass off a shared pond as one's own" {
   tab = open_mine()
   tab.visit(link_with([2, 2]))
-  tab.visit("/#pond=eyJmcm9ncyI6")
+  tab.visit(damaged_link)
   expect tab.value("Fern’s jumps") == "2 2"
   expect tab.is_visible("That link is damaged, so this is still the same pond.")
 }
@@ -181,7 +177,7 @@ test "a link's notice about Undo doesn't outlast a stone, Undo or a second link"
   promise = "This pond was shared with you. Undo brings back your own."
   tab = open_tab("/")
   tab.type("Fern’s jumps", "7 7")
-  tab.visit("/#" + link.fragment_of(Preset.rivals.score()))
+  tab.visit(link_to(Preset.rivals.score()))
   wait(500ms)
   expect tab.is_visible(promise)
   match each("stone", "undo", "link", "no room") {
@@ -216,7 +212,7 @@ test "a link's notice stays for five seconds if nothing changes, and has only it
 test "each link has a notice, even if it says the same as the last" {
   tab = open_mine()
   for _ in 0..2 {
-    tab.visit("/#pond=eyJmcm9ncyI6")
+    tab.visit(damaged_link)
     expect take_notice(tab).starts_with("That link is damaged, so here’s your own pond.")
   }
 }
@@ -257,7 +253,7 @@ test "only a change that isn't undone replaces one's own pond, and no notice mis
         future.clear()
         now.shown = fresh
       }
-      :damaged_link => tab.visit("/#pond=eyJmcm9ncyI6")
+      :damaged_link => tab.visit(damaged_link)
       :change => {
         tab.type("Fern’s jumps", "{fresh}")
         tab.press("tab")
@@ -336,7 +332,7 @@ test "a link's notice calls a pond one's own exactly when it's the saved one" (s
         tab.click("Redo")
       }
       :damaged_link => {
-        tab.visit("/#pond=eyJmcm9ncyI6")
+        tab.visit(damaged_link)
         expect take_notice(tab).contains("your own") == shows_saved(tab)
       }
       :undo => if tab.is_enabled("Undo") { tab.click("Undo") }

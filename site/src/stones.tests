@@ -1,8 +1,7 @@
 import test_tabs { BrowserTab, css, open_blank_tab, open_tab, wait }
 import ./app { pad_of }
-import ./link
 import ./selection { click_for }
-import ./tune { pond_of }
+import ./testing/samples { link_to, pond_of }
 
 with test_tabs
 
@@ -78,7 +77,7 @@ test "a stone can be dropped while the music plays" {
 }
 
 test "a preview knows whose turn it is" {
-  tab = open_tab("/#" + link.fragment_of(pond_of(1, [("C4", 5), ("D4", 6), ("F4", 1)])))
+  tab = open_tab(link_to(pond_of(1, [("C4", 5), ("D4", 6), ("F4", 1)])))
   tab.type("Beat", "4")
   expect tab.texts(css(".story"))[..2]
     == ["Forward 5 to A4, as it was Coral’s turn to have E3.", "Back 6 to E3."]
@@ -88,7 +87,7 @@ test "a preview knows whose turn it is" {
 
 // Fern would go from pad 10 to 12 and not 8, and so Coral from 16 to 20 and not 12.
 test "a preview that changes two frogs draws each one's own jumps and notes" {
-  tab = open_tab("/#" + link.fragment_of(pond_of(6, [("F4", 2), ("E5", 4)])))
+  tab = open_tab(link_to(pond_of(6, [("F4", 2), ("E5", 4)])))
   tab.hover("Stone on D4")
   expect tab.attribute(css(".fern > .lost"), "d") == "M440.0 190.0A40.0 43.7 0 0 0 360.0 190.0"
   expect tab.attribute(css(".fern > .gained"), "d") == "M440.0 190.0A40.0 43.7 0 0 0 520.0 190.0"
@@ -102,7 +101,7 @@ test "a preview that changes two frogs draws each one's own jumps and notes" {
 
 // Fern starts on an even pad, and only ever jumps by 2.
 test "a pad that no frog wants, and a home, are flagged as such and draw no other tune" {
-  tab = open_tab("/#" + link.fragment_of(pond_of(6, [("F4", 2)])))
+  tab = open_tab(link_to(pond_of(6, [("F4", 2)])))
   for (note, flag) in [("C4", "no change"), ("F4", "home")] {
     tab.hover("Stone on {note}")
     expect tab.texts(css(".flag")) == [flag]

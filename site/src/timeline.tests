@@ -1,7 +1,7 @@
 import test_tabs { BrowserTab, css, open_tab, wait }
 import ./app { pad_of }
-import ./link { link_to, old_pond }
 import ./selection { click_for, set_passage }
+import ./testing/samples { link_to_json, old_pond }
 
 with test_tabs
 
@@ -65,7 +65,7 @@ test "the passage is marked along its beats" {
 }
 
 test "each stone is a bar at its pad's height, along its beats, as far as the tune goes" {
-  tab = open_tab(link_to(old_pond))
+  tab = open_tab(link_to_json(old_pond))
   expect boxes(tab, ".stone-bar") == ["-0.5 64 -15.5"]
   click_for(tab, "F5", 17, 32)
   expect boxes(tab, ".stone-bar") == ["-0.5 16 -15.5", "31.5 32 -15.5"]

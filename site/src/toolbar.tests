@@ -1,10 +1,11 @@
 import json
 import test_tabs { BrowserTab, css, open_blank_tab, open_tab, role, wait }
-import ./frog { Frog, Jump, Jumps, jumps_text }
-import ./link { link_to, old_pond }
-import ./passage { span, whole_tune }
-import ./schedule { throughout }
-import ./sharing { link_with, open_mine, pond_with }
+import ./frog { Jump, Jumps, jumps_text }
+import ./passage { whole_tune }
+import ./sharing { open_mine }
+import ./testing/samples {
+  duet_with, link_to_json, link_with, old_pond, pond_with, span, throughout,
+}
 
 with test_tabs
 
@@ -179,7 +180,7 @@ test "a saved pond, an earlier one and a link from before passages all still ope
   tab = open_blank_tab()
   tab.store(:local, "score", old_pond.replace("[15]", "[15,11]"))
   tab.store(:local, "earlier", old_pond.replace("[15]", "[3]"))
-  tab.visit(link_to(old_pond))
+  tab.visit(link_to_json(old_pond))
   tab.click("Stone on A4")
   expect saved(tab).stones == throughout([12, 15]) and saved(tab).frogs == Preset.duet.score().frogs
   expect earlier_ponds(tab).map(pond => pond.stones) == [throughout([11, 15]), throughout([3])]
@@ -189,12 +190,6 @@ fn open_sevens() -> BrowserTab {
   tab = open_tab("/")
   tab.type("Fern’s jumps", "7 7")
   tab
-}
-
-fn duet_with(jumps: Jumps) -> Score {
-  var score = Preset.duet.score()
-  score.update_frog(Frog { ..score.frogs[0], jumps })
-  score
 }
 
 test "listening to a ready-made pond doesn't cost one's own, even after a reload" {

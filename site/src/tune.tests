@@ -1,12 +1,12 @@
 import random
-import ./pond { SinkBeats, all_home, pad_count }
-import ./frog { Character, Jump }
+import ./frog { Jump }
+import ./pond { SinkBeats }
 import ./presets { Preset }
-import ./scale { Scale }
 import ./testing/generators {
   Sketch, crowd, full_size, score_of, with_latecomers, with_passing_stones,
 }
 import ./testing/model { model, nowhere, play_model }
+import ./testing/samples { all_home, deadlocked_pond, pond_of }
 import ./words
 
 fn pads_of(tune: [Pond], frog: Size) -> List<Int> { tune.map(pond => pond.moves[frog].to) }
@@ -156,18 +156,6 @@ test "the queue alone gives every ready-made pond its tune" {
   expect seats_in(score) == model(score, turns: :queue_alone)
 }
 
-// A pond in C major, with one jump for each frog, whose homes are given as notes.
-pub fn pond_of(sink_beats: SinkBeats, players: [(Str, Jump)]) -> Score {
-  pads = List.filled_by(pad_count, pad => Pad(pad))
-  var frogs = List<Frog>()
-  for at, (note, jump) in players {
-    home = pads.first_where(pad => Scale.major.note_name(pad) == note) else panic("no such note")
-    frogs.push(Frog { character: Character.all[at], voice: :harp, home, jumps: [jump] })
-  }
-
-  Score(frogs, sink_beats: sink_beats, scale: :major)
-}
-
 // Who took which pad from whom. Beats are counted from 1 here, as they are on the page.
 fn contests(score: Score, beat: Int) -> List<Text> {
   moves = compose(score)[beat - 1].moves
@@ -235,9 +223,6 @@ test "the queue decides when every frog who wants a pad has a run of 1 over anot
   expect notes_on(score, 6) == ["C5", "E3", "B3"]
   expect first_turning(score) is none
 }
-
-// On beat 20, Fern, Coral and Iris all want G3, and would all have to stand aside.
-pub fn deadlocked_pond() -> Score { pond_of(1, [("C4", 1), ("E3", 2), ("F3", 3), ("D4", 4)]) }
 
 // The first beat, counted from 1, that would differ if the queue alone broke deadlocks.
 fn first_turning(score: Score) -> Int? {

@@ -1,10 +1,10 @@
 import ./frog { Frog }
-import ./passage { span }
 import ./pond { Choice }
 import ./presets { Preset }
 import ./preview
 import ./testing/generators { crowd, full_size, with_latecomers, with_passing_stones }
 import ./testing/model { model, model_lengths, model_story }
+import ./testing/samples { span }
 
 const fern = Frog { character: :fern, voice: :marimba, home: 10, jumps: [2] }
 const coral = Frog { character: :coral, voice: :harp, home: 12, jumps: [4] }
