@@ -1,13 +1,7 @@
-import test_tabs { BrowserTab, css, open_blank_tab, open_tab }
+import test_tabs { BrowserTab, css, open_tab }
+import ./testing/tabs { Screen, laptop, open_screen, pad_of, phone }
 
 with test_tabs
-
-// The pad under a frog, from its transform. It's a fraction while the frog is in the air.
-pub fn pad_of(tab: BrowserTab, name: Str) -> F64 {
-  transform = tab.attribute(css(".{name} .frog"), "transform") else panic("{name} isn't drawn")
-  (x, _) = (transform.strip_prefix("translate(") else "").cut(' ')
-  (x.to_float() else panic("the transform has another form")) / 40.0 - 1.0
-}
 
 // In the first pond, Fern starts 20, 19, 16, 11, 12, 14, and Coral 10, 10, 5, 5, 3, 3.
 test "stepping moves the frogs, and round the ends of the tune" {
@@ -53,10 +47,7 @@ test "by the last beat, each frog has inked in all of its own faint arcs" {
 }
 
 test "on a phone the pond stands on end, and each pad's button is over its pad" {
-  tab = open_blank_tab()
-  tab.add_touch_screen()
-  tab.resize(each(340, 390), 800)
-  tab.visit("/")
+  tab = open_screen(Screen { ..phone, width: each(340, 390) })
   expect tab.bounding_box("Play").x >= tab.bounding_box(css(".stage")).x
   expect not tab.overflows_horizontally(css("html"))
   stage = tab.bounding_box(css(".stage"))
@@ -82,8 +73,7 @@ test "on a phone the pond says that backward is down its left, and forward up it
 }
 
 test "on a wide screen each pad's button is over its pad" {
-  tab = open_tab("/")
-  tab.resize(each(800, 1600), 900)
+  tab = open_screen(Screen { ..laptop, width: each(800, 1600) })
   expect not tab.overflows_horizontally(css("html"))
   expect_buttons_over_pads(tab)
 }

@@ -1,14 +1,13 @@
 import json
 import random
-import test_tabs { BrowserTab, css, open_blank_tab, open_tab, role, wait }
-import ./app { pad_of }
-import ./score { Score }
-import ./selection { dots, foresee, landings, melodies, stories }
+import test_tabs { BrowserTab, css, open_tab, role, wait }
 import ./testing/samples { deadlocked_pond, link_to, pond_of }
+import ./testing/tabs {
+  Screen, caption, choose, copied_link, dots, foresee, landings, melodies, move_to_chromium,
+  open_screen, pad_of, phone, saved, stories, story,
+}
 
 with test_tabs
-
-fn story(tab: BrowserTab, name: Str) -> Text { tab.texts(css(".{name} .story")).join("") }
 
 test "a row shows the grown jumps of this round, and says why the frog did what it did" {
   tab = open_tab("/")
@@ -28,8 +27,7 @@ test "the rows, the frogs and a preview all follow the turn that breaks a deadlo
   expect story(tab, "fern") == "Forward 1 to B3, as it was Coral’s turn to have G3."
   expect pad_of(tab, "coral") == 4.0 and pad_of(tab, "fern") == 6.0
   tab.hover("Stone on E4")
-  expect tab.texts(css("#caption"))
-    == ["A stone on E4 would first change beat 27: Sunny would rest."]
+  expect caption(tab) == "A stone on E4 would first change beat 27: Sunny would rest."
 }
 
 test "typed jumps change the tune at once" {
@@ -190,8 +188,8 @@ test "the beat that a frog joins on is saved, shared and one step to undo" {
   tab.click("Undo")
   expect melodies(tab) == duet and duet != round
   expect tab.value("Coral joins on") == "1" and tab.is_disabled("Undo")
-  for button in ["Redo", "Share", "Copy a link"] { tab.click(button) }
-  friend = open_tab("/#" + ((tab.copied() else "").cut('#').1 else ""), browser: "friend")
+  tab.click("Redo")
+  friend = open_tab(copied_link(tab), browser: "friend")
   tab.reload()
   for other in [tab, friend] {
     expect melodies(other) == round and other.value("Coral joins on") == "25"
@@ -259,7 +257,7 @@ test "the setting follows a link, Undo and Redo that change the tune's length al
 
 test "a frog who joins later finds the pads that others have sunk" {
   tab = open_tab("/")
-  for button in ["Ponds", "Rivals"] { tab.click(button) }
+  choose(tab, "Rivals")
   tab.type("Coral joins on", "5")
   expect [5, 6, 7].map(beat => stories(tab, beat)[1])
     == ["Starts on F5.", "Forward 2 to A5, as D5 is sunk.", "Back 5 to C5."]
@@ -331,9 +329,8 @@ test "a beat can be typed, which is one step to undo and isn't a shortcut" {
   expect tab.value("Coral joins on") == "1" and tab.is_disabled("Undo")
 }
 
-// Asking about the layout moves a test to Chromium, whose own handling of keys is what matters.
 fn tab_to_joins_on(tab: BrowserTab) {
-  expect tab.bounding_box("Coral joins on").width > 0.0
+  move_to_chromium(tab)
   tab.press_in("Coral’s voice", "tab")
 }
 
@@ -393,7 +390,7 @@ test "every number that's typed gives the last beat of the tune that it spelled 
       if 1 <= spelled <= beats { beat = spelled }
     }
 
-    expect json.decode<Score>(tab.stored(:local, "score") else "").frogs[1].joins_on == beat
+    expect saved(tab).frogs[1].joins_on == beat
   }
 }
 
@@ -467,10 +464,7 @@ test "Tab closes the list, and goes on to the next control" {
 }
 
 test "the beat that a frog joins on fits a phone" {
-  tab = open_blank_tab()
-  tab.add_touch_screen()
-  tab.resize(340, 800)
-  tab.visit("/")
+  tab = open_screen(Screen { ..phone, width: 340 })
   tab.type("Start over after", "128")
   tab.type("Coral joins on", "128")
   (row, box) = (tab.bounding_box(css(".frog-row.coral")), tab.bounding_box("Coral joins on"))

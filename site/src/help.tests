@@ -1,4 +1,5 @@
 import test_tabs { BrowserTab, css, open_tab, role, wait }
+import ./testing/tabs { Screen, open_screen }
 
 with test_tabs
 
@@ -61,8 +62,7 @@ fn is_in_sight(tab: BrowserTab, target: Str) -> Bool {
 
 test "the help opens at its title, with its rules on the left and all of its text" {
   (width, height) = each((390, 844), (844, 390), (1366, 650))
-  tab = open_tab("/")
-  tab.resize(width, height)
+  tab = open_screen(Screen { width, height })
   for is_by_key in [false, true] {
     if is_by_key { tab.press("?") } else { tab.click("How it works") }
     wait(1s)
@@ -85,8 +85,7 @@ fn reading(tab: BrowserTab) -> (List<Text>, List<F64>) {
 
 test "at any size the help opens at its title, and reads as it does on a large screen" {
   set_time_limit(120s)
-  tab = open_tab("/")
-  tab.resize(1920, 1200)
+  tab = open_screen(Screen { width: 1920, height: 1200 })
   tab.press("?")
   wait(1s)
   whole = reading(tab)

@@ -1,14 +1,7 @@
-import test_tabs { BoundingBox, BrowserTab, css, open_blank_tab }
+import test_tabs { BoundingBox, BrowserTab, css }
+import ./testing/tabs { Screen, laptop, open_screen, phone }
 
 with test_tabs
-
-fn open_screen(width: Int, height: Int, is_touch: Bool) -> BrowserTab {
-  tab = open_blank_tab()
-  if is_touch { tab.add_touch_screen() }
-  tab.resize(width, height)
-  tab.visit("/")
-  tab
-}
 
 fn middle(box: BoundingBox) -> F64 { box.y + box.height / 2.0 }
 
@@ -25,13 +18,13 @@ fn expect_centered(tab: BrowserTab, icons: Str, controls: Str) {
 test "the arrow in each frog's \"Joins on\" is halfway up its field" {
   (width, height, is_touch) =
     each((390, 844, true), (844, 390, true), (1024, 768, true), (1366, 900, false))
-  tab = open_screen(width, height, is_touch)
+  tab = open_screen(Screen { width, height, is_touch })
   expect tab.bounding_boxes(css(".joins label svg")).size == 2
   expect_centered(tab, ".joins label svg", ".joins input")
 }
 
 test "a tap on the arrow opens the list of beats" {
-  tab = open_screen(390, 844, true)
+  tab = open_screen(Screen { ..phone, height: 844 })
   (field, arrow) =
     (tab.bounding_box("Coral joins on"), tab.bounding_box(css(".coral .joins label svg")))
   tab.finger_down("Coral joins on", arrow.x + arrow.width / 2.0 - field.x, middle(arrow) - field.y)
@@ -42,7 +35,7 @@ test "a tap on the arrow opens the list of beats" {
 
 test "on any screen, each icon is halfway up its control, and fields side by side are level" {
   set_time_limit(120s)
-  tab = open_screen(1366, 900, each(false, true))
+  tab = open_screen(Screen { ..laptop, is_touch: each(false, true) })
   for name in ["Sunny", "Iris"] { tab.click("Invite {name} into the pond") }
 
   // These are on both sides of each width at which the page's layout changes.

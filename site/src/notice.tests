@@ -1,29 +1,15 @@
-import test_tabs { BrowserTab, css, open_blank_tab, open_tab, wait }
+import test_tabs { BrowserTab, css, wait }
 import ./presets { Preset }
 import ./testing/samples { damaged_link, link_to }
+import ./testing/tabs { Screen, laptop, notices, open_screen }
 
 with test_tabs
 
 const rivals = Preset.rivals.score()
 const shared_notice = "This pond was shared with you. Undo brings back your own."
 
-// Asking about the layout moves a test to Chromium, whose own handling of keys is what matters.
-fn open_laptop() -> BrowserTab {
-  tab = open_tab("/")
-  tab.resize(1366, 900)
-  expect tab.bounding_box("Play").width > 0.0
-  tab
-}
-
-// The words of each notice that's showing. Each has to show those and its ×, and nothing else.
-pub fn notices(tab: BrowserTab) -> List<Text> {
-  words = tab.texts(css(".toast > :first-child"))
-  expect tab.texts(css(".toast > *")) == words.flat_map(said => [said, "×"])
-  words
-}
-
 test "a link's notice is just its words and its × after Space, and lasts five seconds" {
-  tab = open_laptop()
+  tab = open_screen(laptop)
   tab.visit(link_to(rivals))
   tab.press("space")
   expect tab.is_visible("Pause")
@@ -35,7 +21,7 @@ test "a link's notice is just its words and its × after Space, and lasts five s
 }
 
 test "typing in a shared pond says only that it's now one's own, until Undo" {
-  tab = open_laptop()
+  tab = open_screen(laptop)
   tab.type("Fern’s jumps", "7 7")
   tab.visit(link_to(rivals))
   tab.type("Fern’s jumps", "5")
@@ -45,14 +31,14 @@ test "typing in a shared pond says only that it's now one's own, until Undo" {
 }
 
 test "after typing, a damaged link says only that it's damaged" {
-  tab = open_laptop()
+  tab = open_screen(laptop)
   tab.type("Fern’s jumps", "7 7")
   tab.visit(damaged_link)
   expect notices(tab) == ["That link is damaged, so here’s your own pond."]
 }
 
 test "after typing, a second link and then a damaged one each have just their own words" {
-  tab = open_laptop()
+  tab = open_screen(laptop)
   tab.type("Fern’s jumps", "7 7")
   for _ in 0..2 { tab.visit(link_to(rivals)) }
   expect notices(tab) == ["This pond was shared with you. Undo brings back the one before."]
@@ -61,7 +47,7 @@ test "after typing, a second link and then a damaged one each have just their ow
 }
 
 test "Enter on a notice's × dismisses it" {
-  tab = open_laptop()
+  tab = open_screen(laptop)
   tab.visit(link_to(rivals))
   tab.press("space")
   expect notices(tab) == [shared_notice]
@@ -81,9 +67,7 @@ fn activate(tab: BrowserTab, target: Str, input: Input) {
 
 test "by keys, mouse or finger, a notice offers only its ×, which dismisses it" {
   input = each(Input.keys, Input.mouse, Input.finger)
-  tab = open_blank_tab()
-  if input == :finger { tab.add_touch_screen() }
-  tab.visit("/")
+  tab = open_screen(Screen { is_touch: input == :finger })
   tab.type("Fern’s jumps", "7 7")
 
   // Each row has the links to open, the controls to use next, and what's then said.

@@ -1,7 +1,6 @@
 import test_tabs { BrowserTab, css, open_tab, wait }
-import ./app { pad_of }
 import ./notes { Note }
-import ./selection { set_passage }
+import ./testing/tabs { choose, pad_of, set_passage }
 
 type SilentSpeaker {}
 
@@ -224,7 +223,7 @@ test "cutting off a repeating passage, or opening another pond, leaves the whole
   wait(340ms)
   expect tab.is_visible("Beat 2 of 16")
   set_passage(tab, 9, 12)
-  for button in ["Ponds", "Rivals"] { tab.click(button) }
+  choose(tab, "Rivals")
   expect tab.is_visible("Beat 1 of 64") and tab.is_visible("Pause")
 }
 

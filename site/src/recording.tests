@@ -3,8 +3,8 @@ import math { tau }
 import test_tabs { BrowserTab, becomes_true, open_tab }
 import ./frog { Frog, Voice }
 import ./presets { Preset }
-import ./selection { click_for }
 import ./testing/samples { link_to }
+import ./testing/tabs { click_for }
 
 with test_tabs
 

@@ -1,48 +1,16 @@
 import test_tabs { BrowserTab, css, open_tab, wait }
 import ./presets { Preset }
-import ./sharing { open_mine }
-import ./stones { caption }
 import ./testing/samples { link_to, link_to_json, link_with, old_pond }
+import ./testing/tabs {
+  click_for, copied_link, foresee, landings, melodies, open_mine, set_passage, stories,
+}
 
 with test_tabs
-
-pub fn set_passage(tab: BrowserTab, from: Int, to: Int) {
-  tab.type("From beat", "{from}")
-  tab.type("To beat", "{to}")
-}
-
-pub fn click_for(tab: BrowserTab, note: Str, from: Int, to: Int) {
-  set_passage(tab, from, to)
-  tab.click("Stone on {note}")
-}
 
 fn ends(tab: BrowserTab) -> Text {
   shown = tab.texts(css(".bound b"))
   expect shown == [tab.value("From beat"), tab.value("To beat")]
   shown.join(" to ")
-}
-
-pub fn foresee(tab: BrowserTab, note: Str) -> Text {
-  tab.hover("Play")
-  tab.hover("Stone on {note}")
-  caption(tab)
-}
-
-pub fn stories(tab: BrowserTab, beat: Int) -> List<Text> {
-  tab.type("Beat", "{beat}")
-  tab.texts(css(".story"))
-}
-
-pub fn dots(tab: BrowserTab, frog: Str) -> Text {
-  tab.attribute(css(".{frog} .notes:not(.heard)"), "d") else panic("{frog} has no notes")
-}
-
-pub fn melodies(tab: BrowserTab) -> List<Text> { [dots(tab, "fern"), dots(tab, "coral")] }
-
-// The beats on which the timeline has the frog land on the pad.
-pub fn landings(tab: BrowserTab, frog: Str, pad: Int) -> List<Int> {
-  path = dots(tab, frog)
-  List.filled_by(128, at => Int(at + 1)).filter(beat => path.contains("M{beat - 1} {-pad}h"))
 }
 
 test "a stone for a passage leaves what came before, and a reload or a link has the same tune" {
@@ -58,8 +26,7 @@ test "a stone for a passage leaves what came before, and a reload or a link has 
   expect landings(tab, "fern", 11) == [4, 23, 60]
   expect stories(tab, 34)[0] == "Forward 1 to C5, as G4 has a stone."
 
-  for button in ["Share", "Copy a link"] { tab.click(button) }
-  friend = open_tab("/#" + ((tab.copied() else "").cut('#').1 else ""), browser: "friend")
+  friend = open_tab(copied_link(tab), browser: "friend")
   tab.reload()
   for other in [tab, friend] { expect melodies(other) == after and ends(other) == "1 to 64" }
 }
@@ -125,7 +92,7 @@ test "stones outlast a shortening, and one that reached the last beat goes on to
 }
 
 test "one end takes the other along, and choosing a passage isn't a change" {
-  tab = open_mine()
+  tab = open_mine("9 9")
   mine = tab.stored(:local, "score")
   tab.visit(link_with([2, 2]))
   tab.type("To beat", "20")

@@ -1,12 +1,12 @@
 import json
 import test_tabs { BrowserTab, css, open_blank_tab, open_tab, wait }
 import ./frog { Jump, jumps_text }
-import ./notice { notices }
 import ./presets { Preset }
-import ./score { Score }
-import ./selection { stories }
 import ./testing/samples {
   damaged_link, link_to, link_to_json, link_with, pond_before_joining, pond_with,
+}
+import ./testing/tabs {
+  choose, copied_link, laptop, notices, open_mine, open_screen, phone, saved, stories,
 }
 
 with test_tabs
@@ -15,15 +15,12 @@ test "a copied link opens the same pond for a friend, whose own is one Undo away
   mine = open_tab("/")
   mine.click("Stone on G4")
   mine.type("Fern’s jumps", "7 8")
-  mine.click("Share")
-  mine.click("Copy a link")
-  address = mine.copied() else panic("nothing was copied")
-  expect address.starts_with("http")
+  address = copied_link(mine)
 
   friend = open_tab("/", browser: "friend")
   friend.type("Fern’s jumps", "2")
   friend.press("tab")
-  friend.visit("/#" + (address.cut('#').1 else ""))
+  friend.visit(address)
   expect friend.value("Fern’s jumps") == "7 8"
   expect friend.attribute("Stone on G4", "aria-pressed") == "true"
   friend.click("Undo")
@@ -65,7 +62,7 @@ test "a link, a saved pond and an earlier one from before \"Joins on\" have ever
     else => {
       tab.store(:local, "earlier", pond_before_joining)
       tab.visit("/")
-      for button in ["Ponds", "Earlier pond 1"] { tab.click(button) }
+      choose(tab, "Earlier pond 1")
     }
   }
 
@@ -82,21 +79,13 @@ test "a link is damaged unless each frog joins on a beat from 1 to 128" {
   expect tab.value("Coral joins on") == if is_damaged { "1" } else { "{beat}" }
 }
 
-// A tab whose own Fern jumps 9 9.
-pub fn open_mine() -> BrowserTab {
-  tab = open_tab("/")
-  tab.type("Fern’s jumps", "9 9")
-  tab.press("tab")
-  tab
-}
-
 fn jumps_after(tab: BrowserTab, button: Str) -> Text {
   tab.click(button)
   tab.value("Fern’s jumps")
 }
 
 test "Undo and Redo to a shared pond leave one's own saved" {
-  tab = open_mine()
+  tab = open_mine("9 9")
   tab.visit(link_with([2, 2]))
   expect jumps_after(tab, "Undo") == "9 9"
   expect jumps_after(tab, "Redo") == "2 2"
@@ -105,7 +94,7 @@ test "Undo and Redo to a shared pond leave one's own saved" {
 }
 
 test "Undo from one shared pond to another leaves one's own saved" {
-  tab = open_mine()
+  tab = open_mine("9 9")
   tab.visit(link_with([2, 2]))
   tab.visit(link_with([3, 3]))
   expect jumps_after(tab, "Undo") == "2 2"
@@ -114,7 +103,7 @@ test "Undo from one shared pond to another leaves one's own saved" {
 }
 
 test "a change to a shared pond is saved after Undo and Redo too" {
-  tab = open_mine()
+  tab = open_mine("9 9")
   tab.visit(link_with([2, 2]))
   for button in ["Undo", "Redo", "Stone on G4"] { tab.click(button) }
   tab.reload()
@@ -123,7 +112,7 @@ test "a change to a shared pond is saved after Undo and Redo too" {
 }
 
 test "undoing the change to a shared pond gives back the pond that it replaced" {
-  tab = open_mine()
+  tab = open_mine("9 9")
   tab.visit(link_with([2, 2]))
   tab.click("Stone on G4")
   expect jumps_after(tab, "Undo") == "2 2"
@@ -132,7 +121,7 @@ test "undoing the change to a shared pond gives back the pond that it replaced" 
 }
 
 test "a shared pond opens at its start, and looking and listening don't save it" {
-  tab = open_mine()
+  tab = open_mine("9 9")
   tab.type("Beat", "30")
   tab.visit(link_with([2, 2]))
   expect tab.is_visible("Beat 1 of 64")
@@ -145,11 +134,7 @@ test "a shared pond opens at its start, and looking and listening don't save it"
 }
 
 test "scrolling a shared pond on a phone doesn't save it, even if the finger lands on a slider" {
-  tab = open_blank_tab()
-  tab.add_touch_screen()
-  tab.resize(390, 800)
-  tab.store(:local, "score", json.encode(pond_with([9])))
-  tab.visit(link_with([2, 2]))
+  tab = open_screen(phone, address: link_with([2, 2]), own: pond_with([9]))
   wait(10s)
   tab.finger_down("Tempo", 40.0, 10.0)
   tab.finger_move("Tempo", 42.0, -200.0)
@@ -158,7 +143,7 @@ test "scrolling a shared pond on a phone doesn't save it, even if the finger lan
 }
 
 test "a damaged link doesn't pass off a shared pond as one's own" {
-  tab = open_mine()
+  tab = open_mine("9 9")
   tab.visit(link_with([2, 2]))
   tab.visit(damaged_link)
   expect tab.value("Fern’s jumps") == "2 2"
@@ -166,7 +151,7 @@ test "a damaged link doesn't pass off a shared pond as one's own" {
 }
 
 test "a second link says that Undo goes back to the first" {
-  tab = open_mine()
+  tab = open_mine("9 9")
   tab.visit(link_with([2, 2]))
   tab.visit(link_with([3, 3]))
   expect tab.is_visible("This pond was shared with you. Undo brings back the one before.")
@@ -197,8 +182,7 @@ test "a link's notice about Undo doesn't outlast a stone, Undo or a second link"
 }
 
 test "a link's notice stays for five seconds if nothing changes, and has only its × to press" {
-  tab = open_tab(link_with([2, 2]))
-  tab.resize(1366, 900)
+  tab = open_screen(laptop, address: link_with([2, 2]))
   expect tab.bounding_boxes(css(".toast button")).size == 1
 
   // This is Fern's home, so the click changes nothing.
@@ -210,7 +194,7 @@ test "a link's notice stays for five seconds if nothing changes, and has only it
 }
 
 test "each link has a notice, even if it says the same as the last" {
-  tab = open_mine()
+  tab = open_mine("9 9")
   for _ in 0..2 {
     tab.visit(damaged_link)
     expect take_notice(tab).starts_with("That link is damaged, so here’s your own pond.")
@@ -218,7 +202,7 @@ test "each link has a notice, even if it says the same as the last" {
 }
 
 test "Undo still leaves a shared pond after one's own has been changed in another tab" {
-  mine = open_mine()
+  mine = open_mine("9 9")
   shared = open_tab(link_with([2, 2]))
   mine.type("Fern’s jumps", "7")
   wait(100ms)
@@ -233,9 +217,7 @@ type Steps = List<Step> where it.size <= 10
 // A pond is known here by Fern's first jump.
 data Ponds { shown: Jump, saved: Jump }
 
-fn saved_jump(tab: BrowserTab) -> Jump {
-  json.decode<Score>(tab.stored(:local, "score") else "").frogs[0].jumps[0]
-}
+fn saved_jump(tab: BrowserTab) -> Jump { saved(tab).frogs[0].jumps[0] }
 
 test "only a change that isn't undone replaces one's own pond, and no notice misleads" (
   steps: Steps,
@@ -321,7 +303,7 @@ type LinkSteps = List<LinkStep> where it.size <= 5
 
 test "a link's notice calls a pond one's own exactly when it's the saved one" (steps: LinkSteps) {
   set_time_limit(5m)
-  tab = open_mine()
+  tab = open_mine("9 9")
   for fresh, step in steps {
     match step {
       :good_link => {
@@ -356,6 +338,5 @@ fn take_notice(tab: BrowserTab) -> Text {
 }
 
 fn shows_saved(tab: BrowserTab) -> Bool {
-  saved = json.decode<Score>(tab.stored(:local, "score") else "")
-  tab.value("Fern’s jumps") == jumps_text(saved.frogs[0].jumps)
+  tab.value("Fern’s jumps") == jumps_text(saved(tab).frogs[0].jumps)
 }

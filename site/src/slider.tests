@@ -1,4 +1,5 @@
-import test_tabs { BrowserTab, css, open_blank_tab }
+import test_tabs { BrowserTab, css }
+import ./testing/tabs { open_screen, phone }
 
 with test_tabs
 
@@ -6,20 +7,12 @@ const sliders: List<Text> = [
   "Beat", "From beat", "To beat", "Pads sink for", "Tempo", "Start over after",
 ]
 
-pub fn open_phone() -> BrowserTab {
-  tab = open_blank_tab()
-  tab.add_touch_screen()
-  tab.resize(390, 800)
-  tab.visit("/")
-  tab
-}
-
 // What the page says that the sliders are set to, which isn't read from the sliders themselves.
 fn readings(tab: BrowserTab) -> List<Text> { tab.texts(css(".beat-count, .bound b, .reading b")) }
 
 test "a finger that scrolls the page changes nothing, whichever control it lands on" {
   set_time_limit(120s)
-  tab = open_phone()
+  tab = open_screen(phone)
   expect tab.count(css("input[type=range]")) == sliders.size
   before = tab.screen()
   for control in sliders
@@ -36,7 +29,7 @@ test "a finger that scrolls the page changes nothing, whichever control it lands
 
 test "a finger that taps a slider sets it, and one that slides it is followed on the way" {
   at = each(0..sliders.size)
-  (tab, slider) = (open_phone(), sliders[at])
+  (tab, slider) = (open_screen(phone), sliders[at])
   width = tab.bounding_box(slider).width
   tab.finger_down(slider, width - 2.0, 8.0)
   tab.finger_up()

@@ -1,11 +1,8 @@
-import test_tabs { BrowserTab, css, open_blank_tab, open_tab, wait }
-import ./app { pad_of }
-import ./selection { click_for }
+import test_tabs { css, open_tab, wait }
 import ./testing/samples { link_to, pond_of }
+import ./testing/tabs { Screen, caption, click_for, open_screen, pad_of }
 
 with test_tabs
-
-pub fn caption(tab: BrowserTab) -> Text { tab.texts(css("#caption")).join("") }
 
 // On beat 4 Fern goes back 5, from G5 (pad 16) to G4 (pad 11). Forward would be G6 (pad 21).
 test "a hover tells and draws where a stone would first change the music, and a click makes it so" {
@@ -57,9 +54,7 @@ test "the arrow keys move the preview along the pads, and Enter drops the stone"
 }
 
 test "a finger previews with one tap, and drops the stone with a second" {
-  tab = open_blank_tab()
-  tab.add_touch_screen()
-  tab.visit("/")
+  tab = open_screen(Screen { is_touch: true })
   tab.tap("Stone on D6")
   tab.tap("Stone on G4")
   expect tab.texts(css(".flag")) == ["beat 4"] and tab.count(css(".pad .stone-sprite")) == 0

@@ -1,15 +1,9 @@
 import test_tabs { BrowserTab, css, open_blank_tab, open_tab, wait }
-import ./app { pad_of }
-import ./slider { open_phone }
+import ./testing/tabs { choose, open_screen, pad_of, phone }
 
 with test_tabs
 
 fn stone_count(tab: BrowserTab) -> Int { tab.count(css(".pad .stone-sprite")) }
-
-fn choose(tab: BrowserTab, preset: Preset) {
-  tab.click("Ponds")
-  tab.click(preset.label)
-}
 
 test "the settings change how long pads sink, the tempo and the scale" {
   tab = open_tab("/")
@@ -45,14 +39,14 @@ test "every ready-made pond opens at its start, and plays" {
   preset = each(Preset.all)
   tab = open_tab("/")
   tab.type("Beat", "30")
-  choose(tab, preset)
+  choose(tab, preset.label)
   expect tab.is_visible("Beat 1 of {preset.score().beats}")
   expect tab.count(css(".frog")) == preset.score().frogs.size
 }
 
 test "the rivals really do take turns" {
   tab = open_tab("/")
-  choose(tab, :rivals)
+  choose(tab, "Rivals")
   var winners = List<Text>()
   for beat in 2..=64 {
     tab.type("Beat", "{beat}")
@@ -71,7 +65,7 @@ test "Undo takes back one change at a time, and a burst of typing is one change"
   tab.click("Stone on A4")
   tab.click("Lift 2 stones")
   tab.type("Fern’s jumps", "7 8 9")
-  choose(tab, :solo)
+  choose(tab, "One small frog")
   tab.click("Undo")
   expect tab.value("Fern’s jumps") == "7 8 9"
   tab.click("Undo")
@@ -92,7 +86,7 @@ test "two sliders are undone one after the other" {
 
 test "on a phone, typing and each tap or drag of a slider are undone one at a time" {
   is_drag = each(true, false)
-  tab = open_phone()
+  tab = open_screen(phone)
   tab.type("Fern’s jumps", "7 8 9")
   for x in [2.0, tab.bounding_box("Tempo").width - 2.0] {
     tab.finger_down("Tempo", if is_drag { 100.0 } else { x }, 8.0)

@@ -1,13 +1,8 @@
 import test_tabs { BrowserTab, css, open_tab, wait }
-import ./app { pad_of }
-import ./selection { click_for, set_passage }
 import ./testing/samples { link_to_json, old_pond }
+import ./testing/tabs { click_for, pad_of, path, set_passage }
 
 with test_tabs
-
-fn path(tab: BrowserTab, selector: Str) -> Text {
-  tab.attribute(css(selector), "d") else panic("{selector} has no path")
-}
 
 test "the timeline has a dot for each note, and none for a rest or a wait" {
   tab = open_tab("/")

@@ -2,10 +2,10 @@ import json
 import test_tabs { BrowserTab, css, open_blank_tab, open_tab, role, wait }
 import ./frog { Jump, Jumps, jumps_text }
 import ./passage { whole_tune }
-import ./sharing { open_mine }
 import ./testing/samples {
   duet_with, link_to_json, link_with, old_pond, pond_with, span, throughout,
 }
+import ./testing/tabs { choose, open_mine, saved }
 
 with test_tabs
 
@@ -21,15 +21,10 @@ fn earlier_labels(tab: BrowserTab) -> List<Text> {
   labels[7..]
 }
 
-fn choose(tab: BrowserTab, label: Str) {
-  tab.click("Ponds")
-  tab.click(label)
-}
-
 fn has_stone(tab: BrowserTab) -> Bool { tab.attribute("Stone on G4", "aria-pressed") == "true" }
 
 test "a stone on a friend's pond doesn't cost one's own, even after a reload" {
-  tab = open_mine()
+  tab = open_mine("9 9")
   tab.type("Tempo", "90")
   tab.click("Stone on A4")
   mine = tab.stored(:local, "score")
@@ -47,8 +42,6 @@ test "a stone on a friend's pond doesn't cost one's own, even after a reload" {
   tab.click("Undo")
   expect tab.value("Fern’s jumps") == "2 2" and has_stone(tab)
 }
-
-fn saved(tab: BrowserTab) -> Score { json.decode<Score>(tab.stored(:local, "score") else "") }
 
 // Reloads the page, and opens each earlier pond in turn. The saved pond is cleared before each, so
 // that opening one keeps nothing.
@@ -74,7 +67,7 @@ fn drop_stone_in(tab: BrowserTab, jumps: Jumps) {
 }
 
 test "a pond that's replaced twice is listed once" {
-  tab = open_mine()
+  tab = open_mine("9 9")
   drop_stone_in(tab, [2, 2])
   for _ in 0..2 { tab.click("Undo") }
 
@@ -85,7 +78,7 @@ test "a pond that's replaced twice is listed once" {
 }
 
 test "a sixth earlier pond pushes out the oldest" {
-  tab = open_mine()
+  tab = open_mine("9 9")
   for jump in 1..=6 { drop_stone_in(tab, [jump]) }
 
   tab.reload()
@@ -96,7 +89,7 @@ test "a sixth earlier pond pushes out the oldest" {
 }
 
 test "choosing the oldest of five over a shared pond opens it, and keeps the one it replaces" {
-  tab = open_mine()
+  tab = open_mine("9 9")
   for jump in 1..=5 { drop_stone_in(tab, [jump]) }
 
   tab.visit(link_with([6]))
@@ -120,7 +113,7 @@ test "nothing is kept if a change turns a shared pond into one's own" {
 }
 
 test "tabs that each change a shared pond add to one list" {
-  mine = open_mine()
+  mine = open_mine("9 9")
   tabs = [open_tab(link_with([1])), open_tab(link_with([2])), open_tab(link_with([3]))]
   mine.type("Fern’s jumps", "7")
   for tab in tabs { tab.click("Stone on G4") }
@@ -131,7 +124,7 @@ test "tabs that each change a shared pond add to one list" {
 }
 
 test "a tab that missed another's saves keeps the pond that's really saved, and the others" {
-  tab = open_mine()
+  tab = open_mine("9 9")
   tab.visit(link_with([2, 2]))
   tab.store(:local, "earlier", json.encode(pond_with([6])), is_heard: false)
   tab.store(:local, "score", json.encode(pond_with([7])), is_heard: false)
@@ -143,7 +136,7 @@ test "a tab that missed another's saves keeps the pond that's really saved, and 
 }
 
 test "one's own pond isn't replaced until there's room to keep it" {
-  tab = open_mine()
+  tab = open_mine("9 9")
   tab.visit(link_with([2, 2]))
   tab.set_storage_full(true)
   tab.click("Stone on G4")
@@ -156,7 +149,7 @@ test "one's own pond isn't replaced until there's room to keep it" {
 }
 
 test "a pond of one's own that there was no room to save is still the one that's kept" {
-  tab = open_mine()
+  tab = open_mine("9 9")
   tab.set_storage_full(true)
   tab.type("Fern’s jumps", "7")
   tab.set_storage_full(false)
@@ -165,7 +158,7 @@ test "a pond of one's own that there was no room to save is still the one that's
 }
 
 test "a damaged earlier pond costs neither the saved one nor the others" {
-  tab = open_mine()
+  tab = open_mine("9 9")
   for jump in 1..=2 { drop_stone_in(tab, [jump]) }
 
   text = tab.stored(:local, "earlier") else ""
@@ -186,14 +179,8 @@ test "a saved pond, an earlier one and a link from before passages all still ope
   expect earlier_ponds(tab).map(pond => pond.stones) == [throughout([11, 15]), throughout([3])]
 }
 
-fn open_sevens() -> BrowserTab {
-  tab = open_tab("/")
-  tab.type("Fern’s jumps", "7 7")
-  tab
-}
-
 test "listening to a ready-made pond doesn't cost one's own, even after a reload" {
-  tab = open_sevens()
+  tab = open_mine("7 7")
   choose(tab, "Rivals")
   expect tab.is_visible(opening_notice)
   tab.reload()
@@ -204,7 +191,7 @@ test "listening to a ready-made pond doesn't cost one's own, even after a reload
 }
 
 test "a run of surprises keeps just one's own pond, and a surprise is kept once it's changed" {
-  tab = open_sevens()
+  tab = open_mine("7 7")
   for press in 1..=10 {
     tab.click("Surprise me")
     expect tab.is_visible(opening_notice) == (press == 1)
@@ -219,7 +206,7 @@ test "a run of surprises keeps just one's own pond, and a surprise is kept once 
 }
 
 test "choosing an earlier pond keeps the one that it replaces, and Undo leaves the list alone" {
-  tab = open_sevens()
+  tab = open_mine("7 7")
   choose(tab, "Evening duet")
   tab.type("Fern’s jumps", "8 8")
   expect earlier_labels(tab) == ["Earlier pond 1"]
@@ -248,7 +235,7 @@ test "a surprise is kept unless it's the last since the page loaded, and no link
 }
 
 test "choosing the oldest of five opens it, and keeps the pond of one's own that it replaces" {
-  tab = open_mine()
+  tab = open_mine("9 9")
   for jump in 1..=5 { drop_stone_in(tab, [jump]) }
 
   choose(tab, "Earlier pond 5")
@@ -266,7 +253,7 @@ test "opening a pond in a tab that missed another's saves keeps the one that's r
 }
 
 test "with no room to keep one's own pond, another can be heard but doesn't replace it" {
-  tab = open_sevens()
+  tab = open_mine("7 7")
   tab.set_storage_full(true)
   if each(true, false) { choose(tab, "Rivals") } else { tab.click("Surprise me") }
   expect tab.is_visible("Your changes couldn't be saved on this device.")

@@ -100,7 +100,7 @@ test "a tune whose frogs join later agrees with the model" (seed: Int) {
 }
 
 // What the frogs do on a beat. When one is going to join depends on the later beats too.
-fn stories(score: Score, tune: [Pond], beat: Size) -> List<Text> {
+fn described_moves(score: Score, tune: [Pond], beat: Size) -> List<Text> {
   List.filled_by(score.frogs.size, at => {
     move = tune[beat].moves[at]
     if move.choice is :away { "Away." } else { words.describe_move(score, tune, at, move) }
@@ -117,9 +117,9 @@ test "until a frog joins, the others do what they would without it, for the same
     (tune, other) = (compose(score), compose(without))
     for beat, pond in tune {
       if pond.moves[at].lands() { break }
-      var told = stories(score, tune, beat)
+      var told = described_moves(score, tune, beat)
       _ = told.remove(at)
-      expect told == stories(without, other, beat) and pond.depths == other[beat].depths
+      expect told == described_moves(without, other, beat) and pond.depths == other[beat].depths
     }
   }
 }
@@ -234,7 +234,7 @@ fn first_turning(score: Score) -> Int? {
   none
 }
 
-fn story(score: Score, beat: Int, frog: Int) -> Text {
+fn described_move(score: Score, beat: Int, frog: Int) -> Text {
   tune = compose(score)
   words.describe_move(score, tune, frog, tune[beat - 1].moves[frog])
 }
@@ -250,18 +250,19 @@ test "a frog who keeps losing a pad that all would stand aside for gets its turn
 test "in a pond of three, a frog who has lost twice running has the next turn" {
   score = pond_of(2, [("A3", 1), ("C3", 1), ("E3", 2)])
   expect first_turning(score) == 16 and longest_losing_run(compose(score)) == 2
-  expect story(score, 16, 0) == "Back 1 to E3."
-  expect story(score, 16, 1) == "Rests, as Sunny was on C3 and it was Fern’s turn to have E3."
+  expect described_move(score, 16, 0) == "Back 1 to E3."
+  expect described_move(score, 16, 1)
+    == "Rests, as Sunny was on C3 and it was Fern’s turn to have E3."
 }
 
 test "in a pond of four, a frog can lose a third time if each rival has a run of 2" {
   var score = pond_of(1, [("D4", 3), ("D3", 1), ("E3", 2), ("B3", 6)])
   score.update_frog(Frog { ..score.frogs[0], jumps: [3, 6] })
   score.update_frog(Frog { ..score.frogs[1], jumps: [1, 2] })
-  expect first_turning(score) == 49 and story(score, 49, 2) == "Back 2 to E3."
+  expect first_turning(score) == 49 and described_move(score, 49, 2) == "Back 2 to E3."
   expect contests(score, 57)
     == ["Fern takes E3 from Coral", "Fern takes E3 from Sunny", "Iris takes B3 from Sunny"]
-  expect story(score, 57, 0) == "Back 6 to E3."
+  expect described_move(score, 57, 0) == "Back 6 to E3."
   tune = compose(score)
   expect longest_losing_run(tune[..56]) == 2 and longest_losing_run(tune) == 3
   expect tune[56].runs[0][1] == 3 and seats_in(score) == model(score)

@@ -9,30 +9,30 @@ import ./testing/samples { span }
 const fern = Frog { character: :fern, voice: :marimba, home: 10, jumps: [2] }
 const coral = Frog { character: :coral, voice: :harp, home: 12, jumps: [4] }
 
-fn foresee(score: Score, pad: Pad, passage: Passage = whole_tune) -> Text {
+fn described_preview(score: Score, pad: Pad, passage: Passage = whole_tune) -> Text {
   describe_preview(score, preview.preview(score, pad, passage))
 }
 
 test "a stone that no frog would meet changes nothing" {
-  expect foresee(Score([fern], scale: :major), 7)
+  expect described_preview(Score([fern], scale: :major), 7)
     == "A stone on C4 would change nothing, since no frog wants that pad."
 }
 
 test "a passage that runs to the end is named by the tune's last beat" {
   score = Score([fern], scale: :major)
-  expect foresee(score, 7, passage: span(49, 128))
+  expect described_preview(score, 7, passage: span(49, 128))
     == "A stone on C4 for beats 49 to 64 would change nothing, since no frog would land there then."
-  expect foresee(score, 7, passage: span(64, 128))
+  expect described_preview(score, 7, passage: span(64, 128))
     == "A stone on C4 for beat 64 would change nothing, since no frog would land there then."
 }
 
 test "lifting a stone says that no frog wants its pad only if it covers the whole tune" {
   var score = Score([fern], scale: :major)
   score.toggle_stone(7, span(1, 63))
-  expect foresee(score, 7)
+  expect described_preview(score, 7)
     == "Lifting the stone from C4 would change nothing, since no frog would land there then."
   score.beats = 63
-  expect foresee(score, 7)
+  expect described_preview(score, 7)
     == "Lifting the stone from C4 would change nothing, since no frog wants that pad."
 }
 
@@ -52,13 +52,13 @@ test "rivals who are both kept off a pad by a stone haven't competed for it" {
 
 // Fern takes pad 8, which sends Coral forward. With a stone on 8, Fern has nowhere to go.
 test "only the frogs whose notes would change are named" {
-  expect foresee(Score([fern, coral], scale: :major), 8)
+  expect described_preview(Score([fern, coral], scale: :major), 8)
     == "A stone on D4 would first change beat 2: Fern would rest."
 }
 
 // Fern is turned forward to pad 12, which Coral was going to take.
 test "a stone can change one frog's note through another's" {
-  expect foresee(Score([fern, Frog { ..coral, home: 16 }], scale: :major), 8)
+  expect described_preview(Score([fern, Frog { ..coral, home: 16 }], scale: :major), 8)
     == "A stone on D4 would first change beat 2: Fern would go forward to A4, and Coral would go forward to B5."
 }
 
