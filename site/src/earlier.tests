@@ -1,3 +1,4 @@
+// The list by itself. earlier_page.tests has when the page adds to it, and what it says.
 import ./passage { whole_tune }
 import ./score { Tempo }
 import ./testing/generators { full_size }

@@ -1,7 +1,8 @@
-import test_tabs { BrowserTab, css, wait }
+import test_tabs { BrowserTab, css, open_tab, wait }
+import ./frog { jumps_text }
 import ./presets { Preset }
-import ./testing/samples { damaged_link, link_to }
-import ./testing/tabs { Screen, laptop, notices, open_screen }
+import ./testing/samples { damaged_link, link_to, link_with }
+import ./testing/tabs { Screen, laptop, notices, open_mine, open_screen, saved }
 
 with test_tabs
 
@@ -92,4 +93,89 @@ test "by keys, mouse or finger, a notice offers only its ×, which dismisses it"
     activate(tab, "Dismiss", input)
     expect notices(tab) == []
   }
+}
+
+test "a link's notice about Undo doesn't outlast a stone, Undo or a second link" {
+  tab = open_tab("/")
+  tab.type("Fern’s jumps", "7 7")
+  tab.visit(link_to(rivals))
+  wait(500ms)
+  expect tab.is_visible(shared_notice)
+  match each("stone", "undo", "link", "no room") {
+    "stone" => {
+      tab.click("Stone on G4")
+      expect tab.is_visible("This pond is now yours. Your earlier one is under Ponds.")
+    }
+    "undo" => tab.click("Undo")
+    "link" => tab.visit(link_with([2, 2]))
+    else => {
+      tab.set_storage_full(true)
+      tab.click("Stone on G4")
+    }
+  }
+
+  expect not tab.is_visible(shared_notice)
+}
+
+test "a link's notice stays for five seconds if nothing changes, and has only its × to press" {
+  tab = open_screen(laptop, address: link_with([2, 2]))
+  expect tab.bounding_boxes(css(".toast button")).size == 1
+
+  // This is Fern's home, so the click changes nothing.
+  tab.click("Stone on C5")
+  wait(4s)
+  expect tab.is_visible(shared_notice)
+  wait(2s)
+  expect tab.count(css(".toast")) == 0
+}
+
+test "each link has a notice, even if it says the same as the last" {
+  tab = open_mine("9 9")
+  for _ in 0..2 {
+    tab.visit(damaged_link)
+    expect take_notice(tab).starts_with("That link is damaged, so here’s your own pond.")
+  }
+}
+
+type LinkStep = good_link | damaged_link | undo | change
+type LinkSteps = List<LinkStep> where it.size <= 5
+
+test "a link's notice calls a pond one's own exactly when it's the saved one" (steps: LinkSteps) {
+  set_time_limit(5m)
+  tab = open_mine("9 9")
+  for fresh, step in steps {
+    match step {
+      :good_link => {
+        tab.visit(link_with([fresh]))
+        said = take_notice(tab)
+        tab.click("Undo")
+        expect said.contains("your own") == shows_saved(tab)
+        tab.click("Redo")
+      }
+      :damaged_link => {
+        tab.visit(damaged_link)
+        expect take_notice(tab).contains("your own") == shows_saved(tab)
+      }
+      :undo => if tab.is_enabled("Undo") { tab.click("Undo") }
+      :change => {
+        tab.type("Fern’s jumps", "{fresh}")
+        tab.press("tab")
+
+        // A change to a shared pond has a notice of its own, which isn't a link's.
+        wait(10s)
+      }
+    }
+  }
+}
+
+// Reads the one notice that's showing, and waits for it to go.
+fn take_notice(tab: BrowserTab) -> Text {
+  showing = notices(tab)
+  expect showing.size == 1
+  wait(10s)
+  showing[0]
+}
+
+fn shows_saved(tab: BrowserTab) -> Bool {
+  tab.value("Fern’s jumps") == jumps_text(saved(tab).frogs[0].jumps)
 }

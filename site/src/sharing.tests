@@ -1,12 +1,12 @@
 import json
-import test_tabs { BrowserTab, css, open_blank_tab, open_tab, wait }
-import ./frog { Jump, jumps_text }
+import test_tabs { BrowserTab, open_blank_tab, open_tab, wait }
+import ./frog { Jump }
 import ./presets { Preset }
 import ./testing/samples {
   damaged_link, link_to, link_to_json, link_with, pond_before_joining, pond_with,
 }
 import ./testing/tabs {
-  choose, copied_link, laptop, notices, open_mine, open_screen, phone, saved, stories,
+  choose, copied_link, notices, open_mine, open_screen, phone, saved, stories,
 }
 
 with test_tabs
@@ -158,49 +158,6 @@ test "a second link says that Undo goes back to the first" {
   expect jumps_after(tab, "Undo") == "2 2"
 }
 
-test "a link's notice about Undo doesn't outlast a stone, Undo or a second link" {
-  promise = "This pond was shared with you. Undo brings back your own."
-  tab = open_tab("/")
-  tab.type("Fern’s jumps", "7 7")
-  tab.visit(link_to(Preset.rivals.score()))
-  wait(500ms)
-  expect tab.is_visible(promise)
-  match each("stone", "undo", "link", "no room") {
-    "stone" => {
-      tab.click("Stone on G4")
-      expect tab.is_visible("This pond is now yours. Your earlier one is under Ponds.")
-    }
-    "undo" => tab.click("Undo")
-    "link" => tab.visit(link_with([2, 2]))
-    else => {
-      tab.set_storage_full(true)
-      tab.click("Stone on G4")
-    }
-  }
-
-  expect not tab.is_visible(promise)
-}
-
-test "a link's notice stays for five seconds if nothing changes, and has only its × to press" {
-  tab = open_screen(laptop, address: link_with([2, 2]))
-  expect tab.bounding_boxes(css(".toast button")).size == 1
-
-  // This is Fern's home, so the click changes nothing.
-  tab.click("Stone on C5")
-  wait(4s)
-  expect tab.is_visible("This pond was shared with you. Undo brings back your own.")
-  wait(2s)
-  expect tab.count(css(".toast")) == 0
-}
-
-test "each link has a notice, even if it says the same as the last" {
-  tab = open_mine("9 9")
-  for _ in 0..2 {
-    tab.visit(damaged_link)
-    expect take_notice(tab).starts_with("That link is damaged, so here’s your own pond.")
-  }
-}
-
 test "Undo still leaves a shared pond after one's own has been changed in another tab" {
   mine = open_mine("9 9")
   shared = open_tab(link_with([2, 2]))
@@ -243,13 +200,13 @@ test "only a change that isn't undone replaces one's own pond, and no notice mis
         future.clear()
         now = Ponds { shown: fresh, saved: fresh }
       }
-      :undo => if past.pop() is some(earlier) {
+      :undo => if past.pop() is some(previous) {
         tab.click("Undo")
-        future.push(replace(edit now, earlier))
+        future.push(replace(edit now, previous))
       }
-      :redo => if future.pop() is some(later) {
+      :redo => if future.pop() is some(next) {
         tab.click("Redo")
-        past.push(replace(edit now, later))
+        past.push(replace(edit now, next))
       }
       :save_elsewhere => {
         tab.store(:local, "score", json.encode(pond_with([fresh])))
@@ -273,12 +230,12 @@ test "only a change that isn't undone replaces one's own pond, and no notice mis
     expect tab.value("Fern’s jumps") == "{now.shown}"
     expect tab.is_disabled("Undo") == past.is_empty()
       and tab.is_disabled("Redo") == future.is_empty()
-    for notice in notices(tab) { expect is_true(notice, now, past.last()) }
+    for said in notices(tab) { expect is_true(said, now, past.last()) }
   }
 }
 
 // Whether what a notice says holds of the pond that's showing, and the one that Undo would give.
-fn is_true(notice: Str, now: Ponds, undone: Ponds?) -> Bool {
+fn is_true(said: Str, now: Ponds, undone: Ponds?) -> Bool {
   is_own = now.shown == now.saved
   undoes_to_own = undone.map(ponds => ponds.shown == ponds.saved)
   sayings: List<(Str, Bool)> = [
@@ -295,48 +252,5 @@ fn is_true(notice: Str, now: Ponds, undone: Ponds?) -> Bool {
     ("This pond is now yours", is_own),
   ]
 
-  sayings.any(((words, holds)) => holds and notice.starts_with(words))
-}
-
-type LinkStep = good_link | damaged_link | undo | change
-type LinkSteps = List<LinkStep> where it.size <= 5
-
-test "a link's notice calls a pond one's own exactly when it's the saved one" (steps: LinkSteps) {
-  set_time_limit(5m)
-  tab = open_mine("9 9")
-  for fresh, step in steps {
-    match step {
-      :good_link => {
-        tab.visit(link_with([fresh]))
-        notice = take_notice(tab)
-        tab.click("Undo")
-        expect notice.contains("your own") == shows_saved(tab)
-        tab.click("Redo")
-      }
-      :damaged_link => {
-        tab.visit(damaged_link)
-        expect take_notice(tab).contains("your own") == shows_saved(tab)
-      }
-      :undo => if tab.is_enabled("Undo") { tab.click("Undo") }
-      :change => {
-        tab.type("Fern’s jumps", "{fresh}")
-        tab.press("tab")
-
-        // A change to a shared pond has a notice of its own, which isn't a link's.
-        wait(10s)
-      }
-    }
-  }
-}
-
-// Reads the one notice that's showing, and waits for it to go.
-fn take_notice(tab: BrowserTab) -> Text {
-  showing = notices(tab)
-  expect showing.size == 1
-  wait(10s)
-  showing[0]
-}
-
-fn shows_saved(tab: BrowserTab) -> Bool {
-  tab.value("Fern’s jumps") == jumps_text(saved(tab).frogs[0].jumps)
+  sayings.any(((words, holds)) => holds and said.starts_with(words))
 }

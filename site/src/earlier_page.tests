@@ -1,7 +1,10 @@
+// Earlier ponds, as a player meets them in the page. earlier.tests has the list by itself.
 import json
 import test_tabs { BrowserTab, css, open_blank_tab, open_tab, role, wait }
 import ./frog { Jump, Jumps, jumps_text }
 import ./passage { whole_tune }
+import ./presets { Preset }
+import ./score { Score }
 import ./testing/samples {
   duet_with, link_to_json, link_with, old_pond, pond_with, span, throughout,
 }
@@ -9,8 +12,8 @@ import ./testing/tabs { choose, open_mine, saved }
 
 with test_tabs
 
-const notice = "This pond is now yours. Your earlier one is under Ponds."
-const opening_notice = "Your earlier pond is under Ponds."
+const now_yours = "This pond is now yours. Your earlier one is under Ponds."
+const kept_notice = "Your earlier pond is under Ponds."
 
 // What Ponds lists below the seven ready-made ones.
 fn earlier_labels(tab: BrowserTab) -> List<Text> {
@@ -29,9 +32,9 @@ test "a stone on a friend's pond doesn't cost one's own, even after a reload" {
   tab.click("Stone on A4")
   mine = tab.stored(:local, "score")
   tab.visit(link_with([2, 2]))
-  expect earlier_labels(tab) == [] and not tab.is_visible(notice)
+  expect earlier_labels(tab) == [] and not tab.is_visible(now_yours)
   tab.click("Stone on G4")
-  expect tab.is_visible(notice)
+  expect tab.is_visible(now_yours)
   tab.reload()
   expect tab.value("Fern’s jumps") == "2 2" and has_stone(tab)
   tab.type("Beat", "30")
@@ -101,7 +104,7 @@ test "choosing the oldest of five over a shared pond opens it, and keeps the one
 test "on a first visit there's nothing to keep" {
   tab = open_tab(link_with([2, 2]))
   tab.click("Stone on G4")
-  expect not tab.is_visible(notice) and earlier_labels(tab) == []
+  expect not tab.is_visible(now_yours) and earlier_labels(tab) == []
 }
 
 test "nothing is kept if a change turns a shared pond into one's own" {
@@ -109,7 +112,7 @@ test "nothing is kept if a change turns a shared pond into one's own" {
   tab.type("Fern’s jumps", "7")
   tab.visit(link_with([2, 2]))
   tab.type("Fern’s jumps", "7")
-  expect not tab.is_visible(notice) and earlier_labels(tab) == []
+  expect not tab.is_visible(now_yours) and earlier_labels(tab) == []
 }
 
 test "tabs that each change a shared pond add to one list" {
@@ -140,11 +143,11 @@ test "one's own pond isn't replaced until there's room to keep it" {
   tab.visit(link_with([2, 2]))
   tab.set_storage_full(true)
   tab.click("Stone on G4")
-  expect has_stone(tab) and not tab.is_visible(notice) and jumps_of([saved(tab)]) == ["9 9"]
+  expect has_stone(tab) and not tab.is_visible(now_yours) and jumps_of([saved(tab)]) == ["9 9"]
   expect tab.is_visible("Your changes couldn't be saved on this device.")
   tab.set_storage_full(false)
   tab.click("Stone on A4")
-  expect tab.is_visible(notice) and saved(tab).stones == throughout([11, 12])
+  expect tab.is_visible(now_yours) and saved(tab).stones == throughout([11, 12])
   expect jumps_of(earlier_ponds(tab)) == ["9 9"]
 }
 
@@ -182,19 +185,19 @@ test "a saved pond, an earlier one and a link from before passages all still ope
 test "listening to a ready-made pond doesn't cost one's own, even after a reload" {
   tab = open_mine("7 7")
   choose(tab, "Rivals")
-  expect tab.is_visible(opening_notice)
+  expect tab.is_visible(kept_notice)
   tab.reload()
   expect tab.value("Fern’s jumps") == "3 2 4" and earlier_labels(tab) == ["Earlier pond 1"]
   choose(tab, "Earlier pond 1")
   expect tab.value("Fern’s jumps") == "7 7" and saved(tab) == duet_with([7, 7])
-  expect not tab.is_visible(opening_notice) and earlier_ponds(tab) == [duet_with([7, 7])]
+  expect not tab.is_visible(kept_notice) and earlier_ponds(tab) == [duet_with([7, 7])]
 }
 
 test "a run of surprises keeps just one's own pond, and a surprise is kept once it's changed" {
   tab = open_mine("7 7")
   for press in 1..=10 {
     tab.click("Surprise me")
-    expect tab.is_visible(opening_notice) == (press == 1)
+    expect tab.is_visible(kept_notice) == (press == 1)
     wait(10s)
   }
 
@@ -202,7 +205,7 @@ test "a run of surprises keeps just one's own pond, and a surprise is kept once 
   tab.type("Tempo", "90")
   changed = saved(tab)
   tab.click("Surprise me")
-  expect tab.is_visible(opening_notice) and earlier_ponds(tab) == [changed, duet_with([7, 7])]
+  expect tab.is_visible(kept_notice) and earlier_ponds(tab) == [changed, duet_with([7, 7])]
 }
 
 test "choosing an earlier pond keeps the one that it replaces, and Undo leaves the list alone" {
@@ -257,13 +260,13 @@ test "with no room to keep one's own pond, another can be heard but doesn't repl
   tab.set_storage_full(true)
   if each(true, false) { choose(tab, "Rivals") } else { tab.click("Surprise me") }
   expect tab.is_visible("Your changes couldn't be saved on this device.")
-  expect not tab.is_visible(opening_notice) and saved(tab) == duet_with([7, 7])
+  expect not tab.is_visible(kept_notice) and saved(tab) == duet_with([7, 7])
   expect tab.texts(css(".reading b")) != ["8 beats", "200 a minute", "64 beats"]
   tab.click("Undo")
   expect tab.value("Fern’s jumps") == "7 7"
   tab.set_storage_full(false)
   choose(tab, "Lullaby")
-  expect tab.is_visible(opening_notice) and earlier_ponds(tab) == [duet_with([7, 7])]
+  expect tab.is_visible(kept_notice) and earlier_ponds(tab) == [duet_with([7, 7])]
 }
 
 // With so few, a link often gives a pond that has been seen before.
@@ -315,9 +318,9 @@ test "Ponds has the last five of one's own that another pond replaced" (
         is_mine = Preset.all.all(preset => preset.score() != now.saved)
         if is_mine and changed != now.saved {
           if now.shared is not none {
-            said.push(notice)
+            said.push(now_yours)
           } else if change is not :stone and now.saved != last_surprise {
-            said.push(opening_notice)
+            said.push(kept_notice)
           }
         }
 
@@ -327,12 +330,12 @@ test "Ponds has the last five of one's own that another pond replaced" (
       }
 
       if change is :surprise { last_surprise = changed }
-    } else if step is :undo and past.pop() is some(earlier) {
+    } else if step is :undo and past.pop() is some(previous) {
       tab.click("Undo")
-      future.push(replace(edit now, earlier))
-    } else if step is :redo and future.pop() is some(later) {
+      future.push(replace(edit now, previous))
+    } else if step is :redo and future.pop() is some(next) {
       tab.click("Redo")
-      past.push(replace(edit now, later))
+      past.push(replace(edit now, next))
     } else if step is :reload {
       tab.reload()
       now.shared = none
@@ -342,7 +345,7 @@ test "Ponds has the last five of one's own that another pond replaced" (
     }
 
     expect saved(tab) == now.saved
-    for text in [notice, opening_notice] { expect tab.is_visible(text) == said.has(text) }
+    for text in [now_yours, kept_notice] { expect tab.is_visible(text) == said.has(text) }
     if not said.is_empty() { wait(10s) }
   }
 
