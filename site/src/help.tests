@@ -1,5 +1,5 @@
 import test_tabs { BrowserTab, css, open_tab, role, wait }
-import ./testing/tabs { Screen, open_screen }
+import ./testing/tabs { Screen, laptop, open_screen }
 
 with test_tabs
 
@@ -52,6 +52,17 @@ test "the help opens and closes" {
   expect tab.has_text(role(:dialog), "Until the beat that it “Joins on”, a frog isn’t in the pond")
   tab.click("Back to the pond")
   expect tab.count(role(:dialog)) == 0
+}
+
+test "the page's keys do nothing while the help is open" {
+  tab = open_screen(laptop)
+  tab.click("Stone on G4")
+  for key in ["?", ".", "space", "ctrl+z"] { tab.press(key) }
+  expect tab.count(role(:dialog)) == 1
+  tab.press("escape")
+  expect tab.count(role(:dialog)) == 0
+  expect tab.is_visible("Beat 1 of 64") and tab.is_visible("Play")
+  expect tab.attribute("Stone on G4", "aria-pressed") == "true"
 }
 
 // The top of the target is within the dialog, which is within the window.

@@ -165,6 +165,19 @@ test "a frog who's joining has her home from one who wanted it on that beat" {
     == ["Forward 1 to A4, as it was Coral’s turn to have F4.", "Starts on F4."]
 }
 
+test "when both frogs join later, the rows follow one from away to waiting to playing" {
+  tab = open_joining("Fern", 3)
+  tab.type("Coral joins on", "11")
+  expect stories(tab, 1) == ["Joins on beat 3.", "Joins on beat 15, as F4 isn’t free on beat 11."]
+  for beat in 11..=14 {
+    expect stories(tab, beat)[1] == "Waits to join, as F4 is sunk."
+  }
+
+  expect stories(tab, 15)
+    == ["Rests, as D3 is sunk and it was Coral’s turn to have F4.", "Starts on F4."]
+  expect stories(tab, 17)[1] == "Forward 5 to F5, as F3 is sunk."
+}
+
 test "frogs who are invited, ready-made or a surprise join on beat 1" {
   tab = open_joining("Coral", 25)
   tab.click("Send Coral away")
@@ -272,6 +285,29 @@ test "a number that isn't a beat is marked until it ends, and leaves the last th
   tab.press(each("enter", "escape", "tab"))
   expect tab.value("Coral joins on") == beat
   expect tab.attribute("Coral joins on", "aria-invalid") == "false"
+}
+
+test "a number shows as it's typed until it ends, and all the typing is one step to undo" {
+  tab = open_tab("/")
+  tab_to_joins_on(tab)
+  type_keys(tab, "007")
+  expect tab.value("Coral joins on") == "007"
+  tab.press("enter")
+  expect tab.value("Coral joins on") == "7"
+  for key in ["2", "5", "backspace", "9", "tab"] { tab.press(key) }
+  expect tab.value("Coral joins on") == "29"
+  tab.click("Undo")
+  expect tab.value("Coral joins on") == "1" and tab.is_disabled("Undo")
+}
+
+test "neither a pause nor the music ends a number" {
+  tab = open_tab("/")
+  tab.click("Play")
+  tab_to_joins_on(tab)
+  tab.press("1")
+  wait(3s)
+  tab.press("7")
+  expect tab.value("Coral joins on") == "17" and tab.is_visible("Pause")
 }
 
 test "the arrow keys go through every beat of the tune, and no further" {

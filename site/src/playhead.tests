@@ -257,6 +257,16 @@ test "a tune whose frogs all join later opens in silence, and is no longer for i
   expect heard() == ["1397+349", "1175"]
 }
 
+// README.md gives this as a known limit. Beat 25 has Coral's first note, and 26 is Fern's F2 alone.
+test "Play doesn't sound a beat that was just chosen on the timeline" {
+  tab = open_tab("/")
+  tab.type("Coral joins on", "25")
+  tab.type("Beat", "25")
+  tab.click("Play")
+  wait(310ms)
+  expect tab.is_visible("Beat 26 of 64") and heard() == ["87"]
+}
+
 test "the page stands up to random use" {
   set_time_limit(120s)
   tab = open_tab("/")

@@ -1,5 +1,6 @@
 import test_tabs { BrowserTab, css, open_blank_tab, open_tab, wait }
-import ./testing/tabs { choose, open_screen, pad_of, phone }
+import ./testing/samples { link_to }
+import ./testing/tabs { choose, notices, open_mine, open_screen, pad_of, phone, set_passage }
 
 with test_tabs
 
@@ -12,6 +13,28 @@ test "every ready-made pond opens at its start, and plays" {
   choose(tab, preset.label)
   expect tab.is_visible("Beat 1 of {preset.score().beats}")
   expect tab.count(css(".frog")) == preset.score().frogs.size
+}
+
+test "choosing the pond that's already open resets the playhead and the passage, and no more" {
+  tab = open_tab("/")
+  set_passage(tab, 33, 48)
+  tab.type("Beat", "30")
+  choose(tab, "Evening duet")
+  expect tab.is_visible("Beat 1 of 64")
+  expect tab.value("From beat") == "1" and tab.value("To beat") == "64"
+  expect notices(tab) == [] and tab.is_disabled("Undo")
+}
+
+// Rivals has a beat every 231 ms.
+test "a link that's opened while the music plays goes on playing from its first beat" {
+  tab = open_mine("7 7")
+  tab.type("Beat", "30")
+  tab.click("Play")
+  wait(400ms)
+  tab.visit(link_to(Preset.rivals.score()))
+  expect tab.value("Fern’s jumps") == "3 2 4" and tab.is_visible("Beat 1 of 64")
+  wait(500ms)
+  expect tab.is_visible("Beat 3 of 64") and tab.is_visible("Pause")
 }
 
 test "the rivals really do take turns" {
