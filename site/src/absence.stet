@@ -3,7 +3,8 @@
 //
 // A frog who's out of the pond wants no pad. So each pad in turn is wanted by the same frogs with
 // or without it, and goes to the same one.
-import ./pond { Pad, Pond, pad_count }
+import ./pad { Pad, pad_count }
+import ./pond { Pond }
 import ./score { Score }
 import ./tune { compose }
 

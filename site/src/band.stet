@@ -5,8 +5,8 @@ import ./frog {
   parse_jumps,
 }
 import ./joins_on { JoinsOn }
+import ./pad { Pad, pad_count }
 import ./playhead
-import ./pond { Pad, pad_count }
 import ./sprites { FrogSprite }
 import ./studio
 import ./words

@@ -1,7 +1,7 @@
 // A frog as the player sets it up: where it starts, how it jumps and how it sounds.
 import json { Json }
-import ./pond { Pad, pad_count }
-import ./schedule { BeatNumber }
+import ./beat { BeatNumber }
+import ./pad { Pad, pad_count }
 
 // No longer jump fits in the pond, though a jump may grow past this.
 pub const max_jump = pad_count - 1
@@ -43,7 +43,7 @@ pub data Frog {
   rounds: Rounds? = none,
   // The frog jumps once in this many beats.
   pace: Pace = 1,
-  // This counts from 1, as beats do on the page, and may be past the end of the tune.
+  // This may be past the end of the tune.
   joins_on: BeatNumber = 1,
 }
 

@@ -1,7 +1,8 @@
 // Where things go in the picture of the pond. The pads lie in a row. A backward jump arches over
 // the row and a forward one swings under it, so a melody draws loops.
 import math { pi }
-import ./pond { Move, Pad, Pond, pad_count }
+import ./pad { Pad, pad_count }
+import ./pond { Move, Pond }
 
 const pad_spacing = 40.0
 const tallest_arc = 165.0

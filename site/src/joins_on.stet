@@ -2,9 +2,9 @@
 import browser
 import icons { Icon }
 import widgets/combobox
+import ./beat { BeatNumber }
 import ./frog { Frog }
 import ./help
-import ./schedule { BeatNumber }
 import ./session { Gesture }
 import ./studio
 

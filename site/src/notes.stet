@@ -1,6 +1,7 @@
 // The notes that a beat sounds.
 import ./frog { Voice }
-import ./pond { Pond, pad_count }
+import ./pad { pad_count }
+import ./pond { Pond }
 import ./score { Score }
 
 // `pan` runs from -1 on the left to 1 on the right, and `seconds` is the time until the frog's

@@ -1,7 +1,5 @@
-// A stretch of beats. They count from 0 here, as they do in a tune.
-import ./score { Beats, max_beats }
-
-pub type Beat = Int where 0 <= it < max_beats
+// A stretch of beats.
+import ./beat { Beat, Beats, max_beats }
 
 // It includes both ends.
 pub data Passage { first: Beat, last: Beat } where first <= last

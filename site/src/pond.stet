@@ -1,10 +1,9 @@
 // The pond on one beat, and the rules that lead to the next.
+import ./pad { Pad, pad_count }
 import ./runs { Step, are_fair }
 
-pub const pad_count = 29
 pub const max_sink_beats = 32
 
-pub type Pad = Int where 0 <= it < pad_count
 pub type SinkBeats = Int where 1 <= it <= max_sink_beats
 
 // Why a frog can't land on a pad. A frog is known by its position in the pond's list of moves.

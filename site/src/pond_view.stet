@@ -2,9 +2,9 @@
 import ./geometry { pad_center }
 import ./ghost { Ghost }
 import ./leaper { Leaper }
+import ./pad { Pad, pad_count }
 import ./passage { whole_tune }
 import ./playhead
-import ./pond { Pad, pad_count }
 import ./scenery { Scenery }
 import ./sprites { LeafSprite, LotusSprite, StoneOutline, StoneSprite }
 import ./stones

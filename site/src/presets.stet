@@ -1,6 +1,6 @@
 // Ponds to start from.
 import ./frog { Character, Frog, Growth, Jumps, Pace, Rounds, Voice }
-import ./pond { Pad }
+import ./pad { Pad }
 import ./score { Score }
 
 pub table Preset | label: Str {

@@ -1,7 +1,9 @@
 // What would happen to the music if a stone were dropped on a pad, or lifted from it, for a
 // passage.
-import ./passage { Beat, Passage }
-import ./pond { Pad, Pond }
+import ./beat { Beat }
+import ./pad { Pad }
+import ./passage { Passage }
+import ./pond { Pond }
 import ./score { Score }
 import ./tune { compose, stones_leave_the_past_alone }
 

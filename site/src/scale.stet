@@ -1,6 +1,6 @@
 // How the pads are tuned. Each pad is the next note of a scale.
 import json { Json }
-import ./pond { Pad }
+import ./pad { Pad }
 
 // `lowest` is the first pad's MIDI note. A scale with fewer notes to the octave climbs faster, so
 // it starts lower.

@@ -1,4 +1,4 @@
-import ./pond { pad_count }
+import ./pad { pad_count }
 
 expect Scale.major.note_name(7) == "C4" and Scale.major.midi_note(7) == 60
 expect Scale.major.hertz(12) == 440.0

@@ -1,8 +1,8 @@
 // Which pads have a stone on which beats.
 import json { Json }
-import ./passage { Beat, Passage, whole_tune }
-import ./pond { Pad, pad_count }
-import ./score { max_beats }
+import ./beat { Beat, BeatNumber, max_beats }
+import ./pad { Pad, all_pads, pad_count }
+import ./passage { Passage, whole_tune }
 
 // Nothing records how the stones were dropped, so the same stones are always the same value.
 pub type Schedule { rows: [[Bool; max_beats]; pad_count] }
@@ -21,7 +21,7 @@ pub fn Schedule.has_in(self, pad: Pad, passage: Passage) -> Bool {
 
 // How many pads have a stone on any beat of the passage.
 pub fn Schedule.count_in(self, passage: Passage) -> Size {
-  List.filled_by(pad_count, pad => Pad(pad)).count(pad => @has_in(pad, passage))
+  all_pads.count(pad => @has_in(pad, passage))
 }
 
 pub fn Schedule.pads_on(self, beat: Beat) -> List<Pad> {
@@ -80,9 +80,8 @@ pub fn Schedule.stays(self, pad: Pad) -> List<Passage> {
   stays
 }
 
-// A stone as it's written in a link or in storage. Its beats count from 1, as they do on the page.
+// A stone as it's written in a link or in storage.
 pub data Stone { pad: Pad, from: BeatNumber, to: BeatNumber } where from <= to
-pub type BeatNumber = Int where 1 <= it <= max_beats
 
 pub Stone is Json
 

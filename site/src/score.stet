@@ -1,18 +1,17 @@
 // Everything that the player has chosen. The tune follows from this alone.
 import json { Json }
+import ./beat { Beat, Beats }
 import ./frog { Character, Frog }
-import ./passage { Beat, Passage, whole_tune }
-import ./pond { Pad, SinkBeats, pad_count }
+import ./pad { Pad, all_pads, pad_count }
+import ./passage { Passage, whole_tune }
+import ./pond { SinkBeats }
 import ./scale { Scale }
 import ./schedule { Schedule }
 
 pub const max_frogs = 4
-pub const min_beats = 16
-pub const max_beats = 128
 pub const min_tempo = 60
 pub const max_tempo = 400
 
-pub type Beats = Int where min_beats <= it <= max_beats
 pub type Tempo = Int where min_tempo <= it <= max_tempo
 pub type Frogs = List<Frog> where 1 <= it.size <= max_frogs
 
@@ -159,7 +158,7 @@ pub fn Score.update_frog(edit self, take frog: Frog) {
 // The frog who would join next, if there's room. It starts as far from the others as it can.
 pub fn Score.newcomer(self) -> Frog? {
   character = try Character.all.first_where(it => @frogs.all(frog => frog.character != it))
-  vacant = List.filled_by(pad_count, pad => Pad(pad)).filter(pad => @is_vacant(pad))
+  vacant = all_pads.filter(pad => @is_vacant(pad))
   home = try vacant.max_by(pad => @elbow_room(pad))
   Frog { character, voice: character.first_voice, home, jumps: [4, 2, 7], pace: 2 }
 }

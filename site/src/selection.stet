@@ -1,8 +1,8 @@
 // The passage that's being worked on, and its controls. It's no part of the score, so it isn't
 // saved, shared or undone.
 import icons { Icon }
-import ./passage { Beat, Passage, whole_tune }
-import ./score { Beats }
+import ./beat { Beat, Beats }
+import ./passage { Passage, whole_tune }
 import ./slider { Slider }
 import ./studio
 

@@ -1,7 +1,8 @@
 // The settings that the whole pond shares.
+import ./beat { max_beats, min_beats }
 import ./pond { max_sink_beats }
 import ./scale { Scale }
-import ./score { max_beats, max_tempo, min_beats, min_tempo }
+import ./score { max_tempo, min_tempo }
 import ./selection
 import ./slider { Slider }
 import ./studio

@@ -1,6 +1,6 @@
 // A button over each pad, which previews a stone there and drops or lifts it for the passage.
 import widgets/list_keys
-import ./pond { Pad, pad_count }
+import ./pad { Pad, pad_count }
 import ./preview { Preview, preview }
 import ./selection
 import ./studio

@@ -4,8 +4,8 @@ import widgets/toasts
 import ./earlier { Earlier }
 import ./frog { Character, Frog }
 import ./notice
+import ./pad { Pad }
 import ./passage { Passage }
-import ./pond { Pad }
 import ./presets { Preset }
 import ./score { Score }
 import ./session { Gesture, Session }

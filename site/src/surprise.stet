@@ -1,7 +1,8 @@
 // Makes up a pond. Most random ponds are dull, so this tries a number of them and keeps the best.
 import random { Rng }
 import ./frog { Character, Frog, Jump, Voice }
-import ./pond { Pad, Pond, pad_count }
+import ./pad { all_pads }
+import ./pond { Pond }
 import ./scale { Scale }
 import ./score { Score }
 import ./tune { compose }
@@ -46,8 +47,7 @@ fn random_score(edit rng: Rng, frog_count: Int) -> Score {
 
 // A lively tune visits many pads, and its frogs are seldom stuck.
 fn liveliness(tune: [Pond]) -> Int {
-  visited =
-    List.filled_by(pad_count, pad => Pad(pad)).count(pad => tune.any(pond => pond.has_landing(pad)))
+  visited = all_pads.count(pad => tune.any(pond => pond.has_landing(pad)))
   rests = tune.sum(pond => pond.moves.count(move => move.choice is :rest(_, _)))
   2 * visited - rests
 }

@@ -1,8 +1,8 @@
 // The whole tune from left to right, with the playhead on it. A clear slider lies over it.
 import ./geometry
+import ./pad { pad_count }
 import ./passage { Passage, whole_tune }
 import ./playhead
-import ./pond { pad_count }
 import ./preview { Preview }
 import ./selection
 import ./slider { Slider }

@@ -1,8 +1,9 @@
 // A tune is the pond on every beat, worked out from the score before any of it is played.
+import ./beat { Beat, max_beats }
 import ./frog { Frog }
-import ./passage { Beat }
-import ./pond { Move, Pad, Pond }
-import ./score { Score, max_beats }
+import ./pad { Pad }
+import ./pond { Move, Pond }
+import ./score { Score }
 
 pub fn compose(score: Score) -> List<Pond> {
   claim never panics

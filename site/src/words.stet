@@ -1,7 +1,8 @@
 // Sentences that explain what the frogs do. Beats are counted from 1 here, as a musician would.
 import ./frog { JumpsError, max_jump, max_jumps }
+import ./pad { Pad }
 import ./passage { Passage, whole_tune }
-import ./pond { Move, Obstacle, Pad, Pond }
+import ./pond { Move, Obstacle, Pond }
 import ./preview { Preview, changed_frogs }
 import ./score { Score }
 import ./tune { compose, first_landing }

@@ -1,8 +1,9 @@
 // Scores that are built from a seed, or from a test's generated values.
 import random
 import ../frog { Character, Frog, Growth, Jump, Pace, Rounds }
+import ../pad { Pad }
 import ../passage { Passage, whole_tune }
-import ../pond { Pad, SinkBeats }
+import ../pond { SinkBeats }
 import ../score { Score }
 import ../tune { compose }
 

@@ -2,8 +2,9 @@
 import codec
 import ../frog { Character, Frog, Jump, Jumps }
 import ../link
+import ../pad { Pad, all_pads }
 import ../passage { Passage, whole_tune }
-import ../pond { Pad, Pond, SinkBeats, pad_count }
+import ../pond { Pond, SinkBeats }
 import ../presets { Preset }
 import ../scale { Scale }
 import ../schedule { Schedule }
@@ -27,10 +28,10 @@ pub fn all_home(homes: [Pad], stones: [Pad], sink_beats: SinkBeats) -> Pond {
 
 // A pond in C major, with one jump for each frog, whose homes are given as notes.
 pub fn pond_of(sink_beats: SinkBeats, players: [(Str, Jump)]) -> Score {
-  pads = List.filled_by(pad_count, pad => Pad(pad))
   var frogs = List<Frog>()
   for at, (note, jump) in players {
-    home = pads.first_where(pad => Scale.major.note_name(pad) == note) else panic("no such note")
+    home =
+      all_pads.first_where(pad => Scale.major.note_name(pad) == note) else panic("no such note")
     frogs.push(Frog { character: Character.all[at], voice: :harp, home, jumps: [jump] })
   }
 
