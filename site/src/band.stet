@@ -9,6 +9,7 @@ import ./pad { Pad, pad_count }
 import ./playhead
 import ./sprites { FrogSprite }
 import ./studio
+import ./typing { Typing, draft_of }
 import ./words
 
 pub view Band() {
@@ -24,27 +25,18 @@ pub view Band() {
   </section>
 }
 
-// What has been typed in a frog's field, and the jumps that it left the frog with.
-data Typing { text: Text, jumps: Jumps }
-
 view FrogRow(at: Size, frog: Frog) {
   live name = frog.character.label
 
-  // What's being typed reaches the frog whenever it makes sense. It goes with the focus, and gives
-  // way if anything else changes the jumps.
-  var typing: Typing? = none
-  live draft: Text? = if @typing is some(typed) and typed.jumps == frog.jumps {
-    typed.text
-  } else {
-    none
-  }
-
+  // What's being typed reaches the frog whenever it makes sense, and goes with the focus.
+  var typing: Typing<Jumps>? = none
+  live draft = draft_of(@typing, frog.jumps)
   live mistake = @draft.map(text => mistake_in(text)) else none
 
   fn type_jumps(text: Str) {
     // A mistake leaves the jumps as they are.
     jumps = parse_jumps(text) catch _ { copy studio.score.frogs[at].jumps }
-    @typing = Typing { text, jumps }
+    @typing = Typing { text, value: jumps }
     studio.update_frog(Frog { ..frog, jumps }, gesture: :jumps(frog.character))
   }
 

@@ -7,9 +7,7 @@ import ./frog { Frog }
 import ./help
 import ./session { Gesture }
 import ./studio
-
-// What has been typed, and the beat that it left the frog with.
-data Typing { text: Text, beat: BeatNumber }
+import ./typing { Typing, draft_of }
 
 pub view JoinsOn(frog: Frog) {
   live name = frog.character.label
@@ -21,13 +19,8 @@ pub view JoinsOn(frog: Frog) {
     none
   }
 
-  // The number that's being typed. It gives way if anything else changes the beat.
-  var typing: Typing? = none
-  live draft: Text? = if @typing is some(typed) and typed.beat == frog.joins_on {
-    typed.text
-  } else {
-    none
-  }
+  var typing: Typing<BeatNumber>? = none
+  live draft = draft_of(@typing, frog.joins_on)
 
   task show_beat_in_list {
     run while @list.is_open
@@ -44,7 +37,7 @@ pub view JoinsOn(frog: Frog) {
 
   fn type_beat(text: Str) {
     beat = beat_in(text) else frog.joins_on
-    @typing = Typing { text, beat }
+    @typing = Typing { text, value: beat }
     set(beat, :joins_on(frog.character))
   }
 
