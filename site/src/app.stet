@@ -2,7 +2,7 @@
 import widgets/toasts
 import widgets/tooltips
 import ./band { Band }
-import ./help
+import ./keys
 import ./pond_view { PondView }
 import ./selection { PassageControls }
 import ./settings { Settings }
@@ -23,7 +23,7 @@ claim never uses studio.save except [studio.apply, studio.undo, studio.redo]
 claim never uses studio.keep except [studio.apply]
 
 view Page() {
-  <main class="dark" on.keydown={help.press_key(event)}>
+  <main class="dark" on.keydown={keys.press(event)}>
     <header class="masthead">
       <hgroup>
         <h1>"The Frog Who Prefers " <em>"Backward"</em></h1>

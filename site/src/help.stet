@@ -1,47 +1,14 @@
-// The keyboard shortcuts, and the dialog that explains the page.
+// The dialog that explains the page, and its button.
 import icons { Icon }
 import widgets/dialog
-import widgets/shortcuts { Command }
-import ./playhead
-import ./studio
 
-type Action = play | next | previous | rewind | undo | redo | help
-
-const commands: List<Command<Action>> = [
-  Command { id: :play, label: "Play or pause", keys: "space" },
-  Command { id: :next, label: "Next beat", keys: "." },
-  Command { id: :previous, label: "Previous beat", keys: "," },
-  Command { id: :rewind, label: "Back to the start", keys: "0" },
-  Command { id: :undo, label: "Undo", keys: "mod+z" },
-  Command { id: :redo, label: "Redo", keys: "mod+shift+z" },
-  Command { id: :help, label: "How it works", keys: "?" },
-]
-
-var listener = shortcuts.Listener()
 var is_open = false
 
-pub fn press_key(event: KeyEvent) {
-  // An open menu needs Space for itself.
-  if not Window.find("[role=menu]", "id").is_empty() { return }
-  command = @listener.press(event, commands) else return
-  match command {
-    :play => if not event.repeat { playhead.toggle() }
-    :next => playhead.step(1)
-    :previous => playhead.step(-1)
-    :rewind => playhead.rewind()
-    :undo => studio.undo()
-    :redo => studio.redo()
-    :help => @is_open = true
-  }
-}
+pub fn open() { @is_open = true }
 
-pub view Help() {
-  <button
-    class="ghost icon"
-    aria-label="How it works"
-    data-tip="How it works"
-    on.click={@is_open = true}
-  >
+// The children come after the rules.
+pub view Help(children: view()) {
+  <button class="ghost icon" aria-label="How it works" data-tip="How it works" on.click={open()}>
     <Icon name={icons.circle_question_mark}/>
   </button>
   if @is_open {
@@ -77,7 +44,7 @@ pub view Help() {
       <p>
         "Nothing in a tune is random, so one stone can change all that follows it. The idea comes from Recamán’s sequence, whose opening is among the ponds."
       </p>
-      <shortcuts.Sheet commands={commands}/>
+      children()
       <footer>
         <button class="primary" on.click={@is_open = false}>"Back to the pond"</button>
       </footer>

@@ -4,7 +4,7 @@ import icons { Icon }
 import widgets/combobox
 import ./beat { BeatNumber }
 import ./frog { Frog }
-import ./help
+import ./keys
 import ./session { Gesture }
 import ./studio
 import ./typing { Typing, draft_of }
@@ -71,7 +71,7 @@ pub view JoinsOn(frog: Frog) {
       // Undo and Redo are the page's, since the field's own would know only what was typed.
       "z" | "Z" if event.ctrl or event.meta => {
         finish()
-        help.press_key(KeyEvent { ..event, in_text_field: false })
+        keys.pass_on(event)
       }
       else => return
     }

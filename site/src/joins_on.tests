@@ -339,6 +339,16 @@ test "the keys for Undo and Redo work in the field, and end the number" {
   expect tab.value("Coral joins on") == "12"
 }
 
+test "Undo's key works in the field with ⌘ too, but not with Alt" {
+  tab = open_tab("/")
+  tab_to_joins_on(tab)
+  type_keys(tab, "33")
+  tab.press("ctrl+alt+z")
+  expect tab.value("Coral joins on") == "33"
+  tab.press("meta+z")
+  expect tab.value("Coral joins on") == "1"
+}
+
 test "a number that comes without keys replaces the old one too" {
   tab = open_tab("/")
   tab_to_joins_on(tab)

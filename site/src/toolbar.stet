@@ -2,6 +2,7 @@
 import icons { Icon }
 import widgets/menus
 import ./help { Help }
+import ./keys { KeyList }
 import ./playhead
 import ./presets { Preset }
 import ./score { Score }
@@ -56,6 +57,6 @@ pub view Toolbar() {
       <Icon name={icons.redo_2}/>
     </button>
     <ShareMenu/>
-    <Help/>
+    <Help><KeyList/></Help>
   </div>
 }
