@@ -6,7 +6,7 @@ import ./speaker { Speaker }
 import ./studio
 
 // Notes go to the speaker this long before they're due, so that a late timer doesn't delay them.
-const notice = 60ms
+const lead_time = 60ms
 
 // A frog sits for this share of a beat before it takes off.
 const crouch = 0.2
@@ -79,8 +79,8 @@ action keep_time() {
   @landed_at = Clock.monotonic()
   loop {
     // After a stall the tune carries on from where it was, and doesn't rush to catch up.
-    due = max(@landed_at + @beat_length, Clock.monotonic() + notice)
-    await sleep(time_until(due - notice))
+    due = max(@landed_at + @beat_length, Clock.monotonic() + lead_time)
+    await sleep(time_until(due - lead_time))
     sound(@next_beat, time_until(due))
     @sent_beat = @next_beat
     await sleep(time_until(due))

@@ -1,6 +1,6 @@
-// What the page remembers until it's reloaded: any shared pond that's shown, the last surprise, and
-// the steps to undo. The player's own pond is kept in the browser. So each method is given it, and
-// those that may replace it return what it's to be.
+// What the page remembers until it's reloaded: any unsaved pond that's shown, the last surprise,
+// and the steps to undo. The player's own pond is kept in the browser. So each method is given it,
+// and those that may replace it return what it's to be.
 import extra/undo
 import ./earlier { is_worth_keeping }
 import ./frog { Character }
@@ -9,25 +9,26 @@ import ./score { Score }
 
 const max_steps = 200
 
-// What Undo and Redo move between: the player's own pond, and any shared one that's shown instead.
-data Version { own: Score, visited: Score? }
+// What Undo and Redo move between: the player's own pond, and any unsaved one that's shown.
+data Version { own: Score, unsaved: Score? }
 
 // A field that's typed in or a slider that's dragged, all of which is undone as one step.
 pub type Gesture = jumps(Character) | joins_on(Character) | sink_beats | tempo | beats
 
 pub type Session {
-  // A pond from a link isn't saved until it's changed, so just listening to one loses nothing.
-  pub readonly visited: Score? = none,
+  // A pond that's shown in place of the player's own, and isn't saved until it's changed. Either it
+  // came from a link, or it would have replaced theirs when there was no room to keep that.
+  pub readonly unsaved: Score? = none,
   pub last_surprise: Score? = none,
   history: undo.History<Version>,
   gesture: Gesture? = none,
 }
   claim @history.max_steps == max_steps
-  // So the first change to a shared pond is never folded into an earlier step.
-  claim @visited is none or @gesture is none
+  // So the first change to an unsaved pond is never folded into an earlier step.
+  claim @unsaved is none or @gesture is none
 
 pub fn Session.new() -> Session {
-  claim result.visited is none and not result.can_undo() and not result.can_redo()
+  claim result.unsaved is none and not result.can_undo() and not result.can_redo()
 
   Session { history: undo.History<Version>.new(max_steps: max_steps) }
 }
@@ -36,21 +37,22 @@ pub fn Session.can_undo(self) -> Bool { @history.can_undo() }
 
 pub fn Session.can_redo(self) -> Bool { @history.can_redo() }
 
-pub fn Session.shown(self, own: Score) -> Score { @visited else own }
+pub fn Session.shown(self, own: Score) -> Score { @unsaved else own }
 
-pub fn Session.visit(edit self, own: Score, shared: Score) {
-  claim @visited == shared and @shown(own) == shared
+pub fn Session.show_unsaved(edit self, own: Score, pond: Score) {
+  claim @unsaved == pond and @shown(own) == pond
 
-  @history.record(Version { own, visited: @visited })
+  @history.record(Version { own, unsaved: @unsaved })
   @gesture = none
-  @visited = shared
+  @unsaved = pond
 }
 
-// Whether a pond of the player's own making would be replaced, either by a change to a shared pond
-// or by opening another. The last surprise gives way, so that a run of them pushes nothing out.
+// Whether a pond of the player's own making would be replaced, either by a change to an unsaved
+// pond or by opening another. The last surprise gives way, so that a run of them pushes nothing
+// out.
 pub fn Session.displaces(self, own: Score, changed: Score, is_opening: Bool) -> Bool {
-  is_at_risk = if @visited is some(shared) {
-    changed != shared
+  is_at_risk = if @unsaved is some(pond) {
+    changed != pond
   } else {
     is_opening and own != @last_surprise
   }
@@ -59,43 +61,43 @@ pub fn Session.displaces(self, own: Score, changed: Score, is_opening: Bool) -> 
 }
 
 pub fn Session.change(edit self, own: Score, changed: Score, gesture: Gesture?) -> Score {
-  // A change is saved and shown. One that changes nothing doesn't even save a shared pond.
-  claim if changed == (old @visited else own) {
+  // A change is saved and shown. One that changes nothing doesn't even save an unsaved pond.
+  claim if changed == (old @unsaved else own) {
     result == own and identical(self, old self)
   } else {
-    result == changed and @visited is none and @shown(result) == changed
+    result == changed and @unsaved is none and @shown(result) == changed
   }
 
   if changed == @shown(own) { return own }
-  if gesture is none or gesture != @gesture { @history.record(Version { own, visited: @visited }) }
-  @visited = none
+  if gesture is none or gesture != @gesture { @history.record(Version { own, unsaved: @unsaved }) }
+  @unsaved = none
   @gesture = gesture
   changed
 }
 
 pub fn Session.undo(edit self, own: Score) -> Score {
-  // Stepping back from a shared pond only takes back the visit.
-  claim if old @visited is not none or not old @can_undo() { result == own }
-  claim if old @can_undo() { @can_redo() } else { @visited == old @visited }
+  // Stepping back from an unsaved pond only stops showing it.
+  claim if old @unsaved is not none or not old @can_undo() { result == own }
+  claim if old @can_undo() { @can_redo() } else { @unsaved == old @unsaved }
 
-  var earlier = Version { own, visited: @visited }
+  var previous = Version { own, unsaved: @unsaved }
   @end_gesture()
-  @history.undo(edit earlier)
-  was_visiting = @visited is not none
-  @visited = earlier.visited
-  if was_visiting { own } else { earlier.own }
+  @history.undo(edit previous)
+  was_unsaved = @unsaved is not none
+  @unsaved = previous.unsaved
+  if was_unsaved { own } else { previous.own }
 }
 
 pub fn Session.redo(edit self, own: Score) -> Score {
-  // Stepping forward to a shared pond only repeats the visit.
-  claim if @visited is not none or not old @can_redo() { result == own }
-  claim if old @can_redo() { @can_undo() } else { @visited == old @visited }
+  // Stepping forward to an unsaved pond only shows it again.
+  claim if @unsaved is not none or not old @can_redo() { result == own }
+  claim if old @can_redo() { @can_undo() } else { @unsaved == old @unsaved }
 
-  var later = Version { own, visited: @visited }
+  var next = Version { own, unsaved: @unsaved }
   @end_gesture()
-  @history.redo(edit later)
-  @visited = later.visited
-  if @visited is not none { own } else { later.own }
+  @history.redo(edit next)
+  @unsaved = next.unsaved
+  if @unsaved is not none { own } else { next.own }
 }
 
 pub fn Session.end_gesture(edit self) {
@@ -105,63 +107,63 @@ pub fn Session.end_gesture(edit self) {
 }
 
 // Another tab has changed the player's own pond, and Undo mustn't wipe out its work. The only step
-// that's left is the one from a shared pond back to it.
+// that's left is the one from an unsaved pond back to it.
 pub fn Session.forget_history(edit self, own: Score) {
-  claim @visited == old @visited and @can_undo() == (@visited is not none) and not @can_redo()
+  claim @unsaved == old @unsaved and @can_undo() == (@unsaved is not none) and not @can_redo()
 
   @history.clear()
-  if @visited is not none { @history.record(Version { own, visited: none }) }
+  if @unsaved is not none { @history.record(Version { own, unsaved: none }) }
   @end_gesture()
 }
 
 // The rest of this file says what the steps add up to, whatever came before them.
 
-// After a link, Undo shows what was there before and Redo shows the link again. Neither saves it.
-pub proof fn a_visit_costs_nothing(tab: Tab, shared: Score) {
-  claim tab.visit(shared).undo().holds(tab.own, tab.session.visited)
-  claim tab.visit(shared).undo().redo().holds(tab.own, shared)
+// Undo from an unsaved pond shows what was there before, and Redo shows it again. Neither saves it.
+pub proof fn showing_a_pond_costs_nothing(tab: Tab, pond: Score) {
+  claim tab.show_unsaved(pond).undo().holds(tab.own, tab.session.unsaved)
+  claim tab.show_unsaved(pond).undo().redo().holds(tab.own, pond)
 }
 
-// After another tab's save, Undo can't wipe out that work, and it still leads off a shared pond.
+// After another tab's save, Undo can't wipe out that work, and it still leads off an unsaved pond.
 pub proof fn another_tabs_work_is_kept_in_reach(tab: Tab, newer: Score) {
   claim tab.save_elsewhere(newer).undo().holds(newer, none)
 }
 
-// Undoing a change brings back the saved pond that it replaced, and any shared one that was shown.
+// Undoing a change brings back the saved pond that it replaced, and any unsaved one that was shown.
 // Only more of the gesture that's under way may be part of an earlier step.
 pub proof fn a_change_can_be_undone(tab: Tab, changed: Score, gesture: Gesture?) {
   require changed != tab.session.shown(tab.own)
   require gesture is none or gesture != tab.session.gesture
-  claim tab.change(changed, gesture).undo().holds(tab.own, tab.session.visited)
+  claim tab.change(changed, gesture).undo().holds(tab.own, tab.session.unsaved)
 }
 
-// A change to a shared pond, or opening another, is said to displace the saved one exactly when it
-// would be lost. The last surprise is no loss, unless a shared pond is showing.
+// A change to an unsaved pond, or opening another, is said to displace the saved one exactly when
+// it would be lost. The last surprise is no loss, unless an unsaved pond is showing.
 pub proof fn no_loss_goes_unnoticed(tab: Tab, changed: Score, gesture: Gesture?) {
   spec is_replaced = tab.own != tab.change(changed, gesture).own
   spec is_ready_made = any preset in Preset.all { tab.own == preset.score() }
-  spec is_visiting = tab.session.visited is not none
+  spec is_unsaved = tab.session.unsaved is not none
   spec is_lost = is_replaced and not is_ready_made
-  claim tab.session.displaces(tab.own, changed, false) == (is_lost and is_visiting)
+  claim tab.session.displaces(tab.own, changed, false) == (is_lost and is_unsaved)
   claim tab.session.displaces(tab.own, changed, true)
-    == (is_lost and (is_visiting or tab.own != tab.session.last_surprise))
+    == (is_lost and (is_unsaved or tab.own != tab.session.last_surprise))
 }
 
 pub proof fn undo_and_redo_cancel(tab: Tab) {
-  claim if tab.session.can_undo() { tab.undo().redo().holds(tab.own, tab.session.visited) }
-  claim if tab.session.can_redo() { tab.redo().undo().holds(tab.own, tab.session.visited) }
+  claim if tab.session.can_undo() { tab.undo().redo().holds(tab.own, tab.session.unsaved) }
+  claim if tab.session.can_redo() { tab.redo().undo().holds(tab.own, tab.session.unsaved) }
 }
 
 // A session, together with the pond that's saved in the browser.
 pub spec data Tab { session: Session, own: Score }
 
-spec fn Tab.holds(self, own: Score, visited: Score?) -> Bool {
-  @own == own and @session.visited == visited
+spec fn Tab.holds(self, own: Score, unsaved: Score?) -> Bool {
+  @own == own and @session.unsaved == unsaved
 }
 
-spec fn Tab.visit(self, shared: Score) -> Tab {
+spec fn Tab.show_unsaved(self, pond: Score) -> Tab {
   var tab = copy self
-  tab.session.visit(@own, shared)
+  tab.session.show_unsaved(@own, pond)
   tab
 }
 

@@ -3,9 +3,9 @@ import ./testing/samples { pond_at }
 
 // With only three ponds, a link or a change often gives one that's already shown or saved.
 type Few = Tempo where it <= 62
-type Step = visit(Few) | change(Few, Gesture?) | let_go | undo | redo | save_elsewhere(Few)
+type Step = show_unsaved(Few) | change(Few, Gesture?) | let_go | undo | redo | save_elsewhere(Few)
 
-data Ponds { saved: Tempo, shown: Tempo, is_shared: Bool = false }
+data Ponds { saved: Tempo, shown: Tempo, is_unsaved: Bool = false }
 
 test "any run of steps agrees with a plain list of what was saved and shown" (steps: List<Step>) {
   var session = Session(), own = pond_at(60)
@@ -13,10 +13,10 @@ test "any run of steps agrees with a plain list of what was saved and shown" (st
   for step in steps {
     now = copy line[at]
     match step {
-      :visit(tempo) => {
-        session.visit(own, pond_at(tempo))
+      :show_unsaved(tempo) => {
+        session.show_unsaved(own, pond_at(tempo))
         at += 1
-        line = line[..at] + [Ponds { saved: now.saved, shown: tempo, is_shared: true }]
+        line = line[..at] + [Ponds { saved: now.saved, shown: tempo, is_unsaved: true }]
       }
       :change(tempo, gesture) => {
         own = session.change(own, pond_at(tempo), gesture)
@@ -39,7 +39,7 @@ test "any run of steps agrees with a plain list of what was saved and shown" (st
         own = pond_at(tempo)
         session.forget_history(own)
         line = [Ponds { saved: tempo, shown: tempo }]
-        if now.is_shared { line.push(Ponds { ..now, saved: tempo }) }
+        if now.is_unsaved { line.push(Ponds { ..now, saved: tempo }) }
         at = line.size - 1
       }
     }
@@ -52,7 +52,7 @@ test "any run of steps agrees with a plain list of what was saved and shown" (st
 
 test "more links than Undo can remember still leave one's own pond saved" {
   var session = Session(), own = pond_at(60)
-  for tempo in 101..=350 { session.visit(own, pond_at(tempo)) }
+  for tempo in 101..=350 { session.show_unsaved(own, pond_at(tempo)) }
   while session.can_undo() { own = session.undo(own) }
   expect own.tempo == 60 and session.shown(own).tempo == 150
   while session.can_redo() { own = session.redo(own) }

@@ -23,20 +23,16 @@ task open_links {
   // With the link gone from the address, a reload can't wipe out the changes that are made to it.
   router.replace("/")
   score = link.score_in(fragment) else {
-    outcome = if studio.is_visiting {
-      "this is still the same pond"
-    } else {
-      "here’s your own pond"
-    }
+    outcome = if studio.is_unsaved { "this is still the same pond" } else { "here’s your own pond" }
 
     return notice.show("That link is damaged, so {outcome}.", kind: :error)
   }
 
-  earlier = if studio.is_visiting { "the one before" } else { "your own" }
-  studio.visit(score)
+  undo_gives = if studio.is_unsaved { "the one before" } else { "your own" }
+  studio.show_unsaved(score)
   selection.reset()
   playhead.rewind()
-  notice.show("This pond was shared with you. Undo brings back {earlier}.")
+  notice.show("This pond was shared with you. Undo brings back {undo_gives}.")
 }
 
 action copy_link() {

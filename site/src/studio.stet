@@ -21,12 +21,12 @@ live shelf =
 pub live score = @session.shown(@saved.value)
 pub live tune = compose(@score)
 pub live earlier_ponds = @shelf.value.ponds
-pub live is_visiting = @session.visited is not none
+pub live is_unsaved = @session.unsaved is not none
 pub live can_undo = @session.can_undo()
 pub live can_redo = @session.can_redo()
 
 pub fn change(make_change: fn(edit Score), gesture: Gesture? = none) {
-  if @is_visiting { catch_up() }
+  if @is_unsaved { catch_up() }
   var changed = copy @score
   make_change(edit changed)
   apply(changed, gesture, false)
@@ -52,7 +52,7 @@ fn apply(changed: Score, gesture: Gesture?, is_opening: Bool) {
     any Session.change(_, _, _, _) returned kept { kept == own }
   }
 
-  claim before save(own) { @session.visited is none or own == old @saved.value }
+  claim before save(own) { @session.unsaved is none or own == old @saved.value }
 
   // Another pond replaces one of the player's own making only once that has been kept.
   claim before save(_) {
@@ -62,11 +62,11 @@ fn apply(changed: Score, gesture: Gesture?, is_opening: Bool) {
   }
 
   replaced = copy @saved.value
-  if @is_visiting and changed != @score { notice.withdraw() }
+  if @is_unsaved and changed != @score { notice.withdraw() }
   if @session.displaces(replaced, changed, is_opening) {
-    // With no room for both, the new pond is only shown, as a shared one is.
-    if not keep(replaced) { return visit(changed) }
-    if @is_visiting {
+    // With no room for both, the new pond is only shown, as one from a link is.
+    if not keep(replaced) { return show_unsaved(changed) }
+    if @is_unsaved {
       notice.show("This pond is now yours. Your earlier one is under Ponds.")
     } else {
       toasts.show("Your earlier pond is under Ponds.")
@@ -76,9 +76,9 @@ fn apply(changed: Score, gesture: Gesture?, is_opening: Bool) {
   save(@session.change(replaced, changed, gesture))
 }
 
-pub fn visit(shared: Score) {
+pub fn show_unsaved(pond: Score) {
   notice.withdraw()
-  @session.visit(@saved.value, shared)
+  @session.show_unsaved(@saved.value, pond)
 }
 
 pub fn undo() {
@@ -86,7 +86,7 @@ pub fn undo() {
     any Session.undo(_, _) returned kept { kept == own }
   }
 
-  claim before save(own) { (old @session).visited is none or own == old @saved.value }
+  claim before save(own) { (old @session).unsaved is none or own == old @saved.value }
 
   save(@session.undo(@saved.value))
   notice.withdraw()
@@ -97,7 +97,7 @@ pub fn redo() {
     any Session.redo(_, _) returned kept { kept == own }
   }
 
-  claim before save(own) { @session.visited is none or own == old @saved.value }
+  claim before save(own) { @session.unsaved is none or own == old @saved.value }
 
   save(@session.redo(@saved.value))
   notice.withdraw()
