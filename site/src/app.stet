@@ -15,11 +15,13 @@ import ./transport { Transport }
 
 with Speaker = WebAudio {}
 
-// The saved pond is written in one place, and only by a change, Undo or Redo.
+// Storage is written in two places: `save` writes the player's pond, and `keep` the earlier ones.
 claim never uses Storage.set except [studio.save, studio.keep]
+
+// A pond is saved only by Undo, Redo and `apply`, which changes the pond or opens another.
 claim never uses studio.save except [studio.apply, studio.undo, studio.redo]
 
-// Only a change alters the list of earlier ponds.
+// Only changing the pond or opening another alters the list of earlier ponds.
 claim never uses studio.keep except [studio.apply]
 
 view Page() {

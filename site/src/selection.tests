@@ -1,17 +1,11 @@
-import test_tabs { BrowserTab, css, open_tab, wait }
+import test_tabs { css, open_tab, wait }
 import ./presets { Preset }
 import ./testing/samples { link_to, link_to_json, link_with, old_pond }
 import ./testing/tabs {
-  click_for, copied_link, foresee, landings, melodies, open_mine, set_passage, stories,
+  click_for, copied_link, ends, foresee, landings, melodies, open_mine, set_passage, stories,
 }
 
 with test_tabs
-
-fn ends(tab: BrowserTab) -> Text {
-  shown = tab.texts(css(".bound b"))
-  expect shown == [tab.value("From beat"), tab.value("To beat")]
-  shown.join(" to ")
-}
 
 test "a stone for a passage leaves what came before, and a reload or a link has the same tune" {
   tab = open_tab("/")
@@ -124,20 +118,6 @@ test "the button lifts only the passage's stones, and each click is a step to un
   expect tab.is_visible("Lift 1 stone")
   set_passage(tab, 19, 30)
   expect tab.is_visible("Lift 2 stones")
-}
-
-test "the passage returns to the whole tune when another pond is opened" {
-  tab = open_tab("/")
-  openings: List<List<Text>> = [["Ponds", "Rivals"], ["Surprise me"]]
-  for buttons in openings {
-    set_passage(tab, 5, 9)
-    for button in buttons { tab.click(button) }
-    expect ends(tab) == "1 to 64"
-  }
-
-  set_passage(tab, 5, 9)
-  tab.visit(link_with([2, 2]))
-  expect ends(tab) == "1 to 64"
 }
 
 test "the passage returns to the whole tune however its length changes, and doesn't come back" {

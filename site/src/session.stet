@@ -15,6 +15,16 @@ data Version { own: Score, unsaved: Score? }
 // A field that's typed in or a slider that's dragged, all of which is undone as one step.
 pub type Gesture = jumps(Character) | joins_on(Character) | sink_beats | tempo | beats
 
+// Why the pond that's showing gives way: the player has changed it, or is opening another.
+pub type Cause = change(Gesture?) | opening
+
+pub fn Cause.gesture(self) -> Gesture? {
+  match self {
+    :change(gesture) => gesture
+    :opening => none
+  }
+}
+
 pub type Session {
   // A pond that's shown in place of the player's own, and isn't saved until it's changed. Either it
   // came from a link, or it would have replaced theirs when there was no room to keep that.
@@ -50,11 +60,11 @@ pub fn Session.show_unsaved(edit self, own: Score, pond: Score) {
 // Whether a pond of the player's own making would be replaced, either by a change to an unsaved
 // pond or by opening another. The last surprise gives way, so that a run of them pushes nothing
 // out.
-pub fn Session.displaces(self, own: Score, changed: Score, is_opening: Bool) -> Bool {
+pub fn Session.displaces(self, own: Score, changed: Score, cause: Cause) -> Bool {
   is_at_risk = if @unsaved is some(pond) {
     changed != pond
   } else {
-    is_opening and own != @last_surprise
+    cause is :opening and own != @last_surprise
   }
 
   is_at_risk and is_worth_keeping(own, changed)
@@ -144,8 +154,8 @@ pub proof fn no_loss_goes_unnoticed(tab: Tab, changed: Score, gesture: Gesture?)
   spec is_ready_made = any preset in Preset.all { tab.own == preset.score() }
   spec is_unsaved = tab.session.unsaved is not none
   spec is_lost = is_replaced and not is_ready_made
-  claim tab.session.displaces(tab.own, changed, false) == (is_lost and is_unsaved)
-  claim tab.session.displaces(tab.own, changed, true)
+  claim tab.session.displaces(tab.own, changed, :change(gesture)) == (is_lost and is_unsaved)
+  claim tab.session.displaces(tab.own, changed, :opening)
     == (is_lost and (is_unsaved or tab.own != tab.session.last_surprise))
 }
 

@@ -6,9 +6,8 @@ import widgets/menus
 import widgets/toasts
 import ./link
 import ./notice
-import ./playhead
+import ./opener
 import ./recording { record }
-import ./selection
 import ./studio
 
 task open_links {
@@ -29,9 +28,7 @@ task open_links {
   }
 
   undo_gives = if studio.is_unsaved { "the one before" } else { "your own" }
-  studio.show_unsaved(score)
-  selection.reset()
-  playhead.rewind()
+  opener.open_shared(score)
   notice.show("This pond was shared with you. Undo brings back {undo_gives}.")
 }
 

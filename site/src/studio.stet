@@ -8,7 +8,7 @@ import ./pad { Pad }
 import ./passage { Passage }
 import ./presets { Preset }
 import ./score { Score }
-import ./session { Gesture, Session }
+import ./session { Cause, Gesture, Session }
 import ./tune { compose }
 
 var session = Session()
@@ -29,15 +29,21 @@ pub fn change(make_change: fn(edit Score), gesture: Gesture? = none) {
   if @is_unsaved { catch_up() }
   var changed = copy @score
   make_change(edit changed)
-  apply(changed, gesture, false)
+  apply(changed, :change(gesture))
 }
 
+// opener.stet calls this, and then resets the passage and the playhead.
 pub fn open(other: Score) {
   catch_up()
-  apply(other, none, true)
+  apply(other, :opening)
 }
 
-pub fn remember_surprise(given: Score) { @session.last_surprise = given }
+pub fn open_surprise(given: Score) {
+  open(given)
+
+  // This has to come second, since `open` asks if the pond that it replaces is the last surprise.
+  @session.last_surprise = given
+}
 
 // A tab that was frozen may have missed another's saves, which replacing the pond mustn't lose.
 fn catch_up() {
@@ -47,7 +53,7 @@ fn catch_up() {
 
 // Each of the three functions that save claims two things: that it saves what the session's rules
 // gave, and when that can only be the pond that was saved already.
-fn apply(changed: Score, gesture: Gesture?, is_opening: Bool) {
+fn apply(changed: Score, cause: Cause) {
   claim before save(own) {
     any Session.change(_, _, _, _) returned kept { kept == own }
   }
@@ -56,14 +62,14 @@ fn apply(changed: Score, gesture: Gesture?, is_opening: Bool) {
 
   // Another pond replaces one of the player's own making only once that has been kept.
   claim before save(_) {
-    if (old @session).displaces(old @saved.value, changed, is_opening) {
+    if (old @session).displaces(old @saved.value, changed, cause) {
       keep(old @saved.value) returned true
     }
   }
 
   replaced = copy @saved.value
   if @is_unsaved and changed != @score { notice.withdraw() }
-  if @session.displaces(replaced, changed, is_opening) {
+  if @session.displaces(replaced, changed, cause) {
     // With no room for both, the new pond is only shown, as one from a link is.
     if not keep(replaced) { return show_unsaved(changed) }
     if @is_unsaved {
@@ -73,7 +79,7 @@ fn apply(changed: Score, gesture: Gesture?, is_opening: Bool) {
     }
   }
 
-  save(@session.change(replaced, changed, gesture))
+  save(@session.change(replaced, changed, cause.gesture()))
 }
 
 pub fn show_unsaved(pond: Score) {

@@ -1,55 +1,9 @@
 import test_tabs { BrowserTab, css, open_blank_tab, open_tab, wait }
-import ./testing/samples { link_to }
-import ./testing/tabs { choose, notices, open_mine, open_screen, pad_of, phone, set_passage }
+import ./testing/tabs { choose, open_screen, pad_of, phone }
 
 with test_tabs
 
 fn stone_count(tab: BrowserTab) -> Int { tab.count(css(".pad .stone-sprite")) }
-
-test "every ready-made pond opens at its start, and plays" {
-  preset = each(Preset.all)
-  tab = open_tab("/")
-  tab.type("Beat", "30")
-  choose(tab, preset.label)
-  expect tab.is_visible("Beat 1 of {preset.score().beats}")
-  expect tab.count(css(".frog")) == preset.score().frogs.size
-}
-
-test "choosing the pond that's already open resets the playhead and the passage, and no more" {
-  tab = open_tab("/")
-  set_passage(tab, 33, 48)
-  tab.type("Beat", "30")
-  choose(tab, "Evening duet")
-  expect tab.is_visible("Beat 1 of 64")
-  expect tab.value("From beat") == "1" and tab.value("To beat") == "64"
-  expect notices(tab) == [] and tab.is_disabled("Undo")
-}
-
-// Rivals has a beat every 231 ms.
-test "a link that's opened while the music plays goes on playing from its first beat" {
-  tab = open_mine("7 7")
-  tab.type("Beat", "30")
-  tab.click("Play")
-  wait(400ms)
-  tab.visit(link_to(Preset.rivals.score()))
-  expect tab.value("Fern’s jumps") == "3 2 4" and tab.is_visible("Beat 1 of 64")
-  wait(500ms)
-  expect tab.is_visible("Beat 3 of 64") and tab.is_visible("Pause")
-}
-
-test "the rivals really do take turns" {
-  tab = open_tab("/")
-  choose(tab, "Rivals")
-  var winners = List<Text>()
-  for beat in 2..=64 {
-    tab.type("Beat", "{beat}")
-    for name in ["Fern", "Coral"] {
-      if tab.has_text(css(".story"), "it was {name}’s turn") { winners.push(name) }
-    }
-  }
-
-  expect winners.join(" ") == "Fern Coral Fern Coral Fern Coral Fern"
-}
 
 test "Undo takes back one change at a time, and a burst of typing is one change" {
   tab = open_tab("/")
@@ -129,14 +83,4 @@ test "the page still works when its storage is damaged or full" {
   tab.set_storage_full(true)
   tab.click("Stone on G4")
   expect stone_count(tab) == 1
-}
-
-test "each surprise is a new pond, and Undo brings back the one before" {
-  tab = open_tab("/")
-  tab.click("Surprise me")
-  drawn = tab.stored(:local, "score")
-  tab.click("Surprise me")
-  expect tab.stored(:local, "score") != drawn
-  tab.click("Undo")
-  expect tab.stored(:local, "score") == drawn
 }

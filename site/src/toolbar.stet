@@ -3,39 +3,24 @@ import icons { Icon }
 import widgets/menus
 import ./help { Help }
 import ./keys { KeyList }
-import ./playhead
+import ./opener
 import ./presets { Preset }
-import ./score { Score }
-import ./selection
 import ./sharing { ShareMenu }
 import ./studio
-import ./surprise { surprise }
-
-fn open(score: Score) {
-  studio.open(score)
-  selection.reset()
-  playhead.rewind()
-}
-
-fn open_surprise() {
-  given = surprise(Random.below(1_000_000_000))
-  open(given)
-  studio.remember_surprise(given)
-}
 
 pub view Toolbar() {
   <div class="toolbar">
     <menus.Menu>
       view label() { <Icon name={icons.music}/> "Ponds" }
       for preset in Preset.all {
-        <menus.MenuItem on.click={open(preset.score())}>{preset.label}</menus.MenuItem>
+        <menus.MenuItem on.click={opener.open(preset.score())}>{preset.label}</menus.MenuItem>
       }
       if not studio.earlier_ponds.is_empty() { <hr/> }
       for at, pond in studio.earlier_ponds key at {
-        <menus.MenuItem on.click={open(pond)}>"Earlier pond {at + 1}"</menus.MenuItem>
+        <menus.MenuItem on.click={opener.open(pond)}>"Earlier pond {at + 1}"</menus.MenuItem>
       }
     </menus.Menu>
-    <button on.click={open_surprise()}>
+    <button on.click={opener.open_surprise()}>
       <Icon name={icons.dices}/>"Surprise me"
     </button>
     <button

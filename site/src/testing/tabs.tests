@@ -63,6 +63,13 @@ pub fn pad_of(tab: BrowserTab, name: Str) -> F64 {
   (x.to_float() else panic("the transform has another form")) / 40.0 - 1.0
 }
 
+// The passage, such as "1 to 64", on which its sliders and their labels have to agree.
+pub fn ends(tab: BrowserTab) -> Text {
+  shown = tab.texts(css(".bound b"))
+  expect shown == [tab.value("From beat"), tab.value("To beat")]
+  shown.join(" to ")
+}
+
 // What a frog's row says.
 pub fn story(tab: BrowserTab, name: Str) -> Text { tab.texts(css(".{name} .story")).join("") }
 
