@@ -2,6 +2,8 @@
 import ./pad { Pad, pad_count }
 import ./runs { Step, are_fair }
 
+part pond_spec, pond_proofs
+
 pub const max_sink_beats = 32
 
 pub type SinkBeats = Int where 1 <= it <= max_sink_beats
@@ -99,12 +101,6 @@ pub type Pond {
   // Each frog went the way that its choice says.
   claim every move in @moves { move.matches_choice() }
 
-pub spec fn are_distinct(numbers: [Int]) -> Bool {
-  every a in 0..numbers.size {
-    every b in 0..a { numbers[a] != numbers[b] }
-  }
-}
-
 // The first beat. Each frog is to join after its delay, so those with none land on their home pads.
 pub fn Pond.new(homes: [Pad], delays: [Size], stones: [Pad], sink_beats: SinkBeats) -> Pond {
   proved require delays.size == homes.size <= 4
@@ -132,8 +128,6 @@ pub fn Pond.seats(self) -> List<Pad?> {
 
   @moves.map(move => move.seat())
 }
-
-pub spec fn Pond.lengths(self) -> List<Size> { @moves.map(move => move.length) }
 
 pub fn Pond.has_frog(self, pad: Pad) -> Bool { @moves.any(move => move.seat() == pad) }
 
@@ -205,17 +199,7 @@ pub fn Pond.next(self, lengths: [Size]) -> Pond {
 
   seats = @seats_after(lengths)
   moves = List.filled_by(seats.size, frog => @move_of(frog, lengths, seats))
-  prove moves.map(move => move.seat()) == seats
-  prove every loser in 0..@moves.size {
-    every winner in 0..@moves.size {
-      moves[loser].lost_to(winner) == @loses_pad(loser, winner, lengths, seats)
-    }
-  }
-
-  prove every frog in 0..@moves.size {
-    moves.any(move => move.lost_to(frog)) == @wins_pad(frog, lengths, seats)
-  }
-
+  proof @moves_show_contests(lengths, seats, moves)
   prove are_fair(@runs_after(moves)) by { @turns_stay_fair(lengths, seats, @runs_after(moves)) }
   Pond {
     ..self,
@@ -249,42 +233,7 @@ fn Pond.seats_after(self, lengths: [Size]) -> List<Pad?> {
     winner = @winner_among(rivals) else continue
     spec before = seats
     seats[winner] = pad
-
-    // Giving out a pad changes nothing about who wanted it, or any pad below it.
-    prove every frog in 0..seats.size {
-      every lower in 0..=pad {
-        @wants(frog, lower, lengths, seats) == @wants(frog, lower, lengths, before)
-      }
-    }
-
-    // So it changes nobody's longest run at those pads either.
-    prove every frog in 0..seats.size {
-      every lower in 0..=pad {
-        @run_at(frog, lower, lengths, seats) == @run_at(frog, lower, lengths, before)
-      }
-    }
-
-    prove every frog in rivals {
-      @run_at(frog, pad, lengths, seats) == @longest_run(frog, rivals)
-    }
-
-    prove every frog in rivals {
-      frog == winner or @has_priority(winner, frog, lengths, seats)
-    }
-
-    prove every frog in 0..seats.size {
-      every other in 0..seats.size {
-        if frog != winner and @loses_pad(other, frog, lengths, seats) {
-          (seats[frog] else pad) < pad and @loses_pad(other, frog, lengths, before)
-        }
-      }
-    }
-
-    prove every frog in 0..seats.size {
-      every other in 0..seats.size {
-        if @loses_pad(other, frog, lengths, seats) { @has_priority(frog, other, lengths, seats) }
-      }
-    }
+    proof @winner_settles_pad(pad, lengths, rivals, winner, before, seats)
   }
 
   seats
@@ -302,12 +251,7 @@ fn Pond.winner_among(self, rivals: [Size]) -> Size? {
   }
 
   claim (result is none) == rivals.is_empty()
-  claim if result is some(winner) {
-    rivals.has(winner) and every frog in rivals {
-      (run, other_run) = (@longest_run(winner, rivals), @longest_run(frog, rivals))
-      frog == winner or run < other_run or (run == other_run and @wins_tie(winner, frog))
-    }
-  }
+  claim if result is some(winner) { @is_winner_among(winner, rivals) }
 
   if rivals.first_where(frog => @ages[frog] < 0) is some(frog) { return frog }
   rivals.min_by(frog => @longest_run(frog, rivals))
@@ -412,204 +356,4 @@ fn turn_in(queue: [Size], frog: Int) -> Size {
   }
 
   queue.find_where(it => it == frog) else queue.size
-}
-
-// The rest of this file states the rules in the brief's own terms, for the claims above.
-
-// There's a length for each frog, and a frog makes no jump before it has joined.
-spec fn Pond.suits(self, lengths: [Size]) -> Bool {
-  lengths.size == @moves.size
-    and every frog, move in @moves { move.is_in_pond() or lengths[frog] == 0 }
-}
-
-// The pad exists, has no stone or frog on it, and will be afloat on the coming beat.
-pub spec fn Pond.is_open(self, pad: Int) -> Bool {
-  0 <= pad < pad_count
-    and not @stones.has(pad)
-    and @depths[pad] <= 1
-    and every move in @moves { move.seat() != pad }
-}
-
-// The pad is open, and no other frog ends the beat on it.
-spec fn Pond.is_free(self, pad: Int, frog: Int, seats: [Pad?]) -> Bool {
-  @is_open(pad) and every other in 0..seats.size { other == frog or seats[other] != pad }
-}
-
-spec fn Pond.landing(self, frog: Int, length: Int, seats: [Pad?]) -> Int {
-  from = @moves[frog].to
-  if @is_free(from - length, frog, seats) { return from - length }
-  if @is_free(from + length, frog, seats) { return from + length }
-  from
-}
-
-spec fn Move.matches_choice(self) -> Bool {
-  match @choice {
-    :away | :kept_out(_) | :start | :wait => @length == 0 and @to == @from
-    :backward => @length > 0 and @to == @from - @length
-    :forward(_) => @length > 0 and @to == @from + @length
-    :rest(_, _) => @length > 0 and @to == @from
-  }
-}
-
-spec fn Pond.bears_out(self, frog: Int, move: Move, lengths: [Size], seats: [Pad?]) -> Bool {
-  (back, front) = (move.from - move.length, move.from + move.length)
-  match move.choice {
-    :away => @ages[frog] < -1
-    :kept_out(obstacle) =>
-      @ages[frog] == -1 and @is_blocked_by(obstacle, frog, move.from, lengths, seats)
-    :start => @ages[frog] == -1
-    :wait | :backward => true
-    :forward(behind) => @is_blocked_by(behind, frog, back, lengths, seats)
-    :rest(behind, ahead) => @is_blocked_by(behind, frog, back, lengths, seats)
-      and @is_blocked_by(ahead, frog, front, lengths, seats)
-  }
-}
-
-spec fn Pond.is_blocked_by(
-  self,
-  obstacle: Obstacle,
-  frog: Int,
-  place: Int,
-  lengths: [Size],
-  seats: [Pad?],
-) -> Bool {
-  exists = 0 <= place < pad_count
-  match obstacle {
-    :bank => not exists
-    :stone => exists and @stones.has(place)
-    :sunk => exists and @depths[place] > 1
-    :sitter(other) => other < @moves.size and other != frog and @moves[other].seat() == place
-    :rival(other) => other < @moves.size
-      and seats[other] == place
-      and @loses_pad(frog, other, lengths, seats)
-      and @has_priority(other, frog, lengths, seats)
-  }
-}
-
-// A frog wants an open pad that's behind it, and one that's ahead only if it can't go backward.
-// One who hasn't joined wants nothing until its beat comes, and then only its home.
-pub spec fn Pond.wants(self, frog: Int, pad: Int, lengths: [Size], seats: [Pad?]) -> Bool {
-  (from, length) = (@moves[frog].to, lengths[frog])
-  @is_open(pad)
-    and @ages[frog] >= -1
-    and (pad == from - length or (pad == from + length and seats[frog] != from - length))
-}
-
-// Two frogs compete when one takes a pad that the other wanted.
-pub spec fn Pond.loses_pad(self, loser: Int, winner: Int, lengths: [Size], seats: [Pad?]) -> Bool {
-  loser != winner and seats[winner] is some(pad) and @wants(loser, pad, lengths, seats)
-}
-
-pub spec fn Pond.wins_pad(self, frog: Int, lengths: [Size], seats: [Pad?]) -> Bool {
-  any loser in 0..@moves.size { @loses_pad(loser, frog, lengths, seats) }
-}
-
-pub spec fn Pond.is_ahead(self, frog: Int, other: Int) -> Bool {
-  turn_in(@queue, frog) < turn_in(@queue, other)
-}
-
-// A frog who's joining wins a tie, and otherwise the queue decides.
-spec fn Pond.wins_tie(self, frog: Int, other: Int) -> Bool {
-  @ages[other] >= 0 and (@ages[frog] < 0 or @is_ahead(frog, other))
-}
-
-// The frog's longest run over any who want this pad. It stands aside unless that's 0.
-pub spec fn Pond.run_at(self, frog: Int, pad: Int, lengths: [Size], seats: [Pad?]) -> Int {
-  opaque
-
-  require 0 <= frog < @moves.size and @moves.size == lengths.size == seats.size
-  claim result >= 0
-  claim every other in 0..@moves.size {
-    if @wants(other, pad, lengths, seats) { @runs[frog][other] <= result }
-  }
-
-  claim result == 0 or any other in 0..@moves.size {
-    @wants(other, pad, lengths, seats) and @runs[frog][other] == result
-  }
-
-  range_list(0, @moves.size)
-      .map(other => if @wants(other, pad, lengths, seats) { @runs[frog][other] } else { 0 })
-      .max()
-    else 0
-}
-
-// The frog has a better right than the other to the pad that it took.
-spec fn Pond.has_priority(self, frog: Int, other: Int, lengths: [Size], seats: [Pad?]) -> Bool {
-  pad = seats[frog] else return false
-  (run, other_run) = (@run_at(frog, pad, lengths, seats), @run_at(other, pad, lengths, seats))
-  if run == other_run { @wins_tie(frog, other) } else { run < other_run }
-}
-
-// A pad goes to the frog whose longest run is shortest, or who wins the tie.
-pub spec fn Pond.honors_priority(self, lengths: [Size], seats: [Pad?]) -> Bool {
-  every loser in 0..@moves.size {
-    every winner in 0..@moves.size {
-      if @loses_pad(loser, winner, lengths, seats) { @has_priority(winner, loser, lengths, seats) }
-    }
-  }
-}
-
-// A run grows when the frog beats the other, and ends only when the other beats it.
-pub spec fn Pond.records_wins(self, lengths: [Size], seats: [Pad?], runs: [List<Size>]) -> Bool {
-  every frog in 0..@moves.size {
-    every other in 0..@moves.size {
-      if @loses_pad(other, frog, lengths, seats) {
-        runs[frog][other] == @runs[frog][other] + 1
-      } else if @loses_pad(frog, other, lengths, seats) {
-        runs[frog][other] == 0
-      } else {
-        runs[frog][other] == @runs[frog][other]
-      }
-    }
-  }
-}
-
-// The rules together, which leave only one way for a beat to go. absence.stet reasons from these.
-pub spec fn Pond.leads_to(self, after: Pond) -> Bool {
-  (lengths, seats) = (after.lengths(), after.seats())
-  @suits(lengths)
-    and after.sink_beats == @sink_beats
-    and @is_settled(pad_count, lengths, seats)
-    and @records_wins(lengths, seats, after.runs)
-    and (every pad: Pad {
-      after.depths[pad]
-        == if after.has_landing(pad) { @sink_beats } else { max(@depths[pad] - 1, 0) }
-    })
-    and every frog, move in after.moves {
-      is_kept_out = @ages[frog] == -1 and not @is_open(move.from)
-      move.from == @moves[frog].to
-        and move.lands() == (move.seat() != @moves[frog].seat())
-        and after.ages[frog] == (if is_kept_out { -1 } else { @ages[frog] + 1 })
-        and every other in 0..@moves.size {
-          if @is_ahead(frog, other) {
-            after.is_ahead(other, frog) == @wins_pad(frog, lengths, seats)
-          }
-        }
-    }
-}
-
-// A beat that's played by these rules is a step of the kind that runs.stet is about.
-proof fn Pond.turns_stay_fair(self, lengths: [Size], seats: [Pad?], runs: [List<Size>]) {
-  require lengths.size == @moves.size and @is_settled(pad_count, lengths, seats)
-  require runs.size == @moves.size and every row in runs { row.size == @moves.size }
-  require @records_wins(lengths, seats, runs)
-  claim are_fair(runs)
-
-  Step { before: @runs, after: runs }.keeps_runs_fair()
-}
-
-// The pads below `end` have been given out by the rules, and no others have.
-spec fn Pond.is_settled(self, end: Int, lengths: [Size], seats: [Pad?]) -> Bool {
-  seats.size == @moves.size
-    and (every a in 0..seats.size {
-      every b in 0..a { seats[a] is none or seats[a] != seats[b] }
-    })
-    and @honors_priority(lengths, seats)
-    and every frog, seat in seats {
-      (seat == @moves[frog].seat()
-          or (seat is some(taken) and taken < end and @wants(frog, taken, lengths, seats)))
-        and every pad in 0..end {
-          if @wants(frog, pad, lengths, seats) { seats.has(pad) }
-        }
-    }
 }
