@@ -149,24 +149,14 @@ pub fn Pond.with_stones(self, due: [Pad]) -> Pond {
 // A frog whose beat has come tries to land at home instead.
 pub fn Pond.next(self, lengths: [Size]) -> Pond {
   proved require @suits(lengths)
-  claim result.stones == @stones and result.sink_beats == @sink_beats
+  claim result.stones == @stones
   claim result.moves.size == @moves.size and result.lengths() == lengths
+  claim @leads_to(result)
 
   spec outcome = result.seats()
 
   // Each frog goes backward if that pad is free, or else forward if that one is, or else stays.
-  claim every frog, move in result.moves {
-    move.from == @moves[frog].to and move.to == @landing(frog, lengths[frog], outcome)
-  }
-
-  // A frog joins exactly when its beat has come and its home is open, and then it never leaves.
-  claim every frog, move in result.moves {
-    is_kept_out = @ages[frog] == -1 and not @is_open(move.from)
-    result.ages[frog] == if is_kept_out { -1 } else { @ages[frog] + 1 }
-      and (move.choice is :start) == (result.ages[frog] == 0)
-  }
-
-  claim every frog, move in result.moves { move.lands() == (move.seat() != @moves[frog].seat()) }
+  claim every frog, move in result.moves { move.to == @landing(frog, lengths[frog], outcome) }
 
   // Whatever a frog blames for not going backward, or for resting, really was in its way.
   claim every frog, move in result.moves { @bears_out(frog, move, lengths, outcome) }
@@ -175,27 +165,6 @@ pub fn Pond.next(self, lengths: [Size]) -> Pond {
   claim every pad: Pad {
     if result.has_landing(pad) { @depths[pad] <= 1 }
   }
-
-  // A landing sinks its pad for the set beats, and every other pad comes one beat nearer the air.
-  claim every pad: Pad {
-    result.depths[pad]
-      == if result.has_landing(pad) { @sink_beats } else { max(@depths[pad] - 1, 0) }
-  }
-
-  claim @honors_priority(lengths, outcome)
-  claim @records_wins(lengths, outcome, result.runs)
-
-  // In the queue, a frog who wins a pad falls behind all who were behind it, and no other frog
-  // does.
-  claim every frog in 0..@moves.size {
-    every other in 0..@moves.size {
-      if @is_ahead(frog, other) {
-        result.is_ahead(other, frog) == @wins_pad(frog, lengths, outcome)
-      }
-    }
-  }
-
-  claim @leads_to(result)
 
   seats = @seats_after(lengths)
   moves = List.filled_by(seats.size, frog => @move_of(frog, lengths, seats))

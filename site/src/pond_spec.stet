@@ -6,27 +6,50 @@ part of pond
 pub spec fn Pond.leads_to(self, after: Pond) -> Bool {
   (lengths, seats) = (after.lengths(), after.seats())
   @suits(lengths)
-    and after.sink_beats == @sink_beats
     and @is_settled(pad_count, lengths, seats)
     and @records_wins(lengths, seats, after.runs)
-    and (every pad: Pad {
-      after.depths[pad]
-        == if after.has_landing(pad) { @sink_beats } else { max(@depths[pad] - 1, 0) }
-    })
-    and every frog, move in after.moves {
-      is_kept_out = @ages[frog] == -1 and not @is_open(move.from)
-      move.from == @moves[frog].to
-        and move.lands() == (move.seat() != @moves[frog].seat())
-        and after.ages[frog] == (if is_kept_out { -1 } else { @ages[frog] + 1 })
-        and every other in 0..@moves.size {
-          if @is_ahead(frog, other) {
-            after.is_ahead(other, frog) == @wins_pad(frog, lengths, seats)
-          }
-        }
-    }
+    and @frogs_carry_on(after)
+    and @frogs_join_on_time(after)
+    and @pads_count_down(after)
+    and @winners_fall_behind(after)
 }
 
-// The pads below `end` have been given out by the rules, and no others have.
+// Each frog sets out from where it was, and lands exactly when it ends up on another seat.
+spec fn Pond.frogs_carry_on(self, after: Pond) -> Bool {
+  every frog, move in after.moves {
+    move.from == @moves[frog].to and move.lands() == (move.seat() != @moves[frog].seat())
+  }
+}
+
+// A frog joins exactly when its beat has come and its home is open, and then it never leaves.
+spec fn Pond.frogs_join_on_time(self, after: Pond) -> Bool {
+  every frog, move in after.moves {
+    is_kept_out = @ages[frog] == -1 and not @is_open(move.from)
+    after.ages[frog] == if is_kept_out { -1 } else { @ages[frog] + 1 }
+      and (move.choice is :start) == (after.ages[frog] == 0)
+  }
+}
+
+// A landing sinks its pad for the set beats, and every other pad comes one beat nearer the air.
+spec fn Pond.pads_count_down(self, after: Pond) -> Bool {
+  after.sink_beats == @sink_beats and every pad: Pad {
+    after.depths[pad] == if after.has_landing(pad) { @sink_beats } else { max(@depths[pad] - 1, 0) }
+  }
+}
+
+// In the queue, a frog who wins a pad falls behind all who were behind it, and no other frog does.
+spec fn Pond.winners_fall_behind(self, after: Pond) -> Bool {
+  every frog in 0..@moves.size {
+    every other in 0..@moves.size {
+      if @is_ahead(frog, other) {
+        after.is_ahead(other, frog) == @wins_pad(frog, after.lengths(), after.seats())
+      }
+    }
+  }
+}
+
+// The pads below `end` have been given out to frogs who wanted them, by priority, and no others
+// have.
 spec fn Pond.is_settled(self, end: Int, lengths: [Size], seats: [Pad?]) -> Bool {
   seats.size == @moves.size
     and (every a in 0..seats.size {
