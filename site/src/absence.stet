@@ -34,7 +34,8 @@ pub proof fn others_play_as_without_it(score: Score, absent: Size, beat: Size) {
   // Both ponds follow the rules, and each frog's jump depends only on how long it has been in.
   prove before.full.leads_to(now.full) and before.less.leads_to(now.less)
   prove every at, frog in fewer.frogs {
-    now.less.moves[at].length == frog.jump_due(last.less.ages[at] + 1)
+    now.less.moves[at].length
+      == if last.less.moves[at].is_in_pond() { frog.jump_due(last.less.ages[at] + 1) } else { 0 }
   }
 
   Leap { before, after: now }.ends_alike()
@@ -74,6 +75,8 @@ spec fn Pair.moves_alike(self) -> Bool {
       twin.from == move.from
         and twin.to == move.to
         and twin.lands() == move.lands()
+        and twin.is_in_pond() == move.is_in_pond()
+        and (if twin.choice is :away(_) or move.choice is :away(_) { twin.choice == move.choice })
         and @full.ages[@row(frog)] == @less.ages[frog]
     }
 }

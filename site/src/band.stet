@@ -156,8 +156,8 @@ view Habits(frog: Frog) {
 }
 
 // The jumps as they've grown by now, with the latest one lit.
-view ThisRound(frog: Frog, age: Int) {
-  live progress = if age < 0 { none } else { frog.progress(age) }
+view ThisRound(frog: Frog, age: Size) {
+  live progress = frog.progress(age)
   live round = @progress?.round else 0
 
   <span class="round">"Round {@round + 1}"</span>

@@ -16,8 +16,10 @@ pub type Obstacle =
   | sunk
   | rival(frog: Size)  // A frog with priority took it on this same beat.
 
+pub type Delay = Size where it >= 1
+
 pub type Choice =
-  | away                // Its beat to join hasn't come.
+  | away(delay: Delay)  // Its beat to join comes this many beats later.
   | kept_out(Obstacle)  // Its beat has come, but its home isn't free.
   | start
   | wait  // It had no jump to make.
@@ -30,7 +32,10 @@ pub data Move { from: Pad, to: Pad, length: Size, choice: Choice }
 
 fn Move.staying(pad: Pad, choice: Choice) -> Move { Move { from: pad, to: pad, length: 0, choice } }
 
-pub fn Move.is_in_pond(self) -> Bool { @choice is not :away | :kept_out(_) }
+pub fn Move.is_in_pond(self) -> Bool { @choice is not :away(_) | :kept_out(_) }
+
+// Whether the frog will try to join on the coming beat.
+fn Move.is_due(self) -> Bool { @choice is :away(1) | :kept_out(_) }
 
 // The pad that the frog is sitting on, once it has joined.
 pub fn Move.seat(self) -> Pad? {
@@ -62,9 +67,8 @@ pub type Pond {
   pub readonly sink_beats: SinkBeats,
   // Each frog's latest move, which ended where it's sitting now.
   pub readonly moves: List<Move>,
-  // For each frog, the beats since it joined. Before that it counts up from below 0, and stops at
-  // -1 for as long as the frog is kept out.
-  pub readonly ages: List<Int>,
+  // For each frog, the beats since it joined, or 0 until it has.
+  pub readonly ages: List<Size>,
   // For each pad, how many more beats it stays under water.
   pub readonly depths: List<Size>,
   // `runs[a][b]` is how many times running frog a has beaten frog b.
@@ -91,7 +95,7 @@ pub type Pond {
   }
   claim every move in @moves { not (move.is_in_pond() and @stones.has(move.to)) }
   claim @ages.size == @moves.size
-  claim every frog, move in @moves { move.is_in_pond() == (@ages[frog] >= 0) }
+  claim every frog, move in @moves { move.is_in_pond() or @ages[frog] == 0 }
   // A frog who hasn't joined has never competed.
   claim every frog, move in @moves {
     every other in 0..@moves.size {
@@ -107,14 +111,14 @@ pub fn Pond.new(homes: [Pad], delays: [Size], stones: [Pad], sink_beats: SinkBea
   proved require are_distinct(homes) and every home in homes { not stones.has(home) }
 
   moves = List.filled_by(homes.size, frog => {
-    Move.staying(homes[frog], if delays[frog] == 0 { :start } else { :away })
+    Move.staying(homes[frog], if delays[frog] == 0 { :start } else { :away(delays[frog]) })
   })
 
   Pond {
     stones,
     sink_beats,
     moves,
-    ages: delays.map(delay => -Int(delay)),
+    ages: homes.map(_ => 0),
     depths: List.filled_by(pad_count, pad => {
       if moves.any(move => move.lands() and move.to == pad) { sink_beats } else { 0 }
     }),
@@ -173,7 +177,7 @@ pub fn Pond.next(self, lengths: [Size]) -> Pond {
   Pond {
     ..self,
     moves,
-    ages: @ages_after(moves),
+    ages: @ages_after(),
     depths: @depths_after(moves),
     runs: @runs_after(moves),
     queue: @queue_after(moves),
@@ -195,7 +199,9 @@ fn Pond.seats_after(self, lengths: [Size]) -> List<Pad?> {
     // A frog who's joining has a length of 0, which takes it to its home.
     rivals = @queue.filter(frog => {
       last = @moves[frog]
-      (pad - last.to).abs() == lengths[frog] and seats[frog] == last.seat() and @ages[frog] >= -1
+      (pad - last.to).abs() == lengths[frog]
+        and seats[frog] == last.seat()
+        and (last.is_in_pond() or last.is_due())
     })
 
     prove every frog in 0..seats.size { rivals.has(frog) == @wants(frog, pad, lengths, seats) }
@@ -215,14 +221,15 @@ fn Pond.winner_among(self, rivals: [Size]) -> Size? {
   proved require every frog in rivals { frog < @moves.size }
   proved require every a in 0..rivals.size {
     every b in 0..a {
-      @is_ahead(rivals[b], rivals[a]) and (@ages[rivals[a]] >= 0 or @ages[rivals[b]] >= 0)
+      @is_ahead(rivals[b], rivals[a])
+        and (@moves[rivals[a]].is_in_pond() or @moves[rivals[b]].is_in_pond())
     }
   }
 
   claim (result is none) == rivals.is_empty()
   claim if result is some(winner) { @is_winner_among(winner, rivals) }
 
-  if rivals.first_where(frog => @ages[frog] < 0) is some(frog) { return frog }
+  if rivals.first_where(frog => not @moves[frog].is_in_pond()) is some(frog) { return frog }
   rivals.min_by(frog => @longest_run(frog, rivals))
 }
 
@@ -237,10 +244,11 @@ fn Pond.longest_run(self, frog: Size, rivals: [Size]) -> Size {
 fn Pond.move_of(self, frog: Size, lengths: [Size], seats: [Pad?]) -> Move {
   proved require frog < @moves.size and @suits(lengths) and @is_settled(pad_count, lengths, seats)
 
-  (from, length) = (@moves[frog].to, lengths[frog])
-  if @ages[frog] < -1 { return Move.staying(from, :away) }
+  last = @moves[frog]
+  (from, length) = (last.to, lengths[frog])
+  if last.choice is :away(delay) and delay > 1 { return Move.staying(from, :away(delay - 1)) }
   to = seats[frog] else return Move.staying(from, :kept_out(@why_not(from, seats)))
-  if @ages[frog] == -1 { return Move.staying(from, :start) }
+  if last.is_due() { return Move.staying(from, :start) }
   if length == 0 { return Move.staying(from, :wait) }
   if to < from { return Move { from, to, length, choice: :backward } }
   behind = @why_not(from - length, seats)
@@ -266,12 +274,8 @@ fn Pond.obstacle_at(self, place: Int) -> Obstacle? {
   if @depths[pad] > 1 { :sunk } else { none }
 }
 
-fn Pond.ages_after(self, moves: [Move]) -> List<Int> {
-  proved require moves.size == @moves.size
-
-  List.filled_by(moves.size, frog => {
-    if moves[frog].choice is :kept_out(_) { -1 } else { @ages[frog] + 1 }
-  })
+fn Pond.ages_after(self) -> List<Size> {
+  List.filled_by(@moves.size, frog => if @moves[frog].is_in_pond() { @ages[frog] + 1 } else { 0 })
 }
 
 fn Pond.runs_after(self, moves: [Move]) -> List<List<Size>> {

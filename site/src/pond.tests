@@ -85,6 +85,16 @@ test "a frog is in nobody's way until its beat, when it lands at home and sinks 
   expect joined.depths[7] == 1 and joined.ages == [3, 0]
 }
 
+test "a frog who's away counts down to its beat, and has no age until it has joined" {
+  var pond = Pond([10, 7], [0, 3], [], 1)
+  for (choice, age) in [
+    (Choice.away(3), 0), (:away(2), 0), (:away(1), 0), (:start, 0), (:wait, 1),
+  ] {
+    expect pond.moves[1].choice == choice and pond.ages[1] == age
+    pond = pond.next([0, 0])
+  }
+}
+
 test "a frog is kept out until its home has been left, and has resurfaced" {
   var pond = Pond([10, 7], [0, 2], [], 4).next([3, 0])
   for (length, obstacle) in [(0, Obstacle.sitter(0)), (5, :sitter(0)), (0, :sunk)] {

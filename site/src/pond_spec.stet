@@ -21,13 +21,29 @@ spec fn Pond.frogs_carry_on(self, after: Pond) -> Bool {
   }
 }
 
-// A frog joins exactly when its beat has come and its home is open, and then it never leaves.
+// A frog joins exactly when its beat has come and its home is open. Then it never leaves, and it
+// counts the beats.
 spec fn Pond.frogs_join_on_time(self, after: Pond) -> Bool {
   every frog, move in after.moves {
-    is_kept_out = @ages[frog] == -1 and not @is_open(move.from)
-    after.ages[frog] == if is_kept_out { -1 } else { @ages[frog] + 1 }
-      and (move.choice is :start) == (after.ages[frog] == 0)
+    match @moves[frog].choice {
+      :away(delay) if delay > 1 => move.choice is :away(left) and left == delay - 1
+      :away(_) | :kept_out(_) => if @is_open(move.from) {
+        move.choice is :start and after.ages[frog] == 0
+      } else {
+        move.choice is :kept_out(_)
+      }
+      else =>
+        move.is_in_pond() and move.choice is not :start and after.ages[frog] == @ages[frog] + 1
+    }
   }
+}
+
+// The frog's beat to join is later than the coming one.
+spec fn Pond.is_early(self, frog: Int) -> Bool { @moves[frog].choice is :away(delay) and delay > 1 }
+
+// The frog hasn't joined, and its beat is the coming one or has passed.
+spec fn Pond.is_joining(self, frog: Int) -> Bool {
+  not @moves[frog].is_in_pond() and not @is_early(frog)
 }
 
 // A landing sinks its pad for the set beats, and every other pad comes one beat nearer the air.
@@ -93,7 +109,7 @@ spec fn Pond.landing(self, frog: Int, length: Int, seats: [Pad?]) -> Int {
 
 spec fn Move.matches_choice(self) -> Bool {
   match @choice {
-    :away | :kept_out(_) | :start | :wait => @length == 0 and @to == @from
+    :away(_) | :kept_out(_) | :start | :wait => @length == 0 and @to == @from
     :backward => @length > 0 and @to == @from - @length
     :forward(_) => @length > 0 and @to == @from + @length
     :rest(_, _) => @length > 0 and @to == @from
@@ -103,10 +119,10 @@ spec fn Move.matches_choice(self) -> Bool {
 spec fn Pond.bears_out(self, frog: Int, move: Move, lengths: [Size], seats: [Pad?]) -> Bool {
   (back, front) = (move.from - move.length, move.from + move.length)
   match move.choice {
-    :away => @ages[frog] < -1
+    :away(_) => @is_early(frog)
     :kept_out(obstacle) =>
-      @ages[frog] == -1 and @is_blocked_by(obstacle, frog, move.from, lengths, seats)
-    :start => @ages[frog] == -1
+      @is_joining(frog) and @is_blocked_by(obstacle, frog, move.from, lengths, seats)
+    :start => @is_joining(frog)
     :wait | :backward => true
     :forward(behind) => @is_blocked_by(behind, frog, back, lengths, seats)
     :rest(behind, ahead) => @is_blocked_by(behind, frog, back, lengths, seats)
@@ -140,7 +156,7 @@ spec fn Pond.is_blocked_by(
 pub spec fn Pond.wants(self, frog: Int, pad: Int, lengths: [Size], seats: [Pad?]) -> Bool {
   (from, length) = (@moves[frog].to, lengths[frog])
   @is_open(pad)
-    and @ages[frog] >= -1
+    and not @is_early(frog)
     and (pad == from - length or (pad == from + length and seats[frog] != from - length))
 }
 
@@ -159,7 +175,7 @@ pub spec fn Pond.is_ahead(self, frog: Int, other: Int) -> Bool {
 
 // A frog who's joining wins a tie, and otherwise the queue decides.
 spec fn Pond.wins_tie(self, frog: Int, other: Int) -> Bool {
-  @ages[other] >= 0 and (@ages[frog] < 0 or @is_ahead(frog, other))
+  @moves[other].is_in_pond() and (not @moves[frog].is_in_pond() or @is_ahead(frog, other))
 }
 
 // No other rival's longest run is shorter, and the winner wins any tie.

@@ -29,7 +29,7 @@ pub fn compose(score: Score) -> List<Pond> {
       from: frog.home,
       to: frog.home,
       length: 0,
-      choice: if frog.joins_on == 1 { :start } else { :away },
+      choice: if frog.joins_on == 1 { :start } else { :away(frog.joins_on - 1) },
     } and result[0].queue[at] == at
   }
 
@@ -129,7 +129,7 @@ fn lengths_after(frogs: [Frog], before: Pond) -> List<Size> {
   claim never panics
 
   List.filled_by(frogs.size, at => {
-    if before.ages[at] < 0 { 0 } else { frogs[at].length_on(before.ages[at] + 1) }
+    if before.moves[at].is_in_pond() { frogs[at].length_on(before.ages[at] + 1) } else { 0 }
   })
 }
 
@@ -198,11 +198,11 @@ spec fn joins_by_rule(frog: Frog, at: Int, beat: Int, before: Pond, pond: Pond) 
 spec fn keeps_count(frogs: [Frog], pond: Pond, beat: Int) -> Bool {
   pond.moves.size == frogs.size and every at, frog in frogs {
     (move, age, since_due) = (pond.moves[at], pond.ages[at], beat + 1 - frog.joins_on)
-    (move.choice is :away) == (since_due < 0)
+    (if move.choice is :away(delay) { delay == -since_due } else { since_due >= 0 })
       and if move.is_in_pond() {
         age <= since_due and (frog.joins_on > 1 or age == beat)
       } else {
-        age == min(since_due, -1) and move.to == frog.home and frog.joins_on > 1
+        move.to == frog.home and frog.joins_on > 1
       }
   }
 }

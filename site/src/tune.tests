@@ -103,7 +103,7 @@ test "a tune whose frogs join later agrees with the model" (seed: Int) {
 fn described_moves(score: Score, tune: [Pond], beat: Size) -> List<Text> {
   List.filled_by(score.frogs.size, at => {
     move = tune[beat].moves[at]
-    if move.choice is :away { "Away." } else { words.describe_move(score, tune, at, move) }
+    if move.choice is :away(_) { "Away." } else { words.describe_move(score, tune, at, move) }
   })
 }
 

@@ -10,7 +10,7 @@ import ./tune { compose, first_landing }
 pub fn describe_move(score: Score, tune: [Pond], frog: Size, move: Move) -> Text {
   note = score.scale.note_name(move.to)
   match move.choice {
-    :away => describe_joining(score, tune, frog)
+    :away(_) => describe_joining(score, tune, frog)
     :kept_out(obstacle) => "Waits to join, as {blame(score, obstacle, move.to)}."
     :start => "Starts on {note}."
     :wait => "Waits on {note}."
