@@ -275,11 +275,9 @@ proof fn Leap.same_turns(self, frog: Size, other: Size) {
 
   @same_contests(frog)
   @same_contests(other)
-  prove frog == other or @before.less.is_ahead(frog, other) or @before.less.is_ahead(other, frog)
-  prove frog == other or @after.less.is_ahead(frog, other) or @after.less.is_ahead(other, frog)
-  prove frog == other
-    or @after.full.is_ahead(@after.row(frog), @after.row(other))
-    or @after.full.is_ahead(@after.row(other), @after.row(frog))
+  @before.less.one_is_ahead(frog, other)
+  @after.less.one_is_ahead(frog, other)
+  @after.full.one_is_ahead(@after.row(frog), @after.row(other))
 }
 
 proof fn Leap.ends_alike(self) {

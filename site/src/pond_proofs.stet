@@ -83,3 +83,9 @@ proof fn Pond.winner_settles_pad(
     }
   }
 }
+
+// No two frogs are level in the queue.
+pub proof fn Pond.one_is_ahead(self, frog: Int, other: Int) {
+  require 0 <= frog < @moves.size and 0 <= other < @moves.size
+  claim frog == other or @is_ahead(frog, other) or @is_ahead(other, frog)
+}
