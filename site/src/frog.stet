@@ -81,7 +81,6 @@ pub fn Frog.grown_jump(self, step: Size, round: Size) -> Size {
 pub fn Frog.length_on(self, beat: Size) -> Size {
   claim result == @jump_due(beat)
 
-  proof counting_divides(self, beat)
   progress = @progress(beat) else return 0
   if beat % @pace == 0 { @grown_jump(progress.step, progress.round) } else { 0 }
 }

@@ -204,6 +204,7 @@ fn Pond.seats_after(self, lengths: [Size]) -> List<Pad?> {
         and (last.is_in_pond() or last.is_due())
     })
 
+    // These are just the frogs who want the pad, as the spec has it.
     prove every frog in 0..seats.size { rivals.has(frog) == @wants(frog, pad, lengths, seats) }
     winner = @winner_among(rivals) else continue
     spec before = seats
