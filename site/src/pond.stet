@@ -194,7 +194,9 @@ fn Pond.seats_after(self, lengths: [Size]) -> List<Pad?> {
   for pad in 0..pad_count {
     invariant @is_settled(pad, lengths, seats)
 
-    if @obstacle_at(pad) is not none { continue }
+    // Most pads are nobody's jump away, and that's quicker to tell than what's on them.
+    is_in_reach = any frog, last in @moves { (pad - last.to).abs() == lengths[frog] }
+    if not is_in_reach or @obstacle_at(pad) is not none { continue }
 
     // A frog who's joining has a length of 0, which takes it to its home.
     rivals = @queue.filter(frog => {
