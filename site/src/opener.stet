@@ -23,7 +23,7 @@ pub fn open_shared(pond: Score) {
   start_afresh()
 }
 
-// The passage is reset first, since music that's playing rewinds only to a repeating one's start.
+// The passage is reset first, or music that's repeating it would rewind only to its first beat.
 fn start_afresh() {
   selection.reset()
   playhead.rewind()
